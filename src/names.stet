@@ -1,0 +1,9 @@
+// The text that people enter. Each kind is checked once, where it's read from a request or the
+// disk.
+
+// The name of a trailer, a load or a dealer.
+pub type Name = Text where is_name(it)
+
+fn is_name(text: Str) -> Bool {
+  1 <= text.size <= 40 and text.bytes.all(c => c is 'a'..='z' | '0'..='9' | '-')
+}

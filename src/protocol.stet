@@ -1,0 +1,79 @@
+// Parses a line into a request. README.md lists the commands.
+import ./names { Name }
+import ./rejection { Rejection }
+import ./trailer { Kilograms, Limits, Millimeters, Trailer }
+
+pub type Request = dispatch(Dispatch)
+
+// A change that a dispatcher makes.
+pub type Dispatch = describe_trailer(name: Name, description: Trailer)
+
+const usages: List<Text> = [
+  "TRAILER trailer height=MM gap=MM payload=KG front=KG rear=KG top-heavy=KG",
+]
+
+pub fn parse(line: [u8]) -> Request {
+  text = line.utf8() else fail Rejection(:unknown, "that isn't UTF-8")
+  words = text.words().list()
+  match words[..] {
+    ["TRAILER", name, ..] =>
+      :dispatch(:describe_trailer(parse_name(name), parse_trailer(words[2..])))
+    else => fail misuse(words.first() else "")
+  }
+}
+
+fn misuse(command: Str) -> Rejection {
+  forms = usages.filter(usage => usage.cut(' ').0 == command)
+  if forms.is_empty() { return Rejection(:unknown, "there's no such command") }
+  Rejection(:bad, "write {forms.join(", or ")}")
+}
+
+fn parse_name(word: Str) -> Name {
+  Name.of(word.lower_ascii())
+    else fail Rejection(:bad, "a name is 1 to 40 letters, digits and hyphens")
+}
+
+fn parse_trailer(words: [Str]) -> Trailer {
+  fields = Fields(words, ["height", "gap", "payload", "front", "rear", "top-heavy"])
+  limits = Limits {
+    height: fields.millimeters("height"),
+    payload: fields.kilograms("payload"),
+    front: fields.kilograms("front"),
+    rear: fields.kilograms("rear"),
+    top_heavy: fields.kilograms("top-heavy"),
+  }
+
+  Trailer { limits, gap: fields.millimeters("gap") }
+}
+
+// ## Fields
+
+// Words of the form key=value, in any order. None has a default, so no limit is left out by
+// mistake.
+type Fields { values: Map<Text, Text> }
+
+fn Fields.new(words: [Str], keys: [Str]) -> Fields {
+  var values = Map<Text, Text>()
+  for word in words {
+    (key, value) = word.cut('=')
+    if not keys.has(key) or values.has(key) {
+      fail Rejection(:bad, "give each of these once, as key=value: {keys.join(", ")}")
+    }
+
+    values[key] = value else ""
+  }
+
+  Fields { values }
+}
+
+fn Fields.number(self, key: Str, low: Int, high: Int) -> Int {
+  claim if succeeds { low <= result <= high }
+
+  text = @values.get(key) else fail Rejection(:bad, "{key}= is missing")
+  if text.to_int() is some(number) and low <= number <= high { return number }
+  fail Rejection(:bad, "{key} has to be a whole number from {low} to {high}")
+}
+
+fn Fields.millimeters(self, key: Str) -> Millimeters { @number(key, 0, trailer.max_millimeters) }
+
+fn Fields.kilograms(self, key: Str) -> Kilograms { @number(key, 0, trailer.max_kilograms) }

@@ -1,0 +1,30 @@
+fn complaint(line: Str) -> Text {
+  _ = parse(line) catch e { return e.reason }
+  "none"
+}
+
+test "fields come in any order, and a name's case doesn't matter" {
+  line = "TRAILER  Rig-9 rear=4 gap=6 top-heavy=5 front=3 payload=2 height=1"
+  limits = Limits { height: 1, payload: 2, front: 3, rear: 4, top_heavy: 5 }
+  expect parse(line) == :dispatch(:describe_trailer("rig-9", Trailer { limits, gap: 6 }))
+}
+
+test "a malformed request is told what's wrong" {
+  for (line, reason) in [
+    ("", "there's no such command"),
+    ("TRAILER", "write TRAILER trailer height=MM"),
+    ("TRAILER a/b", "a name is"),
+    ("TRAILER a height=4.2", "height has to be a whole number from 0 to 10000"),
+    ("TRAILER a height=-1", "height has to be"),
+    ("TRAILER a height=10001", "height has to be"),
+    ("TRAILER a height", "height has to be"),
+    ("TRAILER a height=1 height=2", "give each of these once"),
+    ("TRAILER a width=1", "give each of these once"),
+  ] {
+    expect complaint(line).starts_with(reason)
+  }
+}
+
+test "no line makes the parser panic" (line: List<u8>) {
+  _ = parse(line) catch _ { return }
+}

@@ -1,0 +1,13 @@
+// Why a request was rejected. The client gets "ERR", the code's name and the reason.
+
+pub type Code =
+  | unknown  // There's no such command.
+  | bad      // An argument is absent, malformed or out of range.
+  | missing  // Something that the request names doesn't exist.
+  | full     // There's no room for more.
+
+pub data Rejection { code: Code, reason: Text }
+
+pub fn Rejection.new(code: Code, take reason: Text) -> Rejection { Rejection { code, reason } }
+
+pub fn Rejection.reply(self) -> Text { "ERR {@code.name} {@reason}" }
