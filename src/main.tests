@@ -6,14 +6,52 @@ with scenarios
 const trailer_line =
   "TRAILER rig height=4200 gap=100 payload=9000 front=5000 rear=6000 top-heavy=2000"
 
+const staff_file = "dee 2 dee-0123456789abcdef\ndan 1 dan-0123456789abcdef\n"
+const flags: List<Str> = ["--listen", "127.0.0.1:8090", "--staff", "staff"]
+
+// Starts the server, with a dispatcher on the connection "office" and a driver on "cab".
 fn with_server(scenario: fn()) {
-  scenarios.run(main, settings: ["--listen", "127.0.0.1:8090"], scenario)
+  scenarios.run(main, settings: flags, files: [("staff", staff_file)], () => {
+    sign_in("office", "dee")
+    sign_in("cab", "dan")
+    scenario()
+  })
+}
+
+fn sign_in(connection: Str, name: Str) {
+  expect send(connection, "AUTH {name}-0123456789abcdef").starts_with("OK {name} ")
 }
 
 // Sends a request on the named connection, which stays open. Returns the reply, which is empty if
 // there wasn't one.
 fn send(connection: Str, request: Str) -> Text {
   write_bytes(connection, "{request}\n", 10s).bytes().utf8_lossy().trim_end()
+}
+
+test "a client that doesn't sign in is cut off, and its later lines aren't run" {
+  with_server(() => {
+    for (first_line, answer) in [
+      ("AUTH wrong", "ERR denied that token isn't known\n"),
+      (trailer_line, "ERR denied begin with AUTH token\n"),
+    ] {
+      reply = write_bytes(first_line, "{first_line}\n{trailer_line}\n", 1s)
+      expect reply.bytes() == answer
+      expect reply.is_closed()
+    }
+  })
+}
+
+test "a driver can't do a dispatcher's work" {
+  with_server(() => {
+    expect send("cab", trailer_line) == "ERR denied only a dispatcher may do that"
+  })
+}
+
+test "the server doesn't start if someone's role is unclear" {
+  file = each("dee 3 dee-0123456789abcdef\n", "{staff_file}dan 2 two-0123456789abcdef\n")
+  scenarios.run(main, autostart: false, files: [("staff", file)], () => {
+    expect scenarios.run_command(flags.join(" ")).exit_code == 2
+  })
 }
 
 test "a mistake is explained, and the connection stays open" {

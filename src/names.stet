@@ -1,5 +1,4 @@
-// The text that people enter. Each kind is checked once, where it's read from a request or the
-// disk.
+// The text that people enter. Each kind is checked where it's read, from a request or the disk.
 
 // The name of a trailer, a load or a dealer.
 pub type Name = Text where is_name(it)

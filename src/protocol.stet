@@ -22,6 +22,13 @@ pub fn parse(line: [u8]) -> Request {
   }
 }
 
+// Returns the token in a connection's first line.
+pub fn parse_sign_in(line: [u8]) -> Text {
+  ["AUTH", token] =
+    line.utf8_lossy().words().list() else fail Rejection(:denied, "begin with AUTH token")
+  token
+}
+
 fn misuse(command: Str) -> Rejection {
   forms = usages.filter(usage => usage.cut(' ').0 == command)
   if forms.is_empty() { return Rejection(:unknown, "there's no such command") }

@@ -3,6 +3,8 @@
 pub type Code =
   | unknown  // There's no such command.
   | bad      // An argument is absent, malformed or out of range.
+  | denied   // The client hasn't signed in, or has the wrong role.
+  | busy     // It may work later.
   | missing  // Something that the request names doesn't exist.
   | full     // There's no room for more.
 

@@ -7,9 +7,11 @@ import server/rules
 import ./dispatch
 import ./protocol
 import ./rejection { Rejection }
+import ./staff { Staff, User }
 import ./state { database }
 
 const max_line_size = 1_024
+const sign_in_timeout = 30s
 
 pub const options: listener.Options = listener.Options {
   idle_timeout: 30m,  // A driver is silent while fetching a car.
@@ -18,11 +20,22 @@ pub const options: listener.Options = listener.Options {
   files_per_connection: 0,
 }
 
-pub fn handle_connection(edit connection: listener.Connection) {
+pub fn handle_connection(edit connection: listener.Connection, everyone: Staff) {
+  connection.idle_timeout = sign_in_timeout
+  connection.mark_idle()
+  greeting = connection.read_line(max_line_size)
+
+  // A stranger may be speaking another protocol, so none of its later lines is read.
+  user = everyone.sign_in(connection.socket, protocol.parse_sign_in(greeting)) catch rejection {
+    return connection.send("{rejection.reply()}\n")
+  }
+
+  connection.send("OK {user.name} {user.role.name}\n")
+  connection.idle_timeout = options.idle_timeout
   loop {
     connection.mark_idle()  // A shutdown doesn't wait for a connection that is between requests.
     line = connection.read_line(max_line_size)
-    reply = respond(line) catch e {
+    reply = respond(user, line) catch e {
       match e {
         Rejection(rejection) => rejection.reply()
         error.Error(failure) => {
@@ -36,9 +49,10 @@ pub fn handle_connection(edit connection: listener.Connection) {
   }
 }
 
-fn respond(line: [u8]) -> Text {
+fn respond(user: User, line: [u8]) -> Text {
   match protocol.parse(line) {
     :dispatch(command) => {
+      user.check_role(:dispatcher)
       database.change(rules.no_caller(), (state, _) => dispatch.run(edit state, command))
       "OK"
     }
