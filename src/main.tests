@@ -4,7 +4,7 @@ import server/scenarios { checkpoint, send_sigterm, write_bytes }
 with scenarios
 
 const trailer_line =
-  "TRAILER rig height=4200 gap=100 payload=9000 front=5000 rear=6000 top-heavy=2000"
+  "TRAILER rig height=4200 gap=100 ramp=L2 payload=9000 front=5000 rear=6000 top-heavy=2000"
 
 const staff_file = "dee 2 dee-0123456789abcdef\ndan 1 dan-0123456789abcdef\n"
 const flags: List<Str> = ["--listen", "127.0.0.1:8090", "--staff", "staff"]
@@ -51,6 +51,29 @@ test "the server doesn't start if someone's role is unclear" {
   file = each("dee 3 dee-0123456789abcdef\n", "{staff_file}dan 2 two-0123456789abcdef\n")
   scenarios.run(main, autostart: false, files: [("staff", file)], () => {
     expect scenarios.run_command(flags.join(" ")).exit_code == 2
+  })
+}
+
+test "a trailer keeps its positions when its limits are corrected" {
+  with_server(() => {
+    expect send("office", "SHOW TRAILER rig") == "ERR missing there's no trailer rig"
+    for request in [
+      trailer_line,
+      "POSITION rig L1 floor=600 weight=2500 share=-20",
+      "POSITION rig U1 floor=2200 weight=1800 share=80",
+      "POSITION rig U2 floor=2200 weight=1800 share=30",
+      "REMOVE POSITION rig U2",
+      trailer_line.replace("4200", "4000"),
+    ] {
+      expect send("office", request) == "OK"
+    }
+
+    expect send("cab", "SHOW TRAILER rig") == """
+      * height=4000 gap=100 ramp=L2 payload=9000 front=5000 rear=6000 top-heavy=2000
+      * U1 floor=2200 weight=1800 share=80
+      * L1 floor=600 weight=2500 share=-20
+      OK
+      """
   })
 }
 

@@ -1,15 +1,23 @@
 // Parses a line into a request. README.md lists the commands.
 import ./names { Name }
 import ./rejection { Rejection }
-import ./trailer { Kilograms, Limits, Millimeters, Trailer }
+import ./slots { Bay, Slot }
+import ./trailer { Kilograms, Limits, Millimeters, Position, Trailer }
 
-pub type Request = dispatch(Dispatch)
+pub type Request = query(Query) | dispatch(Dispatch)
+
+pub type Query = trailer(name: Name)
 
 // A change that a dispatcher makes.
-pub type Dispatch = describe_trailer(name: Name, description: Trailer)
+pub type Dispatch =
+  | describe_trailer(name: Name, description: Trailer)
+  | set_position(trailer: Name, slot: Slot, position: Position?)
 
 const usages: List<Text> = [
-  "TRAILER trailer height=MM gap=MM payload=KG front=KG rear=KG top-heavy=KG",
+  "TRAILER trailer height=MM gap=MM ramp=POSITION payload=KG front=KG rear=KG top-heavy=KG",
+  "POSITION trailer position floor=MM weight=KG share=PERCENT",
+  "REMOVE POSITION trailer position",
+  "SHOW TRAILER trailer",
 ]
 
 pub fn parse(line: [u8]) -> Request {
@@ -18,6 +26,11 @@ pub fn parse(line: [u8]) -> Request {
   match words[..] {
     ["TRAILER", name, ..] =>
       :dispatch(:describe_trailer(parse_name(name), parse_trailer(words[2..])))
+    ["POSITION", name, slot, ..] =>
+      :dispatch(:set_position(parse_name(name), parse_slot(slot), parse_position(words[3..])))
+    ["REMOVE", "POSITION", name, slot] =>
+      :dispatch(:set_position(parse_name(name), parse_slot(slot), none))
+    ["SHOW", "TRAILER", name] => :query(:trailer(parse_name(name)))
     else => fail misuse(words.first() else "")
   }
 }
@@ -41,7 +54,7 @@ fn parse_name(word: Str) -> Name {
 }
 
 fn parse_trailer(words: [Str]) -> Trailer {
-  fields = Fields(words, ["height", "gap", "payload", "front", "rear", "top-heavy"])
+  fields = Fields(words, ["height", "gap", "ramp", "payload", "front", "rear", "top-heavy"])
   limits = Limits {
     height: fields.millimeters("height"),
     payload: fields.kilograms("payload"),
@@ -50,7 +63,26 @@ fn parse_trailer(words: [Str]) -> Trailer {
     top_heavy: fields.kilograms("top-heavy"),
   }
 
-  Trailer { limits, gap: fields.millimeters("gap") }
+  Trailer { limits, gap: fields.millimeters("gap"), ramp: parse_ramp(fields.text("ramp")) }
+}
+
+fn parse_ramp(word: Str) -> Bay? {
+  if word == "none" { return none }
+  if slots.from_label(word) is some(slot) and not slots.is_upper(slot) { return slots.bay(slot) }
+  fail Rejection(:bad, "ramp has to be L1 to L8, or none")
+}
+
+fn parse_slot(word: Str) -> Slot {
+  slots.from_label(word) else fail Rejection(:bad, "a position is U1 to U8, or L1 to L8")
+}
+
+fn parse_position(words: [Str]) -> Position {
+  fields = Fields(words, ["floor", "weight", "share"])
+  Position {
+    floor: fields.millimeters("floor"),
+    capacity: fields.kilograms("weight"),
+    share: fields.number("share", trailer.min_share, trailer.max_share),
+  }
 }
 
 // ## Fields
@@ -73,11 +105,14 @@ fn Fields.new(words: [Str], keys: [Str]) -> Fields {
   Fields { values }
 }
 
+fn Fields.text(self, key: Str) -> Str {
+  @values.get(key) else fail Rejection(:bad, "{key}= is missing")
+}
+
 fn Fields.number(self, key: Str, low: Int, high: Int) -> Int {
   claim if succeeds { low <= result <= high }
 
-  text = @values.get(key) else fail Rejection(:bad, "{key}= is missing")
-  if text.to_int() is some(number) and low <= number <= high { return number }
+  if @text(key).to_int() is some(number) and low <= number <= high { return number }
   fail Rejection(:bad, "{key} has to be a whole number from {low} to {high}")
 }
 

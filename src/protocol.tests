@@ -4,9 +4,9 @@ fn complaint(line: Str) -> Text {
 }
 
 test "fields come in any order, and a name's case doesn't matter" {
-  line = "TRAILER  Rig-9 rear=4 gap=6 top-heavy=5 front=3 payload=2 height=1"
+  line = "TRAILER  Rig-9 rear=4 gap=6 top-heavy=5 front=3 payload=2 height=1 ramp=L7"
   limits = Limits { height: 1, payload: 2, front: 3, rear: 4, top_heavy: 5 }
-  expect parse(line) == :dispatch(:describe_trailer("rig-9", Trailer { limits, gap: 6 }))
+  expect parse(line) == :dispatch(:describe_trailer("rig-9", Trailer { limits, gap: 6, ramp: 7 }))
 }
 
 test "a malformed request is told what's wrong" {
@@ -20,6 +20,9 @@ test "a malformed request is told what's wrong" {
     ("TRAILER a height", "height has to be"),
     ("TRAILER a height=1 height=2", "give each of these once"),
     ("TRAILER a width=1", "give each of these once"),
+    ("TRAILER a height=1 gap=1 payload=1 front=1 rear=1 top-heavy=1 ramp=U1", "ramp has to be"),
+    ("POSITION a L9", "a position is"),
+    ("POSITION a L1 floor=1 weight=1 share=201", "share has to be"),
   ] {
     expect complaint(line).starts_with(reason)
   }

@@ -7,7 +7,9 @@ import ./trailer { Trailer }
 
 const max_trailers = 10_000
 
-pub type State { trailers: store.Table<Name, Trailer> = store.Table(max_rows: max_trailers) }
+pub type State {
+  pub readonly trailers: store.Table<Name, Trailer> = store.Table(max_rows: max_trailers),
+}
 
 pub State is store.Tables
 

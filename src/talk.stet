@@ -6,6 +6,7 @@ import server/listener
 import server/rules
 import ./dispatch
 import ./protocol
+import ./queries
 import ./rejection { Rejection }
 import ./staff { Staff, User }
 import ./state { database }
@@ -51,6 +52,7 @@ pub fn handle_connection(edit connection: listener.Connection, everyone: Staff) 
 
 fn respond(user: User, line: [u8]) -> Text {
   match protocol.parse(line) {
+    :query(query) => listing(queries.run(database.state(), query))
     :dispatch(command) => {
       user.check_role(:dispatcher)
       database.change(rules.no_caller(), (state, _) => dispatch.run(edit state, command))
@@ -58,6 +60,8 @@ fn respond(user: User, line: [u8]) -> Text {
     }
   }
 }
+
+fn listing(lines: [Text]) -> Text { lines.map(line => "* {line}\n").join("") + "OK" }
 
 pub fn send_goodbye(socket: net.Conn, reason: listener.EndReason) {
   match reason {

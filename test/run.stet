@@ -17,7 +17,7 @@ fn main() {
   client = net.connect("127.0.0.1", port)
   client.add("AUTH dee-0123456789abcdef\n".bytes)
   if (client.next() else []) != "OK dee dispatcher\n" { panic("the dispatcher can't sign in") }
-  client.add("TRAILER a height=1 gap=1 payload=1 front=1 rear=1 top-heavy=1\n".bytes)
+  client.add("TRAILER a height=1 gap=1 ramp=none payload=1 front=1 rear=1 top-heavy=1\n".bytes)
   if (client.next() else []) != "OK\n" { panic("the trailer wasn't saved") }
 
   // On Windows, :term is a kill.

@@ -1,0 +1,29 @@
+// The requests that only read. Each returns the lines of its listing.
+import ./protocol { Query }
+import ./slots { slot_count }
+import ./state { State }
+import ./trailer { Trailer }
+
+pub fn run(state: State, query: Query) -> List<Text> {
+  match query {
+    :trailer(name) => describe_trailer(state.trailer(name))
+  }
+}
+
+fn describe_trailer(rig: Trailer) -> List<Text> {
+  limits = rig.limits
+  ramp = rig.ramp.map(bay => slots.label(slots.lower(bay))) else "none"
+  var lines: List<Text> = [
+    "height={limits.height} gap={rig.gap} ramp={ramp} payload={limits.payload} "
+      + "front={limits.front} rear={limits.rear} top-heavy={limits.top_heavy}",
+  ]
+
+  for slot in 0..slot_count {
+    position = rig.positions[slot] else continue
+    lines.push(
+      "{slots.label(slot)} floor={position.floor} weight={position.capacity} share={position.share}"
+    )
+  }
+
+  lines
+}
