@@ -14,5 +14,11 @@ pub fn run(edit state: State, command: Dispatch) {
       rig.positions[slot] = position
       state.put_trailer(name, rig)
     }
+    :add_load(name, rig) => state.add_load(name, rig)
+    :hitch(load, rig) => state.edit_order(load, order => { order.trailer = rig })
+    :set_route(load, dealers) => state.edit_order(load, order => order.set_route(dealers))
+    :add_car(load, vin, dealer, height, weight) =>
+      state.edit_order(load, order => order.add_car(vin, dealer, height, weight))
+    :remove_car(load, vin) => state.edit_order(load, order => order.remove_car(vin))
   }
 }

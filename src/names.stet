@@ -6,3 +6,10 @@ pub type Name = Text where is_name(it)
 fn is_name(text: Str) -> Bool {
   1 <= text.size <= 40 and text.bytes.all(c => c is 'a'..='z' | '0'..='9' | '-')
 }
+
+// A vehicle identification number, which never has an I, an O or a Q.
+pub type Vin = Text where is_vin(it)
+
+fn is_vin(text: Str) -> Bool {
+  text.size == 17 and text.bytes.all(c => c is '0'..='9' | 'A'..='H' | 'J'..='N' | 'P' | 'R'..='Z')
+}

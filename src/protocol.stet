@@ -1,23 +1,34 @@
 // Parses a line into a request. README.md lists the commands.
-import ./names { Name }
+import ./names { Name, Vin }
 import ./rejection { Rejection }
 import ./slots { Bay, Slot }
 import ./trailer { Kilograms, Limits, Millimeters, Position, Trailer }
 
 pub type Request = query(Query) | dispatch(Dispatch)
 
-pub type Query = trailer(name: Name)
+pub type Query = trailer(name: Name) | load(name: Name)
 
 // A change that a dispatcher makes.
 pub type Dispatch =
   | describe_trailer(name: Name, description: Trailer)
   | set_position(trailer: Name, slot: Slot, position: Position?)
+  | add_load(name: Name, trailer: Name)
+  | hitch(load: Name, trailer: Name)
+  | set_route(load: Name, dealers: List<Name>)
+  | add_car(load: Name, vin: Vin, dealer: Name, height: Millimeters, weight: Kilograms)
+  | remove_car(load: Name, vin: Vin)
 
 const usages: List<Text> = [
   "TRAILER trailer height=MM gap=MM ramp=POSITION payload=KG front=KG rear=KG top-heavy=KG",
   "POSITION trailer position floor=MM weight=KG share=PERCENT",
+  "LOAD load trailer",
+  "HITCH load trailer",
+  "ROUTE load dealer...",
+  "CAR load vin dealer height=MM weight=KG",
   "REMOVE POSITION trailer position",
+  "REMOVE CAR load vin",
   "SHOW TRAILER trailer",
+  "SHOW LOAD load",
 ]
 
 pub fn parse(line: [u8]) -> Request {
@@ -28,9 +39,21 @@ pub fn parse(line: [u8]) -> Request {
       :dispatch(:describe_trailer(parse_name(name), parse_trailer(words[2..])))
     ["POSITION", name, slot, ..] =>
       :dispatch(:set_position(parse_name(name), parse_slot(slot), parse_position(words[3..])))
+    ["LOAD", load, rig] => :dispatch(:add_load(parse_name(load), parse_name(rig)))
+    ["HITCH", load, rig] => :dispatch(:hitch(parse_name(load), parse_name(rig)))
+    ["ROUTE", load, _, ..] =>
+      :dispatch(:set_route(parse_name(load), words[2..].map(word => parse_name(word))))
+    ["CAR", load, vin, dealer, ..] => {
+      fields = Fields(words[4..], ["height", "weight"])
+      height = fields.number("height", 1, trailer.max_millimeters)
+      weight = fields.number("weight", 1, trailer.max_kilograms)
+      :dispatch(:add_car(parse_name(load), parse_vin(vin), parse_name(dealer), height, weight))
+    }
+    ["REMOVE", "CAR", load, vin] => :dispatch(:remove_car(parse_name(load), parse_vin(vin)))
     ["REMOVE", "POSITION", name, slot] =>
       :dispatch(:set_position(parse_name(name), parse_slot(slot), none))
     ["SHOW", "TRAILER", name] => :query(:trailer(parse_name(name)))
+    ["SHOW", "LOAD", name] => :query(:load(parse_name(name)))
     else => fail misuse(words.first() else "")
   }
 }
@@ -51,6 +74,11 @@ fn misuse(command: Str) -> Rejection {
 fn parse_name(word: Str) -> Name {
   Name.of(word.lower_ascii())
     else fail Rejection(:bad, "a name is 1 to 40 letters, digits and hyphens")
+}
+
+fn parse_vin(word: Str) -> Vin {
+  Vin.of(word.upper_ascii())
+    else fail Rejection(:bad, "a VIN is 17 letters and digits, with no I, O or Q")
 }
 
 fn parse_trailer(words: [Str]) -> Trailer {

@@ -23,6 +23,8 @@ test "a malformed request is told what's wrong" {
     ("TRAILER a height=1 gap=1 payload=1 front=1 rear=1 top-heavy=1 ramp=U1", "ramp has to be"),
     ("POSITION a L9", "a position is"),
     ("POSITION a L1 floor=1 weight=1 share=201", "share has to be"),
+    ("CAR a WVWZZZ1KZAW00000O b height=1 weight=1", "a VIN is"),
+    ("CAR a WVWZZZ1KZAW000001 b height=1 weight=0", "weight has to be a whole number from 1"),
   ] {
     expect complaint(line).starts_with(reason)
   }

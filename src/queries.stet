@@ -1,4 +1,5 @@
 // The requests that only read. Each returns the lines of its listing.
+import ./order { Order }
 import ./protocol { Query }
 import ./slots { slot_count }
 import ./state { State }
@@ -7,6 +8,7 @@ import ./trailer { Trailer }
 pub fn run(state: State, query: Query) -> List<Text> {
   match query {
     :trailer(name) => describe_trailer(state.trailer(name))
+    :load(name) => describe_order(state.load(name))
   }
 }
 
@@ -23,6 +25,15 @@ fn describe_trailer(rig: Trailer) -> List<Text> {
     lines.push(
       "{slots.label(slot)} floor={position.floor} weight={position.capacity} share={position.share}"
     )
+  }
+
+  lines
+}
+
+fn describe_order(load: Order) -> List<Text> {
+  var lines: List<Text> = ["trailer {load.trailer}", "route {load.route.join(" ")}".trim_end()]
+  for car in load.cars {
+    lines.push("car {car.vin} {load.stop_name(car.stop)} height={car.height} weight={car.weight}")
   }
 
   lines

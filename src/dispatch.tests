@@ -1,0 +1,82 @@
+import ./queries
+import ./samples { vin }
+
+// Handles a request as talk.stet does, but without a disk. A rejected request's draft is discarded.
+fn send(edit state: State, line: Str) -> Text {
+  var draft = copy state
+  reply = respond(edit draft, line) catch rejection { return rejection.reply() }
+  state = draft
+  reply
+}
+
+fn respond(edit state: State, line: Str) -> Text {
+  match protocol.parse(line) {
+    :query(query) => queries.run(state, query).join("\n")
+    :dispatch(command) => {
+      run(edit state, command)
+      "OK"
+    }
+  }
+}
+
+fn two_loads() -> State {
+  var state = state.new()
+  for line in [
+    "TRAILER rig height=4200 gap=100 ramp=L2 payload=9000 front=5000 rear=6000 top-heavy=2000",
+    "LOAD mon rig",
+    "ROUTE mon ash birch",
+    "CAR mon {vin(1)} ash height=1400 weight=1200",
+    "CAR mon {vin(2)} birch height=1600 weight=1900",
+    "LOAD tue rig",
+    "ROUTE tue ash",
+  ] {
+    expect send(edit state, line) == "OK"
+  }
+
+  state
+}
+
+test "cars keep their dealers when the route changes" {
+  var state = two_loads()
+  expect send(edit state, "ROUTE mon birch cedar ash") == "OK"
+  expect send(edit state, "SHOW LOAD mon") == """
+    trailer rig
+    route birch cedar ash
+    car {vin(1)} ash height=1400 weight=1200
+    car {vin(2)} birch height=1600 weight=1900
+    """
+}
+
+test "a request that would spoil a load is told why" {
+  var state = two_loads()
+  for (line, reply) in [
+    ("LOAD mon rig", "ERR conflict there's already a load mon"),
+    ("LOAD wed van", "ERR missing there's no trailer van"),
+    ("HITCH mon van", "ERR missing there's no trailer van"),
+    ("ROUTE wed ash", "ERR missing there's no load wed"),
+    ("ROUTE mon ash", "ERR conflict {vin(2)} is bound for birch"),
+    ("ROUTE mon ash birch ash", "ERR bad a route visits each dealer once"),
+    ("ROUTE tue a b c d e f g h i j k l m n o p q", "ERR full a route has at most 16 stops"),
+    ("CAR mon {vin(3)} cedar height=1 weight=1", "ERR missing cedar isn't on the route"),
+    ("CAR mon {vin(1)} ash height=1 weight=1", "ERR conflict {vin(1)} is already in this load"),
+    ("REMOVE CAR mon {vin(3)}", "ERR missing {vin(3)} isn't in this load"),
+  ] {
+    expect send(edit state, line) == reply
+  }
+}
+
+test "a car is in one load at a time" {
+  var state = two_loads()
+  request = "CAR tue {vin(1).lower_ascii()} ash height=1400 weight=1200"
+  expect send(edit state, request) == "ERR conflict {vin(1)} is in load mon"
+  expect send(edit state, "REMOVE CAR mon {vin(1)}") == "OK"
+  expect send(edit state, request) == "OK"
+}
+
+test "a load has at most 16 cars" {
+  var state = two_loads()
+  for number in 3..=17 {
+    reply = send(edit state, "CAR mon {vin(number)} ash height=1 weight=1")
+    expect reply == if number <= 16 { "OK" } else { "ERR full a load has at most 16 cars" }
+  }
+}

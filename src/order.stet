@@ -1,0 +1,75 @@
+// What the dispatcher wants carried: the cars, and the dealers in the order that they're visited.
+import server/store
+import ./names { Name, Vin }
+import ./rejection { Rejection }
+import ./slots { slot_count }
+import ./trailer { Kilograms, Millimeters }
+
+pub const max_stops = slot_count
+
+// Stop 0 is the yard, and the dealers count from 1. A leg has the number of the stop that it
+// leaves.
+pub type Stop = Int where 0 <= it <= max_stops
+
+pub data Car { vin: Vin, stop: Stop, height: Millimeters, weight: Kilograms }
+
+pub type Order {
+  pub trailer: Name,
+  pub readonly route: List<Name> = [],
+  pub readonly cars: List<Car> = [],
+}
+  claim @route.size <= max_stops and @cars.size <= slot_count
+  // Every car is bound for a dealer on the route, and none is listed twice.
+  claim every car in @cars { 1 <= car.stop <= @route.size }
+  // allow(slow-guard): a load has at most 16 cars
+  claim every i in 0..@cars.size {
+    every j in 0..i { @cars[i].vin != @cars[j].vin }
+  }
+
+pub Order is store.Row
+
+pub fn Order.new(trailer: Name) -> Order { Order { trailer } }
+
+pub fn Order.stop_name(self, stop: Stop) -> Text {
+  if stop == 0 { "the yard" } else { @route[stop - 1] }
+}
+
+// Each car stays bound for its dealer, wherever that now comes.
+pub fn Order.set_route(edit self, take route: List<Name>) {
+  if route.size > max_stops {
+    fail Rejection(:full, "a route has at most {max_stops} stops")
+  }
+
+  if Set.of(route).size < route.size { fail Rejection(:bad, "a route visits each dealer once") }
+
+  var cars = List<Car>()
+  for at, car in @cars {
+    invariant cars.size == at
+    invariant every i in 0..at {
+      cars[i].vin == @cars[i].vin and 1 <= cars[i].stop <= route.size
+    }
+
+    dealer = @route[car.stop - 1]
+    index = route.find(dealer) else fail Rejection(:conflict, "{car.vin} is bound for {dealer}")
+    cars.push(Car { ..car, stop: index + 1 })
+  }
+
+  @route = route
+  @cars = cars
+}
+
+pub fn Order.add_car(edit self, vin: Vin, dealer: Name, height: Millimeters, weight: Kilograms) {
+  index = @route.find(dealer) else fail Rejection(:missing, "{dealer} isn't on the route")
+  if @cars.any(car => car.vin == vin) { fail Rejection(:conflict, "{vin} is already in this load") }
+  if @cars.size >= slot_count {
+    fail Rejection(:full, "a load has at most {slot_count} cars")
+  }
+
+  @cars.push(Car { vin, stop: index + 1, height, weight })
+}
+
+pub fn Order.remove_car(edit self, vin: Vin) {
+  index = @cars.find_where(car => car.vin == vin)
+    else fail Rejection(:missing, "{vin} isn't in this load")
+  _ = @cars.remove(index)
+}
