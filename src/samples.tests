@@ -1,4 +1,34 @@
 // Values that several modules' tests share.
+import ./layout { Layout }
 import ./names { Vin }
+import ./order { Car, Stop }
+import ./slots { Bay, Slot }
+import ./trailer { Kilograms, Limits, Millimeters, Position, Trailer }
 
 pub fn vin(number: Int) -> Vin { "WVWZZZ1KZAW{number.zero_pad(6)}" }
+
+pub fn car(number: Int, stop: Stop, height: Millimeters = 1500, weight: Kilograms = 1500) -> Car {
+  Car { vin: vin(number), stop, height, weight }
+}
+
+pub fn slot(label: Str) -> Slot { slots.from_label(label) else panic("not a position") }
+
+pub fn layout_of(places: [(Str, Car)]) -> Layout {
+  var cars = layout.empty()
+  for (label, each_car) in places { cars[slot(label)] = each_car }
+  cars
+}
+
+// A trailer whose limits are far away. The front bears 80% of a car in bay 1, and 20% less for
+// each bay further back.
+pub fn roomy_trailer(bays: Bay, ramp: Bay?) -> Trailer {
+  limits = Limits { height: 9000, payload: 90_000, front: 90_000, rear: 90_000, top_heavy: 90_000 }
+  var rig = Trailer { limits, gap: 100, ramp }
+  for bay in 1..=bays {
+    share = 100 - 20 * bay
+    rig.positions[slots.upper(bay)] = Position { floor: 2000, capacity: 9000, share }
+    rig.positions[slots.lower(bay)] = Position { floor: 500, capacity: 9000, share }
+  }
+
+  rig
+}
