@@ -1,0 +1,156 @@
+// Measures a layout, and compares it with the trailer's limits.
+import ./layout { Layout }
+import ./slots { Bay, bay_count, Slot, slot_count }
+import ./trailer { Trailer }
+
+// ## What the limits mean
+
+pub spec fn is_within_limits(rig: Trailer, cars: Layout) -> Bool {
+  upper = upper_weight(cars)
+  lower = lower_weight(cars)
+  front = front_weight(rig, cars)
+  positions_hold = every slot in 0..16 {
+    if cars[slot] is some(car) {
+      rig.positions[slot] is some(at) and car.weight <= at.capacity
+    }
+  }
+
+  positions_hold
+    and (every bay in 0..8 { is_low_enough(rig, cars, bay) })
+    and upper + lower <= rig.limits.payload
+    and upper - lower <= rig.limits.top_heavy
+    and front <= 100 * rig.limits.front
+    and 100 * (upper + lower) - front <= 100 * rig.limits.rear
+}
+
+spec fn weight_at(cars: Layout, slot: Slot) -> Int { cars[slot]?.weight else 0 }
+
+spec fn upper_weight(cars: Layout) -> Int { range_list(0, 8).sum(slot => weight_at(cars, slot)) }
+
+spec fn lower_weight(cars: Layout) -> Int { range_list(8, 16).sum(slot => weight_at(cars, slot)) }
+
+// In hundredths of a kilogram.
+spec fn front_weight(rig: Trailer, cars: Layout) -> Int {
+  range_list(0, 16).sum(slot => weight_at(cars, slot) * (rig.positions[slot]?.share else 0))
+}
+
+// The upper deck is no lower than its own floor, and has to clear any car beneath it.
+spec fn is_low_enough(rig: Trailer, cars: Layout, upper: Slot) -> Bool {
+  lower = upper % 8 + 8
+  limit = rig.limits.height
+  roof = (rig.positions[lower]?.floor else 0) + (cars[lower]?.height else 0)
+  deck = rig.positions[upper] else return roof <= limit
+  above = cars[upper]?.height else 0
+  roof <= limit
+    and deck.floor + above <= limit
+    and (cars[lower] is none or roof + rig.gap + above <= limit)
+}
+
+// ## Measuring
+
+// In millimeters and kilograms. The loads on the two ends are each rounded up.
+pub data Reading { height: Int, payload: Int, front: Int, rear: Int, top_heavy: Int }
+
+pub fn read(rig: Trailer, cars: Layout) -> Reading {
+  claim result.payload == upper_weight(cars) + lower_weight(cars)
+  claim result.top_heavy == upper_weight(cars) - lower_weight(cars)
+  claim result.front == front_weight(rig, cars).ceil_div(100)
+  claim result.rear == (100 * result.payload - front_weight(rig, cars)).ceil_div(100)
+  claim (result.height <= rig.limits.height) == every bay in 0..8 { is_low_enough(rig, cars, bay) }
+
+  upper = weigh(cars, 0, bay_count)
+  lower = weigh(cars, bay_count, slot_count)
+  front = weigh_front(rig, cars)
+  Reading {
+    height: overall_height(rig, cars),
+    payload: upper + lower,
+    front: front.ceil_div(100),
+    rear: (100 * (upper + lower) - front).ceil_div(100),
+    top_heavy: upper - lower,
+  }
+}
+
+fn weigh(cars: Layout, first: Slot, end: Int) -> Int {
+  require first <= end <= slot_count
+  claim result == range_list(first, end).sum(slot => weight_at(cars, slot))
+
+  var total = 0
+  for slot in first..end { total += cars[slot]?.weight else 0 }
+  total
+}
+
+fn weigh_front(rig: Trailer, cars: Layout) -> Int {
+  claim result == front_weight(rig, cars)
+
+  var total = 0
+  for slot in 0..slot_count {
+    total += (cars[slot]?.weight else 0) * (rig.positions[slot]?.share else 0)
+  }
+
+  total
+}
+
+fn overall_height(rig: Trailer, cars: Layout) -> Int {
+  claim (result <= rig.limits.height) == every bay in 0..8 { is_low_enough(rig, cars, bay) }
+
+  var height = 0
+  for upper in 0..bay_count {
+    invariant (height <= rig.limits.height)
+      == every bay in 0..upper { is_low_enough(rig, cars, bay) }
+
+    height = max(height, bay_height(rig, cars, slots.bay(upper)))
+  }
+
+  height
+}
+
+// How high a bay's upper deck is set for the road, or none if it has no upper position.
+pub fn deck_height(rig: Trailer, cars: Layout, bay: Bay) -> Int? {
+  lowest = (try rig.positions[slots.upper(bay)]).floor
+  if cars[slots.lower(bay)] is none { return lowest }
+  max(lowest, lower_roof(rig, cars, bay) + rig.gap)
+}
+
+fn lower_roof(rig: Trailer, cars: Layout, bay: Bay) -> Int {
+  slot = slots.lower(bay)
+  (rig.positions[slot]?.floor else 0) + (cars[slot]?.height else 0)
+}
+
+fn bay_height(rig: Trailer, cars: Layout, bay: Bay) -> Int {
+  roof = lower_roof(rig, cars, bay)
+  deck = deck_height(rig, cars, bay) else return roof
+  max(roof, deck + (cars[slots.upper(bay)]?.height else 0))
+}
+
+// ## Checking
+
+pub type Breach =
+  | no_position(Slot)
+  | capacity(slot: Slot, over: Int)
+  | height(over: Int)
+  | payload(over: Int)
+  | front(over: Int)
+  | rear(over: Int)
+  | top_heavy(over: Int)
+
+pub fn find_breach(rig: Trailer, cars: Layout) -> Breach? {
+  claim (result is none) == is_within_limits(rig, cars)
+
+  for slot in 0..slot_count {
+    car = cars[slot] else continue
+    position = rig.positions[slot] else return :no_position(slot)
+    if car.weight > position.capacity { return :capacity(slot, car.weight - position.capacity) }
+  }
+
+  reading = read(rig, cars)
+  limits = rig.limits
+  if reading.payload > limits.payload { return :payload(reading.payload - limits.payload) }
+  if reading.height > limits.height { return :height(reading.height - limits.height) }
+  if reading.front > limits.front { return :front(reading.front - limits.front) }
+  if reading.rear > limits.rear { return :rear(reading.rear - limits.rear) }
+  if reading.top_heavy > limits.top_heavy {
+    return :top_heavy(reading.top_heavy - limits.top_heavy)
+  }
+
+  none
+}
