@@ -7,6 +7,10 @@ pub type Layout = [Car?; slot_count]
 
 pub fn empty() -> Layout { [none; slot_count] }
 
+pub fn is_aboard(cars: Layout, car: Car) -> Bool {
+  any slot in 0..slot_count { cars[slot] == car }
+}
+
 pub type Direction = on | off
 
 // A car is driven from the ground to a position, or from a position to the ground.

@@ -1,7 +1,7 @@
 // Values that several modules' tests share.
 import ./layout { Layout }
-import ./names { Vin }
-import ./order { Car, Stop }
+import ./names { Name, Vin }
+import ./order { Car, Order, Stop }
 import ./slots { Bay, Slot }
 import ./trailer { Kilograms, Limits, Millimeters, Position, Trailer }
 
@@ -10,6 +10,19 @@ pub fn vin(number: Int) -> Vin { "WVWZZZ1KZAW{number.zero_pad(6)}" }
 pub fn car(number: Int, stop: Stop, height: Millimeters = 1500, weight: Kilograms = 1500) -> Car {
   Car { vin: vin(number), stop, height, weight }
 }
+
+// The dealers are d1, d2 and so on.
+pub fn order_of(stops: Stop, cars: [Car]) -> Order {
+  var load = Order("rig")
+  load.set_route(List.filled_by(stops, index => dealer(index + 1)))
+  for one in cars {
+    load.add_car(one.vin, dealer(one.stop), one.height, one.weight)
+  }
+
+  load
+}
+
+pub fn dealer(stop: Int) -> Name { "d{stop}" }
 
 pub fn slot(label: Str) -> Slot { slots.from_label(label) else panic("not a position") }
 
