@@ -1,0 +1,264 @@
+// Searches for a plan with few temporary unloads, by simulated annealing. Nothing here is trusted:
+// it has its own quick estimates of the limits and the moves, and `Plan.new` checks its answer.
+//
+// Any layout can be reached from any other by unloading, so a plan exists if each leg has a legal
+// layout. The search finds those first, a leg at a time, and then looks for a cheaper whole.
+import random
+import ./layout { Layout }
+import ./order { Order }
+import ./plan { Plan }
+import ./slots { bay_count, Slot, slot_count }
+import ./trailer { Trailer }
+
+// To miss a legal plan is worse than to miss a cheaper one, so that search gets more rounds.
+const legal_rounds = 150
+const saving_rounds = 24
+const steps_per_round = 20_000
+
+pub data TooManyCars { positions: Int }
+
+// The same order and trailer always get the same plan. If no legal layout is found for a leg, this
+// fails with the flaw in the closest one.
+pub fn propose(load: Order, rig: Trailer) -> Plan {
+  claim if succeeds { result.order == load and result.rig == rig }
+
+  var search = Search(load, rig)
+  if load.cars.size > search.usable.size { fail TooManyCars { positions: search.usable.size } }
+
+  var legs = search.find_legal_legs()
+  if legs.all(leg => search.excess(leg) == 0) { legs = search.reduce_unloads(legs) }
+  Plan(load, rig, legs.map(leg => to_layout(load, leg)))
+}
+
+// An index in the order's cars, or `vacant`.
+type Occupant = Int where 0 <= it <= slot_count
+const vacant = slot_count
+
+type Sketch = [Occupant; slot_count]
+
+fn to_layout(load: Order, sketch: Sketch) -> Layout {
+  var cars = layout.empty()
+  for slot in 0..slot_count {
+    if sketch[slot] != vacant { cars[slot] = load.cars[sketch[slot]] }
+  }
+
+  cars
+}
+
+// A vacancy has zeros.
+data Cargo { stop: Int = 0, height: Int = 0, weight: Int = 0 }
+
+type Search {
+  rig: Trailer,
+  usable: List<Slot>,
+  cargo: [Cargo; slot_count + 1],
+  car_count: Int,
+  leg_count: Int,
+  rng: random.Rng,
+}
+
+fn Search.new(load: Order, rig: Trailer) -> Search {
+  var usable = List<Slot>(), cargo = [Cargo {}; slot_count + 1]
+  for slot in 0..slot_count {
+    if rig.positions[slot] is not none { usable.push(slot) }
+  }
+
+  for index, car in load.cars {
+    cargo[index] = Cargo { stop: car.stop, height: car.height, weight: car.weight }
+  }
+
+  leg_count = load.route.size + 1
+  Search { rig, usable, cargo, car_count: load.cars.size, leg_count, rng: random.new(0) }
+}
+
+// ## Estimates
+
+// How far a layout is over its limits, in millimeters and kilograms added together.
+fn Search.excess(self, sketch: Sketch) -> Int {
+  limits = @rig.limits
+  var total = 0, payload = 0, top_heavy = 0, front = 0
+  for upper in 0..bay_count {
+    (above, below) = (@cargo[sketch[upper]], @cargo[sketch[upper + bay_count]])
+    payload += above.weight + below.weight
+    top_heavy += above.weight - below.weight
+
+    var top = 0
+    if @rig.positions[upper + bay_count] is some(position) {
+      top = position.floor + below.height
+      total += over(below.weight, position.capacity)
+      front += below.weight * position.share
+    }
+
+    if @rig.positions[upper] is some(position) {
+      clearance = if below.stop == 0 { 0 } else { top + @rig.gap }
+      top = max(top, max(position.floor, clearance) + above.height)
+      total += over(above.weight, position.capacity)
+      front += above.weight * position.share
+    }
+
+    total += over(top, limits.height)
+  }
+
+  ends = over(front, 100 * limits.front) + over(100 * payload - front, 100 * limits.rear)
+  total + over(payload, limits.payload) + over(top_heavy, limits.top_heavy) + ends.ceil_div(100)
+}
+
+fn over(amount: Int, limit: Int) -> Int { max(amount - limit, 0) }
+
+// How many cars for later dealers come off at a stop.
+fn Search.unloads(self, stop: Int, arriving: Sketch, leaving: Sketch) -> Int {
+  var count = 0, is_upper_open = false, is_lower_open = false
+  for slot in 0..bay_count {
+    if arriving[slot] != leaving[slot] { is_upper_open = true }
+    if is_upper_open and @cargo[arriving[slot]].stop > stop { count += 1 }
+  }
+
+  for slot in bay_count..slot_count {
+    is_under_ramp = is_upper_open and @rig.ramp is some(bay) and slot >= slots.lower(bay)
+    if is_under_ramp or arriving[slot] != leaving[slot] { is_lower_open = true }
+    if is_lower_open and @cargo[arriving[slot]].stop > stop { count += 1 }
+  }
+
+  count
+}
+
+data Score { unloads: Int, excess: Int }
+
+fn Search.score(self, legs: [Sketch]) -> Score {
+  var unloads = 0
+  for stop in 1..legs.size { unloads += @unloads(stop, legs[stop - 1], legs[stop]) }
+  Score { unloads, excess: legs.sum(leg => @excess(leg)) }
+}
+
+// ## Finding a legal plan
+
+// Puts the last dealer's cars deepest, which buries nothing, and fills the lower deck in
+// preference.
+fn Search.in_delivery_order(self) -> Sketch {
+  lower = @usable.filter(slot => not slots.is_upper(slot))
+  upper = @usable.filter(slot => slots.is_upper(slot))
+  places = upper.first_items(max(@car_count - lower.size, 0)) + lower
+  var sketch: Sketch = [vacant; slot_count]
+  for at, index in List.filled_by(@car_count, i => i).sorted_by(i => -@cargo[i].stop) {
+    sketch[places[at]] = index
+  }
+
+  sketch
+}
+
+fn Search.after_delivery(self, take sketch: Sketch, stop: Int) -> Sketch {
+  for edit occupant in sketch {
+    if @cargo[occupant].stop <= stop { occupant = vacant }
+  }
+
+  sketch
+}
+
+// After a leg that can't be made legal the plan is lost, so the later ones aren't searched.
+fn Search.find_legal_legs(edit self) -> List<Sketch> {
+  var legs = List<Sketch>(), sketch = @in_delivery_order(), is_lost = false
+  for leg in 0..@leg_count {
+    sketch = @after_delivery(sketch, leg)
+    if not is_lost { sketch = @least_excess(sketch) }
+    if @excess(sketch) > 0 { is_lost = true }
+    legs.push(sketch)
+  }
+
+  legs
+}
+
+fn Search.least_excess(edit self, take sketch: Sketch) -> Sketch {
+  var best = sketch, least = @excess(sketch), excess = least
+  if @usable.size < 2 { return best }
+  for step in 0..legal_rounds * steps_per_round {
+    if least == 0 { break }
+    (a, b) = @two_slots()
+    sketch.swap(a, b)
+    changed = @excess(sketch)
+    if @accepts(F64(changed - excess), temperature(step, 300.0, 2.0)) {
+      excess = changed
+    } else {
+      sketch.swap(a, b)
+    }
+
+    if excess < least {
+      best = sketch
+      least = excess
+    }
+  }
+
+  best
+}
+
+// ## Making it cheaper
+
+// Takes legal legs and returns legal legs, though it passes through others on the way.
+fn Search.reduce_unloads(edit self, take best: List<Sketch>) -> List<Sketch> {
+  var fewest = @score(best).unloads
+  for round in 0..saving_rounds {
+    if fewest == 0 { break }
+
+    // Half of the rounds begin with every car staying where it was loaded. The price of a breach
+    // varies too, since no one price suits every load.
+    var legs = if round % 2 == 0 {
+      List.filled_by(best.size, leg => @after_delivery(best[0], leg))
+    } else {
+      copy best
+    }
+
+    price = [0.003, 0.01, 0.05][round % 3]
+    var cost = @score(legs).cost(price)
+    for step in 0..steps_per_round {
+      (a, b) = @two_slots()
+      (first, end) = @some_legs(round)
+      for edit leg in legs[first..end] { leg.swap(a, b) }
+      score = @score(legs)
+      if score.excess == 0 and score.unloads < fewest {
+        best = legs
+        fewest = score.unloads
+        if fewest == 0 { break }
+      }
+
+      if @accepts(score.cost(price) - cost, temperature(step, 2.0, 0.15)) {
+        cost = score.cost(price)
+      } else {
+        for edit leg in legs[first..end] { leg.swap(a, b) }
+      }
+    }
+  }
+
+  best
+}
+
+fn Score.cost(self, price: F64) -> F64 {
+  F64(@unloads) + if @excess == 0 { 0.0 } else { 1.0 + price * F64(@excess) }
+}
+
+// The legs in which two positions trade cars. If it's not all of them, cars move at a stop.
+fn Search.some_legs(edit self, round: Int) -> (Int, Int) {
+  if round % 4 == 0 { return (0, @leg_count) }
+  leg = @rng.below(@leg_count - 1)
+  match @rng.below(8) {
+    0 => (leg, leg + 1)
+    1 => (0, leg + 1)
+    2 | 3 => (leg, @leg_count)
+    else => (0, @leg_count)
+  }
+}
+
+// ## Annealing
+
+fn Search.two_slots(edit self) -> (Slot, Slot) {
+  first = @rng.below(@usable.size)
+  second = (first + 1 + @rng.below(@usable.size - 1)) % @usable.size
+  (@usable[first], @usable[second])
+}
+
+// Falls from `hot` to `cold` in each round.
+fn temperature(step: Int, hot: F64, cold: F64) -> F64 {
+  hot * (cold / hot).pow(F64(step % steps_per_round) / F64(steps_per_round))
+}
+
+fn Search.accepts(edit self, rise: F64, heat: F64) -> Bool {
+  rise <= 0.0 or @rng.chance((-rise / heat).exp())
+}

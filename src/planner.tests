@@ -1,0 +1,141 @@
+import ./gauge
+import ./order { Car }
+import ./samples { car, order_of, roomy_trailer }
+import ./slots { Bay }
+import ./trailer { Limits, Position }
+
+test "with room to spare, no car is buried" (seed: u32, bays: Bay, ramp: Bay?) {
+  var rng = random.new(seed)
+  cars = List.filled_by(rng.below(2 * bays + 1), number => car(number, rng.between(1, 16)))
+  expect propose(order_of(16, cars), roomy_trailer(bays, ramp)).temporary_unloads() == 0
+}
+
+test "a car is buried when only the deepest position can bear it" {
+  var rig = roomy_trailer(1, 1)
+  rig.positions[slots.lower(1)] = Position { floor: 500, capacity: 1500, share: 50 }
+  found = propose(order_of(2, [car(1, 1, weight: 2000), car(2, 2)]), rig)
+  expect found.legs[0][slots.upper(1)]?.stop == 1
+  expect found.temporary_unloads() == 1
+}
+
+test "a car changes decks when a delivery would leave the trailer top-heavy" {
+  var rig = roomy_trailer(1, 1)
+  rig.limits.top_heavy = 0
+  found = propose(order_of(2, [car(1, 1, weight: 2000), car(2, 2)]), rig)
+  expect found.legs[0][slots.upper(1)]?.stop == 2 and found.legs[1][slots.lower(1)]?.stop == 2
+}
+
+test "a load that can't be carried is told why" {
+  var rig = roomy_trailer(1, 1)
+  rig.limits.height = 3600
+  three = order_of(1, [car(1, 1), car(2, 1), car(3, 1)])
+  expect propose(three, rig) fails TooManyCars { positions: 2 }
+  tall = order_of(1, [car(1, 1), car(2, 1, height: 1550)])
+  expect propose(tall, rig) fails plan.Flaw.over_limit(0, :height(50))
+}
+
+// Makes up a load and a way to carry it, and tightens every limit until that way only just fits.
+// If `is_restless`, the cars are shuffled at each stop.
+fn tight_case(seed: Int, bays: Bay, stops: Int, is_restless: Bool) -> Plan {
+  var rng = random.new(seed), cars = layout.empty(), all = List<Car>()
+  var rig = roomy_trailer(bays, if rng.chance(0.2) { none } else { rng.between(1, bays) })
+  usable = List.filled_by(slot_count, slot => slot).filter(slot => slots.bay(slot) <= bays)
+  for slot in usable {
+    if rng.chance(0.1) { continue }
+    all.push(car(slot, rng.between(1, stops), rng.between(1300, 1900), rng.between(1000, 2600)))
+    cars[slot] = all.last()
+  }
+
+  var legs = List<Layout>()
+  for leg in 0..=stops {
+    for edit place in cars {
+      if place?.stop == leg { place = none }
+    }
+
+    if is_restless {
+      for slot in usable { cars.swap(slot, usable[rng.below(usable.size)]) }
+    }
+
+    legs.push(cars)
+  }
+
+  for slot in usable {
+    heaviest = legs.map(leg => leg[slot]?.weight else 0).max() else 0
+    if edit rig.positions[slot] is some(position) { position.capacity = heaviest + rng.below(900) }
+  }
+
+  readings = legs.map(leg => gauge.read(rig, leg))
+  rig.limits = Limits {
+    height: worst(readings, reading => reading.height),
+    payload: worst(readings, reading => reading.payload),
+    front: worst(readings, reading => reading.front),
+    rear: worst(readings, reading => reading.rear),
+    top_heavy: worst(readings, reading => reading.top_heavy),
+  }
+
+  Plan(order_of(stops, all), rig, legs)
+}
+
+fn worst(readings: [gauge.Reading], field: fn(gauge.Reading) -> Int) -> Int {
+  readings.map(reading => field(reading)).max() else panic("a plan has a leg")
+}
+
+// Every way to put these cars on the trailer, legal or not.
+fn all_layouts(rig: Trailer, cars: [Car]) -> List<Layout> {
+  var found: List<Layout> = [layout.empty()]
+  for one in cars {
+    var longer = List<Layout>()
+    for partial in found {
+      for slot in 0..slot_count {
+        if rig.positions[slot] is none or partial[slot] is not none { continue }
+        var next = copy partial
+        next[slot] = one
+        longer.push(next)
+      }
+    }
+
+    found = longer
+  }
+
+  found
+}
+
+// Tries every legal layout on every leg, and returns the fewest temporary unloads.
+fn fewest_unloads(load: Order, rig: Trailer) -> Int {
+  var reached: List<(Layout, Int)> = [(layout.empty(), 0)]
+  for leg in 0..=load.route.size {
+    var next = List<(Layout, Int)>()
+    for goal in all_layouts(rig, load.cars.filter(one => one.stop > leg)) {
+      if gauge.find_breach(rig, goal) is not none { continue }
+      costs = reached.map(((start, cost)) => {
+        moves = layout.all_moves(rig, start, goal)
+        cost + moves.count(move => move.direction is :off and move.car.stop > leg)
+      })
+
+      next.push((goal, costs.min() else panic("a plan is known")))
+    }
+
+    reached = next
+  }
+
+  reached[0].1
+}
+
+test "on a small trailer with tight limits, no plan has fewer temporary unloads" {
+  set_time_limit(120s)
+  known = tight_case(each(0..15), each(2, 3), 3, each(false, true))
+  expect propose(known.order, known.rig).temporary_unloads()
+    == fewest_unloads(known.order, known.rig)
+}
+
+test "on a large trailer with tight limits, a plan is found that's as good as a known one" {
+  set_time_limit(120s)
+  known = tight_case(each(0..4), each(5, 8), each(4, 16), each(false, true))
+  expect propose(known.order, known.rig).temporary_unloads() <= known.temporary_unloads()
+}
+
+test "a load that a shorter search gave up on gets a plan" {
+  set_time_limit(120s)
+  known = tight_case(101, 8, 12, false)
+  _ = propose(known.order, known.rig)
+}
