@@ -1,7 +1,12 @@
 // The dispatcher's changes. Each edits a draft of the State, which is discarded if it's rejected.
+import ./order { Order }
+import ./plan { Flaw, Plan }
+import ./planner { TooManyCars }
 import ./protocol { Dispatch }
+import ./rejection { Rejection }
 import ./state { State }
 import ./trailer { Trailer }
+import ./wording
 
 pub fn run(edit state: State, command: Dispatch) {
   match command {
@@ -20,5 +25,17 @@ pub fn run(edit state: State, command: Dispatch) {
     :add_car(load, vin, dealer, height, weight) =>
       state.edit_order(load, order => order.add_car(vin, dealer, height, weight))
     :remove_car(load, vin) => state.edit_order(load, order => order.remove_car(vin))
+  }
+}
+
+pub fn propose(load: Order, rig: Trailer) -> Plan {
+  if load.cars.is_empty() { fail Rejection(:conflict, "the load has no cars") }
+  planner.propose(load, rig) catch e {
+    match e {
+      TooManyCars(many) =>
+        fail Rejection(:unfit, "the trailer has room for {many.positions.with_noun("car", "cars")}")
+      Flaw(:over_limit(leg, breach)) => fail Rejection(:unfit, wording.no_plan(load, leg, breach))
+      Flaw(:wrong_cars) => panic("the search only rearranges cars")
+    }
   }
 }

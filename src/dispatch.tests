@@ -16,6 +16,11 @@ fn respond(edit state: State, line: Str) -> Text {
       run(edit state, command)
       "OK"
     }
+    :plan(name) => {
+      load = state.load(name).order()
+      state.save_plan(name, propose(load, state.trailer(load.trailer)))
+      "OK"
+    }
   }
 }
 
@@ -23,6 +28,8 @@ fn two_loads() -> State {
   var state = state.new()
   for line in [
     "TRAILER rig height=4200 gap=100 ramp=L2 payload=9000 front=5000 rear=6000 top-heavy=2000",
+    "POSITION rig U1 floor=2000 weight=2000 share=60",
+    "POSITION rig L1 floor=500 weight=2500 share=60",
     "LOAD mon rig",
     "ROUTE mon ash birch",
     "CAR mon {vin(1)} ash height=1400 weight=1200",
@@ -40,6 +47,7 @@ test "cars keep their dealers when the route changes" {
   var state = two_loads()
   expect send(edit state, "ROUTE mon birch cedar ash") == "OK"
   expect send(edit state, "SHOW LOAD mon") == """
+    status draft
     trailer rig
     route birch cedar ash
     car {vin(1)} ash height=1400 weight=1200
@@ -79,4 +87,37 @@ test "a load has at most 16 cars" {
     reply = send(edit state, "CAR mon {vin(number)} ash height=1 weight=1")
     expect reply == if number <= 16 { "OK" } else { "ERR full a load has at most 16 cars" }
   }
+}
+
+test "a plan shows each leg's readings, deck heights and positions" {
+  var state = two_loads()
+  expect send(edit state, "PLAN mon") == "OK"
+  expect send(edit state, "SHOW PLAN mon") == """
+    temporary-unloads 0
+    leg to ash height=3600 payload=3100 front=1860 rear=1240 top-heavy=700 U1=2000
+      U1 {vin(2)} birch
+      L1 {vin(1)} ash
+    leg to birch height=3600 payload=1900 front=1140 rear=760 top-heavy=1900 U1=2000
+      U1 {vin(2)} birch
+    """
+}
+
+test "a load that can't be planned is told why" {
+  var state = two_loads()
+  expect send(edit state, "PLAN tue") == "ERR conflict the load has no cars"
+  expect send(edit state, "POSITION rig L1 floor=1200 weight=2500 share=60") == "OK"
+  expect send(edit state, "PLAN mon")
+    == "ERR unfit the best layout found for leaving the yard is 100 mm over the height limit"
+  expect send(edit state, "REMOVE POSITION rig U1") == "OK"
+  expect send(edit state, "PLAN mon") == "ERR unfit the trailer has room for 1 car"
+}
+
+test "a change to a load or its trailer voids its plan, even one that's still being worked out" {
+  var state = two_loads()
+  expect send(edit state, "PLAN mon") == "OK"
+  earlier = state.plan("mon")
+  change: Text = each("ROUTE mon birch ash", "REMOVE CAR mon {vin(1)}", "REMOVE POSITION rig U1")
+  expect send(edit state, change) == "OK"
+  expect send(edit state, "SHOW PLAN mon").starts_with("ERR conflict mon hasn't been planned")
+  expect state.save_plan("mon", earlier) fails Rejection { code: :busy, .. }
 }

@@ -1,5 +1,7 @@
 // These tests run the real main on a simulated network, disk and clock.
+import tasks
 import server/scenarios { checkpoint, send_sigterm, write_bytes }
+import ./samples { vin }
 
 with scenarios
 
@@ -20,6 +22,21 @@ fn with_server(scenario: fn()) {
 
 fn sign_in(connection: Str, name: Str) {
   expect send(connection, "AUTH {name}-0123456789abcdef").starts_with("OK {name} ")
+}
+
+// Car 1 is for the first dealer, but it's too heavy for L2, so car 2 has to go behind it.
+fn enter_load() {
+  for request in [
+    trailer_line,
+    "POSITION rig L1 floor=500 weight=2500 share=60",
+    "POSITION rig L2 floor=500 weight=1500 share=10",
+    "LOAD mon rig",
+    "ROUTE mon ash birch",
+    "CAR mon {vin(1)} ash height=1600 weight=1900",
+    "CAR mon {vin(2)} birch height=1400 weight=1200",
+  ] {
+    expect send("office", request) == "OK"
+  }
 }
 
 // Sends a request on the named connection, which stays open. Returns the reply, which is empty if
@@ -44,6 +61,7 @@ test "a client that doesn't sign in is cut off, and its later lines aren't run" 
 test "a driver can't do a dispatcher's work" {
   with_server(() => {
     expect send("cab", trailer_line) == "ERR denied only a dispatcher may do that"
+    expect send("cab", "PLAN mon") == "ERR denied only a dispatcher may do that"
   })
 }
 
@@ -100,5 +118,22 @@ test "a shutdown doesn't wait for an idle client" {
     send_sigterm()
     expect since.exit_codes() == [0]
     expect checkpoint().at - since.at < 1000
+  })
+}
+
+test "a plan never outlives an edit that races with it" {
+  with_server(() => {
+    enter_load()
+    sign_in("other office", "dee")
+    (_, removal) = simulate(
+      only: [],
+      () => tasks.all(
+        () => send("office", "PLAN mon"),
+        () => send("other office", "REMOVE CAR mon {vin(2)}"),
+      ),
+    )
+    expect removal == "OK"
+    expect not send("cab", "SHOW PLAN mon").contains(vin(2))
+    expect send("office", "PLAN mon").contains(vin(1))
   })
 }

@@ -4,9 +4,9 @@ import ./rejection { Rejection }
 import ./slots { Bay, Slot }
 import ./trailer { Kilograms, Limits, Millimeters, Position, Trailer }
 
-pub type Request = query(Query) | dispatch(Dispatch)
+pub type Request = query(Query) | dispatch(Dispatch) | plan(load: Name)
 
-pub type Query = trailer(name: Name) | load(name: Name)
+pub type Query = trailer(name: Name) | load(name: Name) | plan(load: Name)
 
 // A change that a dispatcher makes.
 pub type Dispatch =
@@ -25,10 +25,12 @@ const usages: List<Text> = [
   "HITCH load trailer",
   "ROUTE load dealer...",
   "CAR load vin dealer height=MM weight=KG",
+  "PLAN load",
   "REMOVE POSITION trailer position",
   "REMOVE CAR load vin",
   "SHOW TRAILER trailer",
   "SHOW LOAD load",
+  "SHOW PLAN load",
 ]
 
 pub fn parse(line: [u8]) -> Request {
@@ -49,11 +51,13 @@ pub fn parse(line: [u8]) -> Request {
       weight = fields.number("weight", 1, trailer.max_kilograms)
       :dispatch(:add_car(parse_name(load), parse_vin(vin), parse_name(dealer), height, weight))
     }
+    ["PLAN", load] => :plan(parse_name(load))
     ["REMOVE", "CAR", load, vin] => :dispatch(:remove_car(parse_name(load), parse_vin(vin)))
     ["REMOVE", "POSITION", name, slot] =>
       :dispatch(:set_position(parse_name(name), parse_slot(slot), none))
     ["SHOW", "TRAILER", name] => :query(:trailer(parse_name(name)))
     ["SHOW", "LOAD", name] => :query(:load(parse_name(name)))
+    ["SHOW", "PLAN", load] => :query(:plan(parse_name(load)))
     else => fail misuse(words.first() else "")
   }
 }

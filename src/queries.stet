@@ -1,14 +1,16 @@
 // The requests that only read. Each returns the lines of its listing.
-import ./order { Order }
+import ./load { Load }
 import ./protocol { Query }
 import ./slots { slot_count }
 import ./state { State }
 import ./trailer { Trailer }
+import ./wording
 
 pub fn run(state: State, query: Query) -> List<Text> {
   match query {
     :trailer(name) => describe_trailer(state.trailer(name))
-    :load(name) => describe_order(state.load(name))
+    :load(name) => describe_load(state.load(name))
+    :plan(name) => wording.plan_lines(state.plan(name))
   }
 }
 
@@ -30,10 +32,16 @@ fn describe_trailer(rig: Trailer) -> List<Text> {
   lines
 }
 
-fn describe_order(load: Order) -> List<Text> {
-  var lines: List<Text> = ["trailer {load.trailer}", "route {load.route.join(" ")}".trim_end()]
-  for car in load.cars {
-    lines.push("car {car.vin} {load.stop_name(car.stop)} height={car.height} weight={car.weight}")
+fn describe_load(row: Load) -> List<Text> {
+  order = row.order()
+  var lines: List<Text> = [
+    "status {row.status()}",
+    "trailer {order.trailer}",
+    "route {order.route.join(" ")}".trim_end(),
+  ]
+
+  for car in order.cars {
+    lines.push("car {car.vin} {order.stop_name(car.stop)} height={car.height} weight={car.weight}")
   }
 
   lines

@@ -7,6 +7,7 @@ pub type Code =
   | busy      // It may work later.
   | missing   // Something that the request names doesn't exist.
   | conflict  // It clashes with what's already there.
+  | unfit     // No plan was found that keeps to the trailer's limits.
   | full      // There's no room for more.
 
 pub data Rejection { code: Code, reason: Text }

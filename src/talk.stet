@@ -1,15 +1,19 @@
 // Handles one connection. A write gets its reply only once it's safely on disk, and a read sees
 // only what's on disk.
+import cores
 import error
 import net
 import server/listener
 import server/rules
 import ./dispatch
+import ./names { Name }
+import ./plan { Plan }
 import ./protocol
 import ./queries
 import ./rejection { Rejection }
 import ./staff { Staff, User }
 import ./state { database }
+import ./wording
 
 const max_line_size = 1_024
 const sign_in_timeout = 30s
@@ -58,7 +62,21 @@ fn respond(user: User, line: [u8]) -> Text {
       database.change(rules.no_caller(), (state, _) => dispatch.run(edit state, command))
       "OK"
     }
+    :plan(name) => {
+      user.check_role(:dispatcher)
+      listing(wording.plan_lines(make_plan(name)))
+    }
   }
+}
+
+// The search runs on another thread and outside any change, so that drivers don't wait for it.
+fn make_plan(name: Name) -> Plan {
+  order = database.state().load(name).order()
+  rig = database.state().trailer(order.trailer)
+  proposal = cores.compute(() => dispatch.propose(order, rig))
+    else fail Rejection(:busy, "there's no time to plan now")
+  database.change(rules.no_caller(), (state, _) => state.save_plan(name, proposal))
+  proposal
 }
 
 fn listing(lines: [Text]) -> Text { lines.map(line => "* {line}\n").join("") + "OK" }
