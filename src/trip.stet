@@ -1,0 +1,165 @@
+// A load that's under way. The next prompt is worked out from where the cars are, and the only way
+// to change a Trip is to answer that prompt.
+import server/store
+import ./gauge
+import ./layout { Layout, Move }
+import ./names { Name, Vin }
+import ./order { Car, Stop }
+import ./plan { Plan }
+import ./slots { Slot, slot_count }
+
+// A car's straps, in the order that they're confirmed.
+pub table Strap | label: Str {
+  front_left    | "front-left"
+  rear_right    | "rear-right"
+  front_right   | "front-right"
+  rear_left     | "rear-left"
+}
+
+const straps_per_car = 4
+type StrapCount = Int where 0 <= it <= straps_per_car
+
+pub type Trip {
+  pub readonly plan: Plan,
+  pub readonly stop: Stop = 0,
+  pub readonly is_closed: Bool = false,  // The driver has closed `stop`, and may be on the road.
+  pub readonly aboard: Layout = layout.empty(),
+  straps: [StrapCount; slot_count] = [0; slot_count],
+  scanned: Vin? = none,  // for the move in progress
+  pub readonly inspected: List<Vin> = [],
+}
+  claim @stop < @plan.legs.size
+  // **On the road,** the cars are where the plan has them, and each has all of its straps.
+  claim if @is_closed {
+    every slot in 0..slot_count {
+      @aboard[slot] == @plan.legs[@stop][slot] and (@aboard[slot] is none or @straps[slot] == 4)
+    }
+  }
+  // **Inspection.** Every car aboard has been inspected.
+  claim every slot in 0..slot_count {
+    if @aboard[slot] is some(car) { @inspected.has(car.vin) }
+  }
+
+pub Trip is store.Row
+
+pub fn Trip.new(take plan: Plan) -> Trip { Trip { plan } }
+
+pub type Prompt =
+  | scan(Move)
+  | inspect(Car)
+  | drive(Move)
+  | strap(slot: Slot, strap: Strap)
+  | close
+  | arrive
+  | done
+
+pub type Answer =
+  | scan(Vin)
+  | inspected(Vin)
+  | parked(Slot)
+  | unloaded(Slot)
+  | strap(slot: Slot, strap: Strap)
+  | close(stop: Name)
+  | arrive(stop: Name)
+
+pub fn Trip.prompt(self) -> Prompt {
+  // **Clear way.** The driver is never sent through an occupied position, or into one.
+  claim if result is :scan(move) | :drive(move) { layout.is_unobstructed(@plan.rig, @aboard, move) }
+
+  if @is_closed {
+    return if @is_finished() { :done } else { :arrive }
+  }
+
+  for slot in 0..slot_count {
+    if @aboard[slot] is not none and @straps[slot] < straps_per_car {
+      return :strap(slot, Strap.all[@straps[slot]])
+    }
+  }
+
+  move = layout.next_move(@plan.rig, @aboard, @plan.legs[@stop]) else return :close
+  if @scanned != move.car.vin { return :scan(move) }
+  if not @inspected.has(move.car.vin) { return :inspect(move.car) }
+  :drive(move)
+}
+
+pub fn Trip.is_finished(self) -> Bool { @is_closed and @stop == @plan.order.route.size }
+
+// The one answer that the prompt accepts. Each names its car, position or stop, so an answer that's
+// sent twice can't be taken for the next step.
+pub fn Trip.expected(self) -> Answer? {
+  match @prompt() {
+    :scan(move) => :scan(move.car.vin)
+    :inspect(car) => :inspected(car.vin)
+    :drive(move) => if move.direction is :on { :parked(move.slot) } else { :unloaded(move.slot) }
+    :strap(slot, strap) => :strap(slot, strap)
+    :close => :close(if @stop == 0 { "yard" } else { @plan.order.route[@stop - 1] })
+    :arrive => :arrive(@plan.order.route[@stop])
+    :done => none
+  }
+}
+
+// Returns false if that isn't the step that was prompted.
+pub fn Trip.confirm(edit self, answer: Answer) -> Bool {
+  claim result == (old @expected() == answer)
+  claim result or identical(self, old self)
+  claim @plan == old @plan
+
+  // **Closing.** The cars for later dealers are all aboard, and no others are.
+  claim if result and answer is :close(_) {
+    @is_closed
+      and every car in @plan.order.cars { layout.is_aboard(@aboard, car) == (car.stop > @stop) }
+  }
+
+  // There's no way onto the road but to close a stop, and no way to the next stop but by road.
+  claim if @is_closed and not old @is_closed { answer is :close(_) }
+  claim @stop == old @stop or (@stop == old @stop + 1 and old @is_closed)
+
+  // **Limits.** What's actually aboard on the road is within the limits.
+  claim if @is_closed { gauge.is_within_limits(@plan.rig, @aboard) }
+
+  // **Order.** A car goes on only after its own scan, and with none of its straps confirmed.
+  // They're then confirmed one at a time, each by name.
+  claim every slot in 0..slot_count {
+    if @aboard[slot] is some(car) and (old @aboard)[slot] != car {
+      old @scanned == car.vin and @straps[slot] == 0
+    }
+  }
+
+  claim if @scanned is some(vin) and @scanned != old @scanned { answer == :scan(vin) }
+  claim every vin in @inspected { (old @inspected).has(vin) or answer == :inspected(vin) }
+  claim every slot in 0..slot_count {
+    spec before = (old @straps)[slot]
+    if @straps[slot] > before {
+      @straps[slot] == before + 1 and answer == :strap(slot, Strap.all[before])
+    }
+  }
+
+  if @expected() != answer { return false }
+  match @prompt() {
+    :scan(move) => @scanned = move.car.vin
+    :inspect(car) => @inspected.push(car.vin)
+    :drive(move) => {
+      layout.apply(edit @aboard, move)
+      @straps[move.slot] = 0
+      @scanned = none
+    }
+    :strap(slot, _) => @straps[slot] += 1
+    :close => @is_closed = true
+    :arrive => {
+      @stop += 1
+      @is_closed = false
+    }
+    :done => panic("a finished trip expects no answer")
+  }
+
+  true
+}
+
+// The cars that have to be aboard before this stop can be closed, and aren't.
+pub fn Trip.cars_on_ground(self) -> List<Car> {
+  @plan.order.cars.filter(car => car.stop > @stop and not layout.is_aboard(@aboard, car))
+}
+
+pub fn Trip.remaining_moves(self) -> List<Move> {
+  layout.all_moves(@plan.rig, @aboard, @plan.legs[@stop])
+}
