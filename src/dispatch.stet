@@ -3,7 +3,7 @@ import ./order { Order }
 import ./plan { Flaw, Plan }
 import ./planner { TooManyCars }
 import ./protocol { Dispatch }
-import ./rejection { Rejection }
+import ./replies { Rejection }
 import ./state { State }
 import ./trailer { Trailer }
 import ./wording

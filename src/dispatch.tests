@@ -1,33 +1,10 @@
-import ./queries
-import ./samples { vin }
-
-// Handles a request as talk.stet does, but without a disk. A rejected request's draft is discarded.
-fn send(edit state: State, line: Str) -> Text {
-  var draft = copy state
-  reply = respond(edit draft, line) catch rejection { return rejection.reply() }
-  state = draft
-  reply
-}
-
-fn respond(edit state: State, line: Str) -> Text {
-  match protocol.parse(line) {
-    :query(query) => queries.run(state, query).join("\n")
-    :dispatch(command) => {
-      run(edit state, command)
-      "OK"
-    }
-    :plan(name) => {
-      load = state.load(name).order()
-      state.save_plan(name, propose(load, state.trailer(load.trailer)))
-      "OK"
-    }
-  }
-}
+import ./samples { trailer_line, vin }
+import ./sessions { send }
 
 fn two_loads() -> State {
   var state = state.new()
   for line in [
-    "TRAILER rig height=4200 gap=100 ramp=L2 payload=9000 front=5000 rear=6000 top-heavy=2000",
+    trailer_line,
     "POSITION rig U1 floor=2000 weight=2000 share=60",
     "POSITION rig L1 floor=500 weight=2500 share=60",
     "LOAD mon rig",
@@ -47,11 +24,12 @@ test "cars keep their dealers when the route changes" {
   var state = two_loads()
   expect send(edit state, "ROUTE mon birch cedar ash") == "OK"
   expect send(edit state, "SHOW LOAD mon") == """
-    status draft
-    trailer rig
-    route birch cedar ash
-    car {vin(1)} ash height=1400 weight=1200
-    car {vin(2)} birch height=1600 weight=1900
+    * status draft
+    * trailer rig
+    * route birch cedar ash
+    * car {vin(1)} ash height=1400 weight=1200
+    * car {vin(2)} birch height=1600 weight=1900
+    OK
     """
 }
 
@@ -93,12 +71,13 @@ test "a plan shows each leg's readings, deck heights and positions" {
   var state = two_loads()
   expect send(edit state, "PLAN mon") == "OK"
   expect send(edit state, "SHOW PLAN mon") == """
-    temporary-unloads 0
-    leg to ash height=3600 payload=3100 front=1860 rear=1240 top-heavy=700 U1=2000
-      U1 {vin(2)} birch
-      L1 {vin(1)} ash
-    leg to birch height=3600 payload=1900 front=1140 rear=760 top-heavy=1900 U1=2000
-      U1 {vin(2)} birch
+    * temporary-unloads 0
+    * leg to ash height=3600 payload=3100 front=1860 rear=1240 top-heavy=700 U1=2000
+    *   U1 {vin(2)} birch
+    *   L1 {vin(1)} ash
+    * leg to birch height=3600 payload=1900 front=1140 rear=760 top-heavy=1900 U1=2000
+    *   U1 {vin(2)} birch
+    OK
     """
 }
 

@@ -1,13 +1,15 @@
 // A load, at each stage of its life.
 import ./order { Order }
 import ./plan { Plan }
+import ./trip { Trip }
 
-pub type Load = draft(Order) | planned(Plan)
+pub type Load = draft(Order) | planned(Plan) | started(Trip)
 
 pub fn Load.order(self) -> Order {
   match self {
     :draft(entered) => entered
     :planned(proposal) => proposal.order
+    :started(current) => current.plan.order
   }
 }
 
@@ -15,5 +17,11 @@ pub fn Load.status(self) -> Text {
   match self {
     :draft(_) => "draft"
     :planned(_) => "planned"
+    :started(current) if current.is_finished() => "delivered"
+    :started(current) if current.is_closed => "driving to {current.plan.order.route[current.stop]}"
+    :started(current) => "at {current.plan.order.stop_name(current.stop)}"
   }
 }
+
+// An ended load is only a record, and no longer holds its cars or its trailer.
+pub fn Load.has_ended(self) -> Bool { self is :started(current) and current.is_finished() }

@@ -1,12 +1,9 @@
 // These tests run the real main on a simulated network, disk and clock.
 import tasks
 import server/scenarios { checkpoint, send_sigterm, write_bytes }
-import ./samples { vin }
+import ./samples { trailer_line, vin }
 
 with scenarios
-
-const trailer_line =
-  "TRAILER rig height=4200 gap=100 ramp=L2 payload=9000 front=5000 rear=6000 top-heavy=2000"
 
 const staff_file = "dee 2 dee-0123456789abcdef\ndan 1 dan-0123456789abcdef\n"
 const flags: List<Str> = ["--listen", "127.0.0.1:8090", "--staff", "staff"]
@@ -24,19 +21,8 @@ fn sign_in(connection: Str, name: Str) {
   expect send(connection, "AUTH {name}-0123456789abcdef").starts_with("OK {name} ")
 }
 
-// Car 1 is for the first dealer, but it's too heavy for L2, so car 2 has to go behind it.
 fn enter_load() {
-  for request in [
-    trailer_line,
-    "POSITION rig L1 floor=500 weight=2500 share=60",
-    "POSITION rig L2 floor=500 weight=1500 share=10",
-    "LOAD mon rig",
-    "ROUTE mon ash birch",
-    "CAR mon {vin(1)} ash height=1600 weight=1900",
-    "CAR mon {vin(2)} birch height=1400 weight=1200",
-  ] {
-    expect send("office", request) == "OK"
-  }
+  for request in samples.buried_load_lines() { expect send("office", request) == "OK" }
 }
 
 // Sends a request on the named connection, which stays open. Returns the reply, which is empty if
@@ -58,9 +44,10 @@ test "a client that doesn't sign in is cut off, and its later lines aren't run" 
   })
 }
 
-test "a driver can't do a dispatcher's work" {
+test "drivers and dispatchers can't do each other's work" {
   with_server(() => {
     expect send("cab", trailer_line) == "ERR denied only a dispatcher may do that"
+    expect send("office", "START mon") == "ERR denied only a driver may do that"
     expect send("cab", "PLAN mon") == "ERR denied only a dispatcher may do that"
   })
 }

@@ -1,7 +1,7 @@
 // What the dispatcher wants carried: the cars, and the dealers in the order that they're visited.
 import server/store
 import ./names { Name, Vin }
-import ./rejection { Rejection }
+import ./replies { Rejection }
 import ./slots { slot_count }
 import ./trailer { Kilograms, Millimeters }
 

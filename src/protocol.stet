@@ -1,12 +1,18 @@
 // Parses a line into a request. README.md lists the commands.
 import ./names { Name, Vin }
-import ./rejection { Rejection }
+import ./replies { Rejection }
 import ./slots { Bay, Slot }
 import ./trailer { Kilograms, Limits, Millimeters, Position, Trailer }
+import ./trip { Answer, Strap }
 
-pub type Request = query(Query) | dispatch(Dispatch) | plan(load: Name)
+pub type Request = query(Query) | dispatch(Dispatch) | plan(load: Name) | drive(Drive)
 
-pub type Query = trailer(name: Name) | load(name: Name) | plan(load: Name)
+pub type Query =
+  | trailer(name: Name)
+  | load(name: Name)
+  | plan(load: Name)
+  | next(load: Name)
+  | moves(load: Name)
 
 // A change that a dispatcher makes.
 pub type Dispatch =
@@ -18,6 +24,9 @@ pub type Dispatch =
   | add_car(load: Name, vin: Vin, dealer: Name, height: Millimeters, weight: Kilograms)
   | remove_car(load: Name, vin: Vin)
 
+// A change that a driver makes.
+pub type Drive = start(load: Name) | confirm(load: Name, answer: Answer)
+
 const usages: List<Text> = [
   "TRAILER trailer height=MM gap=MM ramp=POSITION payload=KG front=KG rear=KG top-heavy=KG",
   "POSITION trailer position floor=MM weight=KG share=PERCENT",
@@ -28,6 +37,16 @@ const usages: List<Text> = [
   "PLAN load",
   "REMOVE POSITION trailer position",
   "REMOVE CAR load vin",
+  "START load",
+  "SCAN load vin",
+  "INSPECTED load vin",
+  "PARKED load position",
+  "STRAP load position strap",
+  "UNLOADED load position",
+  "CLOSE load stop",
+  "ARRIVE load dealer",
+  "NEXT load",
+  "MOVES load",
   "SHOW TRAILER trailer",
   "SHOW LOAD load",
   "SHOW PLAN load",
@@ -55,12 +74,24 @@ pub fn parse(line: [u8]) -> Request {
     ["REMOVE", "CAR", load, vin] => :dispatch(:remove_car(parse_name(load), parse_vin(vin)))
     ["REMOVE", "POSITION", name, slot] =>
       :dispatch(:set_position(parse_name(name), parse_slot(slot), none))
+    ["START", load] => :drive(:start(parse_name(load)))
+    ["SCAN", load, vin] => confirmation(load, :scan(parse_vin(vin)))
+    ["INSPECTED", load, vin] => confirmation(load, :inspected(parse_vin(vin)))
+    ["PARKED", load, slot] => confirmation(load, :parked(parse_slot(slot)))
+    ["STRAP", load, slot, strap] => confirmation(load, :strap(parse_slot(slot), parse_strap(strap)))
+    ["UNLOADED", load, slot] => confirmation(load, :unloaded(parse_slot(slot)))
+    ["CLOSE", load, stop] => confirmation(load, :close(parse_name(stop)))
+    ["ARRIVE", load, stop] => confirmation(load, :arrive(parse_name(stop)))
+    ["NEXT", load] => :query(:next(parse_name(load)))
+    ["MOVES", load] => :query(:moves(parse_name(load)))
     ["SHOW", "TRAILER", name] => :query(:trailer(parse_name(name)))
     ["SHOW", "LOAD", name] => :query(:load(parse_name(name)))
     ["SHOW", "PLAN", load] => :query(:plan(parse_name(load)))
     else => fail misuse(words.first() else "")
   }
 }
+
+fn confirmation(load: Str, answer: Answer) -> Request { :drive(:confirm(parse_name(load), answer)) }
 
 // Returns the token in a connection's first line.
 pub fn parse_sign_in(line: [u8]) -> Text {
@@ -106,6 +137,11 @@ fn parse_ramp(word: Str) -> Bay? {
 
 fn parse_slot(word: Str) -> Slot {
   slots.from_label(word) else fail Rejection(:bad, "a position is U1 to U8, or L1 to L8")
+}
+
+fn parse_strap(word: Str) -> Strap {
+  Strap.all.first_where(strap => strap.label == word)
+    else fail Rejection(:bad, "a strap is one of {Strap.all.map(strap => strap.label).join(", ")}")
 }
 
 fn parse_position(words: [Str]) -> Position {

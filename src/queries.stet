@@ -1,16 +1,19 @@
-// The requests that only read. Each returns the lines of its listing.
+// The requests that only read.
 import ./load { Load }
 import ./protocol { Query }
+import ./replies { Reply }
 import ./slots { slot_count }
 import ./state { State }
 import ./trailer { Trailer }
 import ./wording
 
-pub fn run(state: State, query: Query) -> List<Text> {
+pub fn run(state: State, query: Query) -> Reply {
   match query {
-    :trailer(name) => describe_trailer(state.trailer(name))
-    :load(name) => describe_load(state.load(name))
-    :plan(name) => wording.plan_lines(state.plan(name))
+    :trailer(name) => Reply { listing: describe_trailer(state.trailer(name)) }
+    :load(name) => Reply { listing: describe_load(state.load(name)) }
+    :plan(name) => Reply { listing: wording.plan_lines(state.plan(name)) }
+    :next(name) => Reply { message: wording.prompt(name, state.trip(name)) }
+    :moves(name) => wording.moves_and_prompt(name, state.trip(name))
   }
 }
 

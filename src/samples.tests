@@ -45,3 +45,25 @@ pub fn roomy_trailer(bays: Bay, ramp: Bay?) -> Trailer {
 
   rig
 }
+
+pub const trailer_line =
+  "TRAILER rig height=4200 gap=100 ramp=L2 payload=9000 front=5000 rear=6000 top-heavy=2000"
+
+// Car 1 is for the first dealer, but it's too heavy for L2, so car 2 has to go behind it.
+pub fn buried_load_lines() -> List<Text> {
+  [
+    trailer_line,
+    "POSITION rig L1 floor=500 weight=2500 share=60",
+    "POSITION rig L2 floor=500 weight=1500 share=10",
+    "LOAD mon rig",
+    "ROUTE mon ash birch",
+    "CAR mon {vin(1)} ash height=1600 weight=1900",
+    "CAR mon {vin(2)} birch height=1400 weight=1200",
+  ]
+}
+
+// The command that a reply prompts for.
+pub fn prompted(reply: Str) -> Text {
+  command = reply.lines().last()?.strip_prefix("OK ") else panic("not a prompt: {reply}")
+  command.cut_text(" -- ").0
+}

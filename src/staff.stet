@@ -2,7 +2,7 @@
 import net
 import server/auth_throttle
 import server/config
-import ./rejection { Rejection }
+import ./replies { Rejection }
 
 // `number` stands for the role in the staff file.
 pub table Role | number: Int {

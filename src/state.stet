@@ -5,16 +5,20 @@ import ./load { Load }
 import ./names { Name, Vin }
 import ./order { Order }
 import ./plan { Plan }
-import ./rejection { Rejection }
+import ./replies { Rejection }
 import ./trailer { Trailer }
+import ./trip { Trip }
 
 const max_trailers = 10_000
 const max_loads = 100_000
 
-data LoadIndexes { vin: store.Index<Vin> }
+// A trip's prompts only know of its own cars, so two trips must never share a trailer.
+data LoadIndexes { vin: store.Index<Vin>, trailer_in_use: store.Index<Name> }
 
 LoadIndexes is store.Indexes<Name, Load> {
   fn add_keys(edit self, _name: Name, row: Load) {
+    if row.has_ended() { return }
+    if row is :started(_) { @trailer_in_use.add_unique(row.order().trailer) }
     for car in row.order().cars { @vin.add_unique(car.vin) }
   }
 }
@@ -41,11 +45,18 @@ pub fn State.trailer(self, name: Name) -> Trailer {
 }
 
 pub fn State.put_trailer(edit self, name: Name, take trailer: Trailer) {
+  @check_trailer_is_free(name)
   if not @trailers.has(name) and @trailers.size() >= max_trailers {
     fail Rejection(:full, "there are too many trailers")
   }
 
   @trailers.put(name, trailer)
+}
+
+fn State.check_trailer_is_free(self, name: Name) {
+  if @loads.find(it => it.trailer_in_use, name) is some((user, _)) {
+    fail Rejection(:conflict, "{name} is carrying {user}")
+  }
 }
 
 // ## Loads
@@ -65,6 +76,15 @@ pub fn State.plan(self, name: Name) -> Plan {
     :draft(_) =>
       fail Rejection(:conflict, "{name} hasn't been planned since it or its trailer changed")
     :planned(proposal) => proposal
+    :started(current) => current.plan
+  }
+}
+
+pub fn State.unstarted_order(self, name: Name) -> Order {
+  match @load(name) {
+    :draft(entered) => entered
+    :planned(proposal) => proposal.order
+    :started(_) => fail Rejection(:conflict, "{name} has already started")
   }
 }
 
@@ -77,7 +97,7 @@ pub fn State.add_load(edit self, name: Name, trailer: Name) {
 
 // Any edit discards the plan.
 pub fn State.edit_order(edit self, name: Name, make_edit: fn(edit Order) fails Rejection) {
-  var order = @load(name).order()
+  var order = @unstarted_order(name)
   make_edit(edit order)
   _ = @trailer(order.trailer)
   for car in order.cars {
@@ -91,10 +111,28 @@ pub fn State.edit_order(edit self, name: Name, make_edit: fn(edit Order) fails R
 
 // A plan is worked out before the change that saves it, so what it was made from may have changed.
 pub fn State.save_plan(edit self, name: Name, take proposal: Plan) {
-  order = @load(name).order()
+  order = @unstarted_order(name)
   if order != proposal.order or @trailer(order.trailer) != proposal.rig {
     fail Rejection(:busy, "{name} or its trailer changed while it was being planned")
   }
 
   @loads.put(name, :planned(proposal))
+}
+
+// ## Trips
+
+pub fn State.start_trip(edit self, name: Name) {
+  @check_trailer_is_free(@unstarted_order(name).trailer)
+  @loads.put(name, :started(Trip(@plan(name))))
+}
+
+pub fn State.trip(self, name: Name) -> Trip {
+  :started(current) = @load(name) else fail Rejection(:conflict, "{name} isn't under way")
+  current
+}
+
+pub fn State.edit_trip(edit self, name: Name, make_edit: fn(edit Trip) fails Rejection) {
+  var current = @trip(name)
+  make_edit(edit current)
+  @loads.put(name, :started(current))
 }

@@ -6,11 +6,12 @@ import net
 import server/listener
 import server/rules
 import ./dispatch
+import ./driving
 import ./names { Name }
 import ./plan { Plan }
 import ./protocol
 import ./queries
-import ./rejection { Rejection }
+import ./replies { Rejection, Reply }
 import ./staff { Staff, User }
 import ./state { database }
 import ./wording
@@ -40,7 +41,7 @@ pub fn handle_connection(edit connection: listener.Connection, everyone: Staff) 
   loop {
     connection.mark_idle()  // A shutdown doesn't wait for a connection that is between requests.
     line = connection.read_line(max_line_size)
-    reply = respond(user, line) catch e {
+    reply = respond(user, line).text() catch e {
       match e {
         Rejection(rejection) => rejection.reply()
         error.Error(failure) => {
@@ -54,32 +55,34 @@ pub fn handle_connection(edit connection: listener.Connection, everyone: Staff) 
   }
 }
 
-fn respond(user: User, line: [u8]) -> Text {
+fn respond(user: User, line: [u8]) -> Reply {
   match protocol.parse(line) {
-    :query(query) => listing(queries.run(database.state(), query))
+    :query(query) => queries.run(database.state(), query)
     :dispatch(command) => {
       user.check_role(:dispatcher)
       database.change(rules.no_caller(), (state, _) => dispatch.run(edit state, command))
-      "OK"
+      Reply {}
     }
     :plan(name) => {
       user.check_role(:dispatcher)
-      listing(wording.plan_lines(make_plan(name)))
+      Reply { listing: wording.plan_lines(make_plan(name)) }
+    }
+    :drive(command) => {
+      user.check_role(:driver)
+      database.change(rules.no_caller(), (state, _) => driving.run(edit state, command))
     }
   }
 }
 
 // The search runs on another thread and outside any change, so that drivers don't wait for it.
 fn make_plan(name: Name) -> Plan {
-  order = database.state().load(name).order()
+  order = database.state().unstarted_order(name)
   rig = database.state().trailer(order.trailer)
   proposal = cores.compute(() => dispatch.propose(order, rig))
     else fail Rejection(:busy, "there's no time to plan now")
   database.change(rules.no_caller(), (state, _) => state.save_plan(name, proposal))
   proposal
 }
-
-fn listing(lines: [Text]) -> Text { lines.map(line => "* {line}\n").join("") + "OK" }
 
 pub fn send_goodbye(socket: net.Conn, reason: listener.EndReason) {
   match reason {

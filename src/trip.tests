@@ -1,5 +1,4 @@
 import random
-import ./planner
 import ./samples { car, dealer, layout_of, order_of, roomy_trailer, vin }
 
 const first = car(1, 1)

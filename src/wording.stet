@@ -1,8 +1,14 @@
-// How plans are put to people.
+// How plans and prompts are put to people.
 import ./gauge { Breach }
+import ./layout { Move }
+import ./names { Name }
 import ./order { Order }
 import ./plan { Plan }
+import ./replies { Reply }
 import ./slots { bay_count, slot_count }
+import ./trip { Answer, Trip }
+
+// ## Plans
 
 pub fn plan_lines(proposal: Plan) -> List<Text> {
   var lines: List<Text> = ["temporary-unloads {proposal.temporary_unloads()}"]
@@ -46,4 +52,60 @@ pub fn no_plan(load: Order, leg: Int, breach: Breach) -> Text {
   }
 
   "the best layout found for leaving {load.stop_name(leg)} {problem}"
+}
+
+// ## Prompts
+
+// The command that confirms the next step, and then what to do before sending it.
+pub fn prompt(load: Name, current: Trip) -> Text {
+  command = current.expected().map(answer => command_for(load, answer)) else "DONE"
+  "{command} -- {instruction(current)}"
+}
+
+fn command_for(load: Name, answer: Answer) -> Text {
+  match answer {
+    :scan(vin) => "SCAN {load} {vin}"
+    :inspected(vin) => "INSPECTED {load} {vin}"
+    :parked(slot) => "PARKED {load} {slots.label(slot)}"
+    :unloaded(slot) => "UNLOADED {load} {slots.label(slot)}"
+    :strap(slot, strap) => "STRAP {load} {slots.label(slot)} {strap.label}"
+    :close(stop) => "CLOSE {load} {stop}"
+    :arrive(stop) => "ARRIVE {load} {stop}"
+  }
+}
+
+fn instruction(current: Trip) -> Text {
+  match current.prompt() {
+    :scan(move) if move.direction is :on => "it goes on {slots.label(move.slot)}"
+    :scan(move) => "it comes off {slots.label(move.slot)}"
+    :inspect(_) => "look for damage first"
+    :drive(move) if move.direction is :on => "drive it on to {slots.label(move.slot)}"
+    :drive(move) if move.car.stop == current.stop => "unstrap it, drive it off and hand it over"
+    :drive(_) => "unstrap it, drive it off and keep it close, since it goes back on"
+    :strap(_, _) => "fasten that strap"
+    :close => {
+      height = gauge.read(current.plan.rig, current.aboard).height
+      decks = deck_settings(current.plan, current.stop)
+      setting = if decks.is_empty() { "" } else { "set the upper deck to{decks}, and " }
+      "{setting}travel at a height of {height} mm"
+    }
+    :arrive => "drive there"
+    :done => "every car is delivered"
+  }
+}
+
+pub fn moves_and_prompt(load: Name, current: Trip) -> Reply {
+  listing = current.remaining_moves().map(move => move_line(current, move))
+  Reply { listing, message: prompt(load, current) }
+}
+
+fn move_line(current: Trip, move: Move) -> Text {
+  car = "{slots.label(move.slot)} {move.car.vin}"
+  dealer = current.plan.order.stop_name(move.car.stop)
+  match move.direction {
+    :on if current.stop == 0 => "load {car} for {dealer}"
+    :on => "reload {car} for {dealer}"
+    :off if move.car.stop == current.stop => "deliver {car} to {dealer}"
+    :off => "unload {car} temporarily"
+  }
 }

@@ -1,0 +1,39 @@
+// The driver's changes. Each edits a draft of the State, which is discarded if it's rejected.
+import ./protocol { Drive }
+import ./replies { Rejection, Reply }
+import ./state { State }
+import ./trip { Answer, Trip }
+import ./wording
+
+// The reply is always the next prompt, after the list of moves if a stop has just begun.
+pub fn run(edit state: State, command: Drive) -> Reply {
+  match command {
+    :start(name) => {
+      state.start_trip(name)
+      wording.moves_and_prompt(name, state.trip(name))
+    }
+    :confirm(name, answer) => {
+      state.edit_trip(name, (edit current) => {
+        if not current.confirm(answer) {
+          fail Rejection(
+            :order,
+            "{objection(current, answer)}. Next: {wording.prompt(name, current)}",
+          )
+        }
+      })
+
+      now = state.trip(name)
+      if answer is :arrive(_) { return wording.moves_and_prompt(name, now) }
+      Reply { message: wording.prompt(name, now) }
+    }
+  }
+}
+
+fn objection(current: Trip, answer: Answer) -> Text {
+  waiting = current.cars_on_ground().map(car => car.vin)
+  match (answer, current.prompt()) {
+    (:close(_), _) if not waiting.is_empty() => "still on the ground: {waiting.join(" ")}"
+    (:scan(scanned), :scan(move)) => "{scanned} isn't the next car, which is {move.car.vin}"
+    else => "that isn't the next step"
+  }
+}

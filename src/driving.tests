@@ -1,0 +1,89 @@
+import ./samples { vin }
+import ./sessions { buried_load, obey_until, send }
+
+test "the driver is prompted through loading" {
+  var state = buried_load()
+  expect send(edit state, "START mon") == """
+    * load L1 {vin(1)} for ash
+    * load L2 {vin(2)} for birch
+    OK SCAN mon {vin(1)} -- it goes on L1
+    """
+  for (request, reply) in [
+    ("SCAN mon {vin(1)}", "OK INSPECTED mon {vin(1)} -- look for damage first"),
+    ("INSPECTED mon {vin(1)}", "OK PARKED mon L1 -- drive it on to L1"),
+    ("PARKED mon L1", "OK STRAP mon L1 front-left -- fasten that strap"),
+    ("STRAP mon L1 front-left", "OK STRAP mon L1 rear-right -- fasten that strap"),
+    ("NEXT mon", "OK STRAP mon L1 rear-right -- fasten that strap"),
+  ] {
+    expect send(edit state, request) == reply
+  }
+}
+
+test "a stop lists its moves, and stays open while a later dealer's car is on the ground" {
+  var state = buried_load()
+  _ = send(edit state, "START mon")
+  obey_until(edit state, "ARRIVE mon ash")
+  expect send(edit state, "ARRIVE mon birch").starts_with("ERR order that isn't the next step")
+  expect send(edit state, "ARRIVE mon ash") == """
+    * unload L2 {vin(2)} temporarily
+    * deliver L1 {vin(1)} to ash
+    * reload L2 {vin(2)} for birch
+    OK SCAN mon {vin(2)} -- it comes off L2
+    """
+  expect send(edit state, "SCAN mon {vin(1)}").starts_with("ERR order {vin(1)} isn't the next car")
+
+  obey_until(edit state, "UNLOADED mon L1")
+  _ = send(edit state, "UNLOADED mon L1")
+  next = "SCAN mon {vin(2)} -- it goes on L2"
+  expect send(edit state, "CLOSE mon ash")
+    == "ERR order still on the ground: {vin(2)}. Next: {next}"
+  expect send(edit state, "MOVES mon") == "* reload L2 {vin(2)} for birch\nOK {next}"
+
+  obey_until(edit state, "CLOSE mon birch")
+  expect send(edit state, "CLOSE mon birch") == "OK DONE -- every car is delivered"
+  expect send(edit state, "SHOW LOAD mon").starts_with("* status delivered")
+}
+
+test "the driver is told how to set the upper deck before leaving" {
+  var state = buried_load()
+  for line in ["POSITION rig U1 floor=2000 weight=100 share=60", "PLAN mon", "START mon"] {
+    expect not send(edit state, line).starts_with("ERR")
+  }
+
+  obey_until(edit state, "CLOSE mon yard")
+  expect send(edit state, "NEXT mon")
+    == "OK CLOSE mon yard -- set the upper deck to U1=2200, and travel at a height of 2200 mm"
+}
+
+test "a trip can't start on a plan for a trailer that has changed since" {
+  var state = buried_load()
+  expect send(edit state, "NEXT mon") == "ERR conflict mon isn't under way"
+  expect send(edit state, "POSITION rig L1 floor=500 weight=1000 share=60") == "OK"
+  expect send(edit state, "START mon").starts_with("ERR conflict mon hasn't been planned")
+}
+
+test "a trip has its load and its trailer to itself until it ends" {
+  var state = buried_load()
+  for line in [
+    "LOAD tue rig",
+    "ROUTE tue ash",
+    "CAR tue {vin(3)} ash height=1 weight=1",
+    "PLAN tue",
+  ] {
+    expect send(edit state, line) == "OK"
+  }
+
+  _ = send(edit state, "START mon")
+  for line in ["START mon", "PLAN mon", "ROUTE mon birch ash", "REMOVE CAR mon {vin(1)}"] {
+    expect send(edit state, line) == "ERR conflict mon has already started"
+  }
+
+  for line in ["START tue", "REMOVE POSITION rig L2"] {
+    expect send(edit state, line) == "ERR conflict rig is carrying mon"
+  }
+
+  obey_until(edit state, "DONE")
+  expect send(edit state, "CAR tue {vin(1)} ash height=1 weight=1") == "OK"
+  expect send(edit state, "PLAN tue") == "OK"
+  expect send(edit state, "START tue").starts_with("* load")
+}

@@ -1,0 +1,47 @@
+// Handles requests as talk.stet does, but with no disk and no roles.
+import ./dispatch
+import ./driving
+import ./protocol
+import ./queries
+import ./samples
+import ./state { State }
+
+// A rejected request's draft is discarded.
+pub fn send(edit saved: State, line: Str) -> Text {
+  var draft = copy saved
+  reply = respond(edit draft, line) catch rejection { return rejection.reply() }
+  saved = draft
+  reply
+}
+
+fn respond(edit draft: State, line: Str) -> Text {
+  match protocol.parse(line) {
+    :query(query) => queries.run(draft, query).text()
+    :drive(command) => driving.run(edit draft, command).text()
+    :dispatch(command) => {
+      dispatch.run(edit draft, command)
+      "OK"
+    }
+    :plan(name) => {
+      load = draft.unstarted_order(name)
+      draft.save_plan(name, dispatch.propose(load, draft.trailer(load.trailer)))
+      "OK"
+    }
+  }
+}
+
+// The load "mon", with its plan.
+pub fn buried_load() -> State {
+  var saved = state.new()
+  for line in samples.buried_load_lines() + ["PLAN mon"] { expect send(edit saved, line) == "OK" }
+  saved
+}
+
+// Answers the prompts of "mon" until this one comes up.
+pub fn obey_until(edit saved: State, wanted: Str) {
+  loop {
+    command = samples.prompted(send(edit saved, "NEXT mon"))
+    if command == wanted { return }
+    expect not send(edit saved, command).starts_with("ERR")
+  }
+}
