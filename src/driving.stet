@@ -1,12 +1,12 @@
 // The driver's changes. Each edits a draft of the State, which is discarded if it's rejected.
 import ./protocol { Drive }
 import ./replies { Rejection, Reply }
-import ./state { State }
+import ./state { DamageNote, State }
 import ./trip { Answer, Trip }
 import ./wording
 
 // The reply is always the next prompt, after the list of moves if a stop has just begun.
-pub fn run(edit state: State, command: Drive) -> Reply {
+pub fn run(edit state: State, command: Drive, driver: Str, now: Moment) -> Reply {
   match command {
     :start(name) => {
       state.start_trip(name)
@@ -22,9 +22,13 @@ pub fn run(edit state: State, command: Drive) -> Reply {
         }
       })
 
-      now = state.trip(name)
-      if answer is :arrive(_) { return wording.moves_and_prompt(name, now) }
-      Reply { message: wording.prompt(name, now) }
+      updated = state.trip(name)
+      if answer is :arrive(_) { return wording.moves_and_prompt(name, updated) }
+      Reply { message: wording.prompt(name, updated) }
+    }
+    :note_damage(name, vin, remark) => {
+      state.add_damage_note(name, vin, DamageNote { remark, driver, at: now })
+      Reply { message: wording.prompt(name, state.trip(name)) }
     }
   }
 }

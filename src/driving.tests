@@ -9,7 +9,7 @@ test "the driver is prompted through loading" {
     OK SCAN mon {vin(1)} -- it goes on L1
     """
   for (request, reply) in [
-    ("SCAN mon {vin(1)}", "OK INSPECTED mon {vin(1)} -- look for damage first"),
+    ("SCAN mon {vin(1)}", "OK INSPECTED mon {vin(1)} -- first record any DAMAGE"),
     ("INSPECTED mon {vin(1)}", "OK PARKED mon L1 -- drive it on to L1"),
     ("PARKED mon L1", "OK STRAP mon L1 front-left -- fasten that strap"),
     ("STRAP mon L1 front-left", "OK STRAP mon L1 rear-right -- fasten that strap"),
@@ -86,4 +86,37 @@ test "a trip has its load and its trailer to itself until it ends" {
   expect send(edit state, "CAR tue {vin(1)} ash height=1 weight=1") == "OK"
   expect send(edit state, "PLAN tue") == "OK"
   expect send(edit state, "START tue").starts_with("* load")
+}
+
+test "damage is recorded during a car's inspection, and at no other time" {
+  var state = buried_load()
+  _ = send(edit state, "START mon")
+  scratch = "DAMAGE mon {vin(1)} 5 cm scratch, left door"
+  expect send(edit state, scratch).starts_with("ERR order")
+  _ = send(edit state, "SCAN mon {vin(1)}")
+  expect send(edit state, "DAMAGE mon {vin(2)} dent").starts_with("ERR order")
+  for line in [scratch, "DAMAGE mon {vin(1)} Felge beschädigt", scratch] {
+    expect send(edit state, line).starts_with("OK INSPECTED")
+  }
+
+  _ = send(edit state, "INSPECTED mon {vin(1)}")
+  expect send(edit state, "DAMAGE mon {vin(1)} dent").starts_with("ERR order")
+  expect send(edit state, "SHOW DAMAGE mon") == """
+    * {vin(1)} 1970-01-01T00:00:00.000Z dan: 5 cm scratch, left door
+    * {vin(1)} 1970-01-01T00:00:00.000Z dan: Felge beschädigt
+    * {vin(2)} not inspected
+    OK
+    """
+
+  obey_until(edit state, "DONE")
+  expect send(edit state, "SHOW DAMAGE mon").ends_with("* {vin(2)} no damage\nOK")
+}
+
+test "a car has at most 100 notes" {
+  var state = buried_load()
+  for line in ["START mon", "SCAN mon {vin(1)}"] { _ = send(edit state, line) }
+  for number in 1..=101 {
+    expect send(edit state, "DAMAGE mon {vin(1)} chip {number}").starts_with("OK")
+      == (number <= 100)
+  }
 }

@@ -1,5 +1,5 @@
 // Parses a line into a request. README.md lists the commands.
-import ./names { Name, Vin }
+import ./names { Name, Remark, Vin }
 import ./replies { Rejection }
 import ./slots { Bay, Slot }
 import ./trailer { Kilograms, Limits, Millimeters, Position, Trailer }
@@ -11,6 +11,7 @@ pub type Query =
   | trailer(name: Name)
   | load(name: Name)
   | plan(load: Name)
+  | damage(load: Name)
   | next(load: Name)
   | moves(load: Name)
 
@@ -25,7 +26,10 @@ pub type Dispatch =
   | remove_car(load: Name, vin: Vin)
 
 // A change that a driver makes.
-pub type Drive = start(load: Name) | confirm(load: Name, answer: Answer)
+pub type Drive =
+  | start(load: Name)
+  | confirm(load: Name, answer: Answer)
+  | note_damage(load: Name, vin: Vin, remark: Remark)
 
 const usages: List<Text> = [
   "TRAILER trailer height=MM gap=MM ramp=POSITION payload=KG front=KG rear=KG top-heavy=KG",
@@ -39,6 +43,7 @@ const usages: List<Text> = [
   "REMOVE CAR load vin",
   "START load",
   "SCAN load vin",
+  "DAMAGE load vin description...",
   "INSPECTED load vin",
   "PARKED load position",
   "STRAP load position strap",
@@ -50,6 +55,7 @@ const usages: List<Text> = [
   "SHOW TRAILER trailer",
   "SHOW LOAD load",
   "SHOW PLAN load",
+  "SHOW DAMAGE load",
 ]
 
 pub fn parse(line: [u8]) -> Request {
@@ -76,6 +82,8 @@ pub fn parse(line: [u8]) -> Request {
       :dispatch(:set_position(parse_name(name), parse_slot(slot), none))
     ["START", load] => :drive(:start(parse_name(load)))
     ["SCAN", load, vin] => confirmation(load, :scan(parse_vin(vin)))
+    ["DAMAGE", load, vin, _, ..] =>
+      :drive(:note_damage(parse_name(load), parse_vin(vin), parse_remark(words[3..])))
     ["INSPECTED", load, vin] => confirmation(load, :inspected(parse_vin(vin)))
     ["PARKED", load, slot] => confirmation(load, :parked(parse_slot(slot)))
     ["STRAP", load, slot, strap] => confirmation(load, :strap(parse_slot(slot), parse_strap(strap)))
@@ -87,6 +95,7 @@ pub fn parse(line: [u8]) -> Request {
     ["SHOW", "TRAILER", name] => :query(:trailer(parse_name(name)))
     ["SHOW", "LOAD", name] => :query(:load(parse_name(name)))
     ["SHOW", "PLAN", load] => :query(:plan(parse_name(load)))
+    ["SHOW", "DAMAGE", load] => :query(:damage(parse_name(load)))
     else => fail misuse(words.first() else "")
   }
 }
@@ -114,6 +123,13 @@ fn parse_name(word: Str) -> Name {
 fn parse_vin(word: Str) -> Vin {
   Vin.of(word.upper_ascii())
     else fail Rejection(:bad, "a VIN is 17 letters and digits, with no I, O or Q")
+}
+
+fn parse_remark(words: [Str]) -> Remark {
+  Remark.of(words.join(" ")) else fail Rejection(
+    :bad,
+    "a description is at most {names.max_remark_size} bytes of plain text",
+  )
 }
 
 fn parse_trailer(words: [Str]) -> Trailer {

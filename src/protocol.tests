@@ -25,6 +25,8 @@ test "a malformed request is told what's wrong" {
     ("POSITION a L1 floor=1 weight=1 share=201", "share has to be"),
     ("CAR a WVWZZZ1KZAW00000O b height=1 weight=1", "a VIN is"),
     ("CAR a WVWZZZ1KZAW000001 b height=1 weight=0", "weight has to be a whole number from 1"),
+    ("DAMAGE a WVWZZZ1KZAW000001", "write DAMAGE"),
+    ("DAMAGE a WVWZZZ1KZAW000001 dent\u{1b}[2J", "a description is"),
   ] {
     expect complaint(line).starts_with(reason)
   }

@@ -1,5 +1,7 @@
 // The requests that only read.
+import time
 import ./load { Load }
+import ./names { Name }
 import ./protocol { Query }
 import ./replies { Reply }
 import ./slots { slot_count }
@@ -12,6 +14,7 @@ pub fn run(state: State, query: Query) -> Reply {
     :trailer(name) => Reply { listing: describe_trailer(state.trailer(name)) }
     :load(name) => Reply { listing: describe_load(state.load(name)) }
     :plan(name) => Reply { listing: wording.plan_lines(state.plan(name)) }
+    :damage(name) => Reply { listing: describe_damage(state, name) }
     :next(name) => Reply { message: wording.prompt(name, state.trip(name)) }
     :moves(name) => wording.moves_and_prompt(name, state.trip(name))
   }
@@ -45,6 +48,25 @@ fn describe_load(row: Load) -> List<Text> {
 
   for car in order.cars {
     lines.push("car {car.vin} {order.stop_name(car.stop)} height={car.height} weight={car.weight}")
+  }
+
+  lines
+}
+
+fn describe_damage(state: State, name: Name) -> List<Text> {
+  current = state.trip(name)
+  var lines = List<Text>()
+  for car in current.plan.order.cars {
+    notes = state.damage_notes(name, car.vin)
+    for note in notes {
+      lines.push("{car.vin} {time.format(note.at)} {note.driver}: {note.remark}")
+    }
+
+    if not current.inspected.has(car.vin) {
+      lines.push("{car.vin} not inspected")
+    } else if notes.is_empty() {
+      lines.push("{car.vin} no damage")
+    }
   }
 
   lines

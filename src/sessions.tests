@@ -17,7 +17,7 @@ pub fn send(edit saved: State, line: Str) -> Text {
 fn respond(edit draft: State, line: Str) -> Text {
   match protocol.parse(line) {
     :query(query) => queries.run(draft, query).text()
-    :drive(command) => driving.run(edit draft, command).text()
+    :drive(command) => driving.run(edit draft, command, "dan", Moment.epoch()).text()
     :dispatch(command) => {
       dispatch.run(edit draft, command)
       "OK"

@@ -2,7 +2,7 @@
 import server/saved_state
 import server/store
 import ./load { Load }
-import ./names { Name, Vin }
+import ./names { Name, Remark, Vin }
 import ./order { Order }
 import ./plan { Plan }
 import ./replies { Rejection }
@@ -11,6 +11,10 @@ import ./trip { Trip }
 
 const max_trailers = 10_000
 const max_loads = 100_000
+const max_notes_per_car = 100
+
+// Damage that a car already had when it was inspected in the yard.
+pub data DamageNote { remark: Remark, driver: Text, at: Moment }
 
 // A trip's prompts only know of its own cars, so two trips must never share a trailer.
 data LoadIndexes { vin: store.Index<Vin>, trailer_in_use: store.Index<Name> }
@@ -26,6 +30,8 @@ LoadIndexes is store.Indexes<Name, Load> {
 pub type State {
   pub readonly trailers: store.Table<Name, Trailer> = store.Table(max_rows: max_trailers),
   loads: store.Table<Name, Load, store.InMemory, LoadIndexes> = store.Table(max_rows: max_loads),
+  // By load, car and the order that they were written in.
+  damage: store.Table<(Name, Vin, Int), DamageNote> = store.Table(),
 }
 
 pub State is store.Tables
@@ -35,7 +41,14 @@ pub const database = saved_state.Database<State>.new()
 pub fn new() -> State { State {} }
 
 pub State is saved_state.Stored {
-  fn rules(_before: State, _after: State, edit _tx: saved_state.Tx) {}
+  // This runs after every change, and nothing is saved if a rule is broken.
+  fn rules(before: State, after: State, edit tx: saved_state.Tx) {
+    notes_are_kept = after.damage.all_changes(
+      before.damage,
+      (key, old_note, _) => old_note is none or not after.loads.has(key.0),
+    )
+    tx.guard_rule("a damage note is never changed, and lasts as long as its load", notes_are_kept)
+  }
 }
 
 // ## Trailers
@@ -135,4 +148,22 @@ pub fn State.edit_trip(edit self, name: Name, make_edit: fn(edit Trip) fails Rej
   var current = @trip(name)
   make_edit(edit current)
   @loads.put(name, :started(current))
+}
+
+// ## Damage
+
+pub fn State.damage_notes(self, name: Name, vin: Vin) -> List<DamageNote> {
+  @damage.all().under((name, vin)).values()
+}
+
+// A note that's sent again, as after a lost reply, is only kept once.
+pub fn State.add_damage_note(edit self, name: Name, vin: Vin, take note: DamageNote) {
+  if not (@trip(name).prompt() is :inspect(car) and car.vin == vin) {
+    fail Rejection(:order, "damage is recorded between a car's first SCAN and its INSPECTED")
+  }
+
+  notes = @damage_notes(name, vin)
+  if notes.any(earlier => earlier.remark == note.remark) { return }
+  if notes.size >= max_notes_per_car { fail Rejection(:full, "{vin} has too many notes") }
+  @damage.insert((name, vin, notes.size), note)
 }

@@ -69,7 +69,10 @@ fn respond(user: User, line: [u8]) -> Reply {
     }
     :drive(command) => {
       user.check_role(:driver)
-      database.change(rules.no_caller(), (state, _) => driving.run(edit state, command))
+      database.change(rules.no_caller(), (state, tx) => {
+        tx.allow_when_full()  // A full store mustn't strand a driver halfway through a delivery.
+        driving.run(edit state, command, user.name, tx.now)
+      })
     }
   }
 }

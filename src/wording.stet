@@ -78,7 +78,7 @@ fn instruction(current: Trip) -> Text {
   match current.prompt() {
     :scan(move) if move.direction is :on => "it goes on {slots.label(move.slot)}"
     :scan(move) => "it comes off {slots.label(move.slot)}"
-    :inspect(_) => "look for damage first"
+    :inspect(_) => "first record any DAMAGE"
     :drive(move) if move.direction is :on => "drive it on to {slots.label(move.slot)}"
     :drive(move) if move.car.stop == current.stop => "unstrap it, drive it off and hand it over"
     :drive(_) => "unstrap it, drive it off and keep it close, since it goes back on"
