@@ -25,6 +25,9 @@ pub fn run(edit state: State, command: Dispatch) {
     :add_car(load, vin, dealer, height, weight) =>
       state.edit_order(load, order => order.add_car(vin, dealer, height, weight))
     :remove_car(load, vin) => state.edit_order(load, order => order.remove_car(vin))
+    :abandon(load) => state.abandon_trip(load)
+    :remove_load(name) => state.remove_load(name)
+    :remove_trailer(name) => state.remove_trailer(name)
   }
 }
 

@@ -1,5 +1,5 @@
 import ./samples { trailer_line, vin }
-import ./sessions { send }
+import ./sessions { buried_load, obey_until, send }
 
 fn two_loads() -> State {
   var state = state.new()
@@ -99,4 +99,59 @@ test "a change to a load or its trailer voids its plan, even one that's still be
   expect send(edit state, change) == "OK"
   expect send(edit state, "SHOW PLAN mon").starts_with("ERR conflict mon hasn't been planned")
   expect state.save_plan("mon", earlier) fails Rejection { code: :busy, .. }
+}
+
+test "an abandoned load frees its cars and its trailer, and keeps its notes until it's removed" {
+  var state = buried_load()
+  for line in ["START mon", "SCAN mon {vin(1)}", "DAMAGE mon {vin(1)} dent"] {
+    _ = send(edit state, line)
+  }
+
+  expect send(edit state, "REMOVE LOAD mon") == "ERR conflict mon is under way"
+  expect send(edit state, "REMOVE TRAILER rig") == "ERR conflict rig is carrying mon"
+  expect send(edit state, "ABANDON mon") == "ERR bad write ABANDON load EMPTIED"
+  expect send(edit state, "ABANDON mon EMPTIED") == "OK"
+  expect send(edit state, "INSPECTED mon {vin(1)}") == "ERR conflict mon isn't under way"
+  expect send(edit state, "START mon") == "ERR conflict mon has already started"
+  expect send(edit state, "SHOW DAMAGE mon").contains("dan: dent")
+
+  for line in [
+    "LOAD tue rig",
+    "ROUTE tue ash",
+    "CAR tue {vin(1)} ash height=1 weight=1",
+    "PLAN tue",
+  ] {
+    expect send(edit state, line) == "OK"
+  }
+
+  expect send(edit state, "START tue").starts_with("* load")
+  expect send(edit state, "LOADS") == "* mon abandoned\n* tue at the yard\nOK"
+  expect send(edit state, "REMOVE LOAD mon") == "OK"
+  expect state.damage_notes("mon", vin(1)).is_empty()
+}
+
+test "a delivered load can't be abandoned" {
+  var state = buried_load()
+  _ = send(edit state, "START mon")
+  obey_until(edit state, "DONE")
+  expect send(edit state, "ABANDON mon EMPTIED") == "ERR conflict mon has been delivered"
+}
+
+test "a load whose trailer is removed loses its plan, and can be hitched to another" {
+  var state = buried_load()
+  expect send(edit state, "REMOVE TRAILER rig") == "OK"
+  expect send(edit state, "LOADS") == "* mon draft\nOK"
+  expect send(edit state, "PLAN mon") == "ERR missing there's no trailer rig"
+  for line in [trailer_line.replace("rig", "van"), "HITCH mon van"] {
+    expect send(edit state, line) == "OK"
+  }
+
+  expect send(edit state, "SHOW LOAD mon").contains("* trailer van\n")
+}
+
+test "loads are listed by name, 100 at a time" {
+  var state = buried_load()
+  for name in 100..=200 { expect send(edit state, "LOAD {name} rig") == "OK" }
+  expect send(edit state, "LOADS").ends_with("* 199 draft\nOK")
+  expect send(edit state, "LOADS 199") == "* 200 draft\n* mon planned\nOK"
 }

@@ -3,13 +3,13 @@ import ./order { Order }
 import ./plan { Plan }
 import ./trip { Trip }
 
-pub type Load = draft(Order) | planned(Plan) | started(Trip)
+pub type Load = draft(Order) | planned(Plan) | started(Trip) | abandoned(Trip)
 
 pub fn Load.order(self) -> Order {
   match self {
     :draft(entered) => entered
     :planned(proposal) => proposal.order
-    :started(current) => current.plan.order
+    :started(current) | :abandoned(current) => current.plan.order
   }
 }
 
@@ -20,8 +20,17 @@ pub fn Load.status(self) -> Text {
     :started(current) if current.is_finished() => "delivered"
     :started(current) if current.is_closed => "driving to {current.plan.order.route[current.stop]}"
     :started(current) => "at {current.plan.order.stop_name(current.stop)}"
+    :abandoned(_) => "abandoned"
   }
 }
 
 // An ended load is only a record, and no longer holds its cars or its trailer.
-pub fn Load.has_ended(self) -> Bool { self is :started(current) and current.is_finished() }
+pub fn Load.has_ended(self) -> Bool {
+  match self {
+    :draft(_) | :planned(_) => false
+    :started(current) => current.is_finished()
+    :abandoned(_) => true
+  }
+}
+
+pub fn Load.is_under_way(self) -> Bool { self is :started(_) and not @has_ended() }

@@ -9,6 +9,7 @@ pub type Request = query(Query) | dispatch(Dispatch) | plan(load: Name) | drive(
 
 pub type Query =
   | trailer(name: Name)
+  | loads(after: Name?)
   | load(name: Name)
   | plan(load: Name)
   | damage(load: Name)
@@ -24,6 +25,9 @@ pub type Dispatch =
   | set_route(load: Name, dealers: List<Name>)
   | add_car(load: Name, vin: Vin, dealer: Name, height: Millimeters, weight: Kilograms)
   | remove_car(load: Name, vin: Vin)
+  | abandon(load: Name)
+  | remove_load(name: Name)
+  | remove_trailer(name: Name)
 
 // A change that a driver makes.
 pub type Drive =
@@ -39,6 +43,9 @@ const usages: List<Text> = [
   "ROUTE load dealer...",
   "CAR load vin dealer height=MM weight=KG",
   "PLAN load",
+  "ABANDON load EMPTIED",
+  "REMOVE TRAILER trailer",
+  "REMOVE LOAD load",
   "REMOVE POSITION trailer position",
   "REMOVE CAR load vin",
   "START load",
@@ -52,6 +59,7 @@ const usages: List<Text> = [
   "ARRIVE load dealer",
   "NEXT load",
   "MOVES load",
+  "LOADS [after]",
   "SHOW TRAILER trailer",
   "SHOW LOAD load",
   "SHOW PLAN load",
@@ -77,6 +85,10 @@ pub fn parse(line: [u8]) -> Request {
       :dispatch(:add_car(parse_name(load), parse_vin(vin), parse_name(dealer), height, weight))
     }
     ["PLAN", load] => :plan(parse_name(load))
+    // The trailer's next trip will take it to be empty, so the dispatcher has to say that it is.
+    ["ABANDON", load, "EMPTIED"] => :dispatch(:abandon(parse_name(load)))
+    ["REMOVE", "TRAILER", name] => :dispatch(:remove_trailer(parse_name(name)))
+    ["REMOVE", "LOAD", name] => :dispatch(:remove_load(parse_name(name)))
     ["REMOVE", "CAR", load, vin] => :dispatch(:remove_car(parse_name(load), parse_vin(vin)))
     ["REMOVE", "POSITION", name, slot] =>
       :dispatch(:set_position(parse_name(name), parse_slot(slot), none))
@@ -92,6 +104,8 @@ pub fn parse(line: [u8]) -> Request {
     ["ARRIVE", load, stop] => confirmation(load, :arrive(parse_name(stop)))
     ["NEXT", load] => :query(:next(parse_name(load)))
     ["MOVES", load] => :query(:moves(parse_name(load)))
+    ["LOADS"] => :query(:loads(none))
+    ["LOADS", after] => :query(:loads(parse_name(after)))
     ["SHOW", "TRAILER", name] => :query(:trailer(parse_name(name)))
     ["SHOW", "LOAD", name] => :query(:load(parse_name(name)))
     ["SHOW", "PLAN", load] => :query(:plan(parse_name(load)))

@@ -3,15 +3,21 @@ import time
 import ./load { Load }
 import ./names { Name }
 import ./protocol { Query }
-import ./replies { Reply }
+import ./replies { Rejection, Reply }
 import ./slots { slot_count }
 import ./state { State }
 import ./trailer { Trailer }
 import ./wording
 
+const page_size = 100
+
 pub fn run(state: State, query: Query) -> Reply {
   match query {
     :trailer(name) => Reply { listing: describe_trailer(state.trailer(name)) }
+    :loads(after) => {
+      page = state.load_names(after else "", page_size)
+      Reply { listing: page.map(name => "{name} {state.load(name).status()}") }
+    }
     :load(name) => Reply { listing: describe_load(state.load(name)) }
     :plan(name) => Reply { listing: wording.plan_lines(state.plan(name)) }
     :damage(name) => Reply { listing: describe_damage(state, name) }
@@ -54,7 +60,11 @@ fn describe_load(row: Load) -> List<Text> {
 }
 
 fn describe_damage(state: State, name: Name) -> List<Text> {
-  current = state.trip(name)
+  current = match state.load(name) {
+    :started(found) | :abandoned(found) => found
+    :draft(_) | :planned(_) => fail Rejection(:conflict, "{name} hasn't started")
+  }
+
   var lines = List<Text>()
   for car in current.plan.order.cars {
     notes = state.damage_notes(name, car.vin)

@@ -22,7 +22,7 @@ data LoadIndexes { vin: store.Index<Vin>, trailer_in_use: store.Index<Name> }
 LoadIndexes is store.Indexes<Name, Load> {
   fn add_keys(edit self, _name: Name, row: Load) {
     if row.has_ended() { return }
-    if row is :started(_) { @trailer_in_use.add_unique(row.order().trailer) }
+    if row.is_under_way() { @trailer_in_use.add_unique(row.order().trailer) }
     for car in row.order().cars { @vin.add_unique(car.vin) }
   }
 }
@@ -66,6 +66,12 @@ pub fn State.put_trailer(edit self, name: Name, take trailer: Trailer) {
   @trailers.put(name, trailer)
 }
 
+pub fn State.remove_trailer(edit self, name: Name) {
+  _ = @trailer(name)
+  @check_trailer_is_free(name)
+  @trailers.remove(name)
+}
+
 fn State.check_trailer_is_free(self, name: Name) {
   if @loads.find(it => it.trailer_in_use, name) is some((user, _)) {
     fail Rejection(:conflict, "{name} is carrying {user}")
@@ -84,12 +90,16 @@ pub fn State.load(self, name: Name) -> Load {
   found
 }
 
+pub fn State.load_names(self, after: Str, count: Size) -> List<Name> {
+  @loads.all().after(after).limit(count).keys()
+}
+
 pub fn State.plan(self, name: Name) -> Plan {
   match @load(name) {
     :draft(_) =>
       fail Rejection(:conflict, "{name} hasn't been planned since it or its trailer changed")
     :planned(proposal) => proposal
-    :started(current) => current.plan
+    :started(current) | :abandoned(current) => current.plan
   }
 }
 
@@ -97,7 +107,7 @@ pub fn State.unstarted_order(self, name: Name) -> Order {
   match @load(name) {
     :draft(entered) => entered
     :planned(proposal) => proposal.order
-    :started(_) => fail Rejection(:conflict, "{name} has already started")
+    :started(_) | :abandoned(_) => fail Rejection(:conflict, "{name} has already started")
   }
 }
 
@@ -106,6 +116,13 @@ pub fn State.add_load(edit self, name: Name, trailer: Name) {
   if @loads.size() >= max_loads { fail Rejection(:full, "there are too many loads") }
   _ = @trailer(trailer)
   @loads.insert(name, :draft(Order(trailer)))
+}
+
+// Its damage notes go with it.
+pub fn State.remove_load(edit self, name: Name) {
+  if @load(name).is_under_way() { fail Rejection(:conflict, "{name} is under way") }
+  for key in @damage.all().under(name).keys() { @damage.remove(key) }
+  @loads.remove(name)
 }
 
 // Any edit discards the plan.
@@ -148,6 +165,12 @@ pub fn State.edit_trip(edit self, name: Name, make_edit: fn(edit Trip) fails Rej
   var current = @trip(name)
   make_edit(edit current)
   @loads.put(name, :started(current))
+}
+
+pub fn State.abandon_trip(edit self, name: Name) {
+  current = @trip(name)
+  if current.is_finished() { fail Rejection(:conflict, "{name} has been delivered") }
+  @loads.put(name, :abandoned(current))
 }
 
 // ## Damage
