@@ -1,7 +1,7 @@
 // These tests run the real main on a simulated network, disk and clock.
 import tasks
-import server/scenarios { checkpoint, send_sigterm, write_bytes }
-import ./samples { trailer_line, vin }
+import server/scenarios { checkpoint, power_loss, send_sigterm, set_disk_fault, start, write_bytes }
+import ./samples { prompted, trailer_line, vin }
 
 with scenarios
 
@@ -122,5 +122,89 @@ test "a plan never outlives an edit that races with it" {
     expect removal == "OK"
     expect not send("cab", "SHOW PLAN mon").contains(vin(2))
     expect send("office", "PLAN mon").contains(vin(1))
+  })
+}
+
+// The driver has scanned car 1, and is inspecting it.
+fn begin_inspection() {
+  enter_load()
+  _ = send("office", "PLAN mon")
+  _ = send("cab", "START mon")
+  expect send("cab", "SCAN mon {vin(1)}").starts_with("OK INSPECTED")
+}
+
+test "a trip carries on where it was after a power failure at every step" {
+  with_server(() => {
+    begin_inspection()
+    var reply = send("cab", "DAMAGE mon {vin(1)} dent"), steps = 0
+    while prompted(reply) != "DONE" {
+      power_loss()
+      start([])
+      steps += 1
+      sign_in("cab {steps}", "dan")
+      expect send("cab {steps}", "NEXT mon") == reply.lines().last()
+      reply = send("cab {steps}", prompted(reply))
+    }
+
+    expect steps == 30
+    expect send("cab {steps}", "SHOW DAMAGE mon").contains("dan: dent")
+  })
+}
+
+test "whatever fails, a confirmed damage note is kept, and sending it again doesn't double it" {
+  with_server(() => {
+    begin_inspection()
+    request = "DAMAGE mon {vin(1)} dent"
+    reply = simulate(() => send("cab", request))
+
+    sign_in("later", "dan")
+    if not reply.starts_with("OK") { expect send("later", request).starts_with("OK") }
+    expect send("later", "SHOW DAMAGE mon").count("dan: dent") == 1
+  })
+}
+
+test "a step that can't be saved isn't confirmed" {
+  with_server(() => {
+    begin_inspection()
+    set_disk_fault(:full)
+    expect send("cab", "INSPECTED mon {vin(1)}").starts_with("ERR down")
+    expect send("cab", "NEXT mon").starts_with("OK INSPECTED")
+
+    set_disk_fault(:ok)
+    expect send("cab", "INSPECTED mon {vin(1)}").starts_with("OK PARKED")
+  })
+}
+
+// Sends each request on its own connection at the same time, and returns how many were accepted.
+fn race(requests: [(Str, Text)]) -> Int {
+  for index, (name, _) in requests { sign_in("racer {index}", name) }
+  replies = simulate(
+    only: [],
+    () => tasks.map_index(requests.size, index => send("racer {index}", requests[index].1)),
+  )
+  expect replies.all(reply => not reply.is_empty())
+  replies.count(reply => not reply.starts_with("ERR"))
+}
+
+test "when two drivers confirm the same step at once, it counts once" {
+  with_server(() => {
+    begin_inspection()
+    for request in ["INSPECTED mon {vin(1)}", "PARKED mon L1"] { _ = send("cab", request) }
+    expect race([("dan", "STRAP mon L1 front-left"), ("dan", "STRAP mon L1 front-left")]) == 1
+    expect prompted(send("cab", "NEXT mon")) == "STRAP mon L1 rear-right"
+  })
+}
+
+test "a start that races with another use of its trailer or an edit has one winner" {
+  with_server(() => {
+    enter_load()
+    for request in ["LOAD tue rig", "ROUTE tue ash", "CAR tue {vin(3)} ash height=1 weight=1"] {
+      expect send("office", request) == "OK"
+    }
+
+    for name in ["mon", "tue"] { expect send("office", "PLAN {name}").ends_with("OK") }
+    rival: (Str, Text) =
+      each(("dan", "START tue"), ("dee", "REMOVE POSITION rig L2"), ("dee", "ROUTE mon birch ash"))
+    expect race([("dan", "START mon"), rival]) == 1
   })
 }
