@@ -1,0 +1,162 @@
+#!/usr/bin/env python3
+"""Runs the built server at its largest: eight trucks at once, each with 16 cars for 16 dealers.
+
+The server is killed once they're loaded. Each driver obeys the prompts, while a model of the truck
+that shares no code with the server checks every move and every departure.
+"""
+import os
+import random
+import socket
+import subprocess
+import time
+from concurrent.futures import ThreadPoolExecutor
+
+PORT = int(os.environ["PORT"])
+LIMITS = {"height": 4050, "payload": 33000, "front": 11500, "rear": 22000, "top-heavy": 500}
+GAP, RAMP = 80, 5
+POSITIONS = {
+    f"{deck}{bay}": {"floor": floor, "weight": weight, "share": 115 - 18 * bay}
+    for deck, floor, weight in [("U", 1900, 2100), ("L", 500, 2600)]
+    for bay in range(1, 9)
+}
+
+
+def start_server():
+    command = [os.environ["PROGRAM"], "--listen", f"127.0.0.1:{PORT}", "--staff", "staff"]
+    server = subprocess.Popen(command, stdout=subprocess.PIPE)
+    assert server.stdout.readline().startswith(b"listening")
+    return server
+
+
+class Client:
+    def __init__(self, name):
+        self.stream = socket.create_connection(("127.0.0.1", PORT), timeout=60).makefile("rw")
+        self.ask(f"AUTH {name}-0123456789abcdef")
+
+    def send(self, request):
+        """Returns the reply's last line."""
+        print(request, file=self.stream, flush=True)
+        while (line := self.stream.readline()).startswith("* "):
+            pass
+        return line.strip()
+
+    def ask(self, request):
+        reply = self.send(request)
+        assert reply.startswith("OK"), f"{request} got {reply}"
+        return reply
+
+
+def fields(values):
+    return " ".join(f"{key}={value}" for key, value in values.items())
+
+
+class Truck:
+    def __init__(self, number):
+        rng = random.Random(number)
+        self.name = f"truck-{number}"
+        self.route = ["yard"] + [f"dealer-{stop}" for stop in range(1, 17)]
+        self.cars = {
+            f"WVWZZZ1KZAW{number:03}{stop:03}": {
+                "stop": stop,
+                "height": rng.randint(1400, 1850),
+                "weight": rng.randint(1200, 2400),
+            }
+            for stop in range(1, 17)
+        }
+        self.aboard, self.straps = {}, {}
+        self.left_at = dict.fromkeys(self.cars, 0)
+        self.stop, self.scanned = 0, None
+
+    def dispatch(self):
+        office, name = Client("dee"), self.name
+        office.ask(f"TRAILER {name} gap={GAP} ramp=L{RAMP} {fields(LIMITS)}")
+        for label, position in POSITIONS.items():
+            office.ask(f"POSITION {name} {label} {fields(position)}")
+        office.ask(f"LOAD {name} {name}")
+        office.ask(f"ROUTE {name} {' '.join(self.route[1:])}")
+        for vin, car in self.cars.items():
+            dealer = self.route[car["stop"]]
+            office.ask(f"CAR {name} {vin} {dealer} height={car['height']} weight={car['weight']}")
+        began = time.monotonic()
+        office.ask(f"PLAN {name}")
+        print(f"{name} was planned in {time.monotonic() - began:.1f} s")
+        Client("dan").ask(f"START {name}")
+
+    def drive_until(self, last_verb):
+        cab = Client("dan")
+        reply = cab.ask(f"NEXT {self.name}")
+        while (command := reply[3:].split(" -- ")[0]).split()[0] != last_verb:
+            verb, _, subject, *_ = command.split()
+            if verb != "CLOSE":
+                early = cab.send(f"CLOSE {self.name} {self.route[self.stop]}")
+                assert early.startswith("ERR order"), early
+            self.obey(verb, subject, reply)
+            reply = cab.ask(command)
+
+    def obey(self, verb, subject, prompt):
+        if verb == "SCAN":
+            self.scanned = subject
+        elif verb == "PARKED":
+            self.check_way(subject)
+            assert subject not in self.aboard and self.left_at.pop(self.scanned) == self.stop
+            self.aboard[subject], self.straps[subject] = self.scanned, 0
+        elif verb == "UNLOADED":
+            self.check_way(subject)
+            assert self.aboard.pop(subject) == self.scanned
+            self.left_at[self.scanned] = self.stop
+        elif verb == "STRAP":
+            self.straps[subject] += 1
+        elif verb == "CLOSE":
+            self.check_departure(prompt)
+        elif verb == "ARRIVE":
+            self.stop = self.route.index(subject)
+
+    def check_way(self, label):
+        way = [f"{label[0]}{bay}" for bay in range(int(label[1]) + 1, 9)]
+        if label[0] == "U":
+            way += [f"L{bay}" for bay in range(RAMP, 9)]
+        assert not any(other in self.aboard for other in way), f"{label} is blocked"
+
+    def check_departure(self, prompt):
+        stops = {vin: car["stop"] for vin, car in self.cars.items()}
+        assert self.left_at == {vin: stop for vin, stop in stops.items() if stop <= self.stop}
+
+        # The upper deck is where the prompt says to set it.
+        floors = {label: position["floor"] for label, position in POSITIONS.items()}
+        floors |= {word[:2]: int(word[3:].rstrip(",")) for word in prompt.split() if "=" in word}
+        decks, front = {"U": 0, "L": 0}, 0
+        for label, vin in self.aboard.items():
+            car, position = self.cars[vin], POSITIONS[label]
+            assert self.straps[label] == 4 and car["weight"] <= position["weight"]
+            assert floors[label] >= position["floor"]
+            ceiling = LIMITS["height"] if label[0] == "U" else floors[f"U{label[1]}"] - GAP
+            assert floors[label] + car["height"] <= ceiling
+            decks[label[0]] += car["weight"]
+            front += car["weight"] * position["share"]
+        payload = decks["U"] + decks["L"]
+        assert max(floors.values()) <= LIMITS["height"] and payload <= LIMITS["payload"]
+        assert front <= 100 * LIMITS["front"] and 100 * payload - front <= 100 * LIMITS["rear"]
+        assert decks["U"] - decks["L"] <= LIMITS["top-heavy"]
+
+
+def main():
+    with open("staff", "w") as staff:
+        staff.write("dee 2 dee-0123456789abcdef\ndan 1 dan-0123456789abcdef\n")
+    trucks = [Truck(number) for number in range(8)]
+    server = start_server()
+    try:
+        with ThreadPoolExecutor(len(trucks)) as pool:
+            list(pool.map(Truck.dispatch, trucks))
+            list(pool.map(lambda truck: truck.drive_until("ARRIVE"), trucks))
+            server.kill()
+            server.wait()
+            server = start_server()
+            list(pool.map(lambda truck: truck.drive_until("DONE"), trucks))
+        assert all(truck.stop == 16 and not truck.aboard for truck in trucks)
+        server.terminate()
+        assert server.wait(10) == 0
+    finally:
+        server.kill()
+
+
+main()
