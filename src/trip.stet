@@ -104,6 +104,20 @@ pub fn Trip.confirm(edit self, answer: Answer) -> Bool {
   claim result or identical(self, old self)
   claim @plan == old @plan
 
+  // **Moves.** The record of what's aboard follows the driver's moves, which are unobstructed.
+  claim every slot in 0..slot_count {
+    if result and answer == :parked(slot) {
+      @aboard[slot] is some(car)
+        and layout.is_unobstructed(@plan.rig, old @aboard, Move { direction: :on, slot, car })
+    } else if result and answer == :unloaded(slot) {
+      @aboard[slot] is none
+        and (old @aboard)[slot] is some(car)
+        and layout.is_unobstructed(@plan.rig, old @aboard, Move { direction: :off, slot, car })
+    } else {
+      @aboard[slot] == (old @aboard)[slot]
+    }
+  }
+
   // **Closing.** The cars for later dealers are all aboard, and no others are.
   claim if result and answer is :close(_) {
     @is_closed
