@@ -14,5 +14,16 @@ SPEC.md is a brief, so these were decided without the owner.
 2. My trailer is within its height and weight limits on every leg, including after partial deliveries.
 3. I can't close a stop while a car for a later dealer is on the ground, or a car for this dealer is aboard.
 4. No car is loaded before it's scanned and inspected, and I can't leave until every strap is confirmed, in the prompted order.
-5. A car isn't buried behind a later dealer's car unless the limits call for it.
+5. A car isn't buried behind a later dealer's car when the planner can find a way to avoid it within the limits.
 6. What the server has confirmed, including a damage note, is still there after a crash.
+
+## Other rules
+- Editing a load, or changing its trailer's description, voids its plan until `PLAN` is sent again.
+- The same load on the same trailer always gets the same plan. With room to spare, the lower deck is filled in preference.
+- A trailer can't be changed, removed or used for another trip while one is under way. A car can't join a second load until its first is delivered or abandoned.
+- A route names each dealer once, and can't drop one that still has cars. A stop with no cars still has to be reached and closed.
+- Straps go front-left, rear-right, front-right, rear-left. A reloaded car is scanned and strapped again, but not inspected again.
+- Damage is recorded only between a car's first `SCAN` and its `INSPECTED`. The same words twice are kept once. Removing a load removes its notes.
+- Names are 1 to 40 letters, digits and hyphens. A VIN is 17 characters with no I, O or Q, and its check digit isn't tested. Commands are in capitals, but the case of a name, a VIN or a position doesn't matter.
+- The server holds 10,000 trailers and 100,000 loads, which take about 2.3 GB if all are as large as can be. A load has at most 16 cars and 16 stops, a car 100 notes of 500 bytes, and a line 1,024 bytes. No height is over 10,000 mm, and no weight over 100,000 kg.
+- A connection is closed if its first line doesn't sign in, or after 30 minutes of silence. A trip doesn't depend on a connection.

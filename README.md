@@ -1,3 +1,121 @@
 # Car transporter loading guide
 
-A TCP server that plans where new cars ride on a two-deck transporter, and prompts the driver through loading and delivery.
+A TCP server that plans where new cars ride on a two-deck transporter, and prompts the driver through loading and delivery. It looks for a plan that keeps to the height and weight limits on every leg, with as few cars as it can find unloaded before their dealer.
+
+## Running it
+    stet build
+    printf 'dee 2 dee-0123456789abcdef\ndan 1 dan-0123456789abcdef\n' > tmp/staff
+    tmp/main --listen 127.0.0.1:7000 --staff tmp/staff
+
+Each line of the staff file is a name, a role (1 for a driver, 2 for a dispatcher) and a token. Use long random tokens for real people. The file is read at startup. Data is saved in the folder that `DATA` names, or in `data`. The connection isn't encrypted, so reach it through a VPN or a TLS tunnel.
+
+## An example
+Connect with any line-based client, such as `nc 127.0.0.1 7000`, and send the lines marked `>`. The first dealer's car is too heavy for the rear position, so it has to ride in front.
+
+    > AUTH dee-0123456789abcdef
+    OK dee dispatcher
+    > TRAILER rig height=4000 gap=100 ramp=L2 payload=9000 front=5000 rear=6000 top-heavy=1000
+    OK
+    > POSITION rig U1 floor=2000 weight=1800 share=60
+    OK
+    > POSITION rig L1 floor=500 weight=2500 share=60
+    OK
+    > POSITION rig L2 floor=500 weight=1500 share=10
+    OK
+    > LOAD mon rig
+    OK
+    > ROUTE mon ash birch
+    OK
+    > CAR mon WVWZZZ1KZAW000001 ash height=1700 weight=2100
+    OK
+    > CAR mon WVWZZZ1KZAW000002 birch height=1450 weight=1300
+    OK
+    > CAR mon WVWZZZ1KZAW000003 birch height=1500 weight=1600
+    OK
+    > PLAN mon
+    * temporary-unloads 1
+    * leg to ash height=3800 payload=5000 front=2350 rear=2650 top-heavy=-1800 U1=2300
+    *   U1 WVWZZZ1KZAW000003 birch
+    *   L1 WVWZZZ1KZAW000001 ash
+    *   L2 WVWZZZ1KZAW000002 birch
+    * leg to birch height=3500 payload=2900 front=1090 rear=1810 top-heavy=300 U1=2000
+    *   U1 WVWZZZ1KZAW000003 birch
+    *   L2 WVWZZZ1KZAW000002 birch
+    OK
+
+Each reply to the driver, on another connection, is the command that confirms the next step, and after `--` what to do first.
+
+    > AUTH dan-0123456789abcdef
+    OK dan driver
+    > START mon
+    * load U1 WVWZZZ1KZAW000003 for birch
+    * load L1 WVWZZZ1KZAW000001 for ash
+    * load L2 WVWZZZ1KZAW000002 for birch
+    OK SCAN mon WVWZZZ1KZAW000003 -- it goes on U1
+    > SCAN mon WVWZZZ1KZAW000003
+    OK INSPECTED mon WVWZZZ1KZAW000003 -- first record any DAMAGE
+    > DAMAGE mon WVWZZZ1KZAW000003 scratch on the left door
+    OK INSPECTED mon WVWZZZ1KZAW000003 -- first record any DAMAGE
+    > INSPECTED mon WVWZZZ1KZAW000003
+    OK PARKED mon U1 -- drive it on to U1
+    > PARKED mon U1
+    OK STRAP mon U1 front-left -- fasten that strap
+    > CLOSE mon yard
+    ERR order still on the ground: WVWZZZ1KZAW000001 WVWZZZ1KZAW000002. Next: STRAP mon U1 front-left -- fasten that strap
+
+On `ARRIVE mon ash`, the reply lists that stop's moves: unload L2 temporarily, deliver L1, and reload L2.
+
+## Describing a trailer
+Positions are U1 to U8 on the upper deck and L1 to L8 on the lower, counted from the front. U3 is over L3, and a trailer has only the positions that you give it. Cars go on and off at the rear. Heights are in millimeters, and weights are in kilograms of cargo, so subtract the trailer's own weight from each legal limit.
+
+| Field | Meaning |
+|-|-|
+| `height` | The most from the road to the top of the load |
+| `gap` | From a lower car's roof to the floor of the deck above, which is raised to keep it |
+| `ramp` | The lower positions from this one back must be clear for an upper car to move, or `none` |
+| `payload`, `front`, `rear` | The most in all, on the kingpin or front axle, and on the rear axles |
+| `top-heavy` | How much more the upper deck may carry than the lower |
+| `floor` | A position's height above the road, at its lowest |
+| `weight` | The heaviest car that a position may carry |
+| `share` | The percentage of that car's weight that the front bears, from -100 to 200. It's negative behind the rear axles |
+
+## Commands
+A request is one line, and the first is `AUTH token`. A reply is any number of lines that begin with `* `, and then one that begins with `OK` or `ERR code`. src/replies.stet explains the codes. A rejected request changes nothing, but after `ERR down` or no reply it may have been saved, so ask `NEXT` or `SHOW`.
+
+| Dispatcher | |
+|-|-|
+| `TRAILER trailer height= gap= ramp= payload= front= rear= top-heavy=` | Adds a trailer, or corrects its limits |
+| `POSITION trailer position floor= weight= share=` | Adds or corrects a position |
+| `LOAD load trailer`, `HITCH load trailer` | Adds a load, or changes its trailer |
+| `ROUTE load dealer...` | Sets the stops, in order |
+| `CAR load vin dealer height= weight=` | Adds a car |
+| `PLAN load` | Proposes positions for each leg, or says which limit is in the way |
+| `ABANDON load EMPTIED` | Ends a trip early, once the trailer has been emptied some other way |
+| `REMOVE TRAILER trailer`, `REMOVE POSITION trailer position`, `REMOVE LOAD load`, `REMOVE CAR load vin` | |
+
+| Driver | |
+|-|-|
+| `START load` | Begins loading |
+| `SCAN load vin` | Comes before every move |
+| `DAMAGE load vin description...`, `INSPECTED load vin` | Come before a car is first loaded |
+| `PARKED load position`, `UNLOADED load position` | Confirm a move |
+| `STRAP load position strap` | Confirms one of a car's four straps |
+| `CLOSE load stop`, `ARRIVE load dealer` | Leave the `yard` or a dealer, and reach the next |
+
+Anyone who has signed in may send `NEXT load` for the prompt, `MOVES load` for the moves left at this stop, `LOADS [after]` for 100 names, `SHOW TRAILER trailer`, and `SHOW LOAD load`, `SHOW PLAN load` or `SHOW DAMAGE load`.
+
+## What's proved
+These hold for the measurements that were entered and the steps that were confirmed.
+- No move that's prompted takes a car through an occupied position or into one.
+- Once a stop is closed, what's aboard is within every height and weight limit. The search for a plan isn't proved: its answer is checked on every call, and the check is proved to be exact.
+- A stop closes only with every later dealer's car aboard, and no other car.
+- A car goes on only after it's scanned and inspected. A stop closes only when each car aboard has had its four straps confirmed, in order, since it last went on.
+- An answer to anything but the current prompt leaves the trip as it was.
+
+Every change is also checked, as it's saved, for three things: a damage note isn't altered, two trips don't share a trailer, and two open loads don't share a car.
+
+## What's only tested
+- That a plan is found, and buries few cars. The search is bounded, to about a second, so `ERR unfit` doesn't prove that no plan exists. In the tests it matches an exhaustive search on small trailers, and does as well as a known plan on full-sized ones with no slack in their limits.
+- That following the prompts finishes the trip, with each car at its own dealer.
+- Parsing, the words of each reply (including the upper deck's settings), sign-in and roles, and that an edit voids a plan.
+- That confirmed steps survive crashes, power failures and races.
