@@ -95,9 +95,6 @@ fn overall_height(rig: Trailer, cars: Layout) -> Int {
 
   var height = 0
   for upper in 0..bay_count {
-    invariant (height <= rig.limits.height)
-      == every bay in 0..upper { is_low_enough(rig, cars, bay) }
-
     height = max(height, bay_height(rig, cars, slots.bay(upper)))
   }
 

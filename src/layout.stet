@@ -61,8 +61,6 @@ pub fn next_move(rig: Trailer, now: Layout, goal: Layout) -> Move? {
   }
 
   for slot in 0..slot_count {
-    invariant every earlier in 0..slot { now[earlier] == goal[earlier] }
-
     if now[slot] is none and goal[slot] is some(car) { return Move { direction: :on, slot, car } }
   }
 

@@ -129,7 +129,12 @@ pub fn Trip.confirm(edit self, answer: Answer) -> Bool {
   claim @stop == old @stop or (@stop == old @stop + 1 and old @is_closed)
 
   // **Limits.** What's actually aboard on the road is within the limits.
-  claim if @is_closed { gauge.is_within_limits(@plan.rig, @aboard) }
+  claim if @is_closed { gauge.is_within_limits(@plan.rig, @aboard) } by {
+    // It's the plan's layout for this leg, and every Plan's legs have passed the check.
+    prove @aboard == @plan.legs[@stop]
+    prove gauge.find_breach(@plan.rig, @plan.legs[@stop]) is none
+    prove gauge.is_within_limits(@plan.rig, @plan.legs[@stop])
+  }
 
   // **Order.** A car goes on only after its own scan, and with none of its straps confirmed.
   // They're then confirmed one at a time, each by name.
