@@ -132,8 +132,6 @@ pub fn Trip.confirm(edit self, answer: Answer) -> Bool {
   claim if @is_closed { gauge.is_within_limits(@plan.rig, @aboard) } by {
     // It's the plan's layout for this leg, and every Plan's legs have passed the check.
     prove @aboard == @plan.legs[@stop]
-    prove gauge.find_breach(@plan.rig, @plan.legs[@stop]) is none
-    prove gauge.is_within_limits(@plan.rig, @plan.legs[@stop])
   }
 
   // **Order.** A car goes on only after its own scan, and with none of its straps confirmed.
