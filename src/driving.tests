@@ -55,6 +55,29 @@ test "the driver is told how to set the upper deck before leaving" {
     == "OK CLOSE mon yard -- set the upper deck to U1=2200, and travel at a height of 2200 mm"
 }
 
+test "each departure has its own deck settings and travel height" {
+  var state = buried_load()
+  for line in [
+    "POSITION rig U1 floor=1900 weight=1000 share=60",
+    "POSITION rig U2 floor=1950 weight=100 share=10",
+    "CAR mon {vin(3)} birch height=1300 weight=900",
+    "PLAN mon",
+    "START mon",
+  ] {
+    expect not send(edit state, line).starts_with("ERR")
+  }
+
+  for (stop, decks, height) in [
+    ("yard", "U1=2200 U2=2000", 3500),
+    ("ash", "U1=1900 U2=2000", 3200),
+    ("birch", "U1=1900 U2=1950", 1950),
+  ] {
+    obey_until(edit state, "CLOSE mon {stop}")
+    expect send(edit state, "NEXT mon").cut_text(" -- ").1
+      == "set the upper deck to {decks}, and travel at a height of {height} mm"
+  }
+}
+
 test "a trip can't start on a plan for a trailer that has changed since" {
   var state = buried_load()
   expect send(edit state, "NEXT mon") == "ERR conflict mon isn't under way"

@@ -16,7 +16,7 @@ pub spec fn is_within_limits(rig: Trailer, cars: Layout) -> Bool {
   }
 
   positions_hold
-    and (every bay in 0..8 { is_low_enough(rig, cars, bay) })
+    and fits_under(rig, cars, rig.limits.height)
     and upper + lower <= rig.limits.payload
     and upper - lower <= rig.limits.top_heavy
     and front <= 100 * rig.limits.front
@@ -34,16 +34,24 @@ spec fn front_weight(rig: Trailer, cars: Layout) -> Int {
   range_list(0, 16).sum(slot => weight_at(cars, slot) * (rig.positions[slot]?.share else 0))
 }
 
+// The load would pass under a bridge of this height.
+spec fn fits_under(rig: Trailer, cars: Layout, limit: Int) -> Bool {
+  every upper in 0..8 { is_low_enough(rig, cars, upper, limit) }
+}
+
 // The upper deck is no lower than its own floor, and has to clear any car beneath it.
-spec fn is_low_enough(rig: Trailer, cars: Layout, upper: Slot) -> Bool {
+spec fn is_low_enough(rig: Trailer, cars: Layout, upper: Slot, limit: Int) -> Bool {
   lower = upper % 8 + 8
-  limit = rig.limits.height
-  roof = (rig.positions[lower]?.floor else 0) + (cars[lower]?.height else 0)
+  roof = roof_at(rig, cars, lower)
   deck = rig.positions[upper] else return roof <= limit
   above = cars[upper]?.height else 0
   roof <= limit
     and deck.floor + above <= limit
     and (cars[lower] is none or roof + rig.gap + above <= limit)
+}
+
+spec fn roof_at(rig: Trailer, cars: Layout, lower: Slot) -> Int {
+  (rig.positions[lower]?.floor else 0) + (cars[lower]?.height else 0)
 }
 
 // ## Measuring
@@ -56,7 +64,16 @@ pub fn read(rig: Trailer, cars: Layout) -> Reading {
   claim result.top_heavy == upper_weight(cars) - lower_weight(cars)
   claim result.front == front_weight(rig, cars).ceil_div(100)
   claim result.rear == (100 * result.payload - front_weight(rig, cars)).ceil_div(100)
-  claim (result.height <= rig.limits.height) == every bay in 0..8 { is_low_enough(rig, cars, bay) }
+
+  // **Travel height.** It's that of the lowest bridge that the load would pass under.
+  claim fits_under(rig, cars, result.height) and not fits_under(rig, cars, result.height - 1)
+
+  // Nothing stands above it once the upper deck is set as the driver is told.
+  claim every bay in 1..=8 {
+    roof_at(rig, cars, bay + 7) <= result.height
+      and (deck_height(rig, cars, bay) is not some(deck)
+        or deck + (cars[bay - 1]?.height else 0) <= result.height)
+  }
 
   upper = weigh(cars, 0, bay_count)
   lower = weigh(cars, bay_count, slot_count)
@@ -91,7 +108,7 @@ fn weigh_front(rig: Trailer, cars: Layout) -> Int {
 }
 
 fn overall_height(rig: Trailer, cars: Layout) -> Int {
-  claim (result <= rig.limits.height) == every bay in 0..8 { is_low_enough(rig, cars, bay) }
+  claim fits_under(rig, cars, result) and not fits_under(rig, cars, result - 1)
 
   var height = 0
   for upper in 0..bay_count {
@@ -103,6 +120,18 @@ fn overall_height(rig: Trailer, cars: Layout) -> Int {
 
 // How high a bay's upper deck is set for the road, or none if it has no upper position.
 pub fn deck_height(rig: Trailer, cars: Layout, bay: Bay) -> Int? {
+  claim (result is none) == (rig.positions[bay - 1] is none)
+
+  // **Deck setting.** The deck can go that low, and it keeps the gap over any car beneath. It's no
+  // higher than it has to be for that.
+  claim if result is some(height) and rig.positions[bay - 1] is some(deck) {
+    spec is_over_car = cars[bay + 7] is not none
+    spec clearance = height - roof_at(rig, cars, bay + 7)
+    height >= deck.floor
+      and (not is_over_car or clearance >= rig.gap)
+      and (height == deck.floor or (is_over_car and clearance == rig.gap))
+  }
+
   lowest = (try rig.positions[slots.upper(bay)]).floor
   if cars[slots.lower(bay)] is none { return lowest }
   max(lowest, lower_roof(rig, cars, bay) + rig.gap)

@@ -1,11 +1,12 @@
 // How plans and prompts are put to people.
 import ./gauge { Breach }
-import ./layout { Move }
+import ./layout { Layout, Move }
 import ./names { Name }
 import ./order { Order }
 import ./plan { Plan }
 import ./replies { Reply }
 import ./slots { bay_count, slot_count }
+import ./trailer { Trailer }
 import ./trip { Answer, Trip }
 
 // ## Plans
@@ -17,7 +18,7 @@ pub fn plan_lines(proposal: Plan) -> List<Text> {
     reading = gauge.read(proposal.rig, cars)
     lines.push(
       "leg to {dealer} height={reading.height} payload={reading.payload} front={reading.front} "
-        + "rear={reading.rear} top-heavy={reading.top_heavy}{deck_settings(proposal, leg)}"
+        + "rear={reading.rear} top-heavy={reading.top_heavy}{deck_settings(proposal.rig, cars)}"
     )
 
     for slot in 0..slot_count {
@@ -29,11 +30,11 @@ pub fn plan_lines(proposal: Plan) -> List<Text> {
   lines
 }
 
-// The height of each upper position's floor on a leg, with a space before each.
-fn deck_settings(proposal: Plan, leg: Int) -> Text {
+// The height of each upper position's floor on the road, with a space before each.
+fn deck_settings(rig: Trailer, cars: Layout) -> Text {
   var text = ""
   for bay in 1..=bay_count {
-    height = gauge.deck_height(proposal.rig, proposal.legs[leg], bay) else continue
+    height = gauge.deck_height(rig, cars, bay) else continue
     text.add(" {slots.label(slots.upper(bay))}={height}")
   }
 
@@ -75,6 +76,11 @@ fn command_for(load: Name, answer: Answer) -> Text {
 }
 
 fn instruction(current: Trip) -> Text {
+  // The travel height that the driver is told is that of what's aboard.
+  claim if current.prompt() is :close {
+    result.ends_with("a height of {gauge.read(current.plan.rig, current.aboard).height} mm")
+  }
+
   match current.prompt() {
     :scan(move) if move.direction is :on => "it goes on {slots.label(move.slot)}"
     :scan(move) => "it comes off {slots.label(move.slot)}"
@@ -85,7 +91,7 @@ fn instruction(current: Trip) -> Text {
     :strap(_, _) => "fasten that strap"
     :close => {
       height = gauge.read(current.plan.rig, current.aboard).height
-      decks = deck_settings(current.plan, current.stop)
+      decks = deck_settings(current.plan.rig, current.aboard)
       setting = if decks.is_empty() { "" } else { "set the upper deck to{decks}, and " }
       "{setting}travel at a height of {height} mm"
     }

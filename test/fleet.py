@@ -133,6 +133,8 @@ class Truck:
             assert floors[label] + car["height"] <= ceiling
             decks[label[0]] += car["weight"]
             front += car["weight"] * position["share"]
+        roofs = [floors[label] + self.cars[vin]["height"] for label, vin in self.aboard.items()]
+        assert prompt.endswith(f"travel at a height of {max(*floors.values(), *roofs)} mm"), prompt
         payload = decks["U"] + decks["L"]
         assert max(floors.values()) <= LIMITS["height"] and payload <= LIMITS["payload"]
         assert front <= 100 * LIMITS["front"] and 100 * payload - front <= 100 * LIMITS["rear"]
