@@ -7,6 +7,10 @@ import ./wording
 
 // The reply is always the next prompt, after the list of moves if a stop has just begun.
 pub fn run(edit state: State, command: Drive, driver: Str, now: Moment) -> Reply {
+  claim if succeeds and command is :start(name) | :confirm(name, :arrive(_)) {
+    wording.lists_moves(result, state.trip(name))
+  }
+
   match command {
     :start(name) => {
       state.start_trip(name)

@@ -39,6 +39,65 @@ pub spec fn is_unobstructed(rig: Trailer, now: Layout, move: Move) -> Bool {
   own_deck_is_clear and ramp_is_clear and position_is_right
 }
 
+// The car's own position has to change, or it stands between the ground and one that does. This
+// doesn't rely on `is_behind` either.
+pub spec fn is_in_the_way(rig: Trailer, now: Layout, goal: Layout, slot: Slot) -> Bool {
+  any other in 0..16 {
+    now[other] != goal[other]
+      and other <= slot
+      and (other >= 8 or slot < 8 or (rig.ramp is some(bay) and slot >= 7 + bay))
+  }
+}
+
+pub spec fn after_move(now: Layout, move: Move) -> Layout {
+  var next = now
+  next[move.slot] = if move.direction is :on { move.car } else { none }
+  next
+}
+
+// Each move is unobstructed when its turn comes, and the last one leaves the cars as `goal` has
+// them.
+pub spec fn leads_to(rig: Trailer, now: Layout, moves: [Move], goal: Layout) -> Bool {
+  first = moves.first() else return now == goal
+  is_unobstructed(rig, now, first) and leads_to(rig, after_move(now, first), moves[1..], goal)
+}
+
+// Each position that's in the way loses its car once, and gets the goal's once.
+pub spec fn moves_needed(rig: Trailer, now: Layout, goal: Layout) -> Int {
+  claim 0 <= result <= 32
+
+  range_list(0, 16).sum(slot => moves_needed_at(rig, now, goal, slot))
+}
+
+spec fn moves_needed_at(rig: Trailer, now: Layout, goal: Layout, slot: Slot) -> Int {
+  if not is_in_the_way(rig, now, goal, slot) { return 0 }
+  (if now[slot] is none { 0 } else { 1 }) + (if goal[slot] is none { 0 } else { 1 })
+}
+
+pub proof fn each_move_is_needed(rig: Trailer, now: Layout, goal: Layout) {
+  claim if next_move(rig, now, goal) is some(move) {
+    moves_needed(rig, after_move(now, move), goal) == moves_needed(rig, now, goal) - 1
+  }
+
+  if next_move(rig, now, goal) is some(move) {
+    prove every slot in 0..16 {
+      moves_needed_at(rig, after_move(now, move), goal, slot)
+        == moves_needed_at(rig, now, goal, slot) - if slot == move.slot { 1 } else { 0 }
+    }
+  }
+}
+
+// The moves that `next_move` gives, one after another.
+pub spec fn moves_from(rig: Trailer, now: Layout, goal: Layout) -> [Move] {
+  decreases moves_needed(rig, now, goal)
+  claim leads_to(rig, now, result, goal)
+  claim result.size == moves_needed(rig, now, goal)
+
+  move = next_move(rig, now, goal) else return []
+  proof each_move_is_needed(rig, now, goal)
+  [move] + moves_from(rig, after_move(now, move), goal)
+}
+
 // Returns the next move toward `goal`. Cars come off from the rear, and then go on from the front.
 pub fn next_move(rig: Trailer, now: Layout, goal: Layout) -> Move? {
   claim (result is none) == every slot in 0..slot_count { now[slot] == goal[slot] }
@@ -49,6 +108,21 @@ pub fn next_move(rig: Trailer, now: Layout, goal: Layout) -> Move? {
     goal[move.slot] == move.car
       and every slot in 0..slot_count { now[slot] is none or now[slot] == goal[slot] }
   }
+
+  claim if result is some(move) and move.direction is :on {
+    every slot in 0..slot_count {
+      (slot >= move.slot or now[slot] == goal[slot])
+        and (now[slot] is none or not is_in_the_way(rig, now, goal, slot))
+    }
+  }
+
+  // A car only comes off if it's in the way.
+  claim if result is some(move) and move.direction is :off {
+    is_in_the_way(rig, now, goal, move.slot)
+  }
+
+  claim never panics
+  claim terminates
 
   for slot in reverse 0..slot_count {
     invariant every later in slot..slot_count {
@@ -69,6 +143,8 @@ pub fn next_move(rig: Trailer, now: Layout, goal: Layout) -> Move? {
 
 // A position has to be cleared if it changes, or is on the way to one that does.
 fn has_to_be_cleared(rig: Trailer, now: Layout, goal: Layout, slot: Slot) -> Bool {
+  claim result == is_in_the_way(rig, now, goal, slot)
+
   any other in 0..slot_count {
     now[other] != goal[other] and (other == slot or rig.is_behind(other, slot))
   }
@@ -79,8 +155,17 @@ pub fn apply(edit now: Layout, move: Move) {
 }
 
 pub fn all_moves(rig: Trailer, start: Layout, goal: Layout) -> List<Move> {
+  claim result == moves_from(rig, start, goal)
+  claim leads_to(rig, start, result, goal)
+  claim never panics
+  claim terminates
+
   var now = copy start, moves = List<Move>()
   while next_move(rig, now, goal) is some(move) {
+    invariant moves + moves_from(rig, now, goal) == moves_from(rig, start, goal)
+    decreases moves_needed(rig, now, goal)
+
+    proof each_move_is_needed(rig, now, goal)
     apply(edit now, move)
     moves.push(move)
   }

@@ -12,6 +12,10 @@ import ./wording
 const page_size = 100
 
 pub fn run(state: State, query: Query) -> Reply {
+  claim if query is :moves(name) and state.trip(name) returns current {
+    succeeds and wording.lists_moves(result, current)
+  }
+
   match query {
     :trailer(name) => Reply { listing: describe_trailer(state.trailer(name)) }
     :loads(after) => {

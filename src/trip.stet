@@ -66,6 +66,11 @@ pub fn Trip.prompt(self) -> Prompt {
   // **Clear way.** The driver is never sent through an occupied position, or into one.
   claim if result is :scan(move) | :drive(move) { layout.is_unobstructed(@plan.rig, @aboard, move) }
 
+  // A move that's prompted is the first that's listed, and a stop closes when none is left.
+  claim if result is :scan(move) | :drive(move) { @moves_left().first() == move }
+  claim if result is :inspect(car) { @moves_left().first()?.car == car }
+  claim if result is :close | :arrive | :done { @moves_left().is_empty() }
+
   if @is_closed {
     return if @is_finished() { :done } else { :arrive }
   }
@@ -116,6 +121,14 @@ pub fn Trip.confirm(edit self, answer: Answer) -> Bool {
     } else {
       @aboard[slot] == (old @aboard)[slot]
     }
+  }
+
+  // **Lists.** A confirmed move is taken off the front of the list, and nothing else changes the
+  // list during a stop.
+  claim if result and old @prompt() is :drive(move) {
+    old @moves_left() == [move] + @moves_left()
+  } else if @stop == old @stop {
+    @moves_left() == old @moves_left()
   }
 
   // **Closing.** The cars for later dealers are all aboard, and no others are.
@@ -178,5 +191,14 @@ pub fn Trip.cars_on_ground(self) -> List<Car> {
 }
 
 pub fn Trip.remaining_moves(self) -> List<Move> {
+  claim result == @moves_left()
+
+  // **Lists.** Each move is clear when its turn comes, and they end at this leg's layout.
+  claim layout.leads_to(@plan.rig, @aboard, result, @plan.legs[@stop])
+
   layout.all_moves(@plan.rig, @aboard, @plan.legs[@stop])
+}
+
+pub spec fn Trip.moves_left(self) -> [Move] {
+  layout.moves_from(@plan.rig, @aboard, @plan.legs[@stop])
 }

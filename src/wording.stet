@@ -100,7 +100,16 @@ fn instruction(current: Trip) -> Text {
   }
 }
 
+// The reply has a line for each move that's left at this stop, in order, and no others.
+pub spec fn lists_moves(reply: Reply, current: Trip) -> Bool {
+  moves = current.moves_left()
+  reply.listing.size == moves.size
+    and every at, move in moves { reply.listing[at] == move_line(current, move) }
+}
+
 pub fn moves_and_prompt(load: Name, current: Trip) -> Reply {
+  claim lists_moves(result, current)
+
   listing = current.remaining_moves().map(move => move_line(current, move))
   Reply { listing, message: prompt(load, current) }
 }

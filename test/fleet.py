@@ -2,7 +2,7 @@
 """Runs the built server at its largest: eight trucks at once, each with 16 cars for 16 dealers.
 
 The server is killed once they're loaded. Each driver obeys the prompts, while a model of the truck
-that shares no code with the server checks every move and every departure.
+that shares no code with the server checks every list, every move and every departure.
 """
 import os
 import random
@@ -34,10 +34,11 @@ class Client:
         self.ask(f"AUTH {name}-0123456789abcdef")
 
     def send(self, request):
-        """Returns the reply's last line."""
+        """Returns the reply's last line, and keeps the others in `listing`."""
+        self.listing = []
         print(request, file=self.stream, flush=True)
         while (line := self.stream.readline()).startswith("* "):
-            pass
+            self.listing.append(line[2:].strip())
         return line.strip()
 
     def ask(self, request):
@@ -66,6 +67,7 @@ class Truck:
         self.aboard, self.straps = {}, {}
         self.left_at = dict.fromkeys(self.cars, 0)
         self.stop, self.scanned = 0, None
+        self.listed = []  # the moves that were listed for this stop, and haven't been made
 
     def dispatch(self):
         office, name = Client("dee"), self.name
@@ -80,7 +82,9 @@ class Truck:
         began = time.monotonic()
         office.ask(f"PLAN {name}")
         print(f"{name} was planned in {time.monotonic() - began:.1f} s")
-        Client("dan").ask(f"START {name}")
+        cab = Client("dan")
+        cab.ask(f"START {name}")
+        self.listed = cab.listing
 
     def drive_until(self, last_verb):
         cab = Client("dan")
@@ -92,6 +96,9 @@ class Truck:
                 assert early.startswith("ERR order"), early
             self.obey(verb, subject, reply)
             reply = cab.ask(command)
+            if verb == "ARRIVE":
+                self.listed = cab.listing
+            assert cab.ask(f"MOVES {self.name}") == reply and cab.listing == self.listed
 
     def obey(self, verb, subject, prompt):
         if verb == "SCAN":
@@ -100,16 +107,31 @@ class Truck:
             self.check_way(subject)
             assert subject not in self.aboard and self.left_at.pop(self.scanned) == self.stop
             self.aboard[subject], self.straps[subject] = self.scanned, 0
+            self.check_listed(verb, subject, prompt)
         elif verb == "UNLOADED":
             self.check_way(subject)
             assert self.aboard.pop(subject) == self.scanned
             self.left_at[self.scanned] = self.stop
+            self.check_listed(verb, subject, prompt)
         elif verb == "STRAP":
             self.straps[subject] += 1
         elif verb == "CLOSE":
+            assert not self.listed, self.listed
             self.check_departure(prompt)
         elif verb == "ARRIVE":
             self.stop = self.route.index(subject)
+
+    def check_listed(self, verb, label, prompt):
+        stop = self.cars[self.scanned]["stop"]
+        car, dealer = f"{label} {self.scanned}", self.route[stop]
+        if verb == "PARKED":
+            line = f"{'reload' if self.stop else 'load'} {car} for {dealer}"
+        elif stop == self.stop:
+            line = f"deliver {car} to {dealer}"
+        else:
+            line = f"unload {car} temporarily"
+        assert self.listed.pop(0) == line, line
+        assert prompt.endswith("hand it over") == (stop == self.stop), prompt
 
     def check_way(self, label):
         way = [f"{label[0]}{bay}" for bay in range(int(label[1]) + 1, 9)]
