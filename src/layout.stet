@@ -98,6 +98,27 @@ pub spec fn moves_from(rig: Trailer, now: Layout, goal: Layout) -> [Move] {
   [move] + moves_from(rig, after_move(now, move), goal)
 }
 
+// **No wasted move.** There's no shorter way to the goal that keeps clear of the other cars.
+pub proof fn no_way_is_shorter(rig: Trailer, now: Layout, moves: [Move], goal: Layout) {
+  require leads_to(rig, now, moves, goal)
+  claim moves.size >= moves_from(rig, now, goal).size
+
+  if moves.first() is some(move) {
+    a_move_saves_one_at_most(rig, now, move, goal)
+    no_way_is_shorter(rig, after_move(now, move), moves[1..], goal)
+  }
+}
+
+proof fn a_move_saves_one_at_most(rig: Trailer, now: Layout, move: Move, goal: Layout) {
+  require is_unobstructed(rig, now, move)
+  claim moves_needed(rig, after_move(now, move), goal) >= moves_needed(rig, now, goal) - 1
+
+  prove every slot in 0..16 {
+    moves_needed_at(rig, after_move(now, move), goal, slot)
+      >= moves_needed_at(rig, now, goal, slot) - if slot == move.slot { 1 } else { 0 }
+  }
+}
+
 // Returns the next move toward `goal`. Cars come off from the rear, and then go on from the front.
 pub fn next_move(rig: Trailer, now: Layout, goal: Layout) -> Move? {
   claim (result is none) == every slot in 0..slot_count { now[slot] == goal[slot] }

@@ -123,6 +123,16 @@ pub fn Trip.confirm(edit self, answer: Answer) -> Bool {
     }
   }
 
+  // **Reasons.** A car comes off only if the plan doesn't keep it where it is, or if it's in the
+  // way of a position that changes. One goes on only from the ground, and only for a later dealer.
+  claim if result and answer is :unloaded(slot) {
+    layout.is_in_the_way(@plan.rig, old @aboard, @plan.legs[@stop], slot)
+  }
+
+  claim if result and answer is :parked(slot) and @aboard[slot] is some(car) {
+    @plan.order.cars.has(car) and car.stop > @stop and every place in old @aboard { place != car }
+  }
+
   // **Lists.** A confirmed move is taken off the front of the list, and nothing else changes the
   // list during a stop.
   claim if result and old @prompt() is :drive(move) {
