@@ -18,6 +18,7 @@ pub table Strap | label: Str {
 
 const straps_per_car = 4
 type StrapCount = Int where 0 <= it <= straps_per_car
+type StrapCounts = [StrapCount; slot_count]
 
 pub type Trip {
   pub readonly plan: Plan,
@@ -87,11 +88,73 @@ pub fn Trip.prompt(self) -> Prompt {
   :drive(move)
 }
 
-pub fn Trip.is_finished(self) -> Bool { @is_closed and @stop == @plan.order.route.size }
+pub fn Trip.is_finished(self) -> Bool {
+  // A trip only ends once the last dealer's stop is closed, with nothing left aboard.
+  claim result == (@is_closed and @stop == @plan.legs.size - 1)
+  claim if result {
+    every place in @aboard { place is none }
+  }
+
+  @is_closed and @stop == @plan.order.route.size
+}
+
+// A move takes a scan, an inspection, the drive and four straps at most.
+const max_steps_per_move = 7
+
+// That's 32 moves, the straps of 16 cars, a scan and an inspection, and arriving and closing.
+const max_steps_per_stop = 32 * max_steps_per_move + 16 * 4 + 2 + 2
+
+// The trip ends after no more than this many steps.
+pub spec fn Trip.steps_left(self) -> Int {
+  claim 0 <= result <= 5_000
+
+  later = max_steps_per_stop * (@plan.order.route.size - @stop)
+  if @is_closed { return later }
+  moves = layout.moves_needed(@plan.rig, @aboard, @plan.legs[@stop])
+  later + max_steps_per_move * moves + straps_left(@aboard, @straps) + @checks_left() + 1
+}
+
+spec fn straps_left(cars: Layout, straps: StrapCounts) -> Int {
+  claim 0 <= result <= 64
+
+  range_list(0, 16).sum(slot => straps_left_at(cars, straps, slot))
+}
+
+spec fn straps_left_at(cars: Layout, straps: StrapCounts, slot: Slot) -> Int {
+  if cars[slot] is none { 0 } else { 4 - straps[slot] }
+}
+
+proof fn straps_left_after_change(
+  cars: Layout,
+  straps: StrapCounts,
+  new_cars: Layout,
+  new_straps: StrapCounts,
+  changed: Slot,
+) {
+  require every slot in 0..16 {
+    slot == changed
+      or straps_left_at(new_cars, new_straps, slot) == straps_left_at(cars, straps, slot)
+  }
+
+  claim straps_left(new_cars, new_straps) - straps_left(cars, straps)
+    == straps_left_at(new_cars, new_straps, changed) - straps_left_at(cars, straps, changed)
+}
+
+// The scan and the inspection that the next move still needs.
+spec fn Trip.checks_left(self) -> Int {
+  move = layout.next_move(@plan.rig, @aboard, @plan.legs[@stop]) else return 0
+  (if @scanned == move.car.vin { 0 } else { 1 })
+    + (if @inspected.has(move.car.vin) { 0 } else { 1 })
+}
 
 // The one answer that the prompt accepts. Each names its car, position or stop, so an answer that's
 // sent twice can't be taken for the next step.
 pub fn Trip.expected(self) -> Answer? {
+  // **Finishing.** The driver is never left without a step to take.
+  claim (result is none) == @is_finished()
+  claim never panics
+  claim terminates
+
   match @prompt() {
     :scan(move) => :scan(move.car.vin)
     :inspect(car) => :inspected(car.vin)
@@ -108,6 +171,11 @@ pub fn Trip.confirm(edit self, answer: Answer) -> Bool {
   claim result == (old @expected() == answer)
   claim result or identical(self, old self)
   claim @plan == old @plan
+
+  // **Finishing.** Each confirmed step brings the end of the trip closer.
+  claim if result { @steps_left() < old @steps_left() }
+  claim never panics
+  claim terminates
 
   // **Moves.** The record of what's aboard follows the driver's moves, which are unobstructed.
   claim every slot in 0..slot_count {
@@ -179,11 +247,16 @@ pub fn Trip.confirm(edit self, answer: Answer) -> Bool {
     :scan(move) => @scanned = move.car.vin
     :inspect(car) => @inspected.push(car.vin)
     :drive(move) => {
+      proof layout.each_move_is_needed(@plan.rig, @aboard, @plan.legs[@stop])
       layout.apply(edit @aboard, move)
       @straps[move.slot] = 0
       @scanned = none
+      proof straps_left_after_change(old @aboard, old @straps, @aboard, @straps, move.slot)
     }
-    :strap(slot, _) => @straps[slot] += 1
+    :strap(slot, _) => {
+      @straps[slot] += 1
+      proof straps_left_after_change(old @aboard, old @straps, @aboard, @straps, slot)
+    }
     :close => @is_closed = true
     :arrive => {
       @stop += 1
