@@ -8,6 +8,9 @@ pub type Layout = [Car?; slot_count]
 pub fn empty() -> Layout { [none; slot_count] }
 
 pub fn is_aboard(cars: Layout, car: Car) -> Bool {
+  // The code and the claims both call this, so only this claim would notice a mistake in it.
+  claim result == cars.has(car)
+
   any slot in 0..slot_count { cars[slot] == car }
 }
 

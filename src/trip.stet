@@ -215,9 +215,22 @@ pub fn Trip.confirm(edit self, answer: Answer) -> Bool {
       and every car in @plan.order.cars { layout.is_aboard(@aboard, car) == (car.stop > @stop) }
   }
 
+  // Nothing from outside the load is on the road, and no car is counted twice.
+  claim if @is_closed {
+    every slot in 0..slot_count {
+      if @aboard[slot] is some(car) {
+        @plan.order.cars.has(car)
+          and car.stop > @stop
+          and every other in 0..slot { @aboard[other] != car }
+      }
+    }
+  }
+
   // There's no way onto the road but to close a stop, and no way to the next stop but by road.
   claim if @is_closed and not old @is_closed { answer is :close(_) }
   claim @stop == old @stop or (@stop == old @stop + 1 and old @is_closed)
+  claim if @stop != old @stop { answer == :arrive(@plan.order.route[@stop - 1]) }
+  claim if old @is_closed and @stop == old @stop { identical(self, old self) }
 
   // **Limits.** What's actually aboard on the road is within the limits.
   claim if @is_closed { gauge.is_within_limits(@plan.rig, @aboard) } by {
@@ -233,8 +246,18 @@ pub fn Trip.confirm(edit self, answer: Answer) -> Bool {
     }
   }
 
+  // Each move, on or off, uses up a scan of the car that's moved.
+  claim if result and answer is :parked(slot) | :unloaded(slot) {
+    (@aboard[slot] else (old @aboard)[slot]) is some(car)
+      and old @scanned == car.vin
+      and @scanned is none
+  }
+
   claim if @scanned is some(vin) and @scanned != old @scanned { answer == :scan(vin) }
-  claim every vin in @inspected { (old @inspected).has(vin) or answer == :inspected(vin) }
+  claim every vin in @inspected {
+    (old @inspected).has(vin) or (answer == :inspected(vin) and old @scanned == vin)
+  }
+
   claim every slot in 0..slot_count {
     spec before = (old @straps)[slot]
     if @straps[slot] > before {
