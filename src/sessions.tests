@@ -1,4 +1,5 @@
 // Handles requests as talk.stet does, but with no disk and no roles.
+import server/saved_state
 import ./dispatch
 import ./driving
 import ./protocol
@@ -6,12 +7,19 @@ import ./queries
 import ./samples
 import ./state { State }
 
-// A rejected request's draft is discarded.
+// A rejected request's draft is discarded, and an accepted one has to keep the State's rules.
 pub fn send(edit saved: State, line: Str) -> Text {
   var draft = copy saved
   reply = respond(edit draft, line) catch rejection { return rejection.reply() }
+  expect broken_rule(saved, draft) is none
   saved = draft
   reply
+}
+
+pub fn broken_rule(before: State, after: State) -> Text? {
+  var tx = saved_state.fake_tx("", Moment.epoch())
+  saved_state.run_rules(before, after, edit tx)
+  tx.broken_rule.map(rule => "{rule}")
 }
 
 fn respond(edit draft: State, line: Str) -> Text {

@@ -1,4 +1,6 @@
-// The stored data, and the rules that every change to it has to follow.
+// The stored data. state_rules.stet has the rules that every change to it has to follow.
+part state_rules
+
 import server/saved_state
 import server/store
 import ./load { Load }
@@ -39,17 +41,6 @@ pub State is store.Tables
 pub const database = saved_state.Database<State>.new()
 
 pub fn new() -> State { State {} }
-
-pub State is saved_state.Stored {
-  // This runs after every change, and nothing is saved if a rule is broken.
-  fn rules(before: State, after: State, edit tx: saved_state.Tx) {
-    notes_are_kept = after.damage.all_changes(
-      before.damage,
-      (key, old_note, _) => old_note is none or not after.loads.has(key.0),
-    )
-    tx.guard_rule("a damage note is never changed, and lasts as long as its load", notes_are_kept)
-  }
-}
 
 // ## Trailers
 
@@ -121,7 +112,7 @@ pub fn State.add_load(edit self, name: Name, trailer: Name) {
 // Its damage notes go with it.
 pub fn State.remove_load(edit self, name: Name) {
   if @load(name).is_under_way() { fail Rejection(:conflict, "{name} is under way") }
-  for key in @damage.all().under(name).keys() { @damage.remove(key) }
+  _ = @damage.remove_range(:under(name))
   @loads.remove(name)
 }
 

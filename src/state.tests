@@ -1,22 +1,100 @@
-// This breaks the rule in `State.rules` on purpose, which the commands never do.
+// These break each rule on the saved state on purpose, which the commands never do.
 import ./samples { vin }
-import ./sessions { buried_load, send }
+import ./sessions { buried_load, obey_until, send }
 
-fn is_allowed(make_edit: fn(edit State)) -> Bool {
-  var before = buried_load()
+const note_rule = "a damage note is never changed, and lasts as long as its load"
+const start_rule = "a trip starts empty, on the trailer's current description"
+const step_rule = "a trip changes only by one step or by being abandoned"
+
+fn State.rule_broken_by(self, make_edit: fn(edit State)) -> Text? {
+  var after = copy self
+  make_edit(edit after)
+  sessions.broken_rule(self, after)
+}
+
+// Saves or removes the load "mon".
+fn State.rule_broken_by_row(self, row: Load?) -> Text? {
+  @rule_broken_by(saved => if row is some(kept) {
+    saved.loads.put("mon", kept)
+  } else {
+    saved.loads.remove("mon")
+  })
+}
+
+// The driver is inspecting car 1, and has noted a dent.
+fn under_way() -> State {
+  var saved = buried_load()
   for line in ["START mon", "SCAN mon {vin(1)}", "DAMAGE mon {vin(1)} dent"] {
-    _ = send(edit before, line)
+    _ = send(edit saved, line)
   }
 
-  var after = copy before, tx = saved_state.fake_tx("", Moment.epoch())
-  make_edit(edit after)
-  saved_state.run_rules(before, after, edit tx)
-  tx.broken_rule is none
+  saved
+}
+
+fn stepped(current: Trip) -> Trip {
+  current.confirmed(current.expected() else panic("the trip is over"))
 }
 
 test "a damage note can be added, but not rewritten or removed" {
+  before = under_way()
   note = DamageNote { remark: "chip", driver: "dan", at: Moment.epoch() }
-  expect is_allowed(saved => saved.damage.put(("mon", vin(1), 1), note))
-  expect not is_allowed(saved => saved.damage.put(("mon", vin(1), 0), note))
-  expect not is_allowed(saved => saved.damage.remove(("mon", vin(1), 0)))
+  expect before.rule_broken_by(saved => saved.damage.put(("mon", vin(1), 1), note)) is none
+  expect before.rule_broken_by(saved => saved.damage.put(("mon", vin(1), 0), note)) == note_rule
+  expect before.rule_broken_by(saved => saved.damage.remove(("mon", vin(1), 0))) == note_rule
+}
+
+test "a trip can't start partway through" {
+  before = buried_load()
+  fresh = Trip(before.plan("mon"))
+  expect before.rule_broken_by_row(:started(fresh)) is none
+  expect before.rule_broken_by_row(:started(stepped(fresh))) == start_rule
+  expect before.rule_broken_by_row(:abandoned(fresh)) == start_rule
+}
+
+test "a trip can't start on a plan that's out of date" {
+  var before = buried_load()
+  stale = Trip(before.plan("mon"))
+  lines = each(
+    "REMOVE POSITION rig L2",
+    "REMOVE TRAILER rig",
+    "ROUTE mon birch ash",
+    "ROUTE mon birch ash\nPLAN mon",
+    "REMOVE LOAD mon",
+  )
+  for line in lines.lines() { expect send(edit before, line) == "OK" }
+  expect before.rule_broken_by_row(:started(stale)) == start_rule
+}
+
+test "a trip can't skip a step, go back or vanish" {
+  before = under_way()
+  current = before.trip("mon")
+  expect before.rule_broken_by_row(:started(stepped(current))) is none
+  expect before.rule_broken_by_row(:abandoned(current)) is none
+
+  refused: List<Load?> = [
+    :started(stepped(stepped(current))),
+    :started(Trip(current.plan)),
+    :abandoned(stepped(current)),
+    :planned(current.plan),
+    :draft(current.plan.order),
+    none,
+  ]
+  for row in refused { expect before.rule_broken_by_row(row) == step_rule }
+}
+
+test "a load that has ended can only be removed" {
+  var abandoned = under_way(), delivered = under_way()
+  current = abandoned.trip("mon")
+  expect send(edit abandoned, "ABANDON mon EMPTIED") == "OK"
+  obey_until(edit delivered, "DONE")
+
+  refused: List<Load> = [
+    :started(current),
+    :abandoned(delivered.trip("mon")),
+    :planned(current.plan),
+  ]
+  for before in [abandoned, delivered] {
+    expect before.rule_broken_by_row(none) is none
+    for row in refused { expect before.rule_broken_by_row(row) == step_rule }
+  }
 }

@@ -43,7 +43,14 @@ pub type Trip {
 
 pub Trip is store.Row
 
-pub fn Trip.new(take plan: Plan) -> Trip { Trip { plan } }
+pub fn Trip.new(take plan: Plan) -> Trip {
+  // A trip begins in the yard, with nothing aboard, scanned or inspected.
+  claim result.plan == plan and result.stop == 0 and not result.is_closed
+  claim every place in result.aboard { place is none }
+  claim result.scanned is none and result.inspected.is_empty()
+
+  Trip { plan }
+}
 
 pub type Prompt =
   | scan(Move)
@@ -289,6 +296,17 @@ pub fn Trip.confirm(edit self, answer: Answer) -> Bool {
   }
 
   true
+}
+
+// Whether this is what `earlier` becomes when its prompt is confirmed.
+pub fn Trip.is_one_step_after(self, earlier: Trip) -> Bool {
+  earlier.expected() is some(answer) and self == earlier.confirmed(answer)
+}
+
+pub fn Trip.confirmed(self, answer: Answer) -> Trip {
+  var next = copy self
+  _ = next.confirm(answer)
+  next
 }
 
 // The cars that have to be aboard before this stop can be closed, and aren't.
