@@ -1,4 +1,7 @@
 // These break each rule on the saved state on purpose, which the commands never do.
+import error
+import system { FakeDisk }
+import server/rules
 import ./samples { vin }
 import ./sessions { buried_load, obey_until, send }
 
@@ -96,5 +99,76 @@ test "a load that has ended can only be removed" {
   for before in [abandoned, delivered] {
     expect before.rule_broken_by_row(none) is none
     for row in refused { expect before.rule_broken_by_row(row) == step_rule }
+  }
+}
+
+// ## Sharing
+// The store checks its unique indexes as a change ends, so these need a real one.
+
+with Fs, Disk, FileInfo, FileControl = FakeDisk.new()
+
+fn save(make_edit: pure fn(edit State) fails Rejection) {
+  database.change(rules.no_caller(), (saved, _) => make_edit(edit saved))
+}
+
+const duplicate = "another row has that key"
+
+fn refusal(make_edit: pure fn(edit State)) -> Text? {
+  save(saved => make_edit(edit saved)) catch error.Error(failure) { return "{failure.reason}" }
+  none
+}
+
+// Plans "mon", and "tue" with another car, on the same trailer.
+fn save_two_plans() {
+  var entered = buried_load()
+  for line in [
+    "LOAD tue rig",
+    "ROUTE tue ash",
+    "CAR tue {vin(3)} ash height=1 weight=1",
+    "PLAN tue",
+  ] {
+    expect send(edit entered, line) == "OK"
+  }
+
+  save(saved => {
+    saved.trailers.put("rig", entered.trailer("rig"))
+    for name in entered.loads.all().keys() { saved.loads.put(name, entered.load(name)) }
+  })
+}
+
+test "a second trip on a trailer isn't saved until the first has ended" {
+  with saved_state.Store = database.open_in("data") {
+    save_two_plans()
+    save(saved => saved.start_trip("mon"))
+    second: Load = :started(Trip(database.state().plan("tue")))
+    expect refusal(saved => saved.loads.put("tue", second)) == duplicate
+
+    expect database.state().load("tue") is :planned(_)
+
+    save(saved => saved.abandon_trip("mon"))
+    expect save(saved => saved.loads.put("tue", second)) succeeds
+  }
+}
+
+test "a car's second load isn't saved until its first has ended" {
+  with saved_state.Store = database.open_in("data") {
+    save_two_plans()
+    proposal = database.state().plan("mon")
+    first: Load = each(:draft(proposal.order), :planned(proposal), :started(Trip(proposal)))
+    save(saved => saved.loads.put("mon", first))
+
+    var second = database.state().unstarted_order("tue")
+    second.add_car(vin(each(1, 2)), "ash", 1, 1)
+    expect refusal(saved => saved.loads.put("tue", :draft(second))) == duplicate
+
+    expect database.state().load("tue").order().cars.size == 1
+
+    save(saved => if first is :started(_) {
+      saved.abandon_trip("mon")
+    } else {
+      saved.remove_load("mon")
+    })
+
+    expect save(saved => saved.loads.put("tue", :draft(second))) succeeds
   }
 }
