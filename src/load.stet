@@ -1,4 +1,5 @@
 // A load, at each stage of its life.
+import ./names { Name, Vin }
 import ./order { Order }
 import ./plan { Plan }
 import ./trip { Trip }
@@ -34,3 +35,21 @@ pub fn Load.has_ended(self) -> Bool {
 }
 
 pub fn Load.is_under_way(self) -> Bool { self is :started(_) and not @has_ended() }
+
+// These two are for claims, so they don't rely on the methods above.
+pub spec fn Load.uses_trailer(self, name: Name) -> Bool {
+  self is :started(current) and not current.is_finished() and current.plan.order.trailer == name
+}
+
+pub spec fn Load.holds_car(self, vin: Vin) -> Bool {
+  match self {
+    :draft(entered) => lists_car(entered, vin)
+    :planned(proposal) => lists_car(proposal.order, vin)
+    :started(current) => not current.is_finished() and lists_car(current.plan.order, vin)
+    :abandoned(_) => false
+  }
+}
+
+spec fn lists_car(entered: Order, vin: Vin) -> Bool {
+  any car in entered.cars { car.vin == vin }
+}

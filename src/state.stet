@@ -23,6 +23,12 @@ data LoadIndexes { vin: store.Index<Vin>, trailer_in_use: store.Index<Name> }
 
 LoadIndexes is store.Indexes<Name, Load> {
   fn add_keys(edit self, _name: Name, row: Load) {
+    claim every name: Name {
+      @trailer_in_use.has(name) == ((old @trailer_in_use).has(name) or row.uses_trailer(name))
+    }
+
+    claim every vin: Vin { @vin.has(vin) == ((old @vin).has(vin) or row.holds_car(vin)) }
+
     if row.has_ended() { return }
     if row.is_under_way() { @trailer_in_use.add_unique(row.order().trailer) }
     for car in row.order().cars { @vin.add_unique(car.vin) }
@@ -121,13 +127,24 @@ pub fn State.edit_order(edit self, name: Name, make_edit: fn(edit Order) fails R
   var order = @unstarted_order(name)
   make_edit(edit order)
   _ = @trailer(order.trailer)
+  @check_cars_are_free(name, order)
+  @loads.put(name, :draft(order))
+}
+
+fn State.check_cars_are_free(self, name: Name, order: Order) {
+  claim if succeeds {
+    every car in order.cars {
+      every other: Name {
+        if @loads.row(other) is some(row) and row.holds_car(car.vin) { other == name }
+      }
+    }
+  }
+
   for car in order.cars {
     if @loads.find(it => it.vin, car.vin) is some((other, _)) and other != name {
       fail Rejection(:conflict, "{car.vin} is in load {other}")
     }
   }
-
-  @loads.put(name, :draft(order))
 }
 
 // A plan is worked out before the change that saves it, so what it was made from may have changed.

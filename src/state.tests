@@ -8,6 +8,7 @@ import ./sessions { buried_load, obey_until, send }
 const note_rule = "a damage note is never changed, and lasts as long as its load"
 const start_rule = "a trip starts empty, on the trailer's current description"
 const step_rule = "a trip changes only by one step or by being abandoned"
+const trailer_rule = "a trailer isn't changed or removed during a trip"
 
 fn State.rule_broken_by(self, make_edit: fn(edit State)) -> Text? {
   var after = copy self
@@ -99,6 +100,15 @@ test "a load that has ended can only be removed" {
   for before in [abandoned, delivered] {
     expect before.rule_broken_by_row(none) is none
     for row in refused { expect before.rule_broken_by_row(row) == step_rule }
+  }
+}
+
+test "a trailer can't be changed or removed under a trip" {
+  smaller = samples.roomy_trailer(1, none)
+  outcomes: List<(State, Text?)> = [(buried_load(), none), (under_way(), trailer_rule)]
+  for (before, expected) in outcomes {
+    expect before.rule_broken_by(saved => saved.trailers.put("rig", smaller)) == expected
+    expect before.rule_broken_by(saved => saved.trailers.remove("rig")) == expected
   }
 }
 

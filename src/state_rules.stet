@@ -27,6 +27,64 @@ pub State is saved_state.Stored {
     kept_steps =
       tx.keeps_rule("a trip changes only by one step or by being abandoned", trips_go_by_steps)
     proved require kept_steps
+
+    trailers_are_free = after.trailers.all_changes(
+      before.trailers,
+      (name, _, _) => after.loads.count_by(it => it.trailer_in_use, name) == 0,
+    )
+    kept_trailers =
+      tx.keeps_rule("a trailer isn't changed or removed during a trip", trailers_are_free)
+    proved require kept_trailers
+
+    // These are about the rows that didn't change too, so they're proved and never run.
+    if not tx.skips_proof {
+      proved require if before.trips_match_trailers() { after.trips_match_trailers() }
+      proved require if before.shares_no_trailer() { after.shares_no_trailer() }
+      proved require if before.shares_no_car() { after.shares_no_car() }
+    }
+  }
+}
+
+pub proof fn a_new_state_is_valid() {
+  claim new().trips_match_trailers() and new().shares_no_trailer() and new().shares_no_car()
+}
+
+// Every trip that's under way was planned for its trailer as that's now described.
+spec fn State.trips_match_trailers(self) -> Bool {
+  every name: Name {
+    if @loads.row(name) is some(:started(current)) and not current.is_finished() {
+      @trailers.row(current.plan.order.trailer) == current.plan.rig
+    }
+  }
+}
+
+spec fn State.shares_no_trailer(self) -> Bool {
+  every a: Name {
+    every b: Name {
+      every rig: Name {
+        if @loads.row(a) is some(one)
+            and @loads.row(b) is some(other)
+            and one.uses_trailer(rig)
+            and other.uses_trailer(rig) {
+          a == b
+        }
+      }
+    }
+  }
+}
+
+spec fn State.shares_no_car(self) -> Bool {
+  every a: Name {
+    every b: Name {
+      every vin: Vin {
+        if @loads.row(a) is some(one)
+            and @loads.row(b) is some(other)
+            and one.holds_car(vin)
+            and other.holds_car(vin) {
+          a == b
+        }
+      }
+    }
   }
 }
 
