@@ -6,9 +6,12 @@ import ./protocol { Dispatch }
 import ./replies { Rejection }
 import ./state { State }
 import ./trailer { Trailer }
+import ./trip { Trip }
 import ./wording
 
 pub fn run(edit state: State, command: Dispatch) {
+  claim never uses Trip.confirm
+
   match command {
     :describe_trailer(name, description) => {
       positions = state.trailers.get(name)?.positions else description.positions

@@ -11,6 +11,15 @@ pub fn run(edit state: State, command: Drive, driver: Str, now: Moment) -> Reply
     wording.lists_moves(result, state.trip(name))
   }
 
+  // The prompted answer is always accepted, no other is, and its step is the one that's saved.
+  claim if command is :confirm(name, answer) and (old state).trip(name) returns was {
+    if was.expected() == answer {
+      succeeds and state.trip(name) == was.confirmed(answer)
+    } else {
+      fails
+    }
+  }
+
   match command {
     :start(name) => {
       state.start_trip(name)

@@ -44,6 +44,21 @@ test "a client that doesn't sign in is cut off, and its later lines aren't run" 
   })
 }
 
+test "a token that's nearly right gets the same refusal as any other" {
+  guess = each(
+    "dee",
+    "dee-0123456789abcde",
+    "dee-0123456789abcdee",
+    "dee-0123456789abcdef0",
+    "DEE-0123456789ABCDEF",
+  )
+  with_server(() => {
+    reply = write_bytes("stranger", "AUTH {guess}\nLOADS\n", 1s)
+    expect reply.bytes() == "ERR denied that token isn't known\n"
+    expect reply.is_closed()
+  })
+}
+
 test "drivers and dispatchers can't do each other's work" {
   with_server(() => {
     expect send("cab", trailer_line) == "ERR denied only a dispatcher may do that"

@@ -165,6 +165,8 @@ pub fn State.start_trip(edit self, name: Name) {
 }
 
 pub fn State.trip(self, name: Name) -> Trip {
+  claim if @loads.row(name) is some(:started(saved)) { succeeds and result == saved } else { fails }
+
   :started(current) = @load(name) else fail Rejection(:conflict, "{name} isn't under way")
   current
 }

@@ -56,6 +56,11 @@ pub fn handle_connection(edit connection: listener.Connection, everyone: Staff) 
 }
 
 fn respond(user: User, line: [u8]) -> Reply {
+  // **Roles.** Only a driver moves a trip on, and only a dispatcher edits or plans.
+  claim before driving.run(_, _, _, _) { user.role == :driver }
+  claim before dispatch.run(_, _) { user.role == :dispatcher }
+  claim before make_plan(_) { user.role == :dispatcher }
+
   match protocol.parse(line) {
     :query(query) => queries.run(database.state(), query)
     :dispatch(command) => {
