@@ -6,6 +6,8 @@ import ./samples { vin }
 import ./sessions { buried_load, obey_until, send }
 
 const note_rule = "a damage note is never changed, and lasts as long as its load"
+const timing_rule = "damage is noted only during its car's inspection"
+const removal_rule = "a load's damage notes are removed with it"
 const start_rule = "a trip starts empty, on the trailer's current description"
 const step_rule = "a trip changes only by one step or by being abandoned"
 const trailer_rule = "a trailer isn't changed or removed during a trip"
@@ -16,12 +18,15 @@ fn State.rule_broken_by(self, make_edit: fn(edit State)) -> Text? {
   sessions.broken_rule(self, after)
 }
 
-// Saves or removes the load "mon".
+// Saves the load "mon", or removes it with its notes.
 fn State.rule_broken_by_row(self, row: Load?) -> Text? {
-  @rule_broken_by(saved => if row is some(kept) {
-    saved.loads.put("mon", kept)
-  } else {
+  if row is some(kept) {
+    return @rule_broken_by(saved => saved.loads.put("mon", kept))
+  }
+
+  @rule_broken_by(saved => {
     saved.loads.remove("mon")
+    _ = saved.damage.remove_range(:under("mon"))
   })
 }
 
@@ -45,6 +50,21 @@ test "a damage note can be added, but not rewritten or removed" {
   expect before.rule_broken_by(saved => saved.damage.put(("mon", vin(1), 1), note)) is none
   expect before.rule_broken_by(saved => saved.damage.put(("mon", vin(1), 0), note)) == note_rule
   expect before.rule_broken_by(saved => saved.damage.remove(("mon", vin(1), 0))) == note_rule
+}
+
+test "a damage note can't be added for another car or load, or after the inspection" {
+  var before = under_way()
+  note = DamageNote { remark: "chip", driver: "dan", at: Moment.epoch() }
+  expect before.rule_broken_by(saved => saved.damage.put(("mon", vin(2), 0), note)) == timing_rule
+  expect before.rule_broken_by(saved => saved.damage.put(("tue", vin(1), 0), note)) == timing_rule
+  obey_until(edit before, "PARKED mon L1")
+  expect before.rule_broken_by(saved => saved.damage.put(("mon", vin(1), 1), note)) == timing_rule
+}
+
+test "a load can't leave its damage notes behind" {
+  var before = under_way()
+  expect send(edit before, "ABANDON mon EMPTIED") == "OK"
+  expect before.rule_broken_by(saved => saved.loads.remove("mon")) == removal_rule
 }
 
 test "a trip can't start partway through" {

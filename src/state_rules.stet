@@ -12,6 +12,25 @@ pub State is saved_state.Stored {
       tx.keeps_rule("a damage note is never changed, and lasts as long as its load", notes_are_kept)
     proved require kept_notes
 
+    notes_are_timely = after.damage.all_changes(before.damage, (key, old_note, _) => {
+      old_note is not none
+        or (before.loads.get(key.0) is some(:started(current))
+          and current.prompt() is :inspect(car)
+          and car.vin == key.1)
+    })
+
+    kept_timely_notes =
+      tx.keeps_rule("damage is noted only during its car's inspection", notes_are_timely)
+    proved require kept_timely_notes
+
+    // Otherwise a later load with the same name would inherit them.
+    no_notes_are_left = after.loads.all_changes(
+      before.loads,
+      (name, _, new_row) => new_row is not none or after.damage.count_under(name) == 0,
+    )
+    kept_none_left = tx.keeps_rule("a load's damage notes are removed with it", no_notes_are_left)
+    proved require kept_none_left
+
     starts_are_fresh = after.loads.all_changes(
       before.loads,
       (_, old_row, new_row) => keeps_start_rule(old_row, new_row, after),
