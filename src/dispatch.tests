@@ -101,6 +101,21 @@ test "a change to a load or its trailer voids its plan, even one that's still be
   expect state.save_plan("mon", earlier) fails Rejection { code: :busy, .. }
 }
 
+test "a plan stays void when its trailer is put back as it was" {
+  var state = buried_load()
+  description = samples.buried_load_lines().filter(line => line.words().get(1) == "rig")
+  for line in description { expect send(edit state, line) == "OK" }
+  expect send(edit state, "LOADS") == "* mon planned\nOK"
+
+  change: Text =
+    each("REMOVE POSITION rig L2", "REMOVE TRAILER rig", trailer_line.replace("4200", "4000"))
+  for line in [change] + description { expect send(edit state, line) == "OK" }
+  expect send(edit state, "START mon").starts_with("ERR conflict mon hasn't been planned")
+
+  expect send(edit state, "PLAN mon") == "OK"
+  expect send(edit state, "START mon").starts_with("* load")
+}
+
 test "an abandoned load frees its cars and its trailer, and keeps its notes until it's removed" {
   var state = buried_load()
   for line in ["START mon", "SCAN mon {vin(1)}", "DAMAGE mon {vin(1)} dent"] {

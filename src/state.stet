@@ -40,6 +40,11 @@ pub type State {
   loads: store.Table<Name, Load, store.InMemory, LoadIndexes> = store.Table(max_rows: max_loads),
   // By load, car and the order that they were written in.
   damage: store.Table<(Name, Vin, Int), DamageNote> = store.Table(),
+  // Each new description of a trailer gets the next number, and each plan keeps the number that it
+  // was made for. Those that were saved before there were numbers have none.
+  last_revision: Int = 0,
+  trailer_revisions: store.Table<Name, Int> = store.Table(),
+  plan_revisions: store.Table<Name, Int> = store.Table(),  // by load
 }
 
 pub State is store.Tables
@@ -60,12 +65,16 @@ pub fn State.put_trailer(edit self, name: Name, take trailer: Trailer) {
     fail Rejection(:full, "there are too many trailers")
   }
 
+  if @trailers.get(name) == trailer { return }
+  @last_revision += 1
+  @trailer_revisions.put(name, @last_revision)
   @trailers.put(name, trailer)
 }
 
 pub fn State.remove_trailer(edit self, name: Name) {
   _ = @trailer(name)
   @check_trailer_is_free(name)
+  @trailer_revisions.remove(name)
   @trailers.remove(name)
 }
 
@@ -77,14 +86,19 @@ fn State.check_trailer_is_free(self, name: Name) {
 
 // ## Loads
 
-// A plan only counts while its trailer is described as it was when the plan was made.
+// A plan only counts until its trailer's description changes, even if it's then changed back.
 pub fn State.load(self, name: Name) -> Load {
   found = @loads.get(name) else fail Rejection(:missing, "there's no load {name}")
-  if found is :planned(proposal) and @trailers.get(proposal.order.trailer) != proposal.rig {
+  if found is :planned(proposal) and not @is_current(name, proposal) {
     return :draft(proposal.order)
   }
 
   found
+}
+
+fn State.is_current(self, name: Name, proposal: Plan) -> Bool {
+  rig = proposal.order.trailer
+  @trailers.get(rig) == proposal.rig and @trailer_revisions.get(rig) == @plan_revisions.get(name)
 }
 
 pub fn State.load_names(self, after: Str, count: Size) -> List<Name> {
@@ -119,6 +133,7 @@ pub fn State.add_load(edit self, name: Name, trailer: Name) {
 pub fn State.remove_load(edit self, name: Name) {
   if @load(name).is_under_way() { fail Rejection(:conflict, "{name} is under way") }
   _ = @damage.remove_range(:under(name))
+  @plan_revisions.remove(name)
   @loads.remove(name)
 }
 
@@ -149,9 +164,16 @@ fn State.check_cars_are_free(self, name: Name, order: Order) {
 
 // A plan is worked out before the change that saves it, so what it was made from may have changed.
 pub fn State.save_plan(edit self, name: Name, take proposal: Plan) {
+  claim if succeeds { @plan(name) == proposal }
+
   order = @unstarted_order(name)
   if order != proposal.order or @trailer(order.trailer) != proposal.rig {
     fail Rejection(:busy, "{name} or its trailer changed while it was being planned")
+  }
+
+  match @trailer_revisions.get(order.trailer) {
+    some(revision) => @plan_revisions.put(name, revision)
+    none => @plan_revisions.remove(name)
   }
 
   @loads.put(name, :planned(proposal))
