@@ -211,7 +211,7 @@ pub fn Trip.confirm(edit self, answer: Answer) -> Bool {
   // **Lists.** A confirmed move is taken off the front of the list, and nothing else changes the
   // list during a stop.
   claim if result and old @prompt() is :drive(move) {
-    old @moves_left() == [move] + @moves_left()
+    old @moves_left() == [move] + @moves_left() and @aboard == layout.after_move(old @aboard, move)
   } else if @stop == old @stop {
     @moves_left() == old @moves_left()
   }
