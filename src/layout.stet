@@ -1,4 +1,6 @@
 // Where the cars stand on a trailer, and the moves that lead from one arrangement to another.
+part proofs/layout
+
 import ./order { Car }
 import ./slots { Slot, slot_count }
 import ./trailer { Trailer }
@@ -65,31 +67,6 @@ pub spec fn leads_to(rig: Trailer, now: Layout, moves: [Move], goal: Layout) -> 
   is_unobstructed(rig, now, first) and leads_to(rig, after_move(now, first), moves[1..], goal)
 }
 
-// Each position that's in the way loses its car once, and gets the goal's once.
-pub spec fn moves_needed(rig: Trailer, now: Layout, goal: Layout) -> Int {
-  claim 0 <= result <= 32
-
-  range_list(0, 16).sum(slot => moves_needed_at(rig, now, goal, slot))
-}
-
-spec fn moves_needed_at(rig: Trailer, now: Layout, goal: Layout, slot: Slot) -> Int {
-  if not is_in_the_way(rig, now, goal, slot) { return 0 }
-  (if now[slot] is none { 0 } else { 1 }) + (if goal[slot] is none { 0 } else { 1 })
-}
-
-pub proof fn each_move_is_needed(rig: Trailer, now: Layout, goal: Layout) {
-  claim if next_move(rig, now, goal) is some(move) {
-    moves_needed(rig, after_move(now, move), goal) == moves_needed(rig, now, goal) - 1
-  }
-
-  if next_move(rig, now, goal) is some(move) {
-    prove every slot in 0..16 {
-      moves_needed_at(rig, after_move(now, move), goal, slot)
-        == moves_needed_at(rig, now, goal, slot) - if slot == move.slot { 1 } else { 0 }
-    }
-  }
-}
-
 // The moves that `next_move` gives, one after another.
 pub spec fn moves_from(rig: Trailer, now: Layout, goal: Layout) -> [Move] {
   decreases moves_needed(rig, now, goal)
@@ -112,16 +89,6 @@ pub proof fn no_way_is_shorter(rig: Trailer, now: Layout, moves: [Move], goal: L
   }
 }
 
-proof fn a_move_saves_one_at_most(rig: Trailer, now: Layout, move: Move, goal: Layout) {
-  require is_unobstructed(rig, now, move)
-  claim moves_needed(rig, after_move(now, move), goal) >= moves_needed(rig, now, goal) - 1
-
-  prove every slot in 0..16 {
-    moves_needed_at(rig, after_move(now, move), goal, slot)
-      >= moves_needed_at(rig, now, goal, slot) - if slot == move.slot { 1 } else { 0 }
-  }
-}
-
 // Returns the next move toward `goal`. Cars come off from the rear, and then go on from the front.
 pub fn next_move(rig: Trailer, now: Layout, goal: Layout) -> Move? {
   claim (result is none) == every slot in 0..slot_count { now[slot] == goal[slot] }
@@ -133,6 +100,7 @@ pub fn next_move(rig: Trailer, now: Layout, goal: Layout) -> Move? {
       and every slot in 0..slot_count { now[slot] is none or now[slot] == goal[slot] }
   }
 
+  // Loading goes in order, and doesn't begin while any car is still in the way.
   claim if result is some(move) and move.direction is :on {
     every slot in 0..slot_count {
       (slot >= move.slot or now[slot] == goal[slot])
