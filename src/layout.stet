@@ -117,6 +117,7 @@ pub fn next_move(rig: Trailer, now: Layout, goal: Layout) -> Move? {
   claim terminates
 
   for slot in reverse 0..slot_count {
+    // Every car further back that has to come off already has, so the way is clear.
     invariant every later in slot..slot_count {
       now[later] is none or not has_to_be_cleared(rig, now, goal, later)
     }
