@@ -16,9 +16,12 @@ SPEC.md is a brief, so these were decided without the owner.
 4. No car is loaded before it's scanned and inspected, and I can't leave until every strap is confirmed, in the prompted order.
 5. A car isn't buried behind a later dealer's car when the planner can find a way to avoid it within the limits.
 6. What the server has confirmed, including a damage note, is still there after a crash.
+7. The moves that I'm listed at a stop are the ones that I'm then prompted for, and none is wasted on the way to the plan's layout. Following the prompts finishes my trip.
+8. The deck settings that I'm given clear the cars beneath, and the travel height is my load's real height.
+9. My trip starts empty, on the trailer as it's now described, and changes only by a step that a driver confirms or by being abandoned.
 
 ## Other rules
-- Editing a load, or changing its trailer's description, voids its plan until `PLAN` is sent again.
+- Editing a load, or changing its trailer's description, voids its plan until `PLAN` is sent again, even if the change is undone. Sending a trailer's description unchanged doesn't.
 - The same load on the same trailer always gets the same plan. With room to spare, the lower deck is filled in preference.
 - A trailer can't be changed, removed or used for another trip while one is under way. A car can't join a second load until its first is delivered or abandoned.
 - A route names each dealer once, and can't drop one that still has cars. A stop with no cars still has to be reached and closed.

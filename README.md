@@ -105,17 +105,37 @@ A request is one line, and the first is `AUTH token`. A reply is any number of l
 Anyone who has signed in may send `NEXT load` for the prompt, `MOVES load` for the moves left at this stop, `LOADS [after]` for 100 names, `SHOW TRAILER trailer`, and `SHOW LOAD load`, `SHOW PLAN load` or `SHOW DAMAGE load`.
 
 ## What's proved
-These hold for the measurements that were entered and the steps that were confirmed.
-- No move that's prompted takes a car through an occupied position or into one.
-- Once a stop is closed, what's aboard is within every height and weight limit. The search for a plan isn't proved: its answer is checked on every call, and the check is proved to be exact.
-- A stop closes only with every later dealer's car aboard, and no other car.
-- A car goes on only after it's scanned and inspected. A stop closes only when each car aboard has had its four straps confirmed, in order, since it last went on.
-- An answer to anything but the current prompt leaves the trip as it was.
+These hold for the measurements that were entered and the steps that were confirmed. `stet prove --list-claims` prints the claims.
 
-Every change is also checked, as it's saved, for three things: a damage note isn't altered, two trips don't share a trailer, and two open loads don't share a car.
+**Moves** (src/layout.stet, src/trip.stet)
+- No move that's prompted takes a car through an occupied position or into one.
+- In the lists that `START`, `ARRIVE` and `MOVES` give, each move is clear when its turn comes, and the last leaves the cars as the plan has them for that leg. The prompts then ask for just those moves, in that order. The proof stops at there being one line for each move, and doesn't cover that line's words.
+- A car comes off only if the plan doesn't keep it where it is, or it's in the way of a position that changes. No shorter list of clear moves reaches the plan's layout. That takes the plan as given, and another plan might move fewer cars.
+
+**Limits** (src/gauge.stet, src/plan.stet)
+- Once a stop is closed, what's aboard is within every height and weight limit. The search for a plan isn't proved: its answer is checked on every call, and the check is proved to be exact.
+- Each setting that's worked out for the upper deck is the lowest that the deck can reach while keeping the gap over the car beneath. Writing those settings into a reply is only tested.
+- The travel height in the `CLOSE` prompt's instruction is exactly that of what's aboard, with the deck set that way.
+
+**A trip** (src/trip.stet)
+- A stop closes only with every later dealer's car aboard, and no other car. A car is never put back on at its own dealer or after it.
+- Each move follows its own scan, and a car goes on only after it's inspected. A stop closes only when each car aboard has had its four straps confirmed, in order, since it last went on.
+- An answer to anything but the current prompt leaves the trip as it was. The prompted answer is always accepted, though saving it can still fail.
+- Following the prompts finishes the trip, at the last dealer and with nothing aboard.
+
+**What's saved,** by any command (src/state_rules.stet)
+- A trip starts empty in the yard, from its load's saved plan, on its trailer's current description.
+- A load that's under way changes only by the one step that was prompted, or by being abandoned as it stands. Its trailer isn't changed or removed meanwhile. A load that has ended can only be removed.
+- A damage note is added only during its car's inspection, is never altered, and is removed just when its load is.
+- Two trips never share a trailer, and two open loads never share a car.
+
+Those four are also checked as each change is saved, the last by the store's unique indexes, and src/state.tests breaks each on purpose. Their proofs take the store's word for how its tables work.
+
+**Roles** (src/talk.stet)
+- A driver's command is run only for a driver, and a dispatcher's only for a dispatcher. Finding who a token belongs to is only tested.
 
 ## What's only tested
 - That a plan is found, and buries few cars. The search is bounded, to about a second, so `ERR unfit` doesn't prove that no plan exists. In the tests it matches an exhaustive search on small trailers, and does as well as a known plan on full-sized ones with no slack in their limits.
-- That following the prompts finishes the trip, with each car at its own dealer.
-- Parsing, the words of each reply (including the upper deck's settings), sign-in and roles, and that an edit voids a plan.
+- Parsing, the words of each reply, and sending it. test/fleet.py drives full trucks through the built server, and compares the lists, the prompts and the travel heights with a model of its own.
+- Sign-in, that an edit voids a plan, and that a valid `START`, `DAMAGE` or dispatcher's command is accepted.
 - That confirmed steps survive crashes, power failures and races.
