@@ -4,14 +4,12 @@
 The server is killed once they're loaded. Each driver obeys the prompts, while a model of the truck
 that shares no code with the server checks every list, every move and every departure.
 """
-import os
 import random
-import socket
-import subprocess
 import time
 from concurrent.futures import ThreadPoolExecutor
 
-PORT = int(os.environ["PORT"])
+from harness import Client, start_server
+
 LIMITS = {"height": 4050, "payload": 33000, "front": 11500, "rear": 22000, "top-heavy": 500}
 GAP, RAMP = 80, 5
 POSITIONS = {
@@ -19,32 +17,6 @@ POSITIONS = {
     for deck, floor, weight in [("U", 1900, 2100), ("L", 500, 2600)]
     for bay in range(1, 9)
 }
-
-
-def start_server():
-    command = [os.environ["PROGRAM"], "--listen", f"127.0.0.1:{PORT}", "--staff", "staff"]
-    server = subprocess.Popen(command, stdout=subprocess.PIPE)
-    assert server.stdout.readline().startswith(b"listening")
-    return server
-
-
-class Client:
-    def __init__(self, name):
-        self.stream = socket.create_connection(("127.0.0.1", PORT), timeout=60).makefile("rw")
-        self.ask(f"AUTH {name}-0123456789abcdef")
-
-    def send(self, request):
-        """Returns the reply's last line, and keeps the others in `listing`."""
-        self.listing = []
-        print(request, file=self.stream, flush=True)
-        while (line := self.stream.readline()).startswith("* "):
-            self.listing.append(line[2:].strip())
-        return line.strip()
-
-    def ask(self, request):
-        reply = self.send(request)
-        assert reply.startswith("OK"), f"{request} got {reply}"
-        return reply
 
 
 def fields(values):
@@ -164,8 +136,6 @@ class Truck:
 
 
 def main():
-    with open("staff", "w") as staff:
-        staff.write("dee 2 dee-0123456789abcdef\ndan 1 dan-0123456789abcdef\n")
     trucks = [Truck(number) for number in range(8)]
     server = start_server()
     try:
