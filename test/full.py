@@ -1,0 +1,61 @@
+#!/usr/bin/env python3
+"""Fills the built server's memory, and then finishes the trips that were under way."""
+import itertools
+
+from harness import Client, start_server
+
+LIMITS = "height=4000 gap=100 ramp=L1 payload=30000 front=30000 rear=30000 top-heavy=30000"
+VINS = (f"WVWZZZ1KZAW{number:06}" for number in itertools.count())
+
+
+def trailer_lines(name):
+    yield f"TRAILER {name} {LIMITS}"
+    for bay in range(1, 9):
+        yield f"POSITION {name} U{bay} floor=2100 weight=2000 share=50"
+        yield f"POSITION {name} L{bay} floor=500 weight=2000 share=50"
+
+
+def load_lines(name, trailer, cars, stops):
+    yield f"LOAD {name} {trailer}"
+    yield f"ROUTE {name} " + " ".join(f"d{stop}" for stop in range(stops))
+    for car in range(cars):
+        yield f"CAR {name} {next(VINS)} d{car % stops} height=1500 weight=1500"
+    yield f"PLAN {name}"
+
+
+def start_trip(office, cab, name, cars, stops):
+    for line in [*trailer_lines(name), *load_lines(name, name, cars, stops)]:
+        office.ask(line)
+    cab.ask(f"START {name}")
+    return name
+
+
+def prompts(cab, name):
+    """Yields each prompted command, and then sends it."""
+    reply = cab.ask(f"NEXT {name}")
+    while (command := reply[3:].split(" -- ")[0]) != "DONE":
+        yield command
+        reply = cab.ask(command)
+
+
+def send_until_refused(client, lines):
+    return next(reply for reply in map(client.send, lines) if not reply.startswith("OK"))
+
+
+def largest_loads(trailer):
+    for number in range(2_000):
+        yield from load_lines(f"old-{number}", trailer, 16, 16)
+
+
+def main():
+    server = start_server(STET_MEMORY="32M")
+    try:
+        office, cab = Client("dee"), Client("dan")
+        trip = start_trip(office, cab, "trip", 12, 2)
+        send_until_refused(office, largest_loads(trip))
+        assert list(prompts(cab, trip))[-1].startswith("CLOSE")
+    finally:
+        server.kill()
+
+
+main()
