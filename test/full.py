@@ -47,13 +47,36 @@ def largest_loads(trailer):
         yield from load_lines(f"old-{number}", trailer, 16, 16)
 
 
+def longest_notes(cab, names):
+    for name in names:
+        for command in prompts(cab, name):
+            if command.startswith("INSPECTED"):
+                for number in range(100):
+                    yield f"DAMAGE {name} {command.split()[2]} {number:0500}"
+
+
 def main():
     server = start_server(STET_MEMORY="32M")
     try:
         office, cab = Client("dee"), Client("dan")
-        trip = start_trip(office, cab, "trip", 12, 2)
-        send_until_refused(office, largest_loads(trip))
-        assert list(prompts(cab, trip))[-1].startswith("CLOSE")
+        trips = [
+            start_trip(office, cab, f"trip-{cars}-{stops}", cars, stops)
+            for cars in [1, 4, 8, 12, 16]
+            for stops in [1, 2, 4, 16]
+        ]
+        damaged = [start_trip(office, cab, f"damaged-{number}", 16, 16) for number in range(12)]
+
+        # Each kind of data takes whatever room the last one left.
+        for client, lines in [
+            (office, largest_loads(trips[0])),
+            (office, (f"LOAD empty-{number} {trips[0]}" for number in range(90_000))),
+            (office, (line for number in range(9_000) for line in trailer_lines(number))),
+            (cab, longest_notes(cab, damaged)),
+        ]:
+            send_until_refused(client, lines)
+
+        for name in trips:
+            assert list(prompts(cab, name))[-1].startswith("CLOSE")
     finally:
         server.kill()
 
