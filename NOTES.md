@@ -28,5 +28,6 @@ SPEC.md is a brief, so these were decided without the owner.
 - Straps go front-left, rear-right, front-right, rear-left. A reloaded car is scanned and strapped again, but not inspected again.
 - Damage is recorded only between a car's first `SCAN` and its `INSPECTED`. The same words twice are kept once. Removing a load removes its notes.
 - Names are 1 to 40 letters, digits and hyphens. A VIN is 17 characters with no I, O or Q, and its check digit isn't tested. Commands are in capitals, but the case of a name, a VIN or a position doesn't matter.
-- The server holds 10,000 trailers and 100,000 loads, which take about 2.3 GB if all are as large as can be. A load has at most 16 cars and 16 stops, a car 100 notes of 500 bytes, and a line 1,024 bytes. No height is over 10,000 mm, and no weight over 100,000 kg.
+- The server holds 10,000 trailers and 100,000 loads, which take about 2.3 GB if all are as large as can be. Damage notes are on top of that, at up to 1 MB a load. A load has at most 16 cars and 16 stops, a car 100 notes of 500 bytes, and a line 1,024 bytes. No height is over 10,000 mm, and no weight over 100,000 kg.
+- Once data is within 8 MB of taking 70% of the server's memory (`STET_MEMORY`, or the machine's), `START` and the dispatcher's changes get `ERR full`, apart from `REMOVE` and `ABANDON`. `DAMAGE` works for another 4 MB. The last 4 MB is for the trips under way, and lets 1,000 full trucks finish.
 - A connection is closed if its first line doesn't sign in, or after 30 minutes of silence. A trip doesn't depend on a connection.

@@ -12,6 +12,7 @@ import ./plan { Plan }
 import ./protocol
 import ./queries
 import ./replies { Rejection, Reply }
+import ./room
 import ./staff { Staff, User }
 import ./state { database }
 import ./wording
@@ -61,21 +62,25 @@ fn respond(user: User, line: [u8]) -> Reply {
   claim before dispatch.run(_, _) { user.role == :dispatcher }
   claim before make_plan(_) { user.role == :dispatcher }
 
-  match protocol.parse(line) {
+  request = protocol.parse(line)
+  match request {
     :query(query) => queries.run(database.state(), query)
     :dispatch(command) => {
       user.check_role(:dispatcher)
+      room.check(request)
       database.change(rules.no_caller(), (state, _) => dispatch.run(edit state, command))
       Reply {}
     }
     :plan(name) => {
       user.check_role(:dispatcher)
+      room.check(request)
       Reply { listing: wording.plan_lines(make_plan(name)) }
     }
     :drive(command) => {
       user.check_role(:driver)
+      room.check(request)
       database.change(rules.no_caller(), (state, tx) => {
-        tx.allow_when_full()  // A full store mustn't strand a driver halfway through a delivery.
+        tx.allow_when_full()
         driving.run(edit state, command, user.name, tx.now)
       })
     }

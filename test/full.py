@@ -1,6 +1,7 @@
 #!/usr/bin/env python3
 """Fills the built server's memory, and then finishes the trips that were under way."""
 import itertools
+import time
 
 from harness import Client, start_server
 
@@ -39,7 +40,12 @@ def prompts(cab, name):
 
 
 def send_until_refused(client, lines):
-    return next(reply for reply in map(client.send, lines) if not reply.startswith("OK"))
+    """Returns how many were accepted."""
+    for count, reply in enumerate(map(client.send, lines)):
+        if not reply.startswith("OK"):
+            assert reply.startswith("ERR full the server is short of memory"), reply
+            return count
+    raise AssertionError("memory wasn't filled")
 
 
 def largest_loads(trailer):
@@ -67,16 +73,24 @@ def main():
         damaged = [start_trip(office, cab, f"damaged-{number}", 16, 16) for number in range(12)]
 
         # Each kind of data takes whatever room the last one left.
-        for client, lines in [
-            (office, largest_loads(trips[0])),
-            (office, (f"LOAD empty-{number} {trips[0]}" for number in range(90_000))),
-            (office, (line for number in range(9_000) for line in trailer_lines(number))),
-            (cab, longest_notes(cab, damaged)),
-        ]:
-            send_until_refused(client, lines)
+        assert send_until_refused(office, largest_loads(trips[0])) > 8_000
+        send_until_refused(office, (f"LOAD empty-{number} {trips[0]}" for number in range(90_000)))
+        send_until_refused(office, (line for name in range(9_000) for line in trailer_lines(name)))
+        assert send_until_refused(cab, longest_notes(cab, damaged)) > 3_000
 
         for name in trips:
             assert list(prompts(cab, name))[-1].startswith("CLOSE")
+
+        # The dispatcher can still make room.
+        for name in damaged:
+            if not office.ask(f"NEXT {name}").startswith("OK DONE"):
+                office.ask(f"ABANDON {name} EMPTIED")
+        for name in damaged + [f"old-{number}" for number in range(100)]:
+            office.ask(f"REMOVE LOAD {name}")
+        deadline = time.monotonic() + 20  # The memory comes back a moment after the reply.
+        while office.send(f"TRAILER later {LIMITS}") != "OK" and time.monotonic() < deadline:
+            time.sleep(0.1)
+        start_trip(office, cab, "later", 16, 16)
     finally:
         server.kill()
 

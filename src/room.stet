@@ -1,0 +1,28 @@
+// Keeps memory free for the trips that are under way. A full store can refuse a driver's step, even
+// with `allow_when_full`, so everything else that adds data is refused before it gets that far.
+import server/config
+import ./protocol { Request }
+import ./replies { Rejection }
+
+// A trip's row grows as its cars are inspected and loaded. This is enough for 1,000 full trucks.
+const bytes_for_steps = 4 << 20
+
+// New work stops this much sooner than damage notes do, which leaves room for thousands of them.
+const bytes_for_notes = 4 << 20
+
+pub fn check(request: Request) {
+  if spare_bytes_needed(request) is some(bytes) and not config.has_memory_for_growth(bytes) {
+    fail Rejection(:full, "the server is short of memory, so old loads have to be removed")
+  }
+}
+
+// It's none for a request that has to work however full the server is.
+fn spare_bytes_needed(request: Request) -> Int? {
+  match request {
+    :query(_) | :drive(:confirm(_, _)) => none
+    :dispatch(:abandon(_) | :remove_load(_) | :remove_trailer(_)) => none
+    :dispatch(:remove_car(_, _) | :set_position(_, _, none)) => none
+    :drive(:note_damage(_, _, _)) => bytes_for_steps
+    :dispatch(_) | :plan(_) | :drive(:start(_)) => bytes_for_steps + bytes_for_notes
+  }
+}
