@@ -55,6 +55,19 @@ test "the driver is told how to set the upper deck before leaving" {
     == "OK CLOSE mon yard -- set the upper deck to U1=2200, and travel at a height of 2200 mm"
 }
 
+test "a car isn't sent under an upper deck that's too low for it" {
+  var state = buried_load()
+  for line in ["POSITION rig U2 floor=1950 weight=100 share=10", "PLAN mon", "START mon"] {
+    expect not send(edit state, line).starts_with("ERR")
+  }
+
+  // Car 1's roof is at 2100 mm as it passes through L2.
+  for command in ["PARKED mon L1", "UNLOADED mon L1"] {
+    obey_until(edit state, command)
+    expect send(edit state, "NEXT mon").contains("raise the upper deck to at least U2=2200,")
+  }
+}
+
 test "each departure has its own deck settings and travel height" {
   var state = buried_load()
   for line in [
