@@ -5,6 +5,7 @@ The server is killed once they're loaded. Each driver obeys the prompts, while a
 that shares no code with the server checks every list, every move and every departure.
 """
 import random
+import re
 import time
 from concurrent.futures import ThreadPoolExecutor
 
@@ -37,6 +38,7 @@ class Truck:
             for stop in range(1, 17)
         }
         self.aboard, self.straps = {}, {}
+        self.floors = {label: position["floor"] for label, position in POSITIONS.items()}
         self.left_at = dict.fromkeys(self.cars, 0)
         self.stop, self.scanned = 0, None
         self.listed = []  # the moves that were listed for this stop, and haven't been made
@@ -73,6 +75,7 @@ class Truck:
             assert cab.ask(f"MOVES {self.name}") == reply and cab.listing == self.listed
 
     def obey(self, verb, subject, prompt):
+        self.set_upper_deck(prompt)
         if verb == "SCAN":
             self.scanned = subject
         elif verb == "PARKED":
@@ -93,6 +96,11 @@ class Truck:
         elif verb == "ARRIVE":
             self.stop = self.route.index(subject)
 
+    def set_upper_deck(self, prompt):
+        """The deck stays where it is until a prompt says otherwise."""
+        for label, height in re.findall(r"(U\d)=(\d+)", prompt):
+            self.floors[label] = max(int(height), self.floors[label] if "at least" in prompt else 0)
+
     def check_listed(self, verb, label, prompt):
         stop = self.cars[self.scanned]["stop"]
         car, dealer = f"{label} {self.scanned}", self.route[stop]
@@ -110,14 +118,16 @@ class Truck:
         if label[0] == "U":
             way += [f"L{bay}" for bay in range(RAMP, 9)]
         assert not any(other in self.aboard for other in way), f"{label} is blocked"
+        if label[0] == "L":
+            for lower in [label] + way:
+                roof = self.floors[lower] + self.cars[self.scanned]["height"]
+                assert roof + GAP <= self.floors[f"U{lower[1]}"], f"U{lower[1]} is too low to pass"
 
     def check_departure(self, prompt):
         stops = {vin: car["stop"] for vin, car in self.cars.items()}
         assert self.left_at == {vin: stop for vin, stop in stops.items() if stop <= self.stop}
 
-        # The upper deck is where the prompt says to set it.
-        floors = {label: position["floor"] for label, position in POSITIONS.items()}
-        floors |= {word[:2]: int(word[3:].rstrip(",")) for word in prompt.split() if "=" in word}
+        floors = self.floors
         decks, front = {"U": 0, "L": 0}, 0
         for label, vin in self.aboard.items():
             car, position = self.cars[vin], POSITIONS[label]
