@@ -17,7 +17,7 @@ SPEC.md is a brief, so these were decided without the owner.
 5. A car isn't buried behind a later dealer's car when the planner can find a way to avoid it within the limits.
 6. What the server has confirmed, including a damage note, is still there after a crash.
 7. The moves that I'm listed at a stop are the ones that I'm then prompted for, and none is wasted on the way to the plan's layout. Following the prompts finishes my trip.
-8. The deck settings that I'm given clear the cars beneath, and the travel height is my load's real height.
+8. The deck settings that I'm given clear the cars beneath, parked or passing, and the travel height is my load's real height.
 9. My trip starts empty, on the trailer as it's now described, and changes only by a step that a driver confirms or by being abandoned.
 
 ## Other rules
@@ -25,6 +25,7 @@ SPEC.md is a brief, so these were decided without the owner.
 - The same load on the same trailer always gets the same plan. With room to spare, the lower deck is filled in preference.
 - A trailer can't be changed, removed or used for another trip while one is under way. A car can't join a second load until its first is delivered or abandoned.
 - A route names each dealer once, and can't drop one that still has cars. A stop with no cars still has to be reached and closed.
+- For a passing car's headroom, a stretch of lower deck with no position is taken to be as high as the position in front of it.
 - Straps go front-left, rear-right, front-right, rear-left. A reloaded car is scanned and strapped again, but not inspected again.
 - Damage is recorded only between a car's first `SCAN` and its `INSPECTED`. The same words twice are kept once. Removing a load removes its notes.
 - Names are 1 to 40 letters, digits and hyphens. A VIN is 17 characters with no I, O or Q, and its check digit isn't tested. Commands are in capitals, but the case of a name, a VIN or a position doesn't matter.

@@ -63,7 +63,7 @@ Each reply to the driver, on another connection, is the command that confirms th
     > CLOSE mon yard
     ERR order still on the ground: WVWZZZ1KZAW000001 WVWZZZ1KZAW000002. Next: STRAP mon U1 front-left -- fasten that strap
 
-On `ARRIVE mon ash`, the reply lists that stop's moves: unload L2 temporarily, deliver L1, and reload L2.
+On `ARRIVE mon ash`, the reply lists that stop's moves: unload L2 temporarily, deliver L1, and reload L2. If a lower car needs more headroom on its way, the prompt for that move begins as in `raise the upper deck to at least U1=2300`. Each `CLOSE` prompt gives the settings for the road.
 
 ## Describing a trailer
 Positions are U1 to U8 on the upper deck and L1 to L8 on the lower, counted from the front. U3 is over L3, and a trailer has only the positions that you give it. Cars go on and off at the rear. Heights are in millimeters, and weights are in kilograms of cargo, so subtract the trailer's own weight from each legal limit.
@@ -114,7 +114,7 @@ These hold for the measurements that were entered and the steps that were confir
 
 **Limits** (src/gauge.stet, src/plan.stet)
 - Once a stop is closed, what's aboard is within every height and weight limit. The search for a plan isn't proved: its answer is checked on every call, and the check is proved to be exact.
-- Each setting that's worked out for the upper deck is the lowest that the deck can reach while keeping the gap over the car beneath. Writing those settings into a reply is only tested.
+- Each setting of the upper deck for the road is the lowest that the deck can reach while keeping the gap over the car beneath. Those for a move keep the gap over the car in each lower position that it goes through. Writing the settings into a reply is only tested.
 - The travel height in the `CLOSE` prompt's instruction is exactly that of what's aboard, with the deck set that way.
 
 **A trip** (src/trip.stet)
@@ -136,6 +136,6 @@ Those four are also checked as each change is saved, the last by the store's uni
 
 ## What's only tested
 - That a plan is found, and buries few cars. The search is bounded, to about a second, so `ERR unfit` doesn't prove that no plan exists. In the tests it matches an exhaustive search on small trailers, and does as well as a known plan on full-sized ones with no slack in their limits.
-- Parsing, the words of each reply, and sending it. test/fleet.py drives full trucks through the built server, and compares the lists, the prompts and the travel heights with a model of its own.
+- Parsing, the words of each reply, and sending it. test/fleet.py drives full trucks through the built server, and compares the lists, the prompts, each move's headroom and the travel heights with a model of its own.
 - Sign-in, that an edit voids a plan, and that a valid `START`, `DAMAGE` or dispatcher's command is accepted.
 - That confirmed steps survive crashes, power failures and races.

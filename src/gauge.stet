@@ -1,5 +1,5 @@
 // Measures a layout, and compares it with the trailer's limits.
-import ./layout { Layout }
+import ./layout { Layout, Move }
 import ./slots { Bay, bay_count, Slot, slot_count }
 import ./trailer { Trailer }
 
@@ -135,6 +135,26 @@ pub fn deck_height(rig: Trailer, cars: Layout, bay: Bay) -> Int? {
   lowest = (try rig.positions[slots.upper(bay)]).floor
   if cars[slots.lower(bay)] is none { return lowest }
   max(lowest, lower_roof(rig, cars, bay) + rig.gap)
+}
+
+// How high a bay's upper deck has to be raised for a move, or none if it can be at its lowest.
+pub fn passing_height(rig: Trailer, move: Move, bay: Bay) -> Int? {
+  // **Headroom.** A lower car keeps the gap in its own position, and in each that it goes through.
+  claim if 8 <= move.slot <= bay + 7
+      and rig.positions[bay - 1] is some(above)
+      and rig.positions[bay + 7] is some(below) {
+    (result else above.floor) - (below.floor + move.car.height) >= rig.gap
+  }
+
+  if slots.is_upper(move.slot) or bay < slots.bay(move.slot) { return none }
+  deck = try rig.positions[slots.upper(bay)]
+
+  // Where the lower deck has no position, its floor carries on from the one in front.
+  var floor = 0
+  for slot in move.slot..=slots.lower(bay) { floor = rig.positions[slot]?.floor else floor }
+
+  needed = floor + move.car.height + rig.gap
+  if needed > deck.floor { needed } else { none }
 }
 
 fn lower_roof(rig: Trailer, cars: Layout, bay: Bay) -> Int {

@@ -1,5 +1,5 @@
 import ./samples { car, layout_of, roomy_trailer, slot }
-import ./trailer { Limits }
+import ./trailer { Limits, Position }
 
 fn three_cars() -> Layout {
   layout_of([("U1", car(1, 1, 1400, 2001)), ("L1", car(2, 1, 1700, 1000)), ("U2", car(3, 1))])
@@ -40,4 +40,16 @@ test "delivering the car behind the rear axles adds to the load on the front" {
   rig = roomy_trailer(6, 1)
   expect read(rig, layout_of([("L1", car(1, 2)), ("L6", car(2, 1))])).front == 900
   expect read(rig, layout_of([("L1", car(1, 2))])).front == 1200
+}
+
+test "the upper deck is raised only where a moving car needs it" {
+  var rig = roomy_trailer(6, 1)
+  rig.positions[slot("L3")] = Position { floor: 400, capacity: 9000, share: 0 }
+  rig.positions[slot("L4")] = Position { floor: 900, capacity: 9000, share: 0 }
+  rig.positions[slot("L5")] = none
+  rig.positions[slot("U6")] = none
+  for (label, heights) in [("L2", [0, 2100, 0, 2500, 2500, 0]), ("U2", [0; 6])] {
+    move = Move { direction: each(:on, :off), slot: slot(label), car: car(1, 1) }
+    expect [1, 2, 3, 4, 5, 6].map(bay => passing_height(rig, move, bay) else 0) == heights
+  }
 }

@@ -2,10 +2,10 @@
 import ./gauge { Breach }
 import ./layout { Layout, Move }
 import ./names { Name }
-import ./order { Order }
+import ./order { Order, Stop }
 import ./plan { Plan }
 import ./replies { Reply }
-import ./slots { bay_count, slot_count }
+import ./slots { Bay, bay_count, slot_count }
 import ./trailer { Trailer }
 import ./trip { Answer, Trip }
 
@@ -30,11 +30,16 @@ pub fn plan_lines(proposal: Plan) -> List<Text> {
   lines
 }
 
-// The height of each upper position's floor on the road, with a space before each.
+// The height of each upper position's floor on the road.
 fn deck_settings(rig: Trailer, cars: Layout) -> Text {
+  list_heights(bay => gauge.deck_height(rig, cars, bay))
+}
+
+// Each upper position that has a height, with a space before it.
+fn list_heights(height_at: fn(Bay) -> Int?) -> Text {
   var text = ""
   for bay in 1..=bay_count {
-    height = gauge.deck_height(rig, cars, bay) else continue
+    height = height_at(bay) else continue
     text.add(" {slots.label(slots.upper(bay))}={height}")
   }
 
@@ -85,9 +90,11 @@ fn instruction(current: Trip) -> Text {
     :scan(move) if move.direction is :on => "it goes on {slots.label(move.slot)}"
     :scan(move) => "it comes off {slots.label(move.slot)}"
     :inspect(_) => "first record any DAMAGE"
-    :drive(move) if move.direction is :on => "drive it on to {slots.label(move.slot)}"
-    :drive(move) if move.car.stop == current.stop => "unstrap it, drive it off and hand it over"
-    :drive(_) => "unstrap it, drive it off and keep it close, since it goes back on"
+    :drive(move) => {
+      decks = list_heights(bay => gauge.passing_height(current.plan.rig, move, bay))
+      raising = if decks.is_empty() { "" } else { "raise the upper deck to at least{decks}, then " }
+      "{raising}{how_to_move(move, current.stop)}"
+    }
     :strap(_, _) => "fasten that strap"
     :close => {
       height = gauge.read(current.plan.rig, current.aboard).height
@@ -97,6 +104,14 @@ fn instruction(current: Trip) -> Text {
     }
     :arrive => "drive there"
     :done => "every car is delivered"
+  }
+}
+
+fn how_to_move(move: Move, stop: Stop) -> Text {
+  match move.direction {
+    :on => "drive it on to {slots.label(move.slot)}"
+    :off if move.car.stop == stop => "unstrap it, drive it off and hand it over"
+    :off => "unstrap it, drive it off and keep it close, since it goes back on"
   }
 }
 
