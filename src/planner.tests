@@ -139,3 +139,27 @@ test "a load that a shorter search gave up on gets a plan" {
   known = tight_case(101, 8, 12, false)
   _ = propose(known.order, known.rig)
 }
+
+test "nine cars that only just fit aren't buried" {
+  var rig = roomy_trailer(5, 2)
+  rig.gap = 80
+  rig.limits = Limits { height: 4120, payload: 15_314, front: 3573, rear: 11_742, top_heavy: 3100 }
+  for index, (above, below) in [(1907, 524), (2027, 531), (2035, 582), (2146, 598), (2059, 443)] {
+    share = 84 - 26 * index
+    rig.positions[slots.upper(index + 1)] = Position { floor: above, capacity: 9000, share }
+    rig.positions[slots.lower(index + 1)] = Position { floor: below, capacity: 9000, share }
+  }
+
+  cars = [
+    car(1, 2, 1678, 1532),
+    car(2, 1, 1503, 2594),
+    car(3, 2, 1532, 1220),
+    car(4, 2, 1493, 2454),
+    car(5, 1, 1442, 1171),
+    car(6, 3, 1820, 1316),
+    car(7, 2, 1689, 1563),
+    car(8, 1, 1900, 2259),
+    car(9, 2, 1393, 1205),
+  ]
+  expect propose(order_of(3, cars), rig).temporary_unloads() == 0
+}
