@@ -48,10 +48,7 @@ fn tight_case(seed: Int, bays: Bay, stops: Int, is_restless: Bool) -> Plan {
 
   var legs = List<Layout>()
   for leg in 0..=stops {
-    for edit place in cars {
-      if place?.stop == leg { place = none }
-    }
-
+    deliver(edit cars, leg)
     if is_restless {
       for slot in usable { cars.swap(slot, usable[rng.below(usable.size)]) }
     }
@@ -64,6 +61,41 @@ fn tight_case(seed: Int, bays: Bay, stops: Int, is_restless: Bool) -> Plan {
     if edit rig.positions[slot] is some(position) { position.capacity = heaviest + rng.below(900) }
   }
 
+  with_no_slack(order_of(stops, all), rig, legs)
+}
+
+// Makes up a load that only just fits, with each car no deeper than any later dealer's.
+fn unburied_case(seed: Int, bays: Bay, stops: Int) -> Plan {
+  var rng = random.new(seed), cars = layout.empty(), all = List<Car>()
+  var rig = roomy_trailer(bays, if rng.chance(0.2) { none } else { rng.between(1, bays) })
+  var free = List.filled_by(slot_count, slot => slot).filter(slot => slots.bay(slot) <= bays)
+  for stop in free.map(_ => rng.between(1, stops)).sorted() {
+    reachable = free.filter(slot => not free.any(other => rig.is_behind(slot, other)))
+    slot = reachable[rng.below(reachable.size)]
+    free.retain(other => other != slot)
+    if edit rig.positions[slot] is some(position) { position.floor += rng.below(250) }
+    if rng.chance(0.05) { continue }
+    all.push(car(slot, stop, rng.between(1300, 1900), rng.between(1000, 2600)))
+    cars[slot] = all.last()
+  }
+
+  var legs = List<Layout>()
+  for leg in 0..=stops {
+    deliver(edit cars, leg)
+    legs.push(cars)
+  }
+
+  rng.shuffle(edit all)
+  with_no_slack(order_of(stops, all), rig, legs)
+}
+
+fn deliver(edit cars: Layout, stop: Int) {
+  for edit place in cars {
+    if place?.stop == stop { place = none }
+  }
+}
+
+fn with_no_slack(load: Order, take rig: Trailer, legs: List<Layout>) -> Plan {
   readings = legs.map(leg => gauge.read(rig, leg))
   rig.limits = Limits {
     height: worst(readings, reading => reading.height),
@@ -73,7 +105,7 @@ fn tight_case(seed: Int, bays: Bay, stops: Int, is_restless: Bool) -> Plan {
     top_heavy: worst(readings, reading => reading.top_heavy),
   }
 
-  Plan(order_of(stops, all), rig, legs)
+  Plan(load, rig, legs)
 }
 
 fn worst(readings: [gauge.Reading], field: fn(gauge.Reading) -> Int) -> Int {
@@ -132,6 +164,13 @@ test "on a large trailer with tight limits, a plan is found that's as good as a 
   set_time_limit(120s)
   known = tight_case(each(0..4), each(5, 8), each(4, 16), each(false, true))
   expect propose(known.order, known.rig).temporary_unloads() <= known.temporary_unloads()
+}
+
+test "with tight limits, no car is buried if there's a known way to bury none" {
+  set_time_limit(120s)
+  known = unburied_case(each(0..20), each(6, 8), each(3, 8, 16))
+  expect known.temporary_unloads() == 0
+  expect propose(known.order, known.rig).temporary_unloads() == 0
 }
 
 test "a load that a shorter search gave up on gets a plan" {
