@@ -135,7 +135,7 @@ Those four are also checked as each change is saved, the last by the store's uni
 - A driver's command is run only for a driver, and a dispatcher's only for a dispatcher. Finding who a token belongs to is only tested.
 
 ## What's only tested
-- That a plan is found, and buries few cars. The search is bounded, to about a second, so `ERR unfit` doesn't prove that no plan exists. In the tests it matches an exhaustive search on small trailers, and does as well as a known plan on full-sized ones with no slack in their limits.
+- That a plan is found, and buries few cars. The search is bounded, to about a second, so `ERR unfit` doesn't prove that no plan exists, and a temporary unload may be avoidable. In the tests it matches an exhaustive search on trailers of up to six positions. On larger ones with no slack in their limits, it finds a plan where one is known, and buries nothing where that's known to be possible. Of 4,500 more such loads, it needlessly buried cars in one.
 - Parsing, the words of each reply, and sending it. test/fleet.py drives full trucks through the built server, and compares the lists, the prompts, each move's headroom and the travel heights with a model of its own.
 - Sign-in, that an edit voids a plan, and that a valid `START`, `DAMAGE` or dispatcher's command is accepted.
 - That confirmed steps survive crashes, power failures and races.

@@ -3,6 +3,9 @@
 //
 // Any layout can be reached from any other by unloading, so a plan exists if each leg has a legal
 // layout. The search finds those first, a leg at a time, and then looks for a cheaper whole.
+// If that still buries a car, unburied.stet goes through the layouts that don't.
+part unburied
+
 import random
 import ./layout { Layout }
 import ./order { Order }
@@ -26,7 +29,11 @@ pub fn propose(load: Order, rig: Trailer) -> Plan {
   if load.cars.size > search.usable.size { fail TooManyCars { positions: search.usable.size } }
 
   var legs = search.find_legal_legs()
-  if legs.all(leg => search.excess(leg) == 0) { legs = search.reduce_unloads(legs) }
+  if legs.all(leg => search.excess(leg) == 0) {
+    legs = search.reduce_unloads(legs)
+    if search.score(legs).unloads > 0 { legs = search.find_unburied_legs() else legs }
+  }
+
   Plan(load, rig, legs.map(leg => to_layout(load, leg)))
 }
 
@@ -81,26 +88,30 @@ fn Search.excess(self, sketch: Sketch) -> Int {
     (above, below) = (@cargo[sketch[upper]], @cargo[sketch[upper + bay_count]])
     payload += above.weight + below.weight
     top_heavy += above.weight - below.weight
-
-    var top = 0
-    if @rig.positions[upper + bay_count] is some(position) {
-      top = position.floor + below.height
-      total += over(below.weight, position.capacity)
-      front += below.weight * position.share
-    }
-
-    if @rig.positions[upper] is some(position) {
-      clearance = if below.stop == 0 { 0 } else { top + @rig.gap }
-      top = max(top, max(position.floor, clearance) + above.height)
-      total += over(above.weight, position.capacity)
-      front += above.weight * position.share
-    }
-
-    total += over(top, limits.height)
+    front += above.weight * (@rig.positions[upper]?.share else 0)
+    front += below.weight * (@rig.positions[upper + bay_count]?.share else 0)
+    total += @bay_excess(upper, above, below)
   }
 
   ends = over(front, 100 * limits.front) + over(100 * payload - front, 100 * limits.rear)
   total + over(payload, limits.payload) + over(top_heavy, limits.top_heavy) + ends.ceil_div(100)
+}
+
+// The same for one bay's height, and the weights on its two positions.
+fn Search.bay_excess(self, upper: Slot, above: Cargo, below: Cargo) -> Int {
+  var total = 0, top = 0
+  if @rig.positions[upper + bay_count] is some(position) {
+    top = position.floor + below.height
+    total += over(below.weight, position.capacity)
+  }
+
+  if @rig.positions[upper] is some(position) {
+    clearance = if below.stop == 0 { 0 } else { top + @rig.gap }
+    top = max(top, max(position.floor, clearance) + above.height)
+    total += over(above.weight, position.capacity)
+  }
+
+  total + over(top, @rig.limits.height)
 }
 
 fn over(amount: Int, limit: Int) -> Int { max(amount - limit, 0) }
@@ -154,6 +165,11 @@ fn Search.after_delivery(self, take sketch: Sketch, stop: Int) -> Sketch {
   sketch
 }
 
+// The legs of a trip on which every car stays where it was loaded.
+fn Search.staying_put(self, loaded: Sketch) -> List<Sketch> {
+  List.filled_by(@leg_count, leg => @after_delivery(loaded, leg))
+}
+
 // After a leg that can't be made legal the plan is lost, so the later ones aren't searched.
 fn Search.find_legal_legs(edit self) -> List<Sketch> {
   var legs = List<Sketch>(), sketch = @in_delivery_order(), is_lost = false
@@ -200,12 +216,7 @@ fn Search.reduce_unloads(edit self, take best: List<Sketch>) -> List<Sketch> {
 
     // Half of the rounds begin with every car staying where it was loaded. The price of a breach
     // varies too, since no one price suits every load.
-    var legs = if round % 2 == 0 {
-      List.filled_by(best.size, leg => @after_delivery(best[0], leg))
-    } else {
-      copy best
-    }
-
+    var legs = if round % 2 == 0 { @staying_put(best[0]) } else { copy best }
     price = [0.003, 0.01, 0.05][round % 3]
     var cost = @score(legs).cost(price)
     for step in 0..steps_per_round {
