@@ -123,6 +123,16 @@ test "a shutdown doesn't wait for an idle client" {
   })
 }
 
+test "a saved change's reply doesn't wait for the requests that were sent after it" {
+  with_server(() => {
+    enter_load()
+    set_disk_fault(:slow(1s))
+    later = each("PLAN mon", "LOAD wed rig")
+    expect write_bytes("office", "LOAD tue rig\n{later}\n", 10s).bytes() == "OK\n"
+    expect write_bytes("office", "", 10s).bytes().ends_with("OK\n")
+  })
+}
+
 test "a plan never outlives an edit that races with it" {
   with_server(() => {
     enter_load()
