@@ -53,6 +53,7 @@ pub fn handle_connection(edit connection: listener.Connection, everyone: Staff) 
     }
 
     connection.send("{reply}\n")
+    connection.flush()  // The next request may already be here, and may take a while.
   }
 }
 
