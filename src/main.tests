@@ -61,9 +61,31 @@ test "a token that's nearly right gets the same refusal as any other" {
 
 test "drivers and dispatchers can't do each other's work" {
   with_server(() => {
-    expect send("cab", trailer_line) == "ERR denied only a dispatcher may do that"
-    expect send("office", "START mon") == "ERR denied only a driver may do that"
-    expect send("cab", "PLAN mon") == "ERR denied only a dispatcher may do that"
+    for request in samples.buried_load_lines() + [
+      "HITCH mon rig",
+      "PLAN mon",
+      "ABANDON mon EMPTIED",
+      "REMOVE TRAILER rig",
+      "REMOVE POSITION rig L1",
+      "REMOVE LOAD mon",
+      "REMOVE CAR mon {vin(1)}",
+    ] {
+      expect send("cab", request) == "ERR denied only a dispatcher may do that"
+    }
+
+    for request in [
+      "START mon",
+      "SCAN mon {vin(1)}",
+      "DAMAGE mon {vin(1)} dent",
+      "INSPECTED mon {vin(1)}",
+      "PARKED mon L1",
+      "STRAP mon L1 front-left",
+      "UNLOADED mon L1",
+      "CLOSE mon yard",
+      "ARRIVE mon ash",
+    ] {
+      expect send("office", request) == "ERR denied only a driver may do that"
+    }
   })
 }
 
