@@ -34,8 +34,14 @@ pub fn Order.stop_name(self, stop: Stop) -> Text {
   if stop == 0 { "the yard" } else { @route[stop - 1] }
 }
 
-// Each car stays bound for its dealer, wherever that now comes.
 pub fn Order.set_route(edit self, take route: List<Name>) {
+  // **Dealers.** Each car stays bound for its dealer, wherever that now comes.
+  claim @cars.size == old @cars.size
+  claim every at, car in @cars {
+    spec was = (old @cars)[at]
+    car == Car { ..was, stop: car.stop } and @route[car.stop - 1] == (old @route)[was.stop - 1]
+  }
+
   if route.size > max_stops {
     fail Rejection(:full, "a route has at most {max_stops} stops")
   }
@@ -46,7 +52,9 @@ pub fn Order.set_route(edit self, take route: List<Name>) {
   for at, car in @cars {
     invariant cars.size == at
     invariant every i in 0..at {
-      cars[i].vin == @cars[i].vin and 1 <= cars[i].stop <= route.size
+      cars[i] == Car { ..@cars[i], stop: cars[i].stop }
+        and 1 <= cars[i].stop <= route.size
+        and route[cars[i].stop - 1] == @route[@cars[i].stop - 1]
     }
 
     dealer = @route[car.stop - 1]
@@ -59,6 +67,13 @@ pub fn Order.set_route(edit self, take route: List<Name>) {
 }
 
 pub fn Order.add_car(edit self, vin: Vin, dealer: Name, height: Millimeters, weight: Kilograms) {
+  // The car is added as it was entered, for the dealer that was named.
+  claim if succeeds {
+    @cars.last() is some(car)
+      and @cars == old @cars + [Car { vin, stop: car.stop, height, weight }]
+      and @route[car.stop - 1] == dealer
+  }
+
   index = @route.find(dealer) else fail Rejection(:missing, "{dealer} isn't on the route")
   if @cars.any(car => car.vin == vin) { fail Rejection(:conflict, "{vin} is already in this load") }
   if @cars.size >= slot_count {
