@@ -15,6 +15,8 @@ fn Search.find_unburied_legs(self) -> List<Sketch>? {
 
 // If this returns false, the sketch is as it was.
 fn Search.place_all(self, cars: [Int], edit sketch: Sketch, edit tries_left: Int) -> Bool {
+  decreases cars.size
+
   next = cars.first() else return true
   if tries_left == 0 { return false }
   tries_left -= 1
