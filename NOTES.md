@@ -4,7 +4,12 @@
 SPEC.md is a brief, so these were decided without the owner.
 
 - **What counts as "behind"?** Positions further back on the same deck. The upper deck also tilts down over the rear of the lower one, so a trailer says which lower positions have to be clear for any upper car to move.
-- **Which limits?** Overall height, with the upper deck raised over the car beneath it, and the weight on each position, on the whole trailer, on each end, and on the upper deck beyond the lower. The last two can get worse when a car is delivered. Length and width aren't checked. The limits apply on the road, and not while cars are being moved.
+- **Which limits?** Overall height, with the upper deck raised over the car beneath it, and the weight on each position, on the whole trailer, on each end, and on the upper deck beyond the lower. The last two can get worse when a car is delivered. Length and width aren't checked.
+- **Do the limits apply while cars are being moved?** No, only on the road. So a car may be driven over a position that couldn't carry it, and the upper deck is loaded while the lower is empty. Applying them throughout would refuse such loads.
+- **Must each end bear some weight?** No. A car behind the rear axles may lift the front by any amount, as in `front=-1500`. The alternative is a least weight for each end in `TRAILER`.
+- **How far can the upper deck rise?** Each position is taken to rise by itself, as far as is needed: to the height limit on the road, and beyond it to let a car pass. A deck that's fixed, or that rises in one piece, can't be described, and may be given a setting that it can't reach. The alternative is a highest setting in `POSITION`.
+- **May a plan bury a car?** Yes, if no way to avoid it is found in about a second, and `PLAN` says how many. Very rarely, a longer search would find one.
+- **How is a token withdrawn?** By editing the staff file and restarting. Until then it works. A short token only gets a warning in the log, and guesses through a VPN or a tunnel aren't slowed. The alternatives are to reload the file, and to refuse short tokens.
 - **May a car that stays aboard change position at a stop?** Yes, since that's sometimes the only way to keep the next leg within the limits.
 - **What if a car can't be found, or a dealer refuses one?** A load can't be edited once it has started. The dispatcher abandons it and enters another.
 - **May any driver work on any load?** Yes, so that one can relieve another. A server is for one fleet.
@@ -24,6 +29,7 @@ SPEC.md is a brief, so these were decided without the owner.
 - Editing a load, or changing its trailer's description, voids its plan until `PLAN` is sent again, even if the change is undone. Sending a trailer's description unchanged doesn't.
 - The same load on the same trailer always gets the same plan. With room to spare, the lower deck is filled in preference.
 - A trailer can't be changed, removed or used for another trip while one is under way. A car can't join a second load until its first is delivered or abandoned.
+- A load whose trailer has been removed keeps its cars, and can't be edited until it's given another by `HITCH`. It can still be removed.
 - A route names each dealer once, and can't drop one that still has cars. A stop with no cars still has to be reached and closed.
 - For a passing car's headroom, a stretch of lower deck with no position is taken to be as high as the position in front of it.
 - Straps go front-left, rear-right, front-right, rear-left. A reloaded car is scanned and strapped again, but not inspected again.

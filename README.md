@@ -107,6 +107,9 @@ Anyone who has signed in may send `NEXT load` for the prompt, `MOVES load` for t
 ## What's proved
 These hold for the measurements that were entered and the steps that were confirmed. `stet prove --list-claims` prints the claims.
 
+**A load** (src/order.stet)
+- A car is added with the height, weight and dealer that were given. Changing the route changes none of those, and drops no car.
+
 **Moves** (src/layout.stet, src/trip.stet)
 - No move that's prompted takes a car through an occupied position or into one.
 - In the lists that `START`, `ARRIVE` and `MOVES` give, each move is clear when its turn comes, and the last leaves the cars as the plan has them for that leg. The prompts then ask for just those moves, in that order. The proof stops at there being one line for each move, and doesn't cover that line's words.
@@ -132,10 +135,11 @@ These hold for the measurements that were entered and the steps that were confir
 Those four are also checked as each change is saved, the last by the store's unique indexes, and src/state.tests breaks each on purpose. Their proofs take the store's word for how its tables work.
 
 **Roles** (src/talk.stet)
-- A driver's command is run only for a driver, and a dispatcher's only for a dispatcher. Finding who a token belongs to is only tested.
+- A driver's command is run only for a driver, and a dispatcher's only for a dispatcher. Finding who a token belongs to, and whose command a line is, are only tested.
 
 ## What's only tested
 - That a plan is found, and buries few cars. The search is bounded, to about a second, so `ERR unfit` doesn't prove that no plan exists, and a temporary unload may be avoidable. In the tests it matches an exhaustive search on trailers of up to six positions. On larger ones with no slack in their limits, it finds a plan where one is known, and buries nothing where that's known to be possible. Of 4,500 more such loads, it needlessly buried cars in one.
 - Parsing, the words of each reply, and sending it. test/fleet.py drives full trucks through the built server, and compares the lists, the prompts, each move's headroom and the travel heights with a model of its own.
 - Sign-in, that an edit voids a plan, and that a valid `START`, `DAMAGE` or dispatcher's command is accepted.
 - That confirmed steps survive crashes, power failures and races.
+- That trips can still finish once the server's memory is full (test/full.py).
