@@ -1,18 +1,7 @@
 # Notes
 
 ## Open questions
-SPEC.md is a brief, so these were decided without the owner.
-
-- **What counts as "behind"?** Positions further back on the same deck. The upper deck also tilts down over the rear of the lower one, so a trailer says which lower positions have to be clear for any upper car to move.
-- **Which limits?** Overall height, with the upper deck raised over the car beneath it, and the weight on each position, on the whole trailer, on each end, and on the upper deck beyond the lower. The last two can get worse when a car is delivered. Length and width aren't checked.
-- **Do the limits apply while cars are being moved?** No, only on the road. So a car may be driven over a position that couldn't carry it, and the upper deck is loaded while the lower is empty. Applying them throughout would refuse such loads.
-- **Must each end bear some weight?** No. A car behind the rear axles may lift the front by any amount, as in `front=-1500`. The alternative is a least weight for each end in `TRAILER`.
-- **How far can the upper deck rise?** Each position is taken to rise by itself, as far as is needed: to the height limit on the road, and beyond it to let a car pass. A deck that's fixed, or that rises in one piece, can't be described, and may be given a setting that it can't reach. The alternative is a highest setting in `POSITION`.
-- **May a plan bury a car?** Yes, if no way to avoid it is found in about a second, and `PLAN` says how many. Very rarely, a longer search would find one.
-- **How is a token withdrawn?** By editing the staff file and restarting. Until then it works. A short token only gets a warning in the log, and guesses through a VPN or a tunnel aren't slowed. The alternatives are to reload the file, and to refuse short tokens.
-- **May a car that stays aboard change position at a stop?** Yes, since that's sometimes the only way to keep the next leg within the limits.
-- **What if a car can't be found, or a dealer refuses one?** A load can't be edited once it has started. The dispatcher abandons it and enters another.
-- **May any driver work on any load?** Yes, so that one can relieve another. A server is for one fleet.
+None. The owner's answers are under "Settled with the owner".
 
 ## Rules that must always hold
 1. I'm never told to drive a car through an occupied position, or into one.
@@ -24,8 +13,14 @@ SPEC.md is a brief, so these were decided without the owner.
 7. The moves that I'm listed at a stop are the ones that I'm then prompted for, and none is wasted on the way to the plan's layout. Following the prompts finishes my trip.
 8. The deck settings that I'm given clear the cars beneath, parked or passing, and the travel height is my load's real height.
 9. My trip starts empty, on the trailer as it's now described, and changes only by a step that a driver confirms or by being abandoned.
+10. I'm never given a deck setting that my trailer can't reach, for the road or for a move.
+11. On no leg do the cars take more off either end than my trailer allows, including after partial deliveries.
 
 ## Other rules
+- No plan needs an upper position above its `highest`, for the road or to let a lower car pass at any stop, whether or not that position holds a car. Exactly `highest` is allowed.
+- `lift` is compared with each end's exact load, and an excess is rounded up. A plan's `front=` and `rear=` are rounded up too, so a load of -100.5 kg is shown as -100, and needs `lift=101`.
+- `highest` and `lift` are part of a trailer's description. Leaving one out means no limit, so sending its line again without it removes the limit.
+- `ERR unfit` names one limit, though the best layout may break several. `lift` and then `highest` come after the others. Of the positions that can't rise far enough, it names the one nearest the front, and the most that any car needs of it.
 - Editing a load, or changing its trailer's description, voids its plan until `PLAN` is sent again, even if the change is undone. Sending a trailer's description unchanged doesn't.
 - The same load on the same trailer always gets the same plan. With room to spare, the lower deck is filled in preference.
 - A trailer can't be changed, removed or used for another trip while one is under way. A car can't join a second load until its first is delivered or abandoned.
@@ -38,3 +33,14 @@ SPEC.md is a brief, so these were decided without the owner.
 - The server holds 10,000 trailers and 100,000 loads, which take about 2.3 GB if all are as large as can be. Damage notes are on top of that, at up to 1 MB a load. A load has at most 16 cars and 16 stops, a car 100 notes of 500 bytes, and a line 1,024 bytes. No height is over 10,000 mm, and no weight over 100,000 kg.
 - Once data is within 8 MB of taking 70% of the server's memory (`STET_MEMORY`, or the machine's), `START` and the dispatcher's changes get `ERR full`, apart from `REMOVE` and `ABANDON`. `DAMAGE` works for another 4 MB. The last 4 MB is for the trips under way, and lets 1,000 full trucks finish.
 - A connection is closed if its first line doesn't sign in, or after 30 minutes of silence. A trip doesn't depend on a connection.
+
+### Settled with the owner
+- "Behind" means further back on the same deck. The upper deck also tilts down over the rear of the lower one, so a trailer says which lower positions have to be clear for any upper car to move.
+- The limits are overall height, with the upper deck raised over the car beneath it; each upper position's reach; the weight on each position, on the whole trailer, on each end, and on the upper deck beyond the lower; and the weight taken off either end. The last three can get worse when a car is delivered. Length and width aren't checked.
+- The height limit and the weight limits, including `lift`, apply only on the road. So a car may be driven over a position that couldn't carry it, and the upper deck is loaded while the lower is empty.
+- Each upper position rises by itself. One with no `highest` rises as far as is needed: to the height limit on the road, and beyond it to let a car pass.
+- A plan may bury a car if no way to avoid it is found in about a second, and `PLAN` says how many. Very rarely, a longer search would find one.
+- A token is withdrawn by editing the staff file and restarting. Until then it works. A short token only gets a warning in the log, and guesses through a VPN or a tunnel aren't slowed.
+- A car that stays aboard may change position at a stop, since that's sometimes the only way to keep the next leg within the limits.
+- A load can't be edited once it has started. If a car can't be found, or a dealer refuses one, the dispatcher abandons the load and enters another.
+- Any driver may work on any load, so that one can relieve another. A server is for one fleet.
