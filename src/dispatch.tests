@@ -170,3 +170,110 @@ test "loads are listed by name, 100 at a time" {
   expect send(edit state, "LOADS").ends_with("* 199 draft\nOK")
   expect send(edit state, "LOADS 199") == "* 200 draft\n* mon planned\nOK"
 }
+
+// ## The optional limits
+
+const plain_limits =
+  "height=4200 gap=100 ramp=none payload=9000 front=5000 rear=6000 top-heavy=3000"
+
+// The load "mon" on the trailer "rig". The cars' VINs count from 1.
+fn load_on(positions: [Str], route: Str, cars: [Str]) -> State {
+  var state = state.new()
+  for line in ["TRAILER rig {plain_limits}", "LOAD mon rig", "ROUTE mon {route}"] {
+    expect send(edit state, line) == "OK"
+  }
+
+  for position in positions { expect send(edit state, "POSITION rig {position}") == "OK" }
+  for at, car in cars {
+    expect send(edit state, "CAR mon {vin(at + 1)} {car}") == "OK"
+  }
+
+  state
+}
+
+// Makes a change, and returns the plan that "mon" then gets, or why it gets none.
+fn plan_after(edit state: State, change: Str) -> Text {
+  expect send(edit state, change) == "OK"
+  reply = send(edit state, "PLAN mon")
+  if reply == "OK" { send(edit state, "SHOW PLAN mon") } else { reply }
+}
+
+fn with_lift(lift: Int) -> Text { "TRAILER rig {plain_limits} lift={lift}" }
+
+test "a car is buried only if the front would otherwise be lifted too far" {
+  var state = load_on(
+    ["L1 floor=500 weight=2500 share=40", "L2 floor=500 weight=2500 share=-40"],
+    "ash birch",
+    ["ash height=1500 weight=2400", "birch height=1500 weight=1200"],
+  )
+  expect plan_after(edit state, with_lift(480)) == """
+    * temporary-unloads 0
+    * leg to ash height=2000 payload=3600 front=-480 rear=4080 top-heavy=-3600
+    *   L1 {vin(2)} birch
+    *   L2 {vin(1)} ash
+    * leg to birch height=2000 payload=1200 front=480 rear=720 top-heavy=-1200
+    *   L1 {vin(2)} birch
+    OK
+    """
+  expect plan_after(edit state, with_lift(479)) == """
+    * temporary-unloads 1
+    * leg to ash height=2000 payload=3600 front=480 rear=3120 top-heavy=-3600
+    *   L1 {vin(1)} ash
+    *   L2 {vin(2)} birch
+    * leg to birch height=2000 payload=1200 front=480 rear=720 top-heavy=-1200
+    *   L1 {vin(2)} birch
+    OK
+    """
+}
+
+test "half a kilogram too much off either end is refused" {
+  position = "L1 floor=500 weight=2500 share={each(110, -10)}"
+  var state = load_on([position], "ash", ["ash height=1500 weight=1005"])
+  expect plan_after(edit state, with_lift(100))
+    == "ERR unfit the best layout found for leaving the yard is 1 kg over the lift limit"
+  expect plan_after(edit state, with_lift(101)).ends_with("OK")
+  expect plan_after(edit state, with_lift(0)).ends_with("is 101 kg over the lift limit")
+  expect plan_after(edit state, "TRAILER rig {plain_limits}").ends_with("OK")
+}
+
+fn one_planned_car() -> State {
+  var state = load_on(["U1 floor=2000 weight=2500 share=50"], "ash", ["ash height=1 weight=1"])
+  expect send(edit state, "PLAN mon") == "OK"
+  state
+}
+
+test "adding, changing or removing an optional limit is a change to the trailer" {
+  for (command, description, endings) in [
+    ("TRAILER", plain_limits, [" lift=0", " lift=100000", ""]),
+  ] {
+    var state = one_planned_car()
+    for ending in endings {
+      line = "{command} rig {description}{ending}"
+      var started = copy state
+      expect send(edit started, "START mon").starts_with("* load")
+      expect send(edit started, line) == "ERR conflict rig is carrying mon"
+
+      expect send(edit state, line) == "OK"
+      expect send(edit state, "SHOW TRAILER rig").contains("* {description}{ending}\n")
+      expect send(edit state, "LOADS") == "* mon draft\nOK"
+
+      for request in ["PLAN mon", line] { expect send(edit state, request) == "OK" }
+      expect send(edit state, "LOADS") == "* mon planned\nOK"
+    }
+  }
+}
+
+test "a bad optional limit is refused, and changes nothing" {
+  var state = one_planned_car()
+  before = send(edit state, "SHOW TRAILER rig")
+  for (line, reason) in [
+    (with_lift(-1), "lift has to be a whole number from 0 to 100000"),
+    (with_lift(100_001), "lift has to be a whole number from 0 to 100000"),
+    ("TRAILER rig {plain_limits} lift=", "lift has to be a whole number from 0 to 100000"),
+    ("{with_lift(1)} lift=1", "give each of these once"),
+  ] {
+    expect send(edit state, line).starts_with("ERR bad {reason}")
+    expect send(edit state, "SHOW TRAILER rig") == before
+    expect send(edit state, "LOADS") == "* mon planned\nOK"
+  }
+}

@@ -21,6 +21,15 @@ pub spec fn is_within_limits(rig: Trailer, cars: Layout) -> Bool {
     and upper - lower <= rig.limits.top_heavy
     and front <= 100 * rig.limits.front
     and 100 * (upper + lower) - front <= 100 * rig.limits.rear
+    and keeps_ends_down(rig, cars)
+}
+
+// Neither end's exact load is below minus the lift limit.
+pub spec fn keeps_ends_down(rig: Trailer, cars: Layout) -> Bool {
+  lift = rig.limits.lift else return true
+  front = front_weight(rig, cars)
+  rear = 100 * (upper_weight(cars) + lower_weight(cars)) - front
+  front >= -100 * lift and rear >= -100 * lift
 }
 
 spec fn weight_at(cars: Layout, slot: Slot) -> Int { cars[slot]?.weight else 0 }
@@ -56,8 +65,9 @@ spec fn roof_at(rig: Trailer, cars: Layout, lower: Slot) -> Int {
 
 // ## Measuring
 
-// In millimeters and kilograms. The loads on the two ends are each rounded up.
-pub data Reading { height: Int, payload: Int, front: Int, rear: Int, top_heavy: Int }
+// In millimeters and kilograms. The loads on the two ends are each rounded up, and so is `lift`,
+// which is what the cars take off an end, or 0 if they lift neither.
+pub data Reading { height: Int, payload: Int, front: Int, rear: Int, top_heavy: Int, lift: Int }
 
 pub fn read(rig: Trailer, cars: Layout) -> Reading {
   claim result.payload == upper_weight(cars) + lower_weight(cars)
@@ -78,12 +88,14 @@ pub fn read(rig: Trailer, cars: Layout) -> Reading {
   upper = weigh(cars, 0, bay_count)
   lower = weigh(cars, bay_count, slot_count)
   front = weigh_front(rig, cars)
+  rear = 100 * (upper + lower) - front
   Reading {
     height: overall_height(rig, cars),
     payload: upper + lower,
     front: front.ceil_div(100),
-    rear: (100 * (upper + lower) - front).ceil_div(100),
+    rear: rear.ceil_div(100),
     top_heavy: upper - lower,
+    lift: max(-min(front, rear), 0).ceil_div(100),
   }
 }
 
@@ -178,6 +190,7 @@ pub type Breach =
   | front(over: Int)
   | rear(over: Int)
   | top_heavy(over: Int)
+  | lift(over: Int)
 
 pub fn find_breach(rig: Trailer, cars: Layout) -> Breach? {
   claim (result is none) == is_within_limits(rig, cars)
@@ -198,5 +211,6 @@ pub fn find_breach(rig: Trailer, cars: Layout) -> Breach? {
     return :top_heavy(reading.top_heavy - limits.top_heavy)
   }
 
+  if limits.lift is some(limit) and reading.lift > limit { return :lift(reading.lift - limit) }
   none
 }

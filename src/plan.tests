@@ -33,3 +33,10 @@ test "a plan is refused if a delivery puts it over a limit" {
   legs = [layout_of([("L1", second), ("L6", first)]), layout_of([("L1", second)]), layout.empty()]
   expect Plan(order_of(2, [first, second]), rig, copy legs) fails :over_limit(1, :front(200))
 }
+
+test "a plan is refused if a delivery leaves an end lifted too far" {
+  var rig = roomy_trailer(6, 1)
+  rig.limits.lift = 299
+  legs = [layout_of([("L1", first), ("L6", second)]), layout_of([("L6", second)]), layout.empty()]
+  expect Plan(order_of(2, [first, second]), rig, copy legs) fails :over_limit(1, :lift(1))
+}

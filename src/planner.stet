@@ -93,7 +93,9 @@ fn Search.excess(self, sketch: Sketch) -> Int {
     total += @bay_excess(upper, above, below)
   }
 
-  ends = over(front, 100 * limits.front) + over(100 * payload - front, 100 * limits.rear)
+  rear = 100 * payload - front
+  var ends = over(front, 100 * limits.front) + over(rear, 100 * limits.rear)
+  if limits.lift is some(lift) { ends += over(-min(front, rear), 100 * lift) }
   total + over(payload, limits.payload) + over(top_heavy, limits.top_heavy) + ends.ceil_div(100)
 }
 

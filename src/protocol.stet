@@ -36,7 +36,8 @@ pub type Drive =
   | note_damage(load: Name, vin: Vin, remark: Remark)
 
 const usages: List<Text> = [
-  "TRAILER trailer height=MM gap=MM ramp=POSITION payload=KG front=KG rear=KG top-heavy=KG",
+  "TRAILER trailer height=MM gap=MM ramp=POSITION payload=KG front=KG rear=KG top-heavy=KG"
+    + " [lift=KG]",
   "POSITION trailer position floor=MM weight=KG share=PERCENT",
   "LOAD load trailer",
   "HITCH load trailer",
@@ -147,13 +148,15 @@ fn parse_remark(words: [Str]) -> Remark {
 }
 
 fn parse_trailer(words: [Str]) -> Trailer {
-  fields = Fields(words, ["height", "gap", "ramp", "payload", "front", "rear", "top-heavy"])
+  required = ["height", "gap", "ramp", "payload", "front", "rear", "top-heavy"]
+  fields = Fields(words, required, optional: ["lift"])
   limits = Limits {
     height: fields.millimeters("height"),
     payload: fields.kilograms("payload"),
     front: fields.kilograms("front"),
     rear: fields.kilograms("rear"),
     top_heavy: fields.kilograms("top-heavy"),
+    lift: if fields.has("lift") { fields.kilograms("lift") } else { none },
   }
 
   Trailer { limits, gap: fields.millimeters("gap"), ramp: parse_ramp(fields.text("ramp")) }
@@ -185,16 +188,17 @@ fn parse_position(words: [Str]) -> Position {
 
 // ## Fields
 
-// Words of the form key=value, in any order. None has a default, so no limit is left out by
-// mistake.
+// Words of the form key=value, in any order. None has a default, and an unknown key is refused, so
+// a limit isn't lost by misspelling it.
 type Fields { values: Map<Text, Text> }
 
-fn Fields.new(words: [Str], keys: [Str]) -> Fields {
+fn Fields.new(words: [Str], required: [Str], optional: [Str] = []) -> Fields {
   var values = Map<Text, Text>()
   for word in words {
     (key, value) = word.cut('=')
-    if not keys.has(key) or values.has(key) {
-      fail Rejection(:bad, "give each of these once, as key=value: {keys.join(", ")}")
+    if not (required.has(key) or optional.has(key)) or values.has(key) {
+      rest = if optional.is_empty() { "" } else { ", and optionally {optional.join(", ")}" }
+      fail Rejection(:bad, "give each of these once, as key=value: {required.join(", ")}{rest}")
     }
 
     values[key] = value else ""
@@ -202,6 +206,8 @@ fn Fields.new(words: [Str], keys: [Str]) -> Fields {
 
   Fields { values }
 }
+
+fn Fields.has(self, key: Str) -> Bool { @values.has(key) }
 
 fn Fields.text(self, key: Str) -> Str {
   @values.get(key) else fail Rejection(:bad, "{key}= is missing")

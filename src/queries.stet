@@ -35,7 +35,8 @@ fn describe_trailer(rig: Trailer) -> List<Text> {
   ramp = rig.ramp.map(bay => slots.label(slots.lower(bay))) else "none"
   var lines: List<Text> = [
     "height={limits.height} gap={rig.gap} ramp={ramp} payload={limits.payload} "
-      + "front={limits.front} rear={limits.rear} top-heavy={limits.top_heavy}",
+      + "front={limits.front} rear={limits.rear} top-heavy={limits.top_heavy}"
+      + optional_field("lift", limits.lift),
   ]
 
   for slot in 0..slot_count {
@@ -47,6 +48,9 @@ fn describe_trailer(rig: Trailer) -> List<Text> {
 
   lines
 }
+
+// With a space before it, or empty if it isn't set.
+fn optional_field(key: Str, value: Int?) -> Text { value.map(number => " {key}={number}") else "" }
 
 fn describe_load(row: Load) -> List<Text> {
   order = row.order()

@@ -13,9 +13,10 @@ pub type Kilograms = Int where 0 <= it <= max_kilograms
 pub data Limits {
   height: Millimeters,  // from the road to the top of the load
   payload: Kilograms,
-  front: Kilograms,      // on the kingpin or the front axle
-  rear: Kilograms,       // on the rear axles
-  top_heavy: Kilograms,  // how much more the upper deck may carry than the lower
+  front: Kilograms,         // on the kingpin or the front axle
+  rear: Kilograms,          // on the rear axles
+  top_heavy: Kilograms,     // how much more the upper deck may carry than the lower
+  lift: Kilograms? = none,  // how much the cars may take off either end, if there's a limit
 }
 
 // The percentage of a car's weight that the front of the trailer bears, with the rest on the rear.

@@ -55,6 +55,7 @@ pub fn no_plan(load: Order, leg: Int, breach: Breach) -> Text {
     :front(over) => "is {over} kg over the front limit"
     :rear(over) => "is {over} kg over the rear limit"
     :top_heavy(over) => "is {over} kg over the top-heavy limit"
+    :lift(over) => "is {over} kg over the lift limit"
   }
 
   "the best layout found for leaving {load.stop_name(leg)} {problem}"
