@@ -236,8 +236,57 @@ test "half a kilogram too much off either end is refused" {
   expect plan_after(edit state, "TRAILER rig {plain_limits}").ends_with("OK")
 }
 
+test "a car that's too tall to go under a fixed deck rides on it" {
+  upper = "U1 floor=2100 weight=2500 share=50"
+  var state = load_on(["L1 floor=500 weight=2500 share=50"], "ash", [
+    "ash height=1700 weight=2200",
+    "ash height=1450 weight=1300",
+  ])
+
+  // The order that they're entered in doesn't matter.
+  if each(false, true) {
+    for line in ["REMOVE CAR mon {vin(1)}", "CAR mon {vin(1)} ash height=1700 weight=2200"] {
+      expect send(edit state, line) == "OK"
+    }
+  }
+
+  expect plan_after(edit state, "POSITION rig {upper} highest=2100") == """
+    * temporary-unloads 0
+    * leg to ash height=3800 payload=3500 front=1750 rear=1750 top-heavy=900 U1=2100
+    *   U1 {vin(1)} ash
+    *   L1 {vin(2)} ash
+    OK
+    """
+
+  // It's the position's limit, so the trailer's own line leaves it alone.
+  expect send(edit state, "TRAILER rig {plain_limits}") == "OK"
+  expect send(edit state, "SHOW TRAILER rig").contains("* {upper} highest=2100\n")
+}
+
+test "an empty upper position has to rise far enough for a car to pass" {
+  upper = "POSITION rig U2 floor=2000 weight=1000 share=50"
+  lower: List<Str> = each(
+    ["L1 floor=400 weight=2500 share=50", "L2 floor=700 weight=1000 share=50"],
+    ["L1 floor=700 weight=2500 share=50"],
+  )
+  var state = load_on(lower, "ash", ["ash height=1700 weight=2000"])
+  expect plan_after(edit state, "{upper} highest=2400")
+    == "ERR unfit the best layout found for leaving the yard "
+      + "needs U2 100 mm above its highest setting"
+  expect plan_after(edit state, "{upper} highest=2500")
+    .ends_with("U2=2000\n*   L1 {vin(1)} ash\nOK")
+
+  _ = send(edit state, "START mon")
+  for command in ["PARKED mon L1", "UNLOADED mon L1"] {
+    obey_until(edit state, command)
+    expect send(edit state, "NEXT mon").contains(" -- raise the upper deck to at least U2=2500,")
+  }
+}
+
+const plain_upper = "U1 floor=2000 weight=2500 share=50"
+
 fn one_planned_car() -> State {
-  var state = load_on(["U1 floor=2000 weight=2500 share=50"], "ash", ["ash height=1 weight=1"])
+  var state = load_on([plain_upper], "ash", ["ash height=1 weight=1"])
   expect send(edit state, "PLAN mon") == "OK"
   state
 }
@@ -245,6 +294,7 @@ fn one_planned_car() -> State {
 test "adding, changing or removing an optional limit is a change to the trailer" {
   for (command, description, endings) in [
     ("TRAILER", plain_limits, [" lift=0", " lift=100000", ""]),
+    ("POSITION", plain_upper, [" highest=2000", " highest=10000", ""]),
   ] {
     var state = one_planned_car()
     for ending in endings {
@@ -271,6 +321,11 @@ test "a bad optional limit is refused, and changes nothing" {
     (with_lift(100_001), "lift has to be a whole number from 0 to 100000"),
     ("TRAILER rig {plain_limits} lift=", "lift has to be a whole number from 0 to 100000"),
     ("{with_lift(1)} lift=1", "give each of these once"),
+    ("POSITION rig {plain_upper} highest=1999", "highest has to be a whole number from 2000 to"),
+    ("POSITION rig {plain_upper} highest=10001", "highest has to be a whole number from 2000 to"),
+    ("POSITION rig {plain_upper} highest", "highest has to be a whole number from 2000 to"),
+    ("POSITION rig {plain_upper} highest=2500 highest=2500", "give each of these once"),
+    ("POSITION rig L1 floor=500 weight=2500 share=50 highest=2500", "highest is only for an upper"),
   ] {
     expect send(edit state, line).starts_with("ERR bad {reason}")
     expect send(edit state, "SHOW TRAILER rig") == before

@@ -22,6 +22,7 @@ pub spec fn is_within_limits(rig: Trailer, cars: Layout) -> Bool {
     and front <= 100 * rig.limits.front
     and 100 * (upper + lower) - front <= 100 * rig.limits.rear
     and keeps_ends_down(rig, cars)
+    and is_within_reach(rig, cars)
 }
 
 // Neither end's exact load is below minus the lift limit.
@@ -61,6 +62,30 @@ spec fn is_low_enough(rig: Trailer, cars: Layout, upper: Slot, limit: Int) -> Bo
 
 spec fn roof_at(rig: Trailer, cars: Layout, lower: Slot) -> Int {
   (rig.positions[lower]?.floor else 0) + (cars[lower]?.height else 0)
+}
+
+// Each upper position can rise over every lower car that stands beneath it or in front of it. Those
+// cars were all driven on and will be driven off, so this covers the moves as well as the road.
+pub spec fn is_within_reach(rig: Trailer, cars: Layout) -> Bool {
+  every upper in 0..8 {
+    if rig.positions[upper] is some(deck) and deck.highest is some(highest) {
+      deck.floor <= highest and lets_cars_pass(rig, cars, upper + 1, highest)
+    }
+  }
+}
+
+spec fn lets_cars_pass(rig: Trailer, cars: Layout, bay: Bay, setting: Int) -> Bool {
+  every slot in 8..16 {
+    if slot <= bay + 7 and cars[slot] is some(car) {
+      floor_on_the_way(rig, slot, bay + 7) + car.height + rig.gap <= setting
+    }
+  }
+}
+
+// The floor that a car from `slot` is on as it goes through `through`.
+spec fn floor_on_the_way(rig: Trailer, slot: Slot, through: Slot) -> Int {
+  if rig.positions[through] is some(position) { return position.floor }
+  if through <= slot { 0 } else { floor_on_the_way(rig, slot, through - 1) }
 }
 
 // ## Measuring
@@ -169,6 +194,18 @@ pub fn passing_height(rig: Trailer, move: Move, bay: Bay) -> Int? {
   if needed > deck.floor { needed } else { none }
 }
 
+// The highest that a bay's upper deck is set for these cars: on the road, or as one goes on or off.
+fn highest_setting(rig: Trailer, cars: Layout, bay: Bay) -> Int? {
+  var setting = try deck_height(rig, cars, bay)
+  for slot in bay_count..slot_count {
+    car = cars[slot] else continue
+    passing = passing_height(rig, Move { direction: :on, slot, car }, bay) else continue
+    setting = max(setting, passing)
+  }
+
+  setting
+}
+
 fn lower_roof(rig: Trailer, cars: Layout, bay: Bay) -> Int {
   slot = slots.lower(bay)
   (rig.positions[slot]?.floor else 0) + (cars[slot]?.height else 0)
@@ -191,6 +228,7 @@ pub type Breach =
   | rear(over: Int)
   | top_heavy(over: Int)
   | lift(over: Int)
+  | reach(slot: Slot, over: Int)
 
 pub fn find_breach(rig: Trailer, cars: Layout) -> Breach? {
   claim (result is none) == is_within_limits(rig, cars)
@@ -212,5 +250,18 @@ pub fn find_breach(rig: Trailer, cars: Layout) -> Breach? {
   }
 
   if limits.lift is some(limit) and reading.lift > limit { return :lift(reading.lift - limit) }
+  find_overreach(rig, cars)
+}
+
+pub fn find_overreach(rig: Trailer, cars: Layout) -> Breach? {
+  claim (result is none) == is_within_reach(rig, cars)
+
+  for upper in 0..bay_count {
+    highest = rig.positions[upper]?.highest else continue
+    if highest_setting(rig, cars, slots.bay(upper)) is some(setting) and setting > highest {
+      return :reach(upper, setting - highest)
+    }
+  }
+
   none
 }

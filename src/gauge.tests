@@ -1,5 +1,5 @@
 import ./samples { car, layout_of, roomy_trailer, slot }
-import ./trailer { Limits, Position }
+import ./trailer { Limits, Millimeters, Position }
 
 fn three_cars() -> Layout {
   layout_of([("U1", car(1, 1, 1400, 2001)), ("L1", car(2, 1, 1700, 1000)), ("U2", car(3, 1))])
@@ -51,5 +51,22 @@ test "the upper deck is raised only where a moving car needs it" {
   for (label, heights) in [("L2", [0, 2100, 0, 2500, 2500, 0]), ("U2", [0; 6])] {
     move = Move { direction: each(:on, :off), slot: slot(label), car: car(1, 1) }
     expect [1, 2, 3, 4, 5, 6].map(bay => passing_height(rig, move, bay) else 0) == heights
+  }
+}
+
+test "a position has to reach over the tallest car that's beneath it or in front of it" {
+  var rig = roomy_trailer(3, 1)
+  rig.positions[slot("U2")] = Position { floor: 2000, capacity: 9000, share: 0, highest: 2200 }
+  cases: List<([Millimeters; 3], Breach?)> = [
+    ([1600, 1600, 2500], none),
+    ([1600, 1601, 1600], :reach(slot("U2"), 1)),
+    ([1700, 1650, 1600], :reach(slot("U2"), 100)),
+    ([1650, 1700, 1600], :reach(slot("U2"), 100)),
+  ]
+
+  for (heights, breach) in cases {
+    var cars = layout_of([("U1", car(4, 1, height: 2500))])
+    for at, height in heights { cars[slots.lower(at + 1)] = car(at, 1, height) }
+    expect find_breach(rig, cars) == breach
   }
 }

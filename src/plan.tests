@@ -40,3 +40,10 @@ test "a plan is refused if a delivery leaves an end lifted too far" {
   legs = [layout_of([("L1", first), ("L6", second)]), layout_of([("L6", second)]), layout.empty()]
   expect Plan(order_of(2, [first, second]), rig, copy legs) fails :over_limit(1, :lift(1))
 }
+
+test "a plan is refused if a car would be reloaded beyond a deck that it can't pass" {
+  var rig = roomy_trailer(2, 1)
+  if edit rig.positions[slots.upper(1)] is some(deck) { deck.highest = 2099 }
+  legs = [layout_of([("U2", second), ("L2", first)]), layout_of([("L1", second)]), layout.empty()]
+  expect Plan(order_of(2, [first, second]), rig, copy legs) fails :over_limit(1, :reach(0, 1))
+}

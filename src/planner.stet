@@ -58,6 +58,7 @@ data Cargo { stop: Int = 0, height: Int = 0, weight: Int = 0 }
 type Search {
   rig: Trailer,
   usable: List<Slot>,
+  headroom: Headroom,
   cargo: [Cargo; slot_count + 1],
   car_count: Int,
   leg_count: Int,
@@ -75,10 +76,30 @@ fn Search.new(load: Order, rig: Trailer) -> Search {
   }
 
   leg_count = load.route.size + 1
-  Search { rig, usable, cargo, car_count: load.cars.size, leg_count, rng: random.new(0) }
+  headroom = measure_headroom(rig)
+  Search { rig, usable, headroom, cargo, car_count: load.cars.size, leg_count, rng: random.new(0) }
 }
 
 // ## Estimates
+
+// For each lower position from the front, the tallest car that can be driven to it with the upper
+// deck at its highest. It's none if nothing on the way has a highest setting.
+type Headroom = [Int?; bay_count]
+
+fn measure_headroom(rig: Trailer) -> Headroom {
+  var headroom: Headroom = [none; bay_count]
+  for start in 0..bay_count {
+    var floor = rig.positions[start + bay_count]?.floor else continue
+    for upper in start..bay_count {
+      floor = rig.positions[upper + bay_count]?.floor else floor
+      highest = rig.positions[upper]?.highest else continue
+      room = highest - rig.gap - floor
+      headroom[start] = min(headroom[start] else room, room)
+    }
+  }
+
+  headroom
+}
 
 // How far a layout is over its limits, in millimeters and kilograms added together.
 fn Search.excess(self, sketch: Sketch) -> Int {
@@ -99,7 +120,7 @@ fn Search.excess(self, sketch: Sketch) -> Int {
   total + over(payload, limits.payload) + over(top_heavy, limits.top_heavy) + ends.ceil_div(100)
 }
 
-// The same for one bay's height, and the weights on its two positions.
+// The same for one bay's height and headroom, and the weights on its two positions.
 fn Search.bay_excess(self, upper: Slot, above: Cargo, below: Cargo) -> Int {
   var total = 0, top = 0
   if @rig.positions[upper + bay_count] is some(position) {
@@ -113,6 +134,7 @@ fn Search.bay_excess(self, upper: Slot, above: Cargo, below: Cargo) -> Int {
     total += over(above.weight, position.capacity)
   }
 
+  if below.stop != 0 and @headroom[upper] is some(room) { total += over(below.height, room) }
   total + over(top, @rig.limits.height)
 }
 

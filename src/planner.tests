@@ -25,6 +25,13 @@ test "a car changes decks when a delivery would leave the trailer top-heavy" {
   expect found.legs[0][slots.upper(1)]?.stop == 2 and found.legs[1][slots.lower(1)]?.stop == 2
 }
 
+test "a lower position that no car can get to is left empty" {
+  var rig = roomy_trailer(2, 1)
+  rig.positions[slots.upper(2)] = Position { floor: 550, capacity: 9000, share: 50, highest: 550 }
+  found = propose(order_of(2, [car(1, 1), car(2, 2)]), rig)
+  expect found.legs[0] == samples.layout_of([("U1", car(2, 2)), ("U2", car(1, 1))])
+}
+
 test "a load that can't be carried is told why" {
   var rig = roomy_trailer(1, 1)
   rig.limits.height = 3600

@@ -38,7 +38,7 @@ pub type Drive =
 const usages: List<Text> = [
   "TRAILER trailer height=MM gap=MM ramp=POSITION payload=KG front=KG rear=KG top-heavy=KG"
     + " [lift=KG]",
-  "POSITION trailer position floor=MM weight=KG share=PERCENT",
+  "POSITION trailer position floor=MM weight=KG share=PERCENT [highest=MM]",
   "LOAD load trailer",
   "HITCH load trailer",
   "ROUTE load dealer...",
@@ -73,8 +73,10 @@ pub fn parse(line: [u8]) -> Request {
   match words[..] {
     ["TRAILER", name, ..] =>
       :dispatch(:describe_trailer(parse_name(name), parse_trailer(words[2..])))
-    ["POSITION", name, slot, ..] =>
-      :dispatch(:set_position(parse_name(name), parse_slot(slot), parse_position(words[3..])))
+    ["POSITION", name, label, ..] => {
+      (rig, slot) = (parse_name(name), parse_slot(label))
+      :dispatch(:set_position(rig, slot, parse_position(slot, words[3..])))
+    }
     ["LOAD", load, rig] => :dispatch(:add_load(parse_name(load), parse_name(rig)))
     ["HITCH", load, rig] => :dispatch(:hitch(parse_name(load), parse_name(rig)))
     ["ROUTE", load, _, ..] =>
@@ -177,13 +179,24 @@ fn parse_strap(word: Str) -> Strap {
     else fail Rejection(:bad, "a strap is one of {Strap.all.map(strap => strap.label).join(", ")}")
 }
 
-fn parse_position(words: [Str]) -> Position {
-  fields = Fields(words, ["floor", "weight", "share"])
+fn parse_position(slot: Slot, words: [Str]) -> Position {
+  fields = Fields(words, ["floor", "weight", "share"], optional: ["highest"])
+  floor = fields.millimeters("floor")
   Position {
-    floor: fields.millimeters("floor"),
+    floor,
     capacity: fields.kilograms("weight"),
     share: fields.number("share", trailer.min_share, trailer.max_share),
+    highest: parse_highest(fields, slot, floor),
   }
+}
+
+fn parse_highest(fields: Fields, slot: Slot, floor: Millimeters) -> Millimeters? {
+  if not fields.has("highest") { return none }
+  if not slots.is_upper(slot) {
+    fail Rejection(:bad, "highest is only for an upper position")
+  }
+
+  fields.number("highest", floor, trailer.max_millimeters)
 }
 
 // ## Fields

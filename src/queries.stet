@@ -43,6 +43,7 @@ fn describe_trailer(rig: Trailer) -> List<Text> {
     position = rig.positions[slot] else continue
     lines.push(
       "{slots.label(slot)} floor={position.floor} weight={position.capacity} share={position.share}"
+        + optional_field("highest", position.highest)
     )
   }
 

@@ -28,6 +28,7 @@ pub data Position {
   floor: Millimeters,  // above the road, with the deck as low as it goes
   capacity: Kilograms,
   share: Share,
+  highest: Millimeters? = none,  // how high an upper floor can be set, if there's a limit
 }
 
 pub data Trailer {

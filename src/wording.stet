@@ -56,6 +56,7 @@ pub fn no_plan(load: Order, leg: Int, breach: Breach) -> Text {
     :rear(over) => "is {over} kg over the rear limit"
     :top_heavy(over) => "is {over} kg over the top-heavy limit"
     :lift(over) => "is {over} kg over the lift limit"
+    :reach(slot, over) => "needs {slots.label(slot)} {over} mm above its highest setting"
   }
 
   "the best layout found for leaving {load.stop_name(leg)} {problem}"
