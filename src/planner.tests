@@ -209,3 +209,77 @@ test "nine cars that only just fit aren't buried" {
   ]
   expect propose(order_of(3, cars), rig).temporary_unloads() == 0
 }
+
+// Moves the axles so that half of the positions lift one end, and gives the trailer just the lift
+// and the reach that this plan needs.
+fn with_optional_limits(known: Plan, lifts_rear: Bool) -> Plan {
+  var rig = copy known.rig
+  bays = rig.positions.count(position => position is not none) / 2
+  for slot in 0..slot_count {
+    edit position = rig.positions[slot] else continue
+    position.share = 10 * (bays + 1) - 20 * slots.bay(slot) + if lifts_rear { 100 } else { 0 }
+    if slots.is_upper(slot) {
+      position.highest = settings_given(known, slots.bay(slot)).max()
+    }
+  }
+
+  rig = with_no_slack(known.order, rig, known.legs).rig
+  rig.limits.lift = worst(known.legs.map(leg => gauge.read(rig, leg)), reading => reading.lift)
+  Plan(known.order, rig, known.legs)
+}
+
+// Every height that a driver who follows the plan is told to set this bay's deck to.
+fn settings_given(followed: Plan, bay: Bay) -> List<Int> {
+  var settings = followed.legs.filter_map(leg => gauge.deck_height(followed.rig, leg, bay))
+  for stop in 0..followed.legs.size {
+    moves = followed.moves_at(stop)
+    settings += moves.filter_map(move => gauge.passing_height(followed.rig, move, bay))
+  }
+
+  settings
+}
+
+test "on a small trailer with no lift or reach to spare, no plan has fewer temporary unloads" {
+  set_time_limit(120s)
+  seed = each(0..10)
+  known = with_optional_limits(tight_case(seed, each(2, 3), 3, each(false, true)), seed % 2 == 0)
+  expect propose(known.order, known.rig).temporary_unloads()
+    == fewest_unloads(known.order, known.rig)
+}
+
+test "on a large trailer with no lift or reach to spare, a plan is as good as a known one" {
+  set_time_limit(120s)
+  seed = each(0..4)
+  known = with_optional_limits(tight_case(seed, each(5, 8), 8, each(false, true)), seed % 2 == 0)
+  expect propose(known.order, known.rig).temporary_unloads() <= known.temporary_unloads()
+}
+
+test "with no lift or reach to spare, no car is buried if there's a known way to bury none" {
+  set_time_limit(120s)
+  seed = each(0..10)
+  known = with_optional_limits(unburied_case(seed, each(6, 8), each(3, 8, 16)), seed % 2 == 0)
+  expect propose(known.order, known.rig).temporary_unloads() == 0
+}
+
+test "the search and the check agree on lift and reach, wherever positions are missing" (
+  seed: u32,
+) {
+  var rng = random.new(seed), rig = roomy_trailer(8, none)
+  var sketch: Sketch = [vacant; slot_count], cars = List<Car>()
+  if rng.chance(0.5) { rig.limits.lift = rng.below(500) }
+  for slot in 0..slot_count {
+    rig.positions[slot] = none
+    if rng.chance(0.5) { continue }
+    floor = rng.below(400) + if slots.is_upper(slot) { 1900 } else { 400 }
+    var position = Position { floor, capacity: 9000, share: rng.between(-100, 200) }
+    if slots.is_upper(slot) and rng.chance(0.6) { position.highest = floor + rng.below(500) }
+    rig.positions[slot] = position
+    if rng.chance(0.5) { continue }
+    sketch[slot] = cars.size
+    cars.push(car(slot, 1, rng.between(1300, 1900), rng.between(1000, 2600)))
+  }
+
+  load = order_of(1, cars)
+  expect (Search(load, rig).excess(sketch) == 0)
+    == (gauge.find_breach(rig, to_layout(load, sketch)) is none)
+}
