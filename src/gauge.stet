@@ -26,7 +26,7 @@ pub spec fn is_within_limits(rig: Trailer, cars: Layout) -> Bool {
 }
 
 // Neither end's exact load is below minus the lift limit.
-pub spec fn keeps_ends_down(rig: Trailer, cars: Layout) -> Bool {
+spec fn keeps_ends_down(rig: Trailer, cars: Layout) -> Bool {
   lift = rig.limits.lift else return true
   front = front_weight(rig, cars)
   rear = 100 * (upper_weight(cars) + lower_weight(cars)) - front
@@ -66,7 +66,7 @@ spec fn roof_at(rig: Trailer, cars: Layout, lower: Slot) -> Int {
 
 // Each upper position can rise over every lower car that stands beneath it or in front of it. Those
 // cars were all driven on and will be driven off, so this covers the moves as well as the road.
-pub spec fn is_within_reach(rig: Trailer, cars: Layout) -> Bool {
+spec fn is_within_reach(rig: Trailer, cars: Layout) -> Bool {
   every upper in 0..8 {
     if rig.positions[upper] is some(deck) and deck.highest is some(highest) {
       deck.floor <= highest and lets_cars_pass(rig, cars, upper + 1, highest)
@@ -86,6 +86,13 @@ spec fn lets_cars_pass(rig: Trailer, cars: Layout, bay: Bay, setting: Int) -> Bo
 spec fn floor_on_the_way(rig: Trailer, slot: Slot, through: Slot) -> Int {
   if rig.positions[through] is some(position) { return position.floor }
   if through <= slot { 0 } else { floor_on_the_way(rig, slot, through - 1) }
+}
+
+// A driver who's given this setting for a bay's upper deck, if any, can put the deck there.
+pub spec fn can_be_set(rig: Trailer, bay: Bay, setting: Int?) -> Bool {
+  height = setting else return true
+  deck = rig.positions[bay - 1] else return false
+  height >= deck.floor and (deck.highest is not some(highest) or height <= highest)
 }
 
 // ## Measuring
@@ -183,6 +190,14 @@ pub fn passing_height(rig: Trailer, move: Move, bay: Bay) -> Int? {
     (result else above.floor) - (below.floor + move.car.height) >= rig.gap
   }
 
+  // It asks for just what the car needs, even where the lower deck has no position.
+  claim if 8 <= move.slot <= bay + 7 and rig.positions[bay - 1] is some(above) {
+    spec roof = floor_on_the_way(rig, move.slot, bay + 7) + move.car.height
+    (result else above.floor) == max(roof + rig.gap, above.floor)
+  } else {
+    result is none
+  }
+
   if slots.is_upper(move.slot) or bay < slots.bay(move.slot) { return none }
   deck = try rig.positions[slots.upper(bay)]
 
@@ -233,6 +248,11 @@ pub type Breach =
 pub fn find_breach(rig: Trailer, cars: Layout) -> Breach? {
   claim (result is none) == is_within_limits(rig, cars)
 
+  // **Lift.** A layout that passes never shows an end's load below minus the limit.
+  claim if result is none and rig.limits.lift is some(lift) {
+    read(rig, cars).front >= -lift and read(rig, cars).rear >= -lift
+  }
+
   for slot in 0..slot_count {
     car = cars[slot] else continue
     position = rig.positions[slot] else return :no_position(slot)
@@ -256,6 +276,11 @@ pub fn find_breach(rig: Trailer, cars: Layout) -> Breach? {
 pub fn find_overreach(rig: Trailer, cars: Layout) -> Breach? {
   claim (result is none) == is_within_reach(rig, cars)
 
+  // **Reach.** A layout that passes never shows a setting for the road that's out of reach.
+  claim if result is none {
+    every bay in 1..=8 { can_be_set(rig, bay, deck_height(rig, cars, bay)) }
+  }
+
   for upper in 0..bay_count {
     highest = rig.positions[upper]?.highest else continue
     if highest_setting(rig, cars, slots.bay(upper)) is some(setting) and setting > highest {
@@ -264,4 +289,10 @@ pub fn find_overreach(rig: Trailer, cars: Layout) -> Breach? {
   }
 
   none
+}
+
+// Any car of a layout that passes can be driven on or off.
+pub proof fn move_is_within_reach(rig: Trailer, cars: Layout, move: Move) {
+  require find_overreach(rig, cars) is none, cars[move.slot] == move.car
+  claim every bay in 1..=8 { can_be_set(rig, bay, passing_height(rig, move, bay)) }
 }

@@ -37,6 +37,9 @@ pub type Trip {
       @aboard[slot] == @plan.legs[@stop][slot] and (@aboard[slot] is none or @straps[slot] == 4)
     }
   }
+  // **Reach.** The upper deck can be set for the road with what's aboard, and can rise to let out
+  // any of those cars, even halfway through a stop.
+  claim gauge.find_overreach(@plan.rig, @aboard) is none
   // **Inspection.** Every car aboard has been inspected.
   claim every slot in 0..slot_count {
     if @aboard[slot] is some(car) { @inspected.has(car.vin) }
@@ -75,6 +78,13 @@ pub fn Trip.prompt(self) -> Prompt {
   // **Clear way.** The driver is never sent through an occupied position, or into one.
   claim if result is :scan(move) | :drive(move) { layout.is_unobstructed(@plan.rig, @aboard, move) }
 
+  // **Reach.** No move comes with a setting that the deck can't reach.
+  claim if result is :drive(move) {
+    every bay in 1..=8 {
+      gauge.can_be_set(@plan.rig, bay, gauge.passing_height(@plan.rig, move, bay))
+    }
+  }
+
   // A move that's prompted is the first that's listed, and a stop closes when none is left.
   claim if result is :scan(move) | :drive(move) { @moves_left().first() == move }
   claim if result is :inspect(car) { @moves_left().first()?.car == car }
@@ -93,6 +103,9 @@ pub fn Trip.prompt(self) -> Prompt {
   move = layout.next_move(@plan.rig, @aboard, @plan.legs[@stop]) else return :close
   if @scanned != move.car.vin { return :scan(move) }
   if not @inspected.has(move.car.vin) { return :inspect(move.car) }
+
+  spec holding_car = if move.direction is :on { @plan.legs[@stop] } else { @aboard }
+  proof gauge.move_is_within_reach(@plan.rig, holding_car, move)
   :drive(move)
 }
 
