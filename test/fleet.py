@@ -1,9 +1,10 @@
 #!/usr/bin/env python3
-"""Runs the built server at its largest: eight trucks at once, each with 16 cars for 16 dealers.
+"""Runs the built server at its largest: twelve trucks at once, each with 16 cars for 16 dealers.
 
 The server is killed once they're loaded. Each driver obeys the prompts, while a model of the truck
 that shares no code with the server checks every list, every move and every departure.
 """
+import math
 import random
 import re
 import time
@@ -19,15 +20,26 @@ POSITIONS = {
     for bay in range(1, 9)
 }
 
+# This trailer's first bay is ahead of the kingpin, where the last car aboard would lift the rear.
+STRICT_LIMITS = LIMITS | {"front": 12500, "lift": 50}
+CHANGES = {
+    "U1": {"share": 110, "highest": 2150},
+    "L1": {"share": 110},
+    "U3": {"highest": 2300},
+    "U8": {"highest": 2430},
+}
+STRICT_POSITIONS = {label: usual | CHANGES.get(label, {}) for label, usual in POSITIONS.items()}
+
 
 def fields(values):
     return " ".join(f"{key}={value}" for key, value in values.items())
 
 
 class Truck:
-    def __init__(self, number):
+    def __init__(self, number, limits, positions):
         rng = random.Random(number)
         self.name = f"truck-{number}"
+        self.limits, self.positions = limits, positions
         self.route = ["yard"] + [f"dealer-{stop}" for stop in range(1, 17)]
         self.cars = {
             f"WVWZZZ1KZAW{number:03}{stop:03}": {
@@ -38,15 +50,15 @@ class Truck:
             for stop in range(1, 17)
         }
         self.aboard, self.straps = {}, {}
-        self.floors = {label: position["floor"] for label, position in POSITIONS.items()}
+        self.floors = {label: position["floor"] for label, position in self.positions.items()}
         self.left_at = dict.fromkeys(self.cars, 0)
         self.stop, self.scanned = 0, None
         self.listed = []  # the moves that were listed for this stop, and haven't been made
 
     def dispatch(self):
         office, name = Client("dee"), self.name
-        office.ask(f"TRAILER {name} gap={GAP} ramp=L{RAMP} {fields(LIMITS)}")
-        for label, position in POSITIONS.items():
+        office.ask(f"TRAILER {name} gap={GAP} ramp=L{RAMP} {fields(self.limits)}")
+        for label, position in self.positions.items():
             office.ask(f"POSITION {name} {label} {fields(position)}")
         office.ask(f"LOAD {name} {name}")
         office.ask(f"ROUTE {name} {' '.join(self.route[1:])}")
@@ -99,6 +111,7 @@ class Truck:
     def set_upper_deck(self, prompt):
         """The deck stays where it is until a prompt says otherwise."""
         for label, height in re.findall(r"(U\d)=(\d+)", prompt):
+            assert int(height) <= self.positions[label].get("highest", math.inf), prompt
             self.floors[label] = max(int(height), self.floors[label] if "at least" in prompt else 0)
 
     def check_listed(self, verb, label, prompt):
@@ -127,26 +140,28 @@ class Truck:
         stops = {vin: car["stop"] for vin, car in self.cars.items()}
         assert self.left_at == {vin: stop for vin, stop in stops.items() if stop <= self.stop}
 
-        floors = self.floors
+        floors, limits = self.floors, self.limits
         decks, front = {"U": 0, "L": 0}, 0
         for label, vin in self.aboard.items():
-            car, position = self.cars[vin], POSITIONS[label]
+            car, position = self.cars[vin], self.positions[label]
             assert self.straps[label] == 4 and car["weight"] <= position["weight"]
             assert floors[label] >= position["floor"]
-            ceiling = LIMITS["height"] if label[0] == "U" else floors[f"U{label[1]}"] - GAP
+            ceiling = limits["height"] if label[0] == "U" else floors[f"U{label[1]}"] - GAP
             assert floors[label] + car["height"] <= ceiling
             decks[label[0]] += car["weight"]
             front += car["weight"] * position["share"]
         roofs = [floors[label] + self.cars[vin]["height"] for label, vin in self.aboard.items()]
         assert prompt.endswith(f"travel at a height of {max(*floors.values(), *roofs)} mm"), prompt
         payload = decks["U"] + decks["L"]
-        assert max(floors.values()) <= LIMITS["height"] and payload <= LIMITS["payload"]
-        assert front <= 100 * LIMITS["front"] and 100 * payload - front <= 100 * LIMITS["rear"]
-        assert decks["U"] - decks["L"] <= LIMITS["top-heavy"]
+        assert max(floors.values()) <= limits["height"] and payload <= limits["payload"]
+        assert front <= 100 * limits["front"] and 100 * payload - front <= 100 * limits["rear"]
+        assert decks["U"] - decks["L"] <= limits["top-heavy"]
+        assert min(front, 100 * payload - front) >= -100 * limits.get("lift", math.inf)
 
 
 def main():
-    trucks = [Truck(number) for number in range(8)]
+    trucks = [Truck(number, LIMITS, POSITIONS) for number in range(8)]
+    trucks += [Truck(number, STRICT_LIMITS, STRICT_POSITIONS) for number in range(8, 12)]
     server = start_server()
     try:
         with ThreadPoolExecutor(len(trucks)) as pool:
