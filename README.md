@@ -75,17 +75,23 @@ Positions are U1 to U8 on the upper deck and L1 to L8 on the lower, counted from
 | `ramp` | The lower positions from this one back must be clear for an upper car to move, or `none` |
 | `payload`, `front`, `rear` | The most in all, on the kingpin or front axle, and on the rear axles |
 | `top-heavy` | How much more the upper deck may carry than the lower |
+| `lift` | Optional. The most that the cars may take off either end, from 0 to 100,000 |
 | `floor` | A position's height above the road, at its lowest |
+| `highest` | Optional, and only for an upper position. The highest that its floor can be set, for the road or to let a lower car pass. It runs from `floor`, which describes a fixed deck, to 10,000 |
 | `weight` | The heaviest car that a position may carry |
 | `share` | The percentage of that car's weight that the front bears, from -100 to 200. It's negative behind the rear axles |
+
+An optional field that's left out means no limit, so sending its line again without it removes the limit.
+
+Each upper position is taken to rise by itself, so a deck that rises in one piece can't be described. Weight limits, including `lift`, apply only on the road, and not while cars are being moved.
 
 ## Commands
 A request is one line, and the first is `AUTH token`. A reply is any number of lines that begin with `* `, and then one that begins with `OK` or `ERR code`. src/replies.stet explains the codes. A rejected request changes nothing, but after `ERR down` or no reply it may have been saved, so ask `NEXT` or `SHOW`.
 
 | Dispatcher | |
 |-|-|
-| `TRAILER trailer height= gap= ramp= payload= front= rear= top-heavy=` | Adds a trailer, or corrects its limits |
-| `POSITION trailer position floor= weight= share=` | Adds or corrects a position |
+| `TRAILER trailer height= gap= ramp= payload= front= rear= top-heavy= [lift=]` | Adds a trailer, or corrects its limits |
+| `POSITION trailer position floor= weight= share= [highest=]` | Adds or corrects a position |
 | `LOAD load trailer`, `HITCH load trailer` | Adds a load, or changes its trailer |
 | `ROUTE load dealer...` | Sets the stops, in order |
 | `CAR load vin dealer height= weight=` | Adds a car |
@@ -116,8 +122,9 @@ These hold for the measurements that were entered and the steps that were confir
 - A car comes off only if the plan doesn't keep it where it is, or it's in the way of a position that changes. No shorter list of clear moves reaches the plan's layout. That takes the plan as given, and another plan might move fewer cars.
 
 **Limits** (src/gauge.stet, src/plan.stet)
-- Once a stop is closed, what's aboard is within every height and weight limit. The search for a plan isn't proved: its answer is checked on every call, and the check is proved to be exact.
-- Each setting of the upper deck for the road is the lowest that the deck can reach while keeping the gap over the car beneath. Those for a move keep the gap over the car in each lower position that it goes through. Writing the settings into a reply is only tested.
+- Once a stop is closed, what's aboard is within every height and weight limit, and takes no more than `lift` off either end. The search for a plan isn't proved: its answer is checked on every call, and the check is proved to be exact.
+- Each setting of the upper deck for the road is the lowest that the deck can reach while keeping the gap over the car beneath. Those for a move keep the gap over the car in each lower position that it goes through.
+- No setting, for the road or for a prompted move, is below its position's `floor` or above its `highest`. Writing the settings into a reply is only tested.
 - The travel height in the `CLOSE` prompt's instruction is exactly that of what's aboard, with the deck set that way.
 
 **A trip** (src/trip.stet)
@@ -138,8 +145,8 @@ Those four are also checked as each change is saved, the last by the store's uni
 - A driver's command is run only for a driver, and a dispatcher's only for a dispatcher. Finding who a token belongs to, and whose command a line is, are only tested.
 
 ## What's only tested
-- That a plan is found, and buries few cars. The search is bounded, to about a second, so `ERR unfit` doesn't prove that no plan exists, and a temporary unload may be avoidable. In the tests it matches an exhaustive search on trailers of up to six positions. On larger ones with no slack in their limits, it finds a plan where one is known, and buries nothing where that's known to be possible. Of 4,500 more such loads, it needlessly buried cars in one.
-- Parsing, the words of each reply, and sending it. test/fleet.py drives full trucks through the built server, and compares the lists, the prompts, each move's headroom and the travel heights with a model of its own.
+- That a plan is found, and buries few cars. The search is bounded, to about a second, so `ERR unfit` doesn't prove that no plan exists, and a temporary unload may be avoidable. In the tests it matches an exhaustive search on trailers of up to six positions. On larger ones with no slack in their limits, it finds a plan where one is known, and buries nothing where that's known to be possible. Of 4,500 more such loads, it needlessly buried cars in one, and of 4,000 with no `lift` or `highest` to spare, in none.
+- Parsing, the words of each reply, and sending it. test/fleet.py drives full trucks through the built server, and compares the lists, the prompts, each move's headroom, the deck's reach, the lift and the travel heights with a model of its own.
 - Sign-in, that an edit voids a plan, and that a valid `START`, `DAMAGE` or dispatcher's command is accepted.
 - That confirmed steps survive crashes, power failures and races.
 - That trips can still finish once the server's memory is full (test/full.py).
