@@ -1,7 +1,11 @@
 # Notes
 
 ## Open questions
-None. The owner's answers are under "Settled with the owner".
+Each has the answer that the program gives for now. The owner's earlier answers are under "Settled with the owner".
+- Does a `REDIRECT` that alters nothing cancel the scan of a car that it names? No: it keeps the prompt, so that it's safe to send again. One that doesn't name the scanned car is still `ERR busy`.
+- Does a change that alters nothing count `temporary-unloads` afresh? Yes, in its reply and then in `SHOW PLAN`. Every position stays.
+- Is a `REROUTE` with no dealer `ERR conflict` or `ERR bad`? It's `ERR conflict`, since naming one is among the command's rules. A `ROUTE` with no dealer, and a `LEAVE` or `REDIRECT` with no car, are `ERR bad`.
+- Should the driver be prompted to hand over a car that was unloaded temporarily, and is then redirected to this dealer? There's no such prompt: its reload just leaves the list, so the dispatcher has to tell the driver.
 
 ## Rules that must always hold
 1. I'm never told to drive a car through an occupied position, or into one.
@@ -12,26 +16,34 @@ None. The owner's answers are under "Settled with the owner".
 6. What the server has confirmed, including a damage note, is still there after a crash.
 7. The moves that I'm listed at a stop are the ones that I'm then prompted for, and none is wasted on the way to the plan's layout. Following the prompts finishes my trip.
 8. The deck settings that I'm given clear the cars beneath, parked or passing, and the travel height is my load's real height.
-9. My trip starts empty, on the trailer as it's now described, and changes only by a step that a driver confirms or by being abandoned.
+9. My trip starts empty, on the trailer as it's now described, and changes only by a step that a driver confirms, by a dispatcher's `LEAVE`, `REDIRECT` or `REROUTE`, or by being abandoned.
 10. I'm never given a deck setting that my trailer can't reach, for the road or for a move.
 11. On no leg do the cars take more off either end than my trailer allows, including after partial deliveries.
+12. A change never alters what's recorded as aboard, or a stop that I've closed. It never loses a step that I've confirmed, other than the scan of a car that it names.
+13. If I follow the prompts, every car that I started with ends up either left in the yard or delivered once, to the dealer that `SHOW LOAD` names.
+14. All of these hold after any changes, and a change that's refused changes nothing.
 
 ## Other rules
+- A change that breaks one of its own rules is told so even while a car is scanned. `ERR busy` comes next, and `ERR unfit` last.
+- A change that's overtaken by `ABANDON` is `ERR conflict`. A damage note doesn't overtake a change, and outlasts a cancelled scan.
+- A car that has been left is no longer in its load, so naming it again is `ERR missing`. Cars that are left together are listed in the order named.
+- Adding an empty stop at the end of a trip is never unfit, and never adds a temporary unload.
+- `was=` names the dealer at `START`, even if that dealer has since been dropped from the route.
 - No plan needs an upper position above its `highest`, for the road or to let a lower car pass at any stop, whether or not that position holds a car. Exactly `highest` is allowed.
 - `lift` is compared with each end's exact load, and an excess is rounded up. A plan's `front=` and `rear=` are rounded up too, so a load of -100.5 kg is shown as -100, and needs `lift=101`.
 - `highest` and `lift` are part of a trailer's description. Leaving one out means no limit, so sending its line again without it removes the limit.
 - `ERR unfit` names one limit, though the best layout may break several. `lift` and then `highest` come after the others. Of the positions that can't rise far enough, it names the one nearest the front, and the most that any car needs of it.
 - Editing a load, or changing its trailer's description, voids its plan until `PLAN` is sent again, even if the change is undone. Sending a trailer's description unchanged doesn't.
 - The same load on the same trailer always gets the same plan. With room to spare, the lower deck is filled in preference.
-- A trailer can't be changed, removed or used for another trip while one is under way. A car can't join a second load until its first is delivered or abandoned.
+- A trailer can't be changed, removed or used for another trip while one is under way. A car can't join a second load until its first is delivered or abandoned, or has left it in the yard.
 - A load whose trailer has been removed keeps its cars, and can't be edited until it's given another by `HITCH`. It can still be removed.
 - A route names each dealer once, and can't drop one that still has cars. A stop with no cars still has to be reached and closed.
 - For a passing car's headroom, a stretch of lower deck with no position is taken to be as high as the position in front of it.
 - Straps go front-left, rear-right, front-right, rear-left. A reloaded car is scanned and strapped again, but not inspected again.
-- Damage is recorded only between a car's first `SCAN` and its `INSPECTED`. The same words twice are kept once. Removing a load removes its notes.
+- Damage is recorded only between a car's `SCAN` and its `INSPECTED`, so a car whose scan was cancelled has to be scanned again first. The same words twice are kept once. Removing a load removes its notes.
 - Names are 1 to 40 letters, digits and hyphens. A VIN is 17 characters with no I, O or Q, and its check digit isn't tested. Commands are in capitals, but the case of a name, a VIN or a position doesn't matter.
 - The server holds 10,000 trailers and 100,000 loads, which take about 2.3 GB if all are as large as can be. Damage notes are on top of that, at up to 1 MB a load. A load has at most 16 cars and 16 stops, a car 100 notes of 500 bytes, and a line 1,024 bytes. No height is over 10,000 mm, and no weight over 100,000 kg.
-- Once data is within 8 MB of taking 70% of the server's memory (`STET_MEMORY`, or the machine's), `START` and the dispatcher's changes get `ERR full`, apart from `REMOVE` and `ABANDON`. `DAMAGE` works for another 4 MB. The last 4 MB is for the trips under way, and lets 1,000 full trucks finish.
+- Once data is within 8 MB of taking 70% of the server's memory (`STET_MEMORY`, or the machine's), `START`, `PLAN` and the dispatcher's edits get `ERR full`, apart from `REMOVE` and `ABANDON`. `DAMAGE`, `LEAVE`, `REDIRECT` and `REROUTE` work for another 4 MB. The last 4 MB is for the trips under way, and lets 1,000 full trucks finish.
 - A connection is closed if its first line doesn't sign in, or after 30 minutes of silence. A trip doesn't depend on a connection.
 
 ### Settled with the owner
@@ -42,5 +54,5 @@ None. The owner's answers are under "Settled with the owner".
 - A plan may bury a car if no way to avoid it is found in about a second, and `PLAN` says how many. Very rarely, a longer search would find one.
 - A token is withdrawn by editing the staff file and restarting. Until then it works. A short token only gets a warning in the log, and guesses through a VPN or a tunnel aren't slowed.
 - A car that stays aboard may change position at a stop, since that's sometimes the only way to keep the next leg within the limits.
-- A load can't be edited once it has started. If a car can't be found, or a dealer refuses one, the dispatcher abandons the load and enters another.
+- A load that has started is changed only by `LEAVE`, `REDIRECT` and `REROUTE`, which plan the rest of its trip from where the cars stand.
 - Any driver may work on any load, so that one can relieve another. A server is for one fleet.
