@@ -8,7 +8,7 @@ part unburied
 
 import random
 import ./layout { Layout }
-import ./order { Order }
+import ./order { Order, Stop }
 import ./plan { Plan }
 import ./slots { bay_count, Slot, slot_count }
 import ./trailer { Trailer }
@@ -28,13 +28,30 @@ pub fn propose(load: Order, rig: Trailer) -> Plan {
   var search = Search(load, rig)
   if load.cars.size > search.usable.size { fail TooManyCars { positions: search.usable.size } }
 
-  var legs = search.find_legal_legs()
-  if legs.all(leg => search.excess(leg) == 0) {
-    legs = search.reduce_unloads(legs)
-    if search.score(legs).unloads > 0 { legs = search.find_unburied_legs() else legs }
+  Plan(load, rig, search.find_legs().map(leg => to_layout(load, leg)))
+}
+
+// Proposes the legs from `stop` on, for a trip whose order has changed to `load`. `aboard` is what
+// the moves at that stop begin with. A leg with no legal layout gets the closest one.
+pub fn revise(earlier: Plan, load: Order, stop: Stop, aboard: Layout) -> List<Layout> {
+  var search = Search(load, earlier.rig, stop)
+  search.aboard = to_sketch(load, aboard)
+  for leg, cars in earlier.legs {
+    search.precedents.push(Precedent { leg: leg - stop, sketch: to_sketch(load, cars) })
   }
 
-  Plan(load, rig, legs.map(leg => to_layout(load, leg)))
+  search.find_legs().map(leg => to_layout(load, leg))
+}
+
+fn Search.find_legs(edit self) -> List<Sketch> {
+  var legs = @find_legal_legs()
+  if legs.any(leg => @excess(leg) > 0) { return legs }
+  legs = @reduce_unloads(legs)
+  if @score(legs).unloads > 0 and @find_unburied_legs() is some(unburied) {
+    if @score(unburied).unloads < @score(legs).unloads { return unburied }
+  }
+
+  legs
 }
 
 // An index in the order's cars, or `vacant`.
@@ -52,32 +69,49 @@ fn to_layout(load: Order, sketch: Sketch) -> Layout {
   cars
 }
 
+// A car that's no longer in the order leaves a vacancy.
+fn to_sketch(load: Order, cars: Layout) -> Sketch {
+  var sketch: Sketch = [vacant; slot_count]
+  for slot in 0..slot_count {
+    sketch[slot] = load.cars.find_where(car => car.vin == cars[slot]?.vin) else vacant
+  }
+
+  sketch
+}
+
 // A vacancy has zeros.
 data Cargo { stop: Int = 0, height: Int = 0, weight: Int = 0 }
 
+// A leg of the plan that's being replaced.
+data Precedent { leg: Int, sketch: Sketch }
+
+// Stops and legs are counted from the first stop whose moves are being planned.
 type Search {
   rig: Trailer,
   usable: List<Slot>,
   headroom: Headroom,
   cargo: [Cargo; slot_count + 1],
-  car_count: Int,
+  riders: List<Int>,  // the cars that leave that stop on the trailer
   leg_count: Int,
   rng: random.Rng,
+  aboard: Sketch = [vacant; slot_count],
+  precedents: List<Precedent> = [],
 }
 
-fn Search.new(load: Order, rig: Trailer) -> Search {
-  var usable = List<Slot>(), cargo = [Cargo {}; slot_count + 1]
+fn Search.new(load: Order, rig: Trailer, first_stop: Stop = 0) -> Search {
+  var usable = List<Slot>(), cargo = [Cargo {}; slot_count + 1], riders = List<Int>()
   for slot in 0..slot_count {
     if rig.positions[slot] is not none { usable.push(slot) }
   }
 
   for index, car in load.cars {
-    cargo[index] = Cargo { stop: car.stop, height: car.height, weight: car.weight }
+    cargo[index] = Cargo { stop: car.stop - first_stop, height: car.height, weight: car.weight }
+    if car.stop > first_stop { riders.push(index) }
   }
 
-  leg_count = load.route.size + 1
+  leg_count = load.route.size + 1 - first_stop
   headroom = measure_headroom(rig)
-  Search { rig, usable, headroom, cargo, car_count: load.cars.size, leg_count, rng: random.new(0) }
+  Search { rig, usable, headroom, cargo, riders, leg_count, rng: random.new(0) }
 }
 
 // ## Estimates
@@ -160,7 +194,7 @@ fn Search.unloads(self, stop: Int, arriving: Sketch, leaving: Sketch) -> Int {
 data Score { unloads: Int, excess: Int }
 
 fn Search.score(self, legs: [Sketch]) -> Score {
-  var unloads = 0
+  var unloads = @unloads(0, @aboard, legs[0])
   for stop in 1..legs.size { unloads += @unloads(stop, legs[stop - 1], legs[stop]) }
   Score { unloads, excess: legs.sum(leg => @excess(leg)) }
 }
@@ -172,11 +206,9 @@ fn Search.score(self, legs: [Sketch]) -> Score {
 fn Search.in_delivery_order(self) -> Sketch {
   lower = @usable.filter(slot => not slots.is_upper(slot))
   upper = @usable.filter(slot => slots.is_upper(slot))
-  places = upper.first_items(max(@car_count - lower.size, 0)) + lower
+  places = upper.first_items(max(@riders.size - lower.size, 0)) + lower
   var sketch: Sketch = [vacant; slot_count]
-  for at, index in List.filled_by(@car_count, i => i).sorted_by(i => -@cargo[i].stop) {
-    sketch[places[at]] = index
-  }
+  for at, index in @riders.sorted_by(i => -@cargo[i].stop) { sketch[places[at]] = index }
 
   sketch
 }
@@ -194,11 +226,22 @@ fn Search.staying_put(self, loaded: Sketch) -> List<Sketch> {
   List.filled_by(@leg_count, leg => @after_delivery(loaded, leg))
 }
 
+// Where the earlier plan had this leg's cars, when it had the fewest others with them. So a leg
+// whose cars haven't changed is legal from the start, and only gives way to something cheaper.
+fn Search.closest_precedent(self, leg: Int) -> Sketch? {
+  cars = @riders.filter(car => @cargo[car].stop > leg)
+  candidates = @precedents.filter(earlier => cars.all(car => earlier.sketch.has(car)))
+  closest = try candidates.min_by(
+    earlier => (earlier.sketch.count(occupant => occupant != vacant), (earlier.leg - leg).abs())
+  )
+  closest.sketch
+}
+
 // After a leg that can't be made legal the plan is lost, so the later ones aren't searched.
 fn Search.find_legal_legs(edit self) -> List<Sketch> {
   var legs = List<Sketch>(), sketch = @in_delivery_order(), is_lost = false
   for leg in 0..@leg_count {
-    sketch = @after_delivery(sketch, leg)
+    sketch = @after_delivery(@closest_precedent(leg) else sketch, leg)
     if not is_lost { sketch = @least_excess(sketch) }
     if @excess(sketch) > 0 { is_lost = true }
     legs.push(sketch)

@@ -141,8 +141,13 @@ fn all_layouts(rig: Trailer, cars: [Car]) -> List<Layout> {
 
 // Tries every legal layout on every leg, and returns the fewest temporary unloads.
 fn fewest_unloads(load: Order, rig: Trailer) -> Int {
-  var reached: List<(Layout, Int)> = [(layout.empty(), 0)]
-  for leg in 0..=load.route.size {
+  fewest_unloads_from(load, rig, 0, layout.empty()) else panic("a plan is known")
+}
+
+// It's none if some leg has no legal layout.
+fn fewest_unloads_from(load: Order, rig: Trailer, stop: Stop, aboard: Layout) -> Int? {
+  var reached: List<(Layout, Int)> = [(aboard, 0)]
+  for leg in stop..=load.route.size {
     var next = List<(Layout, Int)>()
     for goal in all_layouts(rig, load.cars.filter(one => one.stop > leg)) {
       if gauge.find_breach(rig, goal) is not none { continue }
@@ -151,7 +156,7 @@ fn fewest_unloads(load: Order, rig: Trailer) -> Int {
         cost + moves.count(move => move.direction is :off and move.car.stop > leg)
       })
 
-      next.push((goal, costs.min() else panic("a plan is known")))
+      next.push((goal, try costs.min()))
     }
 
     reached = next
@@ -282,4 +287,90 @@ test "the search and the check agree on lift and reach, wherever positions are m
   load = order_of(1, cars)
   expect (Search(load, rig).excess(sketch) == 0)
     == (gauge.find_breach(rig, to_layout(load, sketch)) is none)
+}
+
+// ## Revising
+
+// A trip whose order has changed to `load`, partway through the moves at `stop`.
+data Upset { earlier: Plan, load: Order, stop: Stop, aboard: Layout }
+
+// Follows the plan into one of its first stops, and changes nothing yet.
+fn interrupt(earlier: Plan, edit rng: random.Rng) -> Upset {
+  stop = rng.below(3)
+  var aboard = if stop == 0 { layout.empty() } else { copy earlier.legs[stop - 1] }
+  moves = earlier.moves_at(stop)
+  for move in moves[..rng.below(moves.size + 1)] { layout.apply(edit aboard, move) }
+  Upset { earlier, load: earlier.order, stop, aboard }
+}
+
+// Shuffles the stops ahead, or gives a few of their cars other dealers.
+fn upset(earlier: Plan, seed: Int) -> Upset {
+  var rng = random.new(seed), result = interrupt(earlier, edit rng)
+  var route = copy earlier.order.route, cars = copy earlier.order.cars
+  if rng.chance(0.3) {
+    rng.shuffle(edit route[result.stop..])
+    result.load.set_route(route)
+    return result
+  }
+
+  for _ in 0..rng.between(1, 3) {
+    edit one = cars[rng.below(cars.size)]
+    if one.stop >= result.stop { one.stop = rng.between(max(result.stop, 1), route.size) }
+  }
+
+  result.load = order_of(route.size, cars)
+  result
+}
+
+fn with_stops_of(load: Order, cars: Layout) -> Layout { to_layout(load, to_sketch(load, cars)) }
+
+fn Upset.unloads_with(self, legs: [Layout]) -> Int {
+  var now = with_stops_of(@load, @aboard), count = 0
+  for at, goal in legs {
+    expect plan.carries_later_cars(@load, @stop + at, goal)
+    moves = layout.all_moves(@earlier.rig, now, goal)
+    count += moves.count(move => move.direction is :off and move.car.stop > @stop + at)
+    now = goal
+  }
+
+  count
+}
+
+// It's none if the revised legs break a limit.
+fn Upset.revised_unloads(self) -> Int? {
+  legs = revise(@earlier, @load, @stop, @aboard)
+  expect @stop + legs.size == @load.route.size + 1
+  if legs.any(leg => gauge.find_breach(@earlier.rig, leg) is not none) { return none }
+  @unloads_with(legs)
+}
+
+fn Upset.fewest_unloads(self) -> Int? {
+  fewest_unloads_from(@load, @earlier.rig, @stop, with_stops_of(@load, @aboard))
+}
+
+test "on a small trailer, a revision is found if there is one, and none has fewer unloads" {
+  set_time_limit(120s)
+  seed = each(0..15)
+  changed = upset(tight_case(seed, each(2, 3), 4, each(false, true)), seed)
+  expect changed.revised_unloads() == changed.fewest_unloads()
+}
+
+test "with tight limits, an empty stop at the end is never unfit, and adds no temporary unload" {
+  set_time_limit(120s)
+  seed = each(0..4)
+  known = tight_case(seed, 8, each(4, 15), each(false, true))
+  var rng = random.new(seed), changed = interrupt(known, edit rng)
+  before = changed.unloads_with(known.legs[changed.stop..])
+  changed.load.set_route(known.order.route + ["depot"])
+  expect changed.revised_unloads() is some(after) and after <= before
+}
+
+test "a plan that buries nothing is kept when an empty stop is added anywhere" {
+  known = unburied_case(each(0..10), 8, 8)
+  at = each(0..=8)
+  var load = copy known.order, route = copy known.order.route
+  route.insert(at, "depot")
+  load.set_route(route)
+  kept = (known.legs[..at + 1] + known.legs[at..]).map(leg => with_stops_of(load, leg))
+  expect revise(known, load, 0, layout.empty()) == kept
 }

@@ -8,7 +8,7 @@ const max_partial_layouts = 1_000_000
 
 fn Search.find_unburied_legs(self) -> List<Sketch>? {
   // Tall cars have the fewest places, so trying them early finds dead ends sooner.
-  cars = List.filled_by(@car_count, i => i).sorted_by(i => (-@cargo[i].stop, -@cargo[i].height))
+  cars = @riders.sorted_by(i => (-@cargo[i].stop, -@cargo[i].height))
   var sketch: Sketch = [vacant; slot_count], tries_left = max_partial_layouts
   if @place_all(cars, edit sketch, edit tries_left) { @staying_put(sketch) } else { none }
 }
