@@ -47,11 +47,7 @@ fn Search.find_legs(edit self) -> List<Sketch> {
   var legs = @find_legal_legs()
   if legs.any(leg => @excess(leg) > 0) { return legs }
   legs = @reduce_unloads(legs)
-  if @score(legs).unloads > 0 and @find_unburied_legs() is some(unburied) {
-    if @score(unburied).unloads < @score(legs).unloads { return unburied }
-  }
-
-  legs
+  @find_unburied_legs(@score(legs).unloads) else legs
 }
 
 // An index in the order's cars, or `vacant`.

@@ -374,3 +374,14 @@ test "a plan that buries nothing is kept when an empty stop is added anywhere" {
   kept = (known.legs[..at + 1] + known.legs[at..]).map(leg => with_stops_of(load, leg))
   expect revise(known, load, 0, layout.empty()) == kept
 }
+
+// The search isn't given the known plan as a precedent.
+test "with tight limits, a loading that has begun is finished with no car buried, if it can be" {
+  set_time_limit(120s)
+  seed = each(0..8)
+  known = unburied_case(seed, each(6, 8), each(8, 16))
+  var rng = random.new(seed), search = Search(known.order, known.rig), aboard = layout.empty()
+  for move in known.moves_at(0)[..rng.between(1, 6)] { layout.apply(edit aboard, move) }
+  search.aboard = to_sketch(known.order, aboard)
+  expect search.score(search.find_legs()) == Score { unloads: 0, excess: 0 }
+}
