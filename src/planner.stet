@@ -281,6 +281,7 @@ fn Search.reduce_unloads(edit self, take best: List<Sketch>) -> List<Sketch> {
     // varies too, since no one price suits every load.
     var legs = if round % 2 == 0 { @staying_put(best[0]) } else { copy best }
     price = [0.003, 0.01, 0.05][round % 3]
+    hot = @starting_heat(round)
     var cost = @score(legs).cost(price)
     for step in 0..steps_per_round {
       (a, b) = @two_slots()
@@ -293,7 +294,7 @@ fn Search.reduce_unloads(edit self, take best: List<Sketch>) -> List<Sketch> {
         if fewest == 0 { break }
       }
 
-      if @accepts(score.cost(price) - cost, temperature(step, 2.0, 0.15)) {
+      if @accepts(score.cost(price) - cost, temperature(step, hot, 0.15)) {
         cost = score.cost(price)
       } else {
         for edit leg in legs[first..end] { leg.swap(a, b) }
@@ -302,6 +303,11 @@ fn Search.reduce_unloads(edit self, take best: List<Sketch>) -> List<Sketch> {
   }
 
   best
+}
+
+// A revision begins close to a good answer, which more heat would destroy.
+fn Search.starting_heat(self, round: Int) -> F64 {
+  if @precedents.is_empty() { 2.0 } else { [1.0, 0.4][round % 2] }
 }
 
 fn Score.cost(self, price: F64) -> F64 {
