@@ -1,12 +1,13 @@
 // The dispatcher's changes. Each edits a draft of the State, which is discarded if it's rejected.
+import ./names { Name }
 import ./order { Order }
 import ./plan { Flaw, Plan }
 import ./planner { TooManyCars }
 import ./protocol { Dispatch }
-import ./replies { Rejection }
-import ./state { State }
+import ./replies { Rejection, Reply }
+import ./state { Revision, State }
 import ./trailer { Trailer }
-import ./trip { Trip }
+import ./trip { Change, Trip }
 import ./wording
 
 pub fn run(edit state: State, command: Dispatch) {
@@ -40,8 +41,34 @@ pub fn propose(load: Order, rig: Trailer) -> Plan {
     match e {
       TooManyCars(many) =>
         fail Rejection(:unfit, "the trailer has room for {many.positions.with_noun("car", "cars")}")
-      Flaw(:over_limit(leg, breach)) => fail Rejection(:unfit, wording.no_plan(load, leg, breach))
-      Flaw(:wrong_cars) => panic("the search only rearranges cars")
+      Flaw(flaw) => fail unfit(load, flaw)
     }
   }
+}
+
+pub fn revise(current: Trip, change: Change) -> Revision {
+  load = current.order_after(change)
+  stop = current.first_stop_ahead()
+  legs_ahead = if load == current.plan.order {
+    copy current.plan.legs[stop..]
+  } else {
+    planner.revise(current.plan, load, stop, current.aboard)
+  }
+
+  Revision { basis: current, change, legs_ahead }
+}
+
+// Its legs are checked only now, so one that was overtaken is told to try again even if it's unfit.
+pub fn save_revision(edit state: State, name: Name, revision: Revision) -> Reply {
+  state.change_trip(name, revision) catch Flaw(flaw) {
+    fail unfit(revision.basis.order_after(revision.change), flaw)
+  }
+
+  changed = state.trip(name)
+  Reply { listing: wording.plan_lines(changed.plan, changed.unloads_at_change) }
+}
+
+fn unfit(load: Order, flaw: Flaw) -> Rejection {
+  :over_limit(leg, breach) = flaw else panic("the search only rearranges cars")
+  Rejection(:unfit, wording.no_plan(load, leg, breach))
 }

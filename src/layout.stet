@@ -1,7 +1,7 @@
 // Where the cars stand on a trailer, and the moves that lead from one arrangement to another.
 part proofs/layout
 
-import ./order { Car }
+import ./order { Car, Order }
 import ./slots { Slot, slot_count }
 import ./trailer { Trailer }
 
@@ -14,6 +14,28 @@ pub fn is_aboard(cars: Layout, car: Car) -> Bool {
   claim result == cars.has(car)
 
   any slot in 0..slot_count { cars[slot] == car }
+}
+
+// Each car stays where it is, and takes the stop that it now has in `load`.
+pub fn with_stops_of(load: Order, take cars: Layout) -> Layout {
+  for slot in 0..slot_count {
+    edit car = cars[slot] else continue
+    listed = load.cars.first_where(other => other.vin == car.vin)
+      else panic("a car that's on the trailer stays in its load")
+    car.stop = listed.stop
+  }
+
+  cars
+}
+
+// The same vehicles are in the same positions, wherever they're bound.
+pub fn has_same_cars(one: Layout, other: Layout) -> Bool {
+  every slot in 0..slot_count {
+    match one[slot] {
+      some(car) => other[slot] is some(twin) and car.is_same_vehicle(twin)
+      none => other[slot] is none
+    }
+  }
 }
 
 pub type Direction = on | off

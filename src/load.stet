@@ -14,6 +14,13 @@ pub fn Load.order(self) -> Order {
   }
 }
 
+pub fn Load.trip(self) -> read Trip? {
+  match self {
+    :draft(_) | :planned(_) => none
+    :started(current) | :abandoned(current) => current
+  }
+}
+
 pub fn Load.status(self) -> Text {
   match self {
     :draft(_) => "draft"

@@ -64,6 +64,7 @@ test "drivers and dispatchers can't do each other's work" {
     for request in samples.buried_load_lines() + [
       "HITCH mon rig",
       "PLAN mon",
+      "LEAVE mon {vin(1)}",
       "ABANDON mon EMPTIED",
       "REMOVE TRAILER rig",
       "REMOVE POSITION rig L1",

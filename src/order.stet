@@ -13,6 +13,11 @@ pub type Stop = Int where 0 <= it <= max_stops
 
 pub data Car { vin: Vin, stop: Stop, height: Millimeters, weight: Kilograms }
 
+// A change to a trip can give a car another stop, or renumber the one that it has.
+pub fn Car.is_same_vehicle(self, other: Car) -> Bool {
+  @vin == other.vin and @height == other.height and @weight == other.weight
+}
+
 pub type Order {
   pub trailer: Name,
   pub readonly route: List<Name> = [],
@@ -32,6 +37,10 @@ pub fn Order.new(trailer: Name) -> Order { Order { trailer } }
 
 pub fn Order.stop_name(self, stop: Stop) -> Text {
   if stop == 0 { "the yard" } else { @route[stop - 1] }
+}
+
+pub fn Order.car(self, vin: Vin) -> Car {
+  @cars.first_where(car => car.vin == vin) else fail Rejection(:missing, "{vin} isn't in this load")
 }
 
 pub fn Order.set_route(edit self, take route: List<Name>) {

@@ -53,10 +53,19 @@ pub fn Plan.moves_at(self, stop: Stop) -> List<Move> {
 }
 
 // How many times a car is unloaded before its dealer.
-pub fn Plan.temporary_unloads(self) -> Int {
+pub fn Plan.temporary_unloads(self) -> Int { @temporary_unloads_from(0, layout.empty()) }
+
+// The same from some point during a stop, at which these cars are aboard.
+pub fn Plan.temporary_unloads_from(self, first_stop: Stop, aboard: Layout) -> Int {
   var count = 0
-  for stop in 1..@legs.size {
-    count += @moves_at(stop).count(move => move.direction is :off and move.car.stop > stop)
+  for stop in first_stop..@legs.size {
+    moves = if stop == first_stop {
+      layout.all_moves(@rig, aboard, @legs[stop])
+    } else {
+      @moves_at(stop)
+    }
+
+    count += moves.count(move => move.direction is :off and move.car.stop > stop)
   }
 
   count

@@ -322,10 +322,8 @@ fn upset(earlier: Plan, seed: Int) -> Upset {
   result
 }
 
-fn with_stops_of(load: Order, cars: Layout) -> Layout { to_layout(load, to_sketch(load, cars)) }
-
 fn Upset.unloads_with(self, legs: [Layout]) -> Int {
-  var now = with_stops_of(@load, @aboard), count = 0
+  var now = layout.with_stops_of(@load, @aboard), count = 0
   for at, goal in legs {
     expect plan.carries_later_cars(@load, @stop + at, goal)
     moves = layout.all_moves(@earlier.rig, now, goal)
@@ -345,7 +343,7 @@ fn Upset.revised_unloads(self) -> Int? {
 }
 
 fn Upset.fewest_unloads(self) -> Int? {
-  fewest_unloads_from(@load, @earlier.rig, @stop, with_stops_of(@load, @aboard))
+  fewest_unloads_from(@load, @earlier.rig, @stop, layout.with_stops_of(@load, @aboard))
 }
 
 test "on a small trailer, a revision is found if there is one, and none has fewer unloads" {
@@ -371,7 +369,7 @@ test "a plan that buries nothing is kept when an empty stop is added anywhere" {
   var load = copy known.order, route = copy known.order.route
   route.insert(at, "depot")
   load.set_route(route)
-  kept = (known.legs[..at + 1] + known.legs[at..]).map(leg => with_stops_of(load, leg))
+  kept = (known.legs[..at + 1] + known.legs[at..]).map(leg => layout.with_stops_of(load, leg))
   expect revise(known, load, 0, layout.empty()) == kept
 }
 

@@ -3,9 +3,14 @@ import ./names { Name, Remark, Vin }
 import ./replies { Rejection }
 import ./slots { Bay, Slot }
 import ./trailer { Kilograms, Limits, Millimeters, Position, Trailer }
-import ./trip { Answer, Strap }
+import ./trip { Answer, Change, Strap }
 
-pub type Request = query(Query) | dispatch(Dispatch) | plan(load: Name) | drive(Drive)
+pub type Request =
+  | query(Query)
+  | dispatch(Dispatch)
+  | plan(load: Name)
+  | change(load: Name, change: Change)
+  | drive(Drive)
 
 pub type Query =
   | trailer(name: Name)
@@ -44,6 +49,7 @@ const usages: List<Text> = [
   "ROUTE load dealer...",
   "CAR load vin dealer height=MM weight=KG",
   "PLAN load",
+  "LEAVE load vin...",
   "ABANDON load EMPTIED",
   "REMOVE TRAILER trailer",
   "REMOVE LOAD load",
@@ -88,6 +94,8 @@ pub fn parse(line: [u8]) -> Request {
       :dispatch(:add_car(parse_name(load), parse_vin(vin), parse_name(dealer), height, weight))
     }
     ["PLAN", load] => :plan(parse_name(load))
+    ["LEAVE", load, _, ..] =>
+      :change(parse_name(load), :leave(words[2..].map(word => parse_vin(word))))
     // The trailer's next trip will take it to be empty, so the dispatcher has to say that it is.
     ["ABANDON", load, "EMPTIED"] => :dispatch(:abandon(parse_name(load)))
     ["REMOVE", "TRAILER", name] => :dispatch(:remove_trailer(parse_name(name)))

@@ -23,7 +23,10 @@ pub fn run(state: State, query: Query) -> Reply {
       Reply { listing: page.map(name => "{name} {state.load(name).status()}") }
     }
     :load(name) => Reply { listing: describe_load(state.load(name)) }
-    :plan(name) => Reply { listing: wording.plan_lines(state.plan(name)) }
+    :plan(name) => {
+      unloads_at_change = state.load(name).trip()?.unloads_at_change
+      Reply { listing: wording.plan_lines(state.plan(name), unloads_at_change) }
+    }
     :damage(name) => Reply { listing: describe_damage(state, name) }
     :next(name) => Reply { message: wording.prompt(name, state.trip(name)) }
     :moves(name) => wording.moves_and_prompt(name, state.trip(name))
@@ -65,26 +68,25 @@ fn describe_load(row: Load) -> List<Text> {
     lines.push("car {car.vin} {order.stop_name(car.stop)} height={car.height} weight={car.weight}")
   }
 
+  if row.trip() is some(current) { lines += current.left.map(vin => "left {vin}") }
   lines
 }
 
 fn describe_damage(state: State, name: Name) -> List<Text> {
-  current = match state.load(name) {
-    :started(found) | :abandoned(found) => found
-    :draft(_) | :planned(_) => fail Rejection(:conflict, "{name} hasn't started")
-  }
+  row = state.load(name)
+  current = row.trip() else fail Rejection(:conflict, "{name} hasn't started")
 
   var lines = List<Text>()
-  for car in current.plan.order.cars {
-    notes = state.damage_notes(name, car.vin)
+  for vin in current.plan.order.cars.map(car => car.vin) + current.left {
+    notes = state.damage_notes(name, vin)
     for note in notes {
-      lines.push("{car.vin} {time.format(note.at)} {note.driver}: {note.remark}")
+      lines.push("{vin} {time.format(note.at)} {note.driver}: {note.remark}")
     }
 
-    if not current.inspected.has(car.vin) {
-      lines.push("{car.vin} not inspected")
+    if not current.inspected.has(vin) {
+      lines.push("{vin} not inspected")
     } else if notes.is_empty() {
-      lines.push("{car.vin} no damage")
+      lines.push("{vin} no damage")
     }
   }
 

@@ -62,6 +62,24 @@ pub fn buried_load_lines() -> List<Text> {
   ]
 }
 
+pub const flat_trailer_line =
+  "TRAILER rig height=4200 gap=100 ramp=none payload=9000 front=5000 rear=6000 top-heavy=3000"
+
+// These ride with car 3 on L1, car 2 on L2 and car 1 on L3. Car 1 is too heavy for L2.
+pub fn three_car_lines() -> List<Text> {
+  [
+    flat_trailer_line,
+    "POSITION rig L1 floor=500 weight=2500 share=50",
+    "POSITION rig L2 floor=500 weight=1600 share=50",
+    "POSITION rig L3 floor=500 weight=2500 share=50",
+    "LOAD mon rig",
+    "ROUTE mon ash birch cedar",
+    "CAR mon {vin(1)} ash height=1500 weight=2000",
+    "CAR mon {vin(2)} birch height=1500 weight=1500",
+    "CAR mon {vin(3)} cedar height=1500 weight=1500",
+  ]
+}
+
 // The command that a reply prompts for.
 pub fn prompted(reply: Str) -> Text {
   command = reply.lines().last()?.strip_prefix("OK ") else panic("not a prompt: {reply}")

@@ -35,6 +35,10 @@ fn respond(edit draft: State, line: Str) -> Text {
       draft.save_plan(name, dispatch.propose(load, draft.trailer(load.trailer)))
       "OK"
     }
+    :change(name, change) => {
+      revision = dispatch.revise(draft.unfinished_trip(name), change)
+      dispatch.save_revision(edit draft, name, revision).text()
+    }
   }
 }
 

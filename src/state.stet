@@ -3,13 +3,14 @@ part state_rules
 
 import server/saved_state
 import server/store
+import ./layout { Layout }
 import ./load { Load }
 import ./names { Name, Remark, Vin }
 import ./order { Order }
 import ./plan { Plan }
 import ./replies { Rejection }
 import ./trailer { Trailer }
-import ./trip { Trip }
+import ./trip { Change, Trip }
 
 const max_trailers = 10_000
 const max_loads = 100_000
@@ -199,10 +200,25 @@ pub fn State.edit_trip(edit self, name: Name, make_edit: fn(edit Trip) fails Rej
   @loads.put(name, :started(current))
 }
 
-pub fn State.abandon_trip(edit self, name: Name) {
+pub fn State.unfinished_trip(self, name: Name) -> Trip {
   current = @trip(name)
   if current.is_finished() { fail Rejection(:conflict, "{name} has been delivered") }
-  @loads.put(name, :abandoned(current))
+  current
+}
+
+pub fn State.abandon_trip(edit self, name: Name) {
+  @loads.put(name, :abandoned(@unfinished_trip(name)))
+}
+
+// A change, with the legs that were proposed for it and the trip that they were planned from.
+pub data Revision { basis: Trip, change: Change, legs_ahead: List<Layout> }
+
+pub fn State.change_trip(edit self, name: Name, revision: Revision) {
+  if @trip(name) != revision.basis {
+    fail Rejection(:busy, "{name} moved on or changed while it was being planned")
+  }
+
+  @loads.put(name, :started(@unfinished_trip(name).changed(revision.change, revision.legs_ahead)))
 }
 
 // ## Damage

@@ -9,7 +9,7 @@ const note_rule = "a damage note is never changed, and lasts as long as its load
 const timing_rule = "damage is noted only during its car's inspection"
 const removal_rule = "a load's damage notes are removed with it"
 const start_rule = "a trip starts empty, on the trailer's current description"
-const step_rule = "a trip changes only by one step or by being abandoned"
+const step_rule = "a trip changes only by a step, a dispatcher's change or being abandoned"
 const trailer_rule = "a trailer isn't changed or removed during a trip"
 
 fn State.rule_broken_by(self, make_edit: fn(edit State)) -> Text? {

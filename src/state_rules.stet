@@ -43,8 +43,10 @@ pub State is saved_state.Stored {
       before.loads,
       (_, old_row, new_row) => keeps_step_rule(old_row, new_row),
     )
-    kept_steps =
-      tx.keeps_rule("a trip changes only by one step or by being abandoned", trips_go_by_steps)
+    kept_steps = tx.keeps_rule(
+      "a trip changes only by a step, a dispatcher's change or being abandoned",
+      trips_go_by_steps,
+    )
     proved require kept_steps
 
     trailers_are_free = after.trailers.all_changes(
@@ -117,12 +119,13 @@ fn keeps_start_rule(old_row: Load?, new_row: Load?, after: State) -> Bool {
   }
 }
 
-// A trip that's under way takes one step or is abandoned as it stands. One that has ended can only
-// be removed.
+// A trip that's under way takes one step, is changed, or is abandoned as it stands. One that has
+// ended can only be removed.
 fn keeps_step_rule(old_row: Load?, new_row: Load?) -> Bool {
   match (old_row, new_row) {
     (none | some(:draft(_) | :planned(_)), _) | (some(:abandoned(_)), none) => true
-    (some(:started(was)), some(:started(now))) => now.is_one_step_after(was)
+    (some(:started(was)), some(:started(now))) =>
+      now.is_one_step_after(was) or now.is_a_change_of(was)
     (some(:started(was)), some(:abandoned(now))) => now == was and not was.is_finished()
     (some(:started(was)), none) => was.is_finished()
     else => false

@@ -15,6 +15,7 @@ import ./replies { Rejection, Reply }
 import ./room
 import ./staff { Staff, User }
 import ./state { database }
+import ./trip { Change }
 import ./wording
 
 const max_line_size = 1_024
@@ -62,6 +63,7 @@ fn respond(user: User, line: [u8]) -> Reply {
   claim before driving.run(_, _, _, _) { user.role == :driver }
   claim before dispatch.run(_, _) { user.role == :dispatcher }
   claim before make_plan(_) { user.role == :dispatcher }
+  claim before change_trip(_, _) { user.role == :dispatcher }
 
   request = protocol.parse(line)
   match request {
@@ -76,6 +78,11 @@ fn respond(user: User, line: [u8]) -> Reply {
       user.check_role(:dispatcher)
       room.check(request)
       Reply { listing: wording.plan_lines(make_plan(name)) }
+    }
+    :change(name, change) => {
+      user.check_role(:dispatcher)
+      room.check(request)
+      change_trip(name, change)
     }
     :drive(command) => {
       user.check_role(:driver)
@@ -96,6 +103,16 @@ fn make_plan(name: Name) -> Plan {
     else fail Rejection(:busy, "there's no time to plan now")
   database.change(rules.no_caller(), (state, _) => state.save_plan(name, proposal))
   proposal
+}
+
+fn change_trip(name: Name, change: Change) -> Reply {
+  current = database.state().unfinished_trip(name)
+  revision = cores.compute(() => dispatch.revise(current, change))
+    else fail Rejection(:busy, "there's no time to plan now")
+  database.change(rules.no_caller(), (state, tx) => {
+    tx.allow_when_full()
+    dispatch.save_revision(edit state, name, revision)
+  })
 }
 
 pub fn send_goodbye(socket: net.Conn, reason: listener.EndReason) {

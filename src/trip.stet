@@ -1,6 +1,6 @@
 // A load that's under way. The next prompt is worked out from where the cars are, and the only way
-// to change a Trip is to answer that prompt.
-part proofs/trip
+// to move a Trip on is to answer that prompt. changes.stet has what a dispatcher can do to one.
+part changes, proofs/trip
 
 import server/store
 import ./gauge
@@ -29,6 +29,9 @@ pub type Trip {
   straps: [StrapCount; slot_count] = [0; slot_count],
   scanned: Vin? = none,  // for the move in progress
   pub readonly inspected: List<Vin> = [],
+  pub readonly left: List<Vin> = [],  // in the yard, in the order that they were left
+  // The temporary unloads that were still to come at the latest change, if there has been one.
+  pub readonly unloads_at_change: Int? = none,
 }
   claim @stop < @plan.legs.size
   // **On the road,** the cars are where the plan has them, and each has all of its straps.

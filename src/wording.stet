@@ -11,8 +11,9 @@ import ./trip { Answer, Trip }
 
 // ## Plans
 
-pub fn plan_lines(proposal: Plan) -> List<Text> {
-  var lines: List<Text> = ["temporary-unloads {proposal.temporary_unloads()}"]
+pub fn plan_lines(proposal: Plan, unloads_at_change: Int? = none) -> List<Text> {
+  unloads = unloads_at_change else proposal.temporary_unloads()
+  var lines: List<Text> = ["temporary-unloads {unloads}"]
   for leg, dealer in proposal.order.route {
     cars = proposal.legs[leg]
     reading = gauge.read(proposal.rig, cars)

@@ -1,0 +1,116 @@
+// The dispatcher's changes to a trip that's under way. Each edits the order, and replaces the legs
+// that haven't begun.
+part of trip
+
+import ./order { Order }
+import ./replies { Rejection }
+
+pub type Change = leave(vins: List<Vin>)
+
+pub fn Change.named_cars(self) -> [Vin] {
+  match self {
+    :leave(vins) => vins
+  }
+}
+
+// A stop is ahead until it's closed. This is also the number of legs that have begun.
+pub fn Trip.first_stop_ahead(self) -> Int {
+  if @is_closed { @stop + 1 } else { @stop }
+}
+
+// The order that a change would leave, if it can be made now.
+pub fn Trip.order_after(self, change: Change) -> Order {
+  vins = change.named_cars()
+  if Set.of(vins).size < vins.size { fail Rejection(:bad, "name each car once") }
+  for vin in vins { _ = @plan.order.car(vin) }
+
+  changed = match change {
+    :leave(_) => @order_without(vins)
+  }
+
+  if @scanned is some(moving) and not vins.has(moving) {
+    fail Rejection(:busy, "the driver may be moving {moving}")
+  }
+
+  changed
+}
+
+fn Trip.order_without(self, vins: [Vin]) -> Order {
+  if @first_stop_ahead() > 0 { fail Rejection(:conflict, "the yard has been closed") }
+  for place in @aboard {
+    if place is some(car) and vins.has(car.vin) { fail Rejection(:conflict, "{car.vin} is aboard") }
+  }
+
+  var changed = copy @plan.order
+  for vin in vins { changed.remove_car(vin) }
+  if changed.cars.is_empty() { fail Rejection(:conflict, "at least one car has to remain") }
+  changed
+}
+
+// `legs_ahead` is the new plan from the first stop ahead. This fails with a Flaw if that's wrong.
+pub fn Trip.changed(self, change: Change, legs_ahead: [Layout]) -> Trip {
+  load = @order_after(change)
+  var next = copy self
+  if load != @plan.order {
+    legs_begun = @plan.legs[..@first_stop_ahead()].map(cars => layout.with_stops_of(load, cars))
+    next = Trip {
+      ..next,
+      plan: Plan(load, @plan.rig, legs_begun + legs_ahead),
+      aboard: layout.with_stops_of(load, @aboard),
+      scanned: none,
+    }
+  }
+
+  next.left.extend(change.named_cars())
+  next.unloads_at_change = next.plan.temporary_unloads_from(@stop, next.aboard)
+  next
+}
+
+// Whether this could be what a change made of `earlier`.
+pub fn Trip.is_a_change_of(self, earlier: Trip) -> Bool {
+  not earlier.is_finished()
+    and @keeps_steps_of(earlier)
+    and @keeps_past_of(earlier)
+    and @keeps_cars_of(earlier)
+}
+
+// Nothing that the driver confirmed is lost or made up, except that a new order may cancel a scan.
+fn Trip.keeps_steps_of(self, earlier: Trip) -> Bool {
+  @stop == earlier.stop
+    and @is_closed == earlier.is_closed
+    and layout.has_same_cars(@aboard, earlier.aboard)
+    and @straps == earlier.straps
+    and @inspected == earlier.inspected
+    and (@scanned == earlier.scanned or (@scanned is none and @plan.order != earlier.plan.order))
+}
+
+// The trailer, the stops that were reached and the legs that have begun are as they were.
+fn Trip.keeps_past_of(self, earlier: Trip) -> Bool {
+  begun = earlier.first_stop_ahead()
+  @plan.order.trailer == earlier.plan.order.trailer
+    and @plan.rig == earlier.plan.rig
+    and @plan.order.route[..@stop] == earlier.plan.order.route[..earlier.stop]
+    and begun < @plan.legs.size
+    and every leg in 0..begun {
+      layout.has_same_cars(@plan.legs[leg], earlier.plan.legs[leg])
+    }
+}
+
+// No car is added, and none is dropped unless it's left in the yard. A closed stop keeps its cars,
+// and gets no others.
+fn Trip.keeps_cars_of(self, earlier: Trip) -> Bool {
+  ahead = earlier.first_stop_ahead()
+  none_is_new = @plan.order.cars.all(now => {
+    earlier.plan.order.cars.any(was => may_become(was, now, ahead))
+  })
+
+  none_is_lost = earlier.plan.order.cars.all(was => {
+    (ahead == 0 and @left.has(was.vin)) or @plan.order.cars.any(now => now.vin == was.vin)
+  })
+
+  none_is_new and none_is_lost and @left.first_items(earlier.left.size) == earlier.left
+}
+
+fn may_become(was: Car, now: Car, first_stop_ahead: Int) -> Bool {
+  now == was or (now.is_same_vehicle(was) and min(was.stop, now.stop) >= first_stop_ahead)
+}

@@ -1,0 +1,175 @@
+// LEAVE, REDIRECT and REROUTE, as a dispatcher and a driver see them.
+import ./samples { vin }
+import ./sessions { obey_until, send }
+import ./state { State }
+
+const a = vin(1)
+const b = vin(2)
+const c = vin(3)
+
+fn accept(edit saved: State, lines: [Text]) {
+  for line in lines { expect not send(edit saved, line).starts_with("ERR") }
+}
+
+fn started(lines: [Text]) -> State {
+  var saved = state.new()
+  accept(edit saved, lines + ["PLAN mon", "START mon"])
+  saved
+}
+
+// The trip with C on L1, B on L2 and A on L3, just after this step was confirmed.
+fn three_cars_after(step: Text) -> State {
+  var saved = started(samples.three_car_lines())
+  obey_until(edit saved, step)
+  accept(edit saved, [step])
+  saved
+}
+
+// Makes a change that leaves this many temporary unloads, and returns its reply.
+fn change(edit saved: State, line: Str, unloads: Int) -> Text {
+  reply = send(edit saved, line)
+  expect reply.starts_with("* temporary-unloads {unloads}\n")
+  expect send(edit saved, "SHOW PLAN mon") == reply
+  reply
+}
+
+fn everything_shown(edit saved: State) -> List<Text> {
+  ["MOVES mon", "SHOW LOAD mon", "SHOW PLAN mon", "SHOW DAMAGE mon"].map(
+    line => send(edit saved, line)
+  )
+}
+
+fn refusal(edit saved: State, line: Str) -> Text {
+  before = everything_shown(edit saved)
+  reply = send(edit saved, line)
+  expect everything_shown(edit saved) == before
+  reply
+}
+
+// ## LEAVE
+
+test "a car that's damaged in the yard is left there, and keeps its notes" {
+  var saved = three_cars_after("SCAN mon {b}")
+  accept(edit saved, ["DAMAGE mon {b} cracked windshield"])
+  expect refusal(edit saved, "LEAVE mon {a}") == "ERR busy the driver may be moving {b}"
+  expect change(edit saved, "LEAVE mon {b}", 0) == """
+    * temporary-unloads 0
+    * leg to ash height=2000 payload=3500 front=1750 rear=1750 top-heavy=-3500
+    *   L1 {c} cedar
+    *   L3 {a} ash
+    * leg to birch height=2000 payload=1500 front=750 rear=750 top-heavy=-1500
+    *   L1 {c} cedar
+    * leg to cedar height=2000 payload=1500 front=750 rear=750 top-heavy=-1500
+    *   L1 {c} cedar
+    OK
+    """
+  expect send(edit saved, "MOVES mon") == "* load L3 {a} for ash\nOK SCAN mon {a} -- it goes on L3"
+  expect refusal(edit saved, "LEAVE mon {c}") == "ERR conflict {c} is aboard"
+  expect refusal(edit saved, "LEAVE mon {b}") == "ERR missing {b} isn't in this load"
+
+  accept(edit saved, ["LOAD tue rig", "ROUTE tue ash", "CAR tue {b} ash height=1500 weight=1500"])
+  expect send(edit saved, "SHOW LOAD mon").ends_with("weight=1500\n* left {b}\nOK")
+  expect send(edit saved, "SHOW DAMAGE mon") == """
+    * {a} not inspected
+    * {c} no damage
+    * {b} 1970-01-01T00:00:00.000Z dan: cracked windshield
+    * {b} not inspected
+    OK
+    """
+  for step in ["ARRIVE mon birch", "CLOSE mon birch", "DONE"] { obey_until(edit saved, step) }
+}
+
+test "cars are listed in the order that they were left" {
+  var saved = started(samples.three_car_lines())
+  lines: List<Text> = each(["LEAVE mon {c} {a}"], ["LEAVE mon {c}", "LEAVE mon {a}"])
+  accept(edit saved, lines + ["ABANDON mon EMPTIED"])
+  expect send(edit saved, "SHOW LOAD mon") == """
+    * status abandoned
+    * trailer rig
+    * route ash birch cedar
+    * car {b} birch height=1500 weight=1500
+    * left {c}
+    * left {a}
+    OK
+    """
+}
+
+test "a car changes decks in the yard when a missing one upsets the balance" {
+  var saved = started([
+    samples.flat_trailer_line.replace("top-heavy=3000", "top-heavy=0"),
+    "POSITION rig U1 floor=2000 weight=2500 share=50",
+    "POSITION rig L1 floor=500 weight=2500 share=50",
+    "LOAD mon rig",
+    "ROUTE mon ash",
+    "CAR mon {a} ash height=1500 weight=1500",
+    "CAR mon {b} ash height=1500 weight=1600",
+  ])
+
+  // Any straps that are still due come first.
+  (step, next): (Text, Text) = each(
+    ("SCAN mon {b}", "SCAN mon {a} -- it comes off U1"),
+    ("STRAP mon U1 rear-left", "STRAP mon U1 rear-left -- fasten that strap"),
+  )
+  obey_until(edit saved, step)
+  reply = change(edit saved, "LEAVE mon {b}", 1)
+  expect send(edit saved, "MOVES mon")
+    == "* unload U1 {a} temporarily\n* load L1 {a} for ash\nOK {next}"
+
+  obey_until(edit saved, "CLOSE mon yard")
+  expect send(edit saved, "NEXT mon")
+    == "OK CLOSE mon yard -- set the upper deck to U1=2100, and travel at a height of 2100 mm"
+  expect send(edit saved, "SHOW PLAN mon") == reply
+}
+
+test "a car isn't left if the rest can't travel without it" {
+  var saved = started([
+    "{samples.flat_trailer_line} lift=400",
+    "POSITION rig L1 floor=500 weight=1500 share=40",
+    "POSITION rig L2 floor=500 weight=2500 share=-40",
+    "LOAD mon rig",
+    "ROUTE mon ash",
+    "CAR mon {a} ash height=1500 weight=1500",
+    "CAR mon {b} ash height=1500 weight=2000",
+    "LOAD tue rig",
+    "ROUTE tue ash",
+  ])
+  expect refusal(edit saved, "LEAVE mon {a}")
+    == "ERR unfit the best layout found for leaving the yard is 400 kg over the lift limit"
+  expect send(edit saved, "CAR tue {a} ash height=1 weight=1") == "ERR conflict {a} is in load mon"
+}
+
+test "a LEAVE that breaks a rule is told why" {
+  var saved = started(samples.three_car_lines())
+  for (line, reply) in [
+    ("LEAVE mon {a} {b} {c}", "ERR conflict at least one car has to remain"),
+    ("LEAVE mon {a} {a.lower_ascii()}", "ERR bad name each car once"),
+    ("LEAVE mon {a} {vin(4)}", "ERR missing {vin(4)} isn't in this load"),
+    ("LEAVE tue {a}", "ERR missing there's no load tue"),
+    ("LEAVE mon", "ERR bad write LEAVE load vin..."),
+  ] {
+    expect refusal(edit saved, line) == reply
+  }
+
+  for step in ["ARRIVE mon ash", "SCAN mon {a}", "CLOSE mon ash"] {
+    obey_until(edit saved, step)
+    expect refusal(edit saved, "LEAVE mon {a}") == "ERR conflict the yard has been closed"
+  }
+}
+
+// ## Any change
+
+test "only a load that's under way can be changed" {
+  line = "LEAVE mon {a}"
+  var saved = state.new(), delivered = three_cars_after("CLOSE mon cedar")
+  stages: List<List<Text>> = [
+    samples.three_car_lines(),
+    ["PLAN mon"],
+    ["START mon", "ABANDON mon EMPTIED"],
+  ]
+  for lines in stages {
+    accept(edit saved, lines)
+    expect refusal(edit saved, line) == "ERR conflict mon isn't under way"
+  }
+
+  expect refusal(edit delivered, line) == "ERR conflict mon has been delivered"
+}
