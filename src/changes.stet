@@ -2,14 +2,13 @@
 // that haven't begun.
 part of trip
 
-import ./order { Order }
 import ./replies { Rejection }
 
-pub type Change = leave(vins: List<Vin>)
+pub type Change = leave(vins: List<Vin>) | redirect(dealer: Name, vins: List<Vin>)
 
 pub fn Change.named_cars(self) -> [Vin] {
   match self {
-    :leave(vins) => vins
+    :leave(vins) | :redirect(_, vins) => vins
   }
 }
 
@@ -17,6 +16,8 @@ pub fn Change.named_cars(self) -> [Vin] {
 pub fn Trip.first_stop_ahead(self) -> Int {
   if @is_closed { @stop + 1 } else { @stop }
 }
+
+pub fn Trip.order_at_start(self) -> Order { @first_order else @plan.order }
 
 // The order that a change would leave, if it can be made now.
 pub fn Trip.order_after(self, change: Change) -> Order {
@@ -26,6 +27,7 @@ pub fn Trip.order_after(self, change: Change) -> Order {
 
   changed = match change {
     :leave(_) => @order_without(vins)
+    :redirect(dealer, _) => @order_redirecting(vins, dealer)
   }
 
   if @scanned is some(moving) and not vins.has(moving) {
@@ -36,7 +38,7 @@ pub fn Trip.order_after(self, change: Change) -> Order {
 }
 
 fn Trip.order_without(self, vins: [Vin]) -> Order {
-  if @first_stop_ahead() > 0 { fail Rejection(:conflict, "the yard has been closed") }
+  @check_is_ahead(0)
   for place in @aboard {
     if place is some(car) and vins.has(car.vin) { fail Rejection(:conflict, "{car.vin} is aboard") }
   }
@@ -45,6 +47,24 @@ fn Trip.order_without(self, vins: [Vin]) -> Order {
   for vin in vins { changed.remove_car(vin) }
   if changed.cars.is_empty() { fail Rejection(:conflict, "at least one car has to remain") }
   changed
+}
+
+fn Trip.order_redirecting(self, vins: [Vin], dealer: Name) -> Order {
+  var changed = copy @plan.order
+  stop = changed.stop_of(dealer)
+  @check_is_ahead(stop)
+  for car in changed.cars {
+    if vins.has(car.vin) { @check_is_ahead(car.stop) }
+  }
+
+  changed.redirect(vins, stop)
+  changed
+}
+
+fn Trip.check_is_ahead(self, stop: Stop) {
+  if stop < @first_stop_ahead() {
+    fail Rejection(:conflict, "{@plan.order.stop_name(stop)} has been closed")
+  }
 }
 
 // `legs_ahead` is the new plan from the first stop ahead. This fails with a Flaw if that's wrong.
@@ -58,10 +78,11 @@ pub fn Trip.changed(self, change: Change, legs_ahead: [Layout]) -> Trip {
       plan: Plan(load, @plan.rig, legs_begun + legs_ahead),
       aboard: layout.with_stops_of(load, @aboard),
       scanned: none,
+      first_order: @order_at_start(),
     }
   }
 
-  next.left.extend(change.named_cars())
+  if change is :leave(vins) { next.left.extend(vins) }
   next.unloads_at_change = next.plan.temporary_unloads_from(@stop, next.aboard)
   next
 }
@@ -84,11 +105,12 @@ fn Trip.keeps_steps_of(self, earlier: Trip) -> Bool {
     and (@scanned == earlier.scanned or (@scanned is none and @plan.order != earlier.plan.order))
 }
 
-// The trailer, the stops that were reached and the legs that have begun are as they were.
+// The trailer, the start, the stops that were reached and the legs begun are as they were.
 fn Trip.keeps_past_of(self, earlier: Trip) -> Bool {
   begun = earlier.first_stop_ahead()
   @plan.order.trailer == earlier.plan.order.trailer
     and @plan.rig == earlier.plan.rig
+    and @order_at_start() == earlier.order_at_start()
     and @plan.order.route[..@stop] == earlier.plan.order.route[..earlier.stop]
     and begun < @plan.legs.size
     and every leg in 0..begun {

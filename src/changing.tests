@@ -20,9 +20,13 @@ fn started(lines: [Text]) -> State {
 // The trip with C on L1, B on L2 and A on L3, just after this step was confirmed.
 fn three_cars_after(step: Text) -> State {
   var saved = started(samples.three_car_lines())
+  obey_through(edit saved, step)
+  saved
+}
+
+fn obey_through(edit saved: State, step: Text) {
   obey_until(edit saved, step)
   accept(edit saved, [step])
-  saved
 }
 
 // Makes a change that leaves this many temporary unloads, and returns its reply.
@@ -31,6 +35,12 @@ fn change(edit saved: State, line: Str, unloads: Int) -> Text {
   expect reply.starts_with("* temporary-unloads {unloads}\n")
   expect send(edit saved, "SHOW PLAN mon") == reply
   reply
+}
+
+fn moves(edit saved: State) -> List<Text> {
+  send(edit saved, "MOVES mon")
+    .lines()
+    .filter_map(line => line.strip_prefix("* ").map(move => "{move}"))
 }
 
 fn everything_shown(edit saved: State) -> List<Text> {
@@ -156,10 +166,92 @@ test "a LEAVE that breaks a rule is told why" {
   }
 }
 
+// ## REDIRECT
+
+test "a car that's refused goes back on, with no second inspection" {
+  var saved = three_cars_after("UNLOADED mon L3")
+  _ = change(edit saved, "REDIRECT mon cedar {a}", 1)
+  expect moves(edit saved) == ["reload L3 {a} for cedar"]
+  expect send(edit saved, "CLOSE mon ash").starts_with("ERR order still on the ground: {a}.")
+  expect send(edit saved, "SCAN mon {a}").starts_with("OK PARKED mon L3")
+  expect send(edit saved, "PARKED mon L3").starts_with("OK STRAP mon L3 front-left")
+
+  obey_through(edit saved, "ARRIVE mon birch")
+  expect moves(edit saved)
+    == ["unload L3 {a} temporarily", "deliver L2 {b} to birch", "reload L3 {a} for cedar"]
+  expect send(edit saved, "SHOW LOAD mon") == """
+    * status at birch
+    * trailer rig
+    * route ash birch cedar
+    * car {a} cedar height=1500 weight=2000 was=ash
+    * car {b} birch height=1500 weight=1500
+    * car {c} cedar height=1500 weight=1500
+    OK
+    """
+}
+
+test "a later dealer's car can be delivered here, and that can be undone" {
+  var saved = three_cars_after("ARRIVE mon ash")
+  _ = change(edit saved, "REDIRECT mon ash {b}", 0)
+  expect moves(edit saved) == ["deliver L3 {a} to ash", "deliver L2 {b} to ash"]
+  expect send(edit saved, "SHOW LOAD mon").contains("{b} ash height=1500 weight=1500 was=birch\n")
+  _ = change(edit saved, "REDIRECT mon birch {b}", 0)
+  expect moves(edit saved) == ["deliver L3 {a} to ash"]
+  expect not send(edit saved, "SHOW LOAD mon").contains("was=")
+}
+
+test "a car that was unloaded temporarily can stay with this dealer" {
+  var saved = started(samples.buried_load_lines())
+  obey_through(edit saved, "UNLOADED mon L2")
+  _ = change(edit saved, "REDIRECT mon ash {b}", 0)
+  expect moves(edit saved) == ["deliver L1 {a} to ash"]
+  obey_until(edit saved, "DONE")
+}
+
+test "redirecting a scanned car cancels its scan, but not its inspection" {
+  (step, after_scan): (Text, Text) =
+    each(("SCAN mon {a}", "INSPECTED mon {a}"), ("INSPECTED mon {a}", "PARKED mon L3"))
+  var saved = three_cars_after(step)
+  expect refusal(edit saved, "REDIRECT mon cedar {b}") == "ERR busy the driver may be moving {a}"
+  _ = change(edit saved, "REDIRECT mon cedar {b} {a}", 0)
+  expect samples.prompted(send(edit saved, "SCAN mon {a}")) == after_scan
+}
+
+test "a REDIRECT that breaks a rule is told why" {
+  var saved = three_cars_after("ARRIVE mon ash")
+  accept(edit saved, ["SCAN mon {a}"])
+  expect refusal(edit saved, "REDIRECT mon cedar {b}") == "ERR busy the driver may be moving {a}"
+  expect refusal(edit saved, "REDIRECT mon elm {a}") == "ERR missing elm isn't on the route"
+
+  obey_through(edit saved, "CLOSE mon ash")
+  for (line, reply) in [
+    ("REDIRECT mon cedar {b} {a}", "ERR conflict ash has been closed"),
+    ("REDIRECT mon ash {b}", "ERR conflict ash has been closed"),
+    ("REDIRECT mon ash {a}", "ERR conflict ash has been closed"),
+    ("REDIRECT mon yard {b}", "ERR missing yard isn't on the route"),
+    ("REDIRECT mon cedar {vin(4)}", "ERR missing {vin(4)} isn't in this load"),
+    ("REDIRECT mon cedar {b} {b}", "ERR bad name each car once"),
+    ("REDIRECT mon cedar", "ERR bad write REDIRECT load dealer vin..."),
+  ] {
+    expect refusal(edit saved, line) == reply
+  }
+}
+
 // ## Any change
 
+test "a change that alters nothing keeps the plan and the prompt, even a scan" {
+  var saved = started(samples.buried_load_lines())
+  obey_until(edit saved, "UNLOADED mon L2")
+  before = everything_shown(edit saved)
+  plan = change(edit saved, "REDIRECT mon birch {b}", 1)
+  expect everything_shown(edit saved) == before
+
+  accept(edit saved, ["UNLOADED mon L2"])
+  expect change(edit saved, "REDIRECT mon birch {b}", 0).lines()[1..] == plan.lines()[1..]
+}
+
 test "only a load that's under way can be changed" {
-  line = "LEAVE mon {a}"
+  line = each("LEAVE mon {a}", "REDIRECT mon cedar {a}")
   var saved = state.new(), delivered = three_cars_after("CLOSE mon cedar")
   stages: List<List<Text>> = [
     samples.three_car_lines(),

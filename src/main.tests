@@ -65,6 +65,7 @@ test "drivers and dispatchers can't do each other's work" {
       "HITCH mon rig",
       "PLAN mon",
       "LEAVE mon {vin(1)}",
+      "REDIRECT mon birch {vin(1)}",
       "ABANDON mon EMPTIED",
       "REMOVE TRAILER rig",
       "REMOVE POSITION rig L1",

@@ -39,6 +39,11 @@ pub fn Order.stop_name(self, stop: Stop) -> Text {
   if stop == 0 { "the yard" } else { @route[stop - 1] }
 }
 
+pub fn Order.stop_of(self, dealer: Name) -> Stop {
+  index = @route.find(dealer) else fail Rejection(:missing, "{dealer} isn't on the route")
+  index + 1
+}
+
 pub fn Order.car(self, vin: Vin) -> Car {
   @cars.first_where(car => car.vin == vin) else fail Rejection(:missing, "{vin} isn't in this load")
 }
@@ -83,13 +88,19 @@ pub fn Order.add_car(edit self, vin: Vin, dealer: Name, height: Millimeters, wei
       and @route[car.stop - 1] == dealer
   }
 
-  index = @route.find(dealer) else fail Rejection(:missing, "{dealer} isn't on the route")
+  stop = @stop_of(dealer)
   if @cars.any(car => car.vin == vin) { fail Rejection(:conflict, "{vin} is already in this load") }
   if @cars.size >= slot_count {
     fail Rejection(:full, "a load has at most {slot_count} cars")
   }
 
-  @cars.push(Car { vin, stop: index + 1, height, weight })
+  @cars.push(Car { vin, stop, height, weight })
+}
+
+pub fn Order.redirect(edit self, vins: [Vin], stop: Stop) {
+  require 1 <= stop <= @route.size
+
+  @cars = @cars.map(car => if vins.has(car.vin) { Car { ..car, stop } } else { car })
 }
 
 pub fn Order.remove_car(edit self, vin: Vin) {

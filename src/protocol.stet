@@ -50,6 +50,7 @@ const usages: List<Text> = [
   "CAR load vin dealer height=MM weight=KG",
   "PLAN load",
   "LEAVE load vin...",
+  "REDIRECT load dealer vin...",
   "ABANDON load EMPTIED",
   "REMOVE TRAILER trailer",
   "REMOVE LOAD load",
@@ -94,8 +95,9 @@ pub fn parse(line: [u8]) -> Request {
       :dispatch(:add_car(parse_name(load), parse_vin(vin), parse_name(dealer), height, weight))
     }
     ["PLAN", load] => :plan(parse_name(load))
-    ["LEAVE", load, _, ..] =>
-      :change(parse_name(load), :leave(words[2..].map(word => parse_vin(word))))
+    ["LEAVE", load, _, ..] => :change(parse_name(load), :leave(parse_vins(words[2..])))
+    ["REDIRECT", load, dealer, _, ..] =>
+      :change(parse_name(load), :redirect(parse_name(dealer), parse_vins(words[3..])))
     // The trailer's next trip will take it to be empty, so the dispatcher has to say that it is.
     ["ABANDON", load, "EMPTIED"] => :dispatch(:abandon(parse_name(load)))
     ["REMOVE", "TRAILER", name] => :dispatch(:remove_trailer(parse_name(name)))
@@ -149,6 +151,8 @@ fn parse_vin(word: Str) -> Vin {
   Vin.of(word.upper_ascii())
     else fail Rejection(:bad, "a VIN is 17 letters and digits, with no I, O or Q")
 }
+
+fn parse_vins(words: [Str]) -> List<Vin> { words.map(word => parse_vin(word)) }
 
 fn parse_remark(words: [Str]) -> Remark {
   Remark.of(words.join(" ")) else fail Rejection(

@@ -64,8 +64,12 @@ fn describe_load(row: Load) -> List<Text> {
     "route {order.route.join(" ")}".trim_end(),
   ]
 
+  first = row.trip()?.order_at_start() else order
   for car in order.cars {
-    lines.push("car {car.vin} {order.stop_name(car.stop)} height={car.height} weight={car.weight}")
+    dealer = order.stop_name(car.stop)
+    first_dealer = first.stop_name(first.car(car.vin).stop)
+    was = if first_dealer == dealer { "" } else { " was={first_dealer}" }
+    lines.push("car {car.vin} {dealer} height={car.height} weight={car.weight}{was}")
   }
 
   if row.trip() is some(current) { lines += current.left.map(vin => "left {vin}") }

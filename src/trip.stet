@@ -6,7 +6,7 @@ import server/store
 import ./gauge
 import ./layout { Layout, Move }
 import ./names { Name, Vin }
-import ./order { Car, Stop }
+import ./order { Car, Order, Stop }
 import ./plan { Plan }
 import ./slots { Slot, slot_count }
 
@@ -32,6 +32,7 @@ pub type Trip {
   pub readonly left: List<Vin> = [],  // in the yard, in the order that they were left
   // The temporary unloads that were still to come at the latest change, if there has been one.
   pub readonly unloads_at_change: Int? = none,
+  first_order: Order? = none,  // once a change has replaced it
 }
   claim @stop < @plan.legs.size
   // **On the road,** the cars are where the plan has them, and each has all of its straps.
