@@ -4,11 +4,15 @@ part of trip
 
 import ./replies { Rejection }
 
-pub type Change = leave(vins: List<Vin>) | redirect(dealer: Name, vins: List<Vin>)
+pub type Change =
+  | leave(vins: List<Vin>)
+  | redirect(dealer: Name, vins: List<Vin>)
+  | reroute(dealers: List<Name>)
 
 pub fn Change.named_cars(self) -> [Vin] {
   match self {
     :leave(vins) | :redirect(_, vins) => vins
+    :reroute(_) => []
   }
 }
 
@@ -28,6 +32,7 @@ pub fn Trip.order_after(self, change: Change) -> Order {
   changed = match change {
     :leave(_) => @order_without(vins)
     :redirect(dealer, _) => @order_redirecting(vins, dealer)
+    :reroute(dealers) => @order_rerouted(dealers)
   }
 
   if @scanned is some(moving) and not vins.has(moving) {
@@ -58,6 +63,19 @@ fn Trip.order_redirecting(self, vins: [Vin], dealer: Name) -> Order {
   }
 
   changed.redirect(vins, stop)
+  changed
+}
+
+fn Trip.order_rerouted(self, dealers: [Name]) -> Order {
+  if dealers.is_empty() { fail Rejection(:conflict, "name at least one stop") }
+  if Set.of(dealers).size < dealers.size { fail Rejection(:bad, "name each dealer once") }
+  reached = @plan.order.route[..@stop]
+  for dealer in dealers {
+    if reached.has(dealer) { fail Rejection(:conflict, "{dealer} has been reached") }
+  }
+
+  var changed = copy @plan.order
+  changed.set_route(reached + dealers)
   changed
 }
 

@@ -237,6 +237,63 @@ test "a REDIRECT that breaks a rule is told why" {
   }
 }
 
+// ## REROUTE
+
+test "a closed dealer is put off, and nothing moves until the next stop" {
+  var saved = three_cars_after("CLOSE mon yard")
+  first_leg = send(edit saved, "SHOW PLAN mon").lines()[1..5].join("\n")
+  reply = change(edit saved, "REROUTE mon birch ash cedar", 1)
+  expect reply.lines()[1..5].join("\n") == first_leg.replace("leg to ash", "leg to birch")
+  expect moves(edit saved) == []
+  shown = send(edit saved, "SHOW LOAD mon")
+  expect shown.starts_with("* status driving to birch\n") and not shown.contains("was=")
+
+  expect send(edit saved, "ARRIVE mon ash").starts_with("ERR order")
+  accept(edit saved, ["ARRIVE mon birch"])
+  expect moves(edit saved)
+    == ["unload L3 {a} temporarily", "deliver L2 {b} to birch", "reload L3 {a} for ash"]
+}
+
+test "a car is taken back from the last dealer, to a stop that's added for it" {
+  var saved = three_cars_after("UNLOADED mon L1")
+  for line in ["REROUTE mon depot", "REDIRECT mon depot {c}"] { _ = change(edit saved, line, 0) }
+  expect send(edit saved, "SHOW LOAD mon").contains("* route ash birch cedar depot\n")
+  expect refusal(edit saved, "REDIRECT mon depot {b}") == "ERR conflict birch has been closed"
+  expect send(edit saved, "CLOSE mon cedar").starts_with("ERR order still on the ground: {c}.")
+  obey_until(edit saved, "CLOSE mon depot")
+  expect send(edit saved, "CLOSE mon depot") == "OK DONE -- every car is delivered"
+}
+
+test "a stop can be dropped once it has no cars" {
+  var saved = three_cars_after("SCAN mon {b}")
+  (line, record): (Text, Text) = each(
+    ("LEAVE mon {b}", "left {b}"),
+    ("REDIRECT mon cedar {b}", "car {b} cedar height=1500 weight=1500 was=birch"),
+  )
+  accept(edit saved, [line, "REROUTE mon ash cedar"])
+  expect send(edit saved, "SHOW LOAD mon").contains("* {record}\n")
+  obey_until(edit saved, "CLOSE mon ash")
+  expect send(edit saved, "CLOSE mon ash") == "OK ARRIVE mon cedar -- drive there"
+}
+
+test "a REROUTE that breaks a rule is told why" {
+  var saved = three_cars_after("ARRIVE mon ash")
+  longest = "REROUTE mon birch cedar {List.filled_by(13, stop => samples.dealer(stop)).join(" ")}"
+  for (line, reply) in [
+    ("REROUTE mon cedar", "ERR conflict {b} is bound for birch"),
+    ("REROUTE mon birch ash cedar", "ERR conflict ash has been reached"),
+    ("REROUTE mon", "ERR conflict name at least one stop"),
+    ("REROUTE mon birch cedar Birch", "ERR bad name each dealer once"),
+    ("{longest} elm", "ERR full a route has at most 16 stops"),
+  ] {
+    expect refusal(edit saved, line) == reply
+  }
+
+  accept(edit saved, [longest, "SCAN mon {a}"])
+  expect refusal(edit saved, "REROUTE mon birch cedar") == "ERR busy the driver may be moving {a}"
+  obey_until(edit saved, "DONE")
+}
+
 // ## Any change
 
 test "a change that alters nothing keeps the plan and the prompt, even a scan" {
@@ -251,7 +308,7 @@ test "a change that alters nothing keeps the plan and the prompt, even a scan" {
 }
 
 test "only a load that's under way can be changed" {
-  line = each("LEAVE mon {a}", "REDIRECT mon cedar {a}")
+  line = each("LEAVE mon {a}", "REDIRECT mon cedar {a}", "REROUTE mon cedar birch ash")
   var saved = state.new(), delivered = three_cars_after("CLOSE mon cedar")
   stages: List<List<Text>> = [
     samples.three_car_lines(),

@@ -66,6 +66,7 @@ test "drivers and dispatchers can't do each other's work" {
       "PLAN mon",
       "LEAVE mon {vin(1)}",
       "REDIRECT mon birch {vin(1)}",
+      "REROUTE mon birch ash",
       "ABANDON mon EMPTIED",
       "REMOVE TRAILER rig",
       "REMOVE POSITION rig L1",

@@ -51,6 +51,7 @@ const usages: List<Text> = [
   "PLAN load",
   "LEAVE load vin...",
   "REDIRECT load dealer vin...",
+  "REROUTE load dealer...",
   "ABANDON load EMPTIED",
   "REMOVE TRAILER trailer",
   "REMOVE LOAD load",
@@ -86,8 +87,7 @@ pub fn parse(line: [u8]) -> Request {
     }
     ["LOAD", load, rig] => :dispatch(:add_load(parse_name(load), parse_name(rig)))
     ["HITCH", load, rig] => :dispatch(:hitch(parse_name(load), parse_name(rig)))
-    ["ROUTE", load, _, ..] =>
-      :dispatch(:set_route(parse_name(load), words[2..].map(word => parse_name(word))))
+    ["ROUTE", load, _, ..] => :dispatch(:set_route(parse_name(load), parse_names(words[2..])))
     ["CAR", load, vin, dealer, ..] => {
       fields = Fields(words[4..], ["height", "weight"])
       height = fields.number("height", 1, trailer.max_millimeters)
@@ -98,6 +98,7 @@ pub fn parse(line: [u8]) -> Request {
     ["LEAVE", load, _, ..] => :change(parse_name(load), :leave(parse_vins(words[2..])))
     ["REDIRECT", load, dealer, _, ..] =>
       :change(parse_name(load), :redirect(parse_name(dealer), parse_vins(words[3..])))
+    ["REROUTE", load, ..] => :change(parse_name(load), :reroute(parse_names(words[2..])))
     // The trailer's next trip will take it to be empty, so the dispatcher has to say that it is.
     ["ABANDON", load, "EMPTIED"] => :dispatch(:abandon(parse_name(load)))
     ["REMOVE", "TRAILER", name] => :dispatch(:remove_trailer(parse_name(name)))
@@ -146,6 +147,8 @@ fn parse_name(word: Str) -> Name {
   Name.of(word.lower_ascii())
     else fail Rejection(:bad, "a name is 1 to 40 letters, digits and hyphens")
 }
+
+fn parse_names(words: [Str]) -> List<Name> { words.map(word => parse_name(word)) }
 
 fn parse_vin(word: Str) -> Vin {
   Vin.of(word.upper_ascii())

@@ -64,7 +64,7 @@ fn describe_load(row: Load) -> List<Text> {
     "route {order.route.join(" ")}".trim_end(),
   ]
 
-  first = row.trip()?.order_at_start() else order
+  first = row.trip()?.order_at_start() else row.order()
   for car in order.cars {
     dealer = order.stop_name(car.stop)
     first_dealer = first.stop_name(first.car(car.vin).stop)
