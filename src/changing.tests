@@ -1,4 +1,6 @@
 // LEAVE, REDIRECT and REROUTE, as a dispatcher and a driver see them.
+import ./dispatch
+import ./replies { Rejection }
 import ./samples { vin }
 import ./sessions { obey_until, send }
 import ./state { State }
@@ -321,4 +323,13 @@ test "only a load that's under way can be changed" {
   }
 
   expect refusal(edit delivered, line) == "ERR conflict mon has been delivered"
+}
+
+test "a change that's overtaken while it's being planned is told to try again" {
+  var saved = three_cars_after("PARKED mon L1")
+  revision = dispatch.revise(saved.trip("mon"), :leave([a]))
+  accept(edit saved, [
+    each("STRAP mon L1 front-left", "LEAVE mon {b}", "REROUTE mon birch ash cedar"),
+  ])
+  expect dispatch.save_revision(edit saved, "mon", revision) fails Rejection { code: :busy, .. }
 }

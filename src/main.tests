@@ -258,3 +258,65 @@ test "a start that races with another use of its trailer or an edit has one winn
     expect race([("dan", "START mon"), rival]) == 1
   })
 }
+
+// ## Changes to a trip
+
+// Starts the three cars' trip, and follows its prompts until this one comes up.
+fn drive_until(wanted: Str) {
+  for request in samples.three_car_lines() + ["PLAN mon"] {
+    expect send("office", request).ends_with("OK")
+  }
+
+  var reply = send("cab", "START mon")
+  while prompted(reply) != wanted { reply = send("cab", prompted(reply)) }
+}
+
+test "a change that was answered survives a power failure" {
+  with_server(() => {
+    drive_until("CLOSE mon ash")
+    plan = send("office", "REDIRECT mon cedar {vin(1)}")
+    expect plan.starts_with("* temporary-unloads 1\n")
+    power_loss()
+    start([])
+
+    sign_in("later", "dan")
+    expect send("later", "SHOW PLAN mon") == plan
+    expect send("later", "SHOW LOAD mon").contains("{vin(1)} cedar height=1500 weight=2000 was=ash")
+    var reply = send("later", "MOVES mon")
+    expect reply.starts_with("* reload L3 {vin(1)} for cedar\nOK SCAN")
+    for _ in 0..8 { reply = send("later", prompted(reply)) }
+    expect reply.starts_with("* unload L3 {vin(1)} temporarily\n* deliver L2 {vin(2)} to birch\n")
+  })
+}
+
+test "whatever fails, a change is kept whole or not at all, and is kept if it was confirmed" {
+  with_server(() => {
+    drive_until("CLOSE mon ash")
+    reply = simulate(() => send("office", "REDIRECT mon cedar {vin(1)}"))
+
+    sign_in("later", "dan")
+    is_kept = send("later", "SHOW LOAD mon").contains("was=ash")
+    expect send("later", "MOVES mon").starts_with("* reload") == is_kept
+    expect is_kept or not reply.ends_with("OK")
+  })
+}
+
+test "when a change races with a step that it rules out, there's one winner" {
+  (step, change): (Text, Text) = each(
+    ("CLOSE mon ash", "REDIRECT mon cedar {vin(1)}"),
+    ("PARKED mon L2", "LEAVE mon {vin(2)}"),
+    ("ARRIVE mon ash", "REROUTE mon birch ash cedar"),
+  )
+  with_server(() => {
+    drive_until(step)
+    expect race([("dee", change), ("dan", step)]) == 1
+  })
+}
+
+test "when two changes race, each that's accepted is kept" {
+  with_server(() => {
+    drive_until("SCAN mon {vin(3)}")
+    accepted = race([("dee", "LEAVE mon {vin(1)}"), ("dee", "LEAVE mon {vin(2)}")])
+    expect accepted >= 1 and send("cab", "SHOW LOAD mon").count("* left") == accepted
+  })
+}

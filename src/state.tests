@@ -106,6 +106,27 @@ test "a trip can't skip a step, go back or vanish" {
   for row in refused { expect before.rule_broken_by_row(row) == step_rule }
 }
 
+test "a change can't add or lose a step, bring a car back, or alter a stop that was reached" {
+  leave: Text = "LEAVE mon {vin(2)}"
+  redirect: Text = "REDIRECT mon birch {vin(1)}"
+
+  // The trip goes two ways from the same point, and the second is saved over the first.
+  (point, one_way, other_way): (Text, List<Text>, List<Text>) = each(
+    ("STRAP mon L1 front-left", [], ["STRAP mon L1 front-left", leave]),
+    ("STRAP mon L1 front-left", ["STRAP mon L1 front-left"], [leave]),
+    ("STRAP mon L1 front-left", [leave], []),
+    ("INSPECTED mon {vin(1)}", ["INSPECTED mon {vin(1)}"], [redirect]),
+    ("UNLOADED mon L1", ["UNLOADED mon L1"], [redirect]),
+    ("ARRIVE mon ash", ["ARRIVE mon ash"], ["REROUTE mon birch ash", "ARRIVE mon birch"]),
+  )
+  var before = under_way()
+  obey_until(edit before, point)
+  var other = copy before
+  for line in one_way { expect not send(edit before, line).starts_with("ERR") }
+  for line in other_way { expect not send(edit other, line).starts_with("ERR") }
+  expect before.rule_broken_by_row(other.load("mon")) == step_rule
+}
+
 test "a load that has ended can only be removed" {
   var abandoned = under_way(), delivered = under_way()
   current = abandoned.trip("mon")
