@@ -1,8 +1,9 @@
 #!/usr/bin/env python3
-"""Runs the built server at its largest: twelve trucks at once, each with 16 cars for 16 dealers.
+"""Runs the built server at its largest: sixteen trucks at once, each with 16 cars for 16 dealers.
 
 The server is killed once they're loaded. Each driver obeys the prompts, while a model of the truck
-that shares no code with the server checks every list, every move and every departure.
+that shares no code with the server checks every list, every move and every departure. Four of the
+trips are changed at random as they go.
 """
 import math
 import random
@@ -85,6 +86,11 @@ class Truck:
             if verb == "ARRIVE":
                 self.listed = cab.listing
             assert cab.ask(f"MOVES {self.name}") == reply and cab.listing == self.listed
+            reply = self.after_step(cab, verb, reply)
+
+    def after_step(self, cab, verb, prompt):
+        """Returns the prompt to follow next."""
+        return prompt
 
     def obey(self, verb, subject, prompt):
         self.set_upper_deck(prompt)
@@ -159,9 +165,99 @@ class Truck:
         assert min(front, 100 * payload - front) >= -100 * limits.get("lift", math.inf)
 
 
+class ChangedTruck(Truck):
+    """Its dispatcher keeps sending changes, and works out which of them have to be refused."""
+
+    def __init__(self, number, limits, positions):
+        super().__init__(number, limits, positions)
+        self.rng = random.Random(number)
+        self.first_dealers = self.dealers()
+        self.left_in_yard, self.legs_begun = [], []
+        self.accepted = set()  # the commands that have worked
+        self.unloads_promised = None  # by the latest change, less those that have been made since
+
+    def dealers(self):
+        return {vin: self.route[car["stop"]] for vin, car in self.cars.items()}
+
+    def after_step(self, cab, verb, prompt):
+        if verb == "CLOSE":
+            self.legs_begun.append(dict(self.aboard))
+        if verb == "UNLOADED" and self.accepted and self.cars[self.scanned]["stop"] > self.stop:
+            self.unloads_promised -= 1
+        if prompt.startswith("OK DONE"):
+            assert self.unloads_promised == 0
+        elif self.rng.random() < (0.3 if verb == "CLOSE" else 0.03 if self.stop else 0.1):
+            moving = self.scanned if verb in ["SCAN", "INSPECTED"] else None
+            is_altered = self.send_change(Client("dee"), moving)
+            before = prompt, self.listed
+            prompt, self.listed = cab.ask(f"MOVES {self.name}"), cab.listing
+            assert is_altered or (prompt, self.listed) == before
+            assert not (is_altered and re.match("OK (INSPECTED|PARKED|UNLOADED)", prompt)), prompt
+            self.check_record(cab)
+        return prompt
+
+    def make_up_change(self):
+        """Returns its words, whether it's allowed, and the route and dealers that it asks for."""
+        rng, dealers, ahead = self.rng, self.dealers(), self.route[len(self.legs_begun) :]
+        likely = [vin for vin, car in self.cars.items() if car["stop"] >= self.stop]
+        vins = rng.sample(likely or list(self.cars), rng.randint(1, 2) if len(likely) > 1 else 1)
+        command = rng.choice(["LEAVE", "REDIRECT", "REROUTE"])
+        if command == "LEAVE":
+            rest = {vin: dealer for vin, dealer in dealers.items() if vin not in vins}
+            is_allowed = "yard" in ahead and rest and not set(vins) & set(self.aboard.values())
+            return [command, *vins], is_allowed, self.route, rest
+        if command == "REDIRECT":
+            to = rng.choice(self.route[max(self.stop, 1) :])
+            is_allowed = to in ahead and all(dealers[vin] in ahead for vin in vins)
+            return [command, to, *vins], is_allowed, self.route, dealers | dict.fromkeys(vins, to)
+        reached = self.route[: self.stop + 1]
+        stops = [dealer for dealer in self.route[len(reached) :] if dealer in dealers.values()]
+        if len(reached[1:] + stops) < 16:
+            stops.append(f"depot-{rng.randrange(10**9)}")
+        if stops:
+            stops.insert(rng.randrange(len(stops)), stops.pop(0))
+        return [command, *stops], bool(stops), reached + stops, dealers
+
+    def send_change(self, office, moving):
+        """Returns whether it altered the trip."""
+        (command, *words), is_allowed, route, dealers = self.make_up_change()
+        reply = office.send(f"{command} {self.name} {' '.join(words)}")
+        if not is_allowed or moving not in [None, *words]:
+            assert reply.startswith("ERR busy" if is_allowed else "ERR conflict"), reply
+            return False
+        assert reply == "OK", reply
+        plan = office.listing
+        assert office.ask(f"SHOW PLAN {self.name}") and office.listing == plan
+        count, *legs = "\n".join(plan).split("leg to")
+        for leg, driven in zip(legs, self.legs_begun):
+            assert dict(re.findall(r"^([UL]\d) (\w+)", leg, re.MULTILINE)) == driven
+
+        is_altered = (route, dealers) != (self.route, self.dealers())
+        self.accepted.add(command)
+        self.unloads_promised = int(count.split()[1])
+        self.route = route
+        self.cars = {vin: self.cars[vin] | {"stop": route.index(dealers[vin])} for vin in dealers}
+        if command == "LEAVE":
+            assert all(self.left_at.pop(vin) == 0 for vin in words)
+            self.left_in_yard += words
+        return is_altered
+
+    def check_record(self, client):
+        lines = [f"route {' '.join(self.route[1:])}"]
+        for vin, dealer in self.dealers().items():
+            car, first = self.cars[vin], self.first_dealers[vin]
+            was = "" if dealer == first else f" was={first}"
+            lines.append(f"car {vin} {dealer} height={car['height']} weight={car['weight']}{was}")
+        client.ask(f"SHOW LOAD {self.name}")
+        assert client.listing[2:] == lines + [f"left {vin}" for vin in self.left_in_yard]
+
+
 def main():
     trucks = [Truck(number, LIMITS, POSITIONS) for number in range(8)]
     trucks += [Truck(number, STRICT_LIMITS, STRICT_POSITIONS) for number in range(8, 12)]
+    changed = [ChangedTruck(number, LIMITS, POSITIONS) for number in [12, 13]]
+    changed += [ChangedTruck(number, STRICT_LIMITS, STRICT_POSITIONS) for number in [14, 15]]
+    trucks += changed
     server = start_server()
     try:
         with ThreadPoolExecutor(len(trucks)) as pool:
@@ -171,7 +267,8 @@ def main():
             server.wait()
             server = start_server()
             list(pool.map(lambda truck: truck.drive_until("DONE"), trucks))
-        assert all(truck.stop == 16 and not truck.aboard for truck in trucks)
+        assert all(truck.stop == len(truck.route) - 1 and not truck.aboard for truck in trucks)
+        assert len({command for truck in changed for command in truck.accepted}) == 3
         server.terminate()
         assert server.wait(10) == 0
     finally:

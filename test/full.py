@@ -61,6 +61,15 @@ def longest_notes(cab, names):
                     yield f"DAMAGE {name} {command.split()[2]} {number:0500}"
 
 
+def change_lines(office, name):
+    """Changes a trip that has 16 stops, and is still in the yard."""
+    office.ask(f"SHOW LOAD {name}")
+    vins = [line.split()[1] for line in office.listing if line.startswith("car ")]
+    yield f"LEAVE {name} {vins[0]}"
+    yield f"REDIRECT {name} d2 {vins[1]}"
+    yield f"REROUTE {name} " + " ".join(f"d{stop}" for stop in range(2, 16))
+
+
 def main():
     server = start_server(STET_MEMORY="32M")
     try:
@@ -76,6 +85,8 @@ def main():
         assert send_until_refused(office, largest_loads(trips[0])) > 8_000
         send_until_refused(office, (f"LOAD empty-{number} {trips[0]}" for number in range(90_000)))
         send_until_refused(office, (line for name in range(9_000) for line in trailer_lines(name)))
+        for line in change_lines(office, trips[-1]):
+            office.ask(line)
         assert send_until_refused(cab, longest_notes(cab, damaged)) > 3_000
 
         for name in trips:
