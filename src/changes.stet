@@ -25,6 +25,10 @@ pub fn Trip.order_at_start(self) -> Order { @first_order else @plan.order }
 
 // The order that a change would leave, if it can be made now.
 pub fn Trip.order_after(self, change: Change) -> Order {
+  claim if succeeds { @is_asked_for(change, result) }
+  claim if succeeds { @can_switch_to(result) }
+  claim if succeeds and @scanned is some(moving) { change.named_cars().has(moving) }
+
   vins = change.named_cars()
   if Set.of(vins).size < vins.size { fail Rejection(:bad, "name each car once") }
   for vin in vins { _ = @plan.order.car(vin) }
@@ -42,19 +46,64 @@ pub fn Trip.order_after(self, change: Change) -> Order {
   changed
 }
 
+// The change is one that's allowed, and `load` differs from the present order in just that way.
+spec fn Trip.is_asked_for(self, change: Change, load: Order) -> Bool {
+  match change {
+    :leave(vins) => @leaves(vins, load)
+    :redirect(dealer, vins) => @redirects(vins, dealer, load)
+    :reroute(dealers) => @reroutes(dealers, load)
+  }
+}
+
+spec fn Trip.leaves(self, vins: [Vin], load: Order) -> Bool {
+  @stop == 0
+    and not @is_closed
+    and load.route == @plan.order.route
+    and load.cars.size > 0
+    and (every place in @aboard { place is not some(car) or not vins.has(car.vin) })
+    and (every car in load.cars { @plan.order.cars.has(car) and not vins.has(car.vin) })
+    and (every car in @plan.order.cars { load.cars.has(car) or vins.has(car.vin) })
+}
+
+spec fn Trip.redirects(self, vins: [Vin], dealer: Name, load: Order) -> Bool {
+  load.route == @plan.order.route
+    and load.cars.size == @plan.order.cars.size
+    and every at, was in @plan.order.cars {
+      now = load.cars[at]
+      if vins.has(was.vin) {
+        now.is_same_vehicle(was) and load.route[now.stop - 1] == dealer
+      } else {
+        now == was
+      }
+    }
+}
+
+spec fn Trip.reroutes(self, dealers: [Name], load: Order) -> Bool {
+  load.route == @plan.order.route[..@stop] + dealers
+    and load.cars.size == @plan.order.cars.size
+    and every at, was in @plan.order.cars {
+      now = load.cars[at]
+      now.is_same_vehicle(was) and load.route[now.stop - 1] == @plan.order.route[was.stop - 1]
+    }
+}
+
 fn Trip.order_without(self, vins: [Vin]) -> Order {
+  claim if succeeds { @leaves(vins, result) and @can_switch_to(result) }
+
   @check_is_ahead(0)
   for place in @aboard {
     if place is some(car) and vins.has(car.vin) { fail Rejection(:conflict, "{car.vin} is aboard") }
   }
 
   var changed = copy @plan.order
-  for vin in vins { changed.remove_car(vin) }
+  changed.remove_cars(vins)
   if changed.cars.is_empty() { fail Rejection(:conflict, "at least one car has to remain") }
   changed
 }
 
 fn Trip.order_redirecting(self, vins: [Vin], dealer: Name) -> Order {
+  claim if succeeds { @redirects(vins, dealer, result) and @can_switch_to(result) }
+
   var changed = copy @plan.order
   stop = changed.stop_of(dealer)
   @check_is_ahead(stop)
@@ -67,6 +116,8 @@ fn Trip.order_redirecting(self, vins: [Vin], dealer: Name) -> Order {
 }
 
 fn Trip.order_rerouted(self, dealers: [Name]) -> Order {
+  claim if succeeds { @reroutes(dealers, result) and @can_switch_to(result) }
+
   if dealers.is_empty() { fail Rejection(:conflict, "name at least one stop") }
   if Set.of(dealers).size < dealers.size { fail Rejection(:bad, "name each dealer once") }
   reached = @plan.order.route[..@stop]
@@ -76,6 +127,24 @@ fn Trip.order_rerouted(self, dealers: [Name]) -> Order {
 
   var changed = copy @plan.order
   changed.set_route(reached + dealers)
+
+  // No dealer is on the new route twice, so a stop that was reached keeps its number.
+  prove every at in 0..@stop { changed.route[at] == @plan.order.route[at] }
+  prove every at, was in @plan.order.cars {
+    if was.stop <= @stop {
+      changed.route[changed.cars[at].stop - 1] == changed.route[was.stop - 1]
+    }
+  }
+
+  prove every at, was in @plan.order.cars {
+    if was.stop <= @stop { changed.cars[at].stop == was.stop }
+  }
+
+  prove every at, was in @plan.order.cars {
+    if was.stop > @stop { changed.cars[at].stop > @stop }
+  }
+
+  prove every at, was in @plan.order.cars { may_become(was, changed.cars[at], @stop + 1) }
   changed
 }
 
@@ -87,70 +156,100 @@ fn Trip.check_is_ahead(self, stop: Stop) {
 
 // `legs_ahead` is the new plan from the first stop ahead. This fails with a Flaw if that's wrong.
 pub fn Trip.changed(self, change: Change, legs_ahead: [Layout]) -> Trip {
-  load = @order_after(change)
-  var next = copy self
-  if load != @plan.order {
-    legs_begun = @plan.legs[..@first_stop_ahead()].map(cars => layout.with_stops_of(load, cars))
-    next = Trip {
-      ..next,
-      plan: Plan(load, @plan.rig, legs_begun + legs_ahead),
-      aboard: layout.with_stops_of(load, @aboard),
-      scanned: none,
-      first_order: @order_at_start(),
+  claim if succeeds { result.is_a_change_of(self) }
+  claim if succeeds { @is_asked_for(change, result.plan.order) }
+  claim if succeeds {
+    result.left == if change is :leave(vins) { @left + vins } else { @left }
+  }
+
+  // **Scans.** Nothing is changed while a car may be moving, unless the change names that car.
+  claim if succeeds and @scanned is some(moving) { change.named_cars().has(moving) }
+
+  // A change that alters nothing keeps the plan and any scan, and any other leaves no scan.
+  claim if succeeds {
+    if result.plan.order == @plan.order {
+      result.plan == @plan and result.aboard == @aboard and result.scanned == @scanned
+    } else {
+      result.scanned is none
     }
   }
 
+  // A car that's aboard is handed over at the stop that the new order gives it.
+  claim if succeeds and result.plan.order != @plan.order {
+    layout.has_stops_of(result.plan.order, result.aboard)
+  }
+
+  load = @order_after(change)
+  var next = if load == @plan.order { copy self } else { @switched_to(load, legs_ahead) }
   if change is :leave(vins) { next.left.extend(vins) }
   next.unloads_at_change = next.plan.temporary_unloads_from(@stop, next.aboard)
   next
 }
 
-// Whether this could be what a change made of `earlier`.
-pub fn Trip.is_a_change_of(self, earlier: Trip) -> Bool {
-  not earlier.is_finished()
-    and @keeps_steps_of(earlier)
-    and @keeps_past_of(earlier)
-    and @keeps_cars_of(earlier)
+fn Trip.switched_to(self, load: Order, legs_ahead: [Layout]) -> Trip {
+  require @stop <= load.route.size
+  claim if succeeds {
+    result.plan.order == load and result.scanned is none and result.left == @left
+  }
+
+  claim if succeeds { result.keeps_steps_of(self) and result.keeps_past_of(self) }
+  claim if succeeds { layout.has_stops_of(load, result.aboard) }
+
+  legs_begun = @plan.legs[..@first_stop_ahead()].map(cars => layout.with_stops_of(load, cars))
+  plan = Plan(load, @plan.rig, legs_begun + legs_ahead)
+  aboard = if @is_closed { copy plan.legs[@stop] } else { layout.with_stops_of(load, @aboard) }
+  proof gauge.reach_ignores_stops(@plan.rig, @aboard, aboard)
+  Trip { ..self, plan, aboard, scanned: none, first_order: @order_at_start() }
 }
 
-// Nothing that the driver confirmed is lost or made up, except that a new order may cancel a scan.
+// ## What no change may do
+
+// Whether this could be what a change made of `earlier`.
+pub fn Trip.is_a_change_of(self, earlier: Trip) -> Bool {
+  @keeps_steps_of(earlier)
+    and (@scanned == earlier.scanned or (@scanned is none and @plan.order != earlier.plan.order))
+    and @keeps_past_of(earlier)
+    and earlier.can_switch_to(@plan.order)
+    and @accounts_for_cars_of(earlier)
+}
+
+// No step but a scan is lost or made up.
 fn Trip.keeps_steps_of(self, earlier: Trip) -> Bool {
   @stop == earlier.stop
     and @is_closed == earlier.is_closed
     and layout.has_same_cars(@aboard, earlier.aboard)
     and @straps == earlier.straps
     and @inspected == earlier.inspected
-    and (@scanned == earlier.scanned or (@scanned is none and @plan.order != earlier.plan.order))
 }
 
-// The trailer, the start, the stops that were reached and the legs begun are as they were.
+// The trailer, the order that it started with and the legs that have begun are as they were.
 fn Trip.keeps_past_of(self, earlier: Trip) -> Bool {
   begun = earlier.first_stop_ahead()
-  @plan.order.trailer == earlier.plan.order.trailer
-    and @plan.rig == earlier.plan.rig
+  @plan.rig == earlier.plan.rig
     and @order_at_start() == earlier.order_at_start()
-    and @plan.order.route[..@stop] == earlier.plan.order.route[..earlier.stop]
-    and begun < @plan.legs.size
+    and begun <= @plan.legs.size
     and every leg in 0..begun {
       layout.has_same_cars(@plan.legs[leg], earlier.plan.legs[leg])
     }
 }
 
-// No car is added, and none is dropped unless it's left in the yard. A closed stop keeps its cars,
-// and gets no others.
-fn Trip.keeps_cars_of(self, earlier: Trip) -> Bool {
-  ahead = earlier.first_stop_ahead()
-  none_is_new = @plan.order.cars.all(now => {
-    earlier.plan.order.cars.any(was => may_become(was, now, ahead))
-  })
-
-  none_is_lost = earlier.plan.order.cars.all(was => {
-    (ahead == 0 and @left.has(was.vin)) or @plan.order.cars.any(now => now.vin == was.vin)
-  })
-
-  none_is_new and none_is_lost and @left.first_items(earlier.left.size) == earlier.left
+// The stops that were reached stay, and no car is added, or sent to or from a stop that's closed.
+fn Trip.can_switch_to(self, load: Order) -> Bool {
+  load.trailer == @plan.order.trailer
+    and @stop <= load.route.size
+    and (every at in 0..@stop { load.route[at] == @plan.order.route[at] })
+    and load.cars.all(now => @plan.order.cars.any(was => may_become(was, now, @first_stop_ahead())))
 }
 
 fn may_become(was: Car, now: Car, first_stop_ahead: Int) -> Bool {
   now == was or (now.is_same_vehicle(was) and min(was.stop, now.stop) >= first_stop_ahead)
+}
+
+// A car leaves the load only while the yard is open, and then stays on record.
+fn Trip.accounts_for_cars_of(self, earlier: Trip) -> Bool {
+  is_in_yard = earlier.first_stop_ahead() == 0
+  earlier.left.all(vin => @left.has(vin))
+    and earlier.plan.order.cars.all(
+      was => (is_in_yard and @left.has(was.vin)) or @plan.order.cars.any(now => now.vin == was.vin)
+    )
 }

@@ -18,6 +18,8 @@ pub fn is_aboard(cars: Layout, car: Car) -> Bool {
 
 // Each car stays where it is, and takes the stop that it now has in `load`.
 pub fn with_stops_of(load: Order, take cars: Layout) -> Layout {
+  claim has_same_cars(result, old cars) and has_stops_of(load, result)
+
   for slot in 0..slot_count {
     edit car = cars[slot] else continue
     listed = load.cars.first_where(other => other.vin == car.vin)
@@ -26,6 +28,14 @@ pub fn with_stops_of(load: Order, take cars: Layout) -> Layout {
   }
 
   cars
+}
+
+pub spec fn has_stops_of(load: Order, cars: Layout) -> Bool {
+  every slot in 0..slot_count {
+    if cars[slot] is some(car) {
+      any listed in load.cars { listed.vin == car.vin and listed.stop == car.stop }
+    }
+  }
 }
 
 // The same vehicles are in the same positions, wherever they're bound.

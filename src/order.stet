@@ -30,6 +30,11 @@ pub type Order {
   claim every i in 0..@cars.size {
     every j in 0..i { @cars[i].vin != @cars[j].vin }
   }
+  // No dealer is on the route twice.
+  // allow(slow-guard): a route has at most 16 stops
+  claim every i in 0..@route.size {
+    every j in 0..i { @route[i] != @route[j] }
+  }
 
 pub Order is store.Row
 
@@ -55,6 +60,8 @@ pub fn Order.set_route(edit self, take route: List<Name>) {
     spec was = (old @cars)[at]
     car == Car { ..was, stop: car.stop } and @route[car.stop - 1] == (old @route)[was.stop - 1]
   }
+
+  claim if succeeds { @route == old route }
 
   if route.size > max_stops {
     fail Rejection(:full, "a route has at most {max_stops} stops")
@@ -99,6 +106,10 @@ pub fn Order.add_car(edit self, vin: Vin, dealer: Name, height: Millimeters, wei
 
 pub fn Order.redirect(edit self, vins: [Vin], stop: Stop) {
   require 1 <= stop <= @route.size
+  claim @cars.size == old @cars.size
+  claim every at, was in old @cars {
+    @cars[at] == if vins.has(was.vin) { Car { ..was, stop } } else { was }
+  }
 
   @cars = @cars.map(car => if vins.has(car.vin) { Car { ..car, stop } } else { car })
 }
@@ -107,4 +118,11 @@ pub fn Order.remove_car(edit self, vin: Vin) {
   index = @cars.find_where(car => car.vin == vin)
     else fail Rejection(:missing, "{vin} isn't in this load")
   _ = @cars.remove(index)
+}
+
+pub fn Order.remove_cars(edit self, vins: [Vin]) {
+  claim every car in @cars { (old @cars).has(car) and not vins.has(car.vin) }
+  claim every car in old @cars { @cars.has(car) or vins.has(car.vin) }
+
+  @cars.retain(car => not vins.has(car.vin))
 }

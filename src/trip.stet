@@ -147,6 +147,7 @@ pub fn Trip.confirm(edit self, answer: Answer) -> Bool {
   claim result == (old @expected() == answer)
   claim result or identical(self, old self)
   claim @plan == old @plan
+  claim @left == old @left and @first_order == old @first_order
 
   // **Finishing.** Each confirmed step brings the end of the trip closer.
   claim if result { @steps_left() < old @steps_left() }
