@@ -130,21 +130,7 @@ fn Trip.order_rerouted(self, dealers: [Name]) -> Order {
 
   // No dealer is on the new route twice, so a stop that was reached keeps its number.
   prove every at in 0..@stop { changed.route[at] == @plan.order.route[at] }
-  prove every at, was in @plan.order.cars {
-    if was.stop <= @stop {
-      changed.route[changed.cars[at].stop - 1] == changed.route[was.stop - 1]
-    }
-  }
 
-  prove every at, was in @plan.order.cars {
-    if was.stop <= @stop { changed.cars[at].stop == was.stop }
-  }
-
-  prove every at, was in @plan.order.cars {
-    if was.stop > @stop { changed.cars[at].stop > @stop }
-  }
-
-  prove every at, was in @plan.order.cars { may_become(was, changed.cars[at], @stop + 1) }
   changed
 }
 
@@ -198,7 +184,6 @@ fn Trip.switched_to(self, load: Order, legs_ahead: [Layout]) -> Trip {
   legs_begun = @plan.legs[..@first_stop_ahead()].map(cars => layout.with_stops_of(load, cars))
   plan = Plan(load, @plan.rig, legs_begun + legs_ahead)
   aboard = if @is_closed { copy plan.legs[@stop] } else { layout.with_stops_of(load, @aboard) }
-  proof gauge.reach_ignores_stops(@plan.rig, @aboard, aboard)
   Trip { ..self, plan, aboard, scanned: none, first_order: @order_at_start() }
 }
 

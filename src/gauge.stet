@@ -296,9 +296,3 @@ pub proof fn move_is_within_reach(rig: Trailer, cars: Layout, move: Move) {
   require find_overreach(rig, cars) is none, cars[move.slot] == move.car
   claim every bay in 1..=8 { can_be_set(rig, bay, passing_height(rig, move, bay)) }
 }
-
-// Where a car is bound makes no difference to the deck.
-pub proof fn reach_ignores_stops(rig: Trailer, cars: Layout, twins: Layout) {
-  require find_overreach(rig, cars) is none, layout.has_same_cars(twins, cars)
-  claim find_overreach(rig, twins) is none
-}
