@@ -1,6 +1,6 @@
 # Car transporter loading guide
 
-A TCP server that plans where new cars ride on a two-deck transporter, and prompts the driver through loading and delivery. It looks for a plan that keeps to the height and weight limits on every leg, with as few cars as it can find unloaded before their dealer.
+A TCP server that plans where new cars ride on a two-deck transporter, and prompts the driver through loading and delivery. It looks for a plan that keeps to the height and weight limits on every leg, with as few cars as it can find unloaded before their dealer. If a car goes missing or a dealer refuses one, the dispatcher can change the trip, and the rest is planned from where the cars stand.
 
 ## Running it
     stet build
@@ -96,6 +96,9 @@ A request is one line, and the first is `AUTH token`. A reply is any number of l
 | `ROUTE load dealer...` | Sets the stops, in order |
 | `CAR load vin dealer height= weight=` | Adds a car |
 | `PLAN load` | Proposes positions for each leg, or says which limit is in the way |
+| `LEAVE load vin...` | Leaves cars that aren't aboard in the yard, before that's closed. One at least has to remain |
+| `REDIRECT load dealer vin...` | Sends cars to another dealer on the route. Neither dealer's stop may have been closed |
+| `REROUTE load dealer...` | Replaces the stops that haven't been reached. It can't drop one that has cars |
 | `ABANDON load EMPTIED` | Ends a trip early, once the trailer has been emptied some other way |
 | `REMOVE TRAILER trailer`, `REMOVE POSITION trailer position`, `REMOVE LOAD load`, `REMOVE CAR load vin` | |
 
@@ -109,6 +112,15 @@ A request is one line, and the first is `AUTH token`. A reply is any number of l
 | `CLOSE load stop`, `ARRIVE load dealer` | Leave the `yard` or a dealer, and reach the next |
 
 Anyone who has signed in may send `NEXT load` for the prompt, `MOVES load` for the moves left at this stop, `LOADS [after]` for 100 names, `SHOW TRAILER trailer`, and `SHOW LOAD load`, `SHOW PLAN load` or `SHOW DAMAGE load`.
+
+## Changing a trip
+`LEAVE`, `REDIRECT` and `REROUTE` are for a load that's under way. Each plans the rest of the trip, and replies as `PLAN` does, with `ERR unfit` if it finds no plan. Legs that have begun keep their positions, so on the road nothing moves until the next `ARRIVE`. `temporary-unloads` counts those that were still to come at the latest change, and `SHOW PLAN` repeats it.
+
+`NEXT`, `MOVES` and the prompts follow the new plan at once, after any straps that are still due. A car that was refused goes back on, with a scan and straps but no second inspection. To take one back from the last dealer, add a stop with `REROUTE`, and then `REDIRECT` the car to it.
+
+From a car's `SCAN` until its `PARKED` or `UNLOADED`, a change gets `ERR busy` unless it names that car, which cancels the scan. It also gets `ERR busy` if a driver's step or another change overtakes it while it's being planned. A change that alters nothing keeps the plan and the prompt.
+
+In `SHOW LOAD`, a car's line ends with `was=dealer` if it started with another dealer, and each car that was left has a line `left vin`. Such a car can join another load at once, and `SHOW DAMAGE` still covers it.
 
 ## What's proved
 These hold for the measurements that were entered and the steps that were confirmed. `stet prove --list-claims` prints the claims.
@@ -133,9 +145,16 @@ These hold for the measurements that were entered and the steps that were confir
 - An answer to anything but the current prompt leaves the trip as it was. The prompted answer is always accepted, though saving it can still fail.
 - Following the prompts finishes the trip, at the last dealer and with nothing aboard.
 
+**A change** (src/changes.stet)
+- All that's said above of moves, limits and a trip holds after any changes, for the route and the dealers as they now are.
+- A change that's accepted does just what it says: it leaves the named cars, gives them the named dealer, or replaces the stops that haven't been reached. Every other car keeps its dealer, and no car's measurements change.
+- It doesn't alter which car is in which position, now or on a leg that has begun, or a stop that was reached, or which cars a closed stop got. It keeps every strap and inspection.
+- It adds no car, and drops one only by recording it as left, while the yard is open and the car isn't aboard.
+- While a car is scanned, no change is accepted unless it names that car. One that alters nothing keeps the plan and the scan.
+
 **What's saved,** by any command (src/state_rules.stet)
 - A trip starts empty in the yard, from its load's saved plan, on its trailer's current description.
-- A load that's under way changes only by the one step that was prompted, or by being abandoned as it stands. Its trailer isn't changed or removed meanwhile. A load that has ended can only be removed.
+- A load that's under way changes only by the one step that was prompted, by being abandoned as it stands, or by a change that keeps what's aboard, the straps, the inspections and the closed stops, and loses no car. Its trailer isn't changed or removed meanwhile. A load that has ended can only be removed.
 - A damage note is added only during its car's inspection, is never altered, and is removed just when its load is.
 - Two trips never share a trailer, and two open loads never share a car.
 
@@ -146,7 +165,9 @@ Those four are also checked as each change is saved, the last by the store's uni
 
 ## What's only tested
 - That a plan is found, and buries few cars. The search is bounded, to about a second, so `ERR unfit` doesn't prove that no plan exists, and a temporary unload may be avoidable. In the tests it matches an exhaustive search on trailers of up to six positions. On larger ones with no slack in their limits, it finds a plan where one is known, and buries nothing where that's known to be possible. Of 4,500 more such loads, it needlessly buried cars in one, and of 4,000 with no `lift` or `highest` to spare, in none.
-- Parsing, the words of each reply, and sending it. test/fleet.py drives full trucks through the built server, and compares the lists, the prompts, each move's headroom, the deck's reach, the lift and the travel heights with a model of its own.
+- That a change finds a plan with few temporary unloads, and that an empty stop at the end is never unfit and adds none. In the tests it matches an exhaustive search on trailers of up to six positions, and it did for all but one of 1,800 more changes, where it had one unload too many. On a large trailer it more often has one or two that a longer search would avoid.
+- That a valid change is accepted, which error an invalid or overtaken one gets, and its count of `temporary-unloads`.
+- Parsing, the words of each reply, and sending it. test/fleet.py drives full trucks through the built server, and compares the lists, the prompts, each move's headroom, the deck's reach, the lift and the travel heights with a model of its own. It changes four of the trips at random, and follows each car to the yard or to the dealer that `SHOW LOAD` names.
 - Sign-in, that an edit voids a plan, and that a valid `START`, `DAMAGE` or dispatcher's command is accepted.
-- That confirmed steps survive crashes, power failures and races.
-- That trips can still finish once the server's memory is full (test/full.py).
+- That confirmed steps and changes survive crashes, power failures and races.
+- That trips can still be changed once new work is refused for lack of memory, and can finish once it's full (test/full.py).
