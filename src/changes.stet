@@ -18,6 +18,11 @@ pub fn Change.named_cars(self) -> [Vin] {
 
 // A stop is ahead until it's closed. This is also the number of legs that have begun.
 pub fn Trip.first_stop_ahead(self) -> Int {
+  // The code and the claims both call this, so only this claim would notice a mistake in it.
+  claim every stop: Stop {
+    (stop < result) == (stop < @stop or (stop == @stop and @is_closed))
+  }
+
   if @is_closed { @stop + 1 } else { @stop }
 }
 
@@ -46,7 +51,7 @@ pub fn Trip.order_after(self, change: Change) -> Order {
   changed
 }
 
-// The change is one that's allowed, and `load` differs from the present order in just that way.
+// `load` differs from the present order in just the way that the change says.
 spec fn Trip.is_asked_for(self, change: Change, load: Order) -> Bool {
   match change {
     :leave(vins) => @leaves(vins, load)
