@@ -2,10 +2,8 @@
 
 ## Open questions
 Each has the answer that the program gives for now. The owner's earlier answers are under "Settled with the owner".
-- Does a `REDIRECT` that alters nothing cancel the scan of a car that it names? No: it keeps the prompt, so that it's safe to send again. One that doesn't name the scanned car is still `ERR busy`.
-- Does a change that alters nothing count `temporary-unloads` afresh? Yes, in its reply and then in `SHOW PLAN`. Every position stays.
-- Is a `REROUTE` with no dealer `ERR conflict` or `ERR bad`? It's `ERR conflict`, since naming one is among the command's rules. A `ROUTE` with no dealer, and a `LEAVE` or `REDIRECT` with no car, are `ERR bad`.
-- Should the driver be prompted to hand over a car that was unloaded temporarily, and is then redirected to this dealer? There's no such prompt: its reload just leaves the list, so the dispatcher has to tell the driver.
+- Should the last dealer's stop reopen once the delivered load's trailer or cars have been put to other use? Delivery frees them, so the ticket clashes here with rule 15, which wins. It's `ERR conflict` while the trailer is on another trip, is removed or is described differently, or while any of the load's cars is in another open load.
+- Should that refusal be for good? It isn't: the stop reopens once the other load has ended or given up the car, and the trailer is described as it was. The ticket gives no time limit, so even an old delivered load can be reopened, and then holds its trailer until it's closed again.
 
 ## Rules that must always hold
 1. I'm never told to drive a car through an occupied position, or into one.
@@ -16,16 +14,20 @@ Each has the answer that the program gives for now. The owner's earlier answers 
 6. What the server has confirmed, including a damage note, is still there after a crash.
 7. The moves that I'm listed at a stop are the ones that I'm then prompted for, and none is wasted on the way to the plan's layout. Following the prompts finishes my trip.
 8. The deck settings that I'm given clear the cars beneath, parked or passing, and the travel height is my load's real height.
-9. My trip starts empty, on the trailer as it's now described, and changes only by a step that a driver confirms, by a dispatcher's `LEAVE`, `REDIRECT` or `REROUTE`, or by being abandoned.
+9. My trip starts empty, on the trailer as it's now described, and changes only by a step that a driver confirms, by a driver's `REOPEN`, by a dispatcher's `LEAVE`, `REDIRECT` or `REROUTE`, or by being abandoned.
 10. I'm never given a deck setting that my trailer can't reach, for the road or for a move.
 11. On no leg do the cars take more off either end than my trailer allows, including after partial deliveries.
-12. A change never alters what's recorded as aboard, or a stop that I've closed. It never loses a step that I've confirmed, other than the scan of a car that it names.
+12. A change never alters what's recorded as aboard, or a stop that I've closed and haven't reopened. It never loses a step that I've confirmed, other than the scan of a car that it names.
 13. If I follow the prompts, every car that I started with ends up either left in the yard or delivered once, to the dealer that `SHOW LOAD` names.
-14. All of these hold after any changes, and a change that's refused changes nothing.
+14. `REOPEN` takes back only my last `CLOSE`, and only until the next `ARRIVE`. It never alters what's aboard, a strap, an inspection, a damage note, the plan or an earlier stop.
+15. While my trip is under way, its trailer is described as it was planned for, and is on no other trip. None of my cars is in another open load.
+16. All of these hold after any changes and reopenings, and one that's refused changes nothing.
 
 ## Other rules
 - A change that breaks one of its own rules is told so even while a car is scanned. `ERR busy` comes next, and `ERR unfit` last.
 - A change that's overtaken by `ABANDON` is `ERR conflict`. A damage note doesn't overtake a change, and outlasts a cancelled scan.
+- A `REOPEN` overtakes a change that's being planned even if the stop is closed again in time, and so does a `CLOSE` that's taken back in time.
+- Once a stop is reopened, the leg that leaves it no longer counts as begun, so a change may move its cars.
 - A car that has been left is no longer in its load, so naming it again is `ERR missing`. Cars that are left together are listed in the order named.
 - Adding an empty stop at the end of a trip is never unfit, and never adds a temporary unload.
 - `was=` names the dealer at `START`, even if that dealer has since been dropped from the route.
@@ -43,7 +45,7 @@ Each has the answer that the program gives for now. The owner's earlier answers 
 - Damage is recorded only between a car's `SCAN` and its `INSPECTED`, so a car whose scan was cancelled has to be scanned again first. The same words twice are kept once. Removing a load removes its notes.
 - Names are 1 to 40 letters, digits and hyphens. A VIN is 17 characters with no I, O or Q, and its check digit isn't tested. Commands are in capitals, but the case of a name, a VIN or a position doesn't matter.
 - The server holds 10,000 trailers and 100,000 loads, which take about 2.3 GB if all are as large as can be. Damage notes are on top of that, at up to 1 MB a load. A load has at most 16 cars and 16 stops, a car 100 notes of 500 bytes, and a line 1,024 bytes. No height is over 10,000 mm, and no weight over 100,000 kg.
-- Once data is within 8 MB of taking 70% of the server's memory (`STET_MEMORY`, or the machine's), `START`, `PLAN` and the dispatcher's edits get `ERR full`, apart from `REMOVE` and `ABANDON`. `DAMAGE`, `LEAVE`, `REDIRECT` and `REROUTE` work for another 4 MB. The last 4 MB is for the trips under way, and lets 1,000 full trucks finish.
+- Once data is within 8 MB of taking 70% of the server's memory (`STET_MEMORY`, or the machine's), `START`, `PLAN` and the dispatcher's edits get `ERR full`, apart from `REMOVE` and `ABANDON`. `DAMAGE`, `REOPEN`, `LEAVE`, `REDIRECT` and `REROUTE` work for another 4 MB. The last 4 MB is for the trips under way, and lets 1,000 full trucks finish.
 - A connection is closed if its first line doesn't sign in, or after 30 minutes of silence. A trip doesn't depend on a connection.
 
 ### Settled with the owner
@@ -54,5 +56,9 @@ Each has the answer that the program gives for now. The owner's earlier answers 
 - A plan may bury a car if no way to avoid it is found in about a second, and `PLAN` says how many. Very rarely, a longer search would find one.
 - A token is withdrawn by editing the staff file and restarting. Until then it works. A short token only gets a warning in the log, and guesses through a VPN or a tunnel aren't slowed.
 - A car that stays aboard may change position at a stop, since that's sometimes the only way to keep the next leg within the limits.
-- A load that has started is changed only by `LEAVE`, `REDIRECT` and `REROUTE`, which plan the rest of its trip from where the cars stand.
+- A dispatcher changes a load that has started only by `LEAVE`, `REDIRECT` and `REROUTE`, which plan the rest of its trip from where the cars stand.
+- A `REDIRECT` that alters nothing keeps the scan of a car that it names, so that it's safe to send again. One that doesn't name the scanned car is still `ERR busy`.
+- A change that alters nothing counts `temporary-unloads` afresh, in its reply and then in `SHOW PLAN`. Every position stays.
+- A `REROUTE` with no dealer is `ERR conflict`. A `ROUTE` with no dealer, and a `LEAVE` or `REDIRECT` with no car, are `ERR bad`.
+- There's no prompt to hand over a car that was unloaded temporarily, and is then redirected to this dealer. The dispatcher has to tell the driver.
 - Any driver may work on any load, so that one can relieve another. A server is for one fleet.
