@@ -118,6 +118,8 @@ Anyone who has signed in may send `NEXT load` for the prompt, `MOVES load` for t
 
 `NEXT`, `MOVES` and the prompts follow the new plan at once, after any straps that are still due. A car that was refused goes back on, with a scan and straps but no second inspection. To take one back from the last dealer, add a stop with `REROUTE`, and then `REDIRECT` the car to it.
 
+If a car was unloaded temporarily and is then redirected to this dealer, its reload just leaves the list, and no prompt mentions it again. The dispatcher has to tell the driver to hand it over.
+
 From a car's `SCAN` until its `PARKED` or `UNLOADED`, a change gets `ERR busy` unless it names that car, which cancels the scan. It also gets `ERR busy` if a driver's step or another change overtakes it while it's being planned. A change that alters nothing keeps the plan and the prompt.
 
 In `SHOW LOAD`, a car's line ends with `was=dealer` if it started with another dealer, and each car that was left has a line `left vin`. Such a car can join another load at once, and `SHOW DAMAGE` still covers it.
