@@ -2,8 +2,6 @@
 // that haven't begun.
 part of trip
 
-import ./replies { Rejection }
-
 pub type Change =
   | leave(vins: List<Vin>)
   | redirect(dealer: Name, vins: List<Vin>)

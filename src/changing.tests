@@ -1,4 +1,4 @@
-// LEAVE, REDIRECT and REROUTE, as a dispatcher and a driver see them.
+// LEAVE, REDIRECT, REROUTE and REOPEN, as a dispatcher and a driver see them.
 import ./dispatch
 import ./replies { Rejection }
 import ./samples { vin }
@@ -332,4 +332,94 @@ test "a change that's overtaken while it's being planned is told to try again" {
     each("STRAP mon L1 front-left", "LEAVE mon {b}", "REROUTE mon birch ash cedar"),
   ])
   expect dispatch.save_revision(edit saved, "mon", revision) fails Rejection { code: :busy, .. }
+}
+
+// ## REOPEN
+
+fn status(edit saved: State) -> Text {
+  send(edit saved, "SHOW LOAD mon").lines()[0].trim_prefix("* status ")
+}
+
+test "a yard that was closed by mistake is reopened, as often as is needed" {
+  var saved = three_cars_after("STRAP mon L3 rear-left")
+  before_closing = everything_shown(edit saved)
+  for _ in 0..3 {
+    expect send(edit saved, "CLOSE mon yard") == "OK ARRIVE mon ash -- drive there"
+    expect send(edit saved, "REOPEN mon yard")
+      == "OK CLOSE mon yard -- travel at a height of 2000 mm"
+    expect status(edit saved) == "at the yard"
+    expect everything_shown(edit saved) == before_closing
+    expect refusal(edit saved, "ARRIVE mon ash").starts_with("ERR order")
+    expect refusal(edit saved, "REOPEN mon yard") == "ERR conflict the yard is open"
+  }
+
+  obey_until(edit saved, "DONE")
+}
+
+test "a reopened stop's prompt has the deck settings, and the damage notes stay" {
+  var saved = started(samples.buried_load_lines() + ["POSITION rig U1 floor=2000 weight=1 share=0"])
+  accept(edit saved, ["SCAN mon {a}", "DAMAGE mon {a} dent"])
+  obey_through(edit saved, "CLOSE mon yard")
+  expect send(edit saved, "REOPEN MON Yard")
+    == "OK CLOSE mon yard -- set the upper deck to U1=2200, and travel at a height of 2200 mm"
+  expect send(edit saved, "SHOW DAMAGE mon")
+    == "* {a} 1970-01-01T00:00:00.000Z dan: dent\n* {b} no damage\nOK"
+}
+
+test "a car that's refused after its stop was closed goes back on once that's reopened" {
+  var saved = three_cars_after("CLOSE mon ash")
+  expect refusal(edit saved, "REDIRECT mon cedar {a}") == "ERR conflict ash has been closed"
+  accept(edit saved, ["REOPEN mon ash"])
+  expect refusal(edit saved, "LEAVE mon {a}") == "ERR conflict the yard has been closed"
+  _ = change(edit saved, "REDIRECT mon cedar {a}", 1)
+  expect moves(edit saved) == ["reload L3 {a} for cedar"]
+  expect send(edit saved, "SCAN mon {a}").starts_with("OK PARKED mon L3")
+  expect send(edit saved, "PARKED mon L3").starts_with("OK STRAP mon L3 front-left")
+  obey_until(edit saved, "DONE")
+}
+
+test "a change that was made since the CLOSE stays" {
+  var saved = three_cars_after("CLOSE mon yard")
+  plan = change(edit saved, "REROUTE mon birch ash cedar", 1)
+  accept(edit saved, ["REOPEN mon yard"])
+  expect send(edit saved, "SHOW PLAN mon") == plan
+  expect moves(edit saved) == []
+  expect send(edit saved, "CLOSE mon yard") == "OK ARRIVE mon birch -- drive there"
+}
+
+test "a REOPEN that breaks a rule is told why" {
+  var saved = state.new()
+  for lines in [samples.three_car_lines(), ["PLAN mon"]] {
+    accept(edit saved, lines)
+    expect refusal(edit saved, "REOPEN mon yard") == "ERR conflict mon isn't under way"
+  }
+
+  accept(edit saved, ["START mon"])
+  expect refusal(edit saved, "REOPEN mon yard") == "ERR conflict the yard is open"
+
+  obey_through(edit saved, "ARRIVE mon ash")
+  for stop in ["yard", "ash"] {
+    expect refusal(edit saved, "REOPEN mon {stop}") == "ERR conflict ash is open"
+  }
+
+  obey_through(edit saved, "CLOSE mon ash")
+  for stop in ["yard", "birch", "elm"] {
+    expect refusal(edit saved, "REOPEN mon {stop}")
+      == "ERR conflict the last stop to be closed was ash"
+  }
+
+  expect refusal(edit saved, "REOPEN tue ash") == "ERR missing there's no load tue"
+  expect refusal(edit saved, "REOPEN mon") == "ERR bad write REOPEN load stop"
+  expect status(edit saved) == "driving to birch"
+
+  accept(edit saved, ["ABANDON mon EMPTIED"])
+  expect refusal(edit saved, "REOPEN mon ash") == "ERR conflict mon isn't under way"
+}
+
+test "a dealer that's named yard is reopened, and not the yard" {
+  var saved = started(samples.three_car_lines().map(line => line.replace("ash", "yard")))
+  obey_through(edit saved, "ARRIVE mon yard")
+  obey_through(edit saved, "CLOSE mon yard")
+  accept(edit saved, ["REOPEN mon yard"])
+  expect status(edit saved) == "at yard"
 }

@@ -39,6 +39,10 @@ pub fn run(edit state: State, command: Drive, driver: Str, now: Moment) -> Reply
       if answer is :arrive(_) { return wording.moves_and_prompt(name, updated) }
       Reply { message: wording.prompt(name, updated) }
     }
+    :reopen(name, stop) => {
+      state.reopen_stop(name, stop)
+      Reply { message: wording.prompt(name, state.trip(name)) }
+    }
     :note_damage(name, vin, remark) => {
       state.add_damage_note(name, vin, DamageNote { remark, driver, at: now })
       Reply { message: wording.prompt(name, state.trip(name)) }

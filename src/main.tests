@@ -85,6 +85,7 @@ test "drivers and dispatchers can't do each other's work" {
       "STRAP mon L1 front-left",
       "UNLOADED mon L1",
       "CLOSE mon yard",
+      "REOPEN mon yard",
       "ARRIVE mon ash",
     ] {
       expect send("office", request) == "ERR denied only a driver may do that"

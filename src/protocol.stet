@@ -38,6 +38,7 @@ pub type Dispatch =
 pub type Drive =
   | start(load: Name)
   | confirm(load: Name, answer: Answer)
+  | reopen(load: Name, stop: Name)
   | note_damage(load: Name, vin: Vin, remark: Remark)
 
 const usages: List<Text> = [
@@ -65,6 +66,7 @@ const usages: List<Text> = [
   "STRAP load position strap",
   "UNLOADED load position",
   "CLOSE load stop",
+  "REOPEN load stop",
   "ARRIVE load dealer",
   "NEXT load",
   "MOVES load",
@@ -115,6 +117,7 @@ pub fn parse(line: [u8]) -> Request {
     ["STRAP", load, slot, strap] => confirmation(load, :strap(parse_slot(slot), parse_strap(strap)))
     ["UNLOADED", load, slot] => confirmation(load, :unloaded(parse_slot(slot)))
     ["CLOSE", load, stop] => confirmation(load, :close(parse_name(stop)))
+    ["REOPEN", load, stop] => :drive(:reopen(parse_name(load), parse_name(stop)))
     ["ARRIVE", load, stop] => confirmation(load, :arrive(parse_name(stop)))
     ["NEXT", load] => :query(:next(parse_name(load)))
     ["MOVES", load] => :query(:moves(parse_name(load)))

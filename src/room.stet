@@ -7,8 +7,8 @@ import ./replies { Rejection }
 // A trip's row grows as its cars are inspected and loaded. This is enough for 1,000 full trucks.
 const bytes_for_steps = 4 << 20
 
-// New work stops this much sooner than damage notes and changes to trips do, which leaves room for
-// thousands of them.
+// New work stops this much sooner than damage notes, reopenings and changes to trips do, which
+// leaves room for thousands of them.
 const bytes_for_notes = 4 << 20
 
 pub fn check(request: Request) {
@@ -23,7 +23,7 @@ fn spare_bytes_needed(request: Request) -> Int? {
     :query(_) | :drive(:confirm(_, _)) => none
     :dispatch(:abandon(_) | :remove_load(_) | :remove_trailer(_)) => none
     :dispatch(:remove_car(_, _) | :set_position(_, _, none)) => none
-    :drive(:note_damage(_, _, _)) | :change(_, _) => bytes_for_steps
+    :drive(:note_damage(_, _, _) | :reopen(_, _)) | :change(_, _) => bytes_for_steps
     :dispatch(_) | :plan(_) | :drive(:start(_)) => bytes_for_steps + bytes_for_notes
   }
 }

@@ -206,6 +206,12 @@ pub fn State.unfinished_trip(self, name: Name) -> Trip {
   current
 }
 
+pub fn State.reopen_stop(edit self, name: Name, stop: Name) {
+  var current = @unfinished_trip(name)
+  current.reopen(stop)
+  @loads.put(name, :started(current))
+}
+
 pub fn State.abandon_trip(edit self, name: Name) {
   @loads.put(name, :abandoned(@unfinished_trip(name)))
 }

@@ -9,7 +9,10 @@ const note_rule = "a damage note is never changed, and lasts as long as its load
 const timing_rule = "damage is noted only during its car's inspection"
 const removal_rule = "a load's damage notes are removed with it"
 const start_rule = "a trip starts empty, on the trailer's current description"
-const step_rule = "a trip changes only by a step, a dispatcher's change or being abandoned"
+
+const step_rule =
+  "a trip changes only by a step, a reopening, a dispatcher's change or being abandoned"
+
 const trailer_rule = "a trailer isn't changed or removed during a trip"
 
 fn State.rule_broken_by(self, make_edit: fn(edit State)) -> Text? {
@@ -125,6 +128,26 @@ test "a change can't add or lose a step, bring a car back, or alter a stop that 
   for line in one_way { expect not send(edit before, line).starts_with("ERR") }
   for line in other_way { expect not send(edit other, line).starts_with("ERR") }
   expect before.rule_broken_by_row(other.load("mon")) == step_rule
+}
+
+test "a reopening takes back the last CLOSE, and nothing else" {
+  var before = under_way()
+  obey_until(edit before, "STRAP mon L2 rear-left")
+  unstrapped = before.trip("mon")
+  obey_until(edit before, "ARRIVE mon ash")
+  var reopened = copy before
+  expect send(edit reopened, "REOPEN mon yard").starts_with("OK")
+  open_yard = reopened.load("mon")
+  expect before.rule_broken_by_row(open_yard) is none
+  expect before.rule_broken_by_row(:started(unstrapped)) == step_rule
+
+  expect send(edit reopened, "REDIRECT mon birch {vin(1)}").ends_with("OK")
+  expect before.rule_broken_by_row(reopened.load("mon")) == step_rule
+
+  for later in ["SCAN mon {vin(2)}", "ARRIVE mon birch"] {
+    obey_until(edit before, later)
+    expect before.rule_broken_by_row(open_yard) == step_rule
+  }
 }
 
 test "a load that has ended can only be removed" {

@@ -1,5 +1,6 @@
 // A load that's under way. The next prompt is worked out from where the cars are, and the only way
-// to move a Trip on is to answer that prompt. changes.stet has what a dispatcher can do to one.
+// to move a Trip on is to answer that prompt. A CLOSE is the only answer that can be taken back.
+// changes.stet has what a dispatcher can do to a Trip.
 part changes, proofs/trip
 
 import server/store
@@ -8,6 +9,7 @@ import ./layout { Layout, Move }
 import ./names { Name, Vin }
 import ./order { Car, Order, Stop }
 import ./plan { Plan }
+import ./replies { Rejection }
 import ./slots { Slot, slot_count }
 
 // A car's straps, in the order that they're confirmed.
@@ -136,10 +138,15 @@ pub fn Trip.expected(self) -> Answer? {
     :inspect(car) => :inspected(car.vin)
     :drive(move) => if move.direction is :on { :parked(move.slot) } else { :unloaded(move.slot) }
     :strap(slot, strap) => :strap(slot, strap)
-    :close => :close(if @stop == 0 { "yard" } else { @plan.order.route[@stop - 1] })
+    :close => :close(@stop_label())
     :arrive => :arrive(@plan.order.route[@stop])
     :done => none
   }
+}
+
+// What the driver calls this stop, to close or reopen it.
+fn Trip.stop_label(self) -> Name {
+  if @stop == 0 { "yard" } else { @plan.order.route[@stop - 1] }
 }
 
 // Returns false if that isn't the step that was prompted.
@@ -277,6 +284,22 @@ pub fn Trip.confirmed(self, answer: Answer) -> Trip {
   var next = copy self
   _ = next.confirm(answer)
   next
+}
+
+// Takes back the CLOSE of this stop, if the driver hasn't reached the next.
+pub fn Trip.reopen(edit self, stop: Name) {
+  here = @plan.order.stop_name(@stop)
+  if not @is_closed { fail Rejection(:conflict, "{here} is open") }
+  if stop != @stop_label() {
+    fail Rejection(:conflict, "the last stop to be closed was {here}")
+  }
+
+  @is_closed = false
+}
+
+// Whether this is `earlier` with its last CLOSE taken back, and no other difference.
+pub fn Trip.is_a_reopening_of(self, earlier: Trip) -> Bool {
+  earlier.is_closed and self == Trip { ..earlier, is_closed: false }
 }
 
 // The cars that have to be aboard before this stop can be closed, and aren't.
