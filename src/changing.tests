@@ -423,3 +423,59 @@ test "a dealer that's named yard is reopened, and not the yard" {
   accept(edit saved, ["REOPEN mon yard"])
   expect status(edit saved) == "at yard"
 }
+
+test "a delivered load is under way again once its last dealer is reopened" {
+  var saved = three_cars_after("CLOSE mon cedar")
+  expect refusal(edit saved, "REOPEN mon birch")
+    == "ERR conflict the last stop to be closed was cedar"
+  expect status(edit saved) == "delivered"
+  expect send(edit saved, "REOPEN mon cedar")
+    == "OK CLOSE mon cedar -- travel at a height of 500 mm"
+  expect status(edit saved) == "at cedar"
+
+  for line in ["REROUTE mon depot", "REDIRECT mon depot {c}"] { _ = change(edit saved, line, 0) }
+  expect refusal(edit saved, "REDIRECT mon depot {b}") == "ERR conflict birch has been closed"
+  expect send(edit saved, "CLOSE mon cedar").starts_with("ERR order still on the ground: {c}.")
+  obey_until(edit saved, "CLOSE mon depot")
+  expect send(edit saved, "CLOSE mon depot") == "OK DONE -- every car is delivered"
+}
+
+fn another_load(car: Text) -> List<Text> {
+  ["LOAD tue rig", "ROUTE tue ash", "CAR tue {car} ash height=1500 weight=1500", "PLAN tue"]
+}
+
+test "a delivered load that's reopened holds its trailer and its cars until it's closed again" {
+  var saved = three_cars_after("CLOSE mon cedar")
+  accept(edit saved, another_load(vin(4)) + ["REOPEN mon cedar"])
+  (line, reason): (Text, Text) = each(
+    ("START tue", "rig is carrying mon"),
+    ("REMOVE POSITION rig L1", "rig is carrying mon"),
+    ("CAR tue {c} ash height=1 weight=1", "{c} is in load mon"),
+    ("REMOVE LOAD mon", "mon is under way"),
+  )
+  expect refusal(edit saved, line) == "ERR conflict {reason}"
+  accept(edit saved, ["CLOSE mon cedar", line])
+}
+
+test "a delivered load isn't reopened while its trailer or a car is put to other use" {
+  altered: Text = "rig has been changed or removed since mon was delivered"
+  position: Text = "POSITION rig L1 floor=500 weight=2500 share=50"
+  (lines, reason, undoing): (List<Text>, Text, List<Text>) = each(
+    (another_load(vin(4)) + ["START tue"], "rig is carrying tue", ["ABANDON tue EMPTIED"]),
+    (another_load(c), "{c} is in load tue", ["REMOVE CAR tue {c}"]),
+    (copy another_load(a)[..3], "{a} is in load tue", ["REMOVE LOAD tue"]),
+    ([position.replace("2500", "1000")], altered, [position]),
+    (["REMOVE TRAILER rig"], altered, copy samples.three_car_lines()[..4]),
+  )
+  var saved = three_cars_after("CLOSE mon cedar")
+  accept(edit saved, lines)
+  expect refusal(edit saved, "REOPEN mon cedar") == "ERR conflict {reason}"
+  accept(edit saved, undoing + ["REOPEN mon cedar"])
+}
+
+test "a car that was left in the yard, and is in another load, doesn't stop a reopening" {
+  var saved = started(samples.three_car_lines())
+  accept(edit saved, ["LEAVE mon {b}"] + another_load(b))
+  obey_until(edit saved, "DONE")
+  accept(edit saved, ["REOPEN mon cedar"])
+}

@@ -32,7 +32,7 @@ pub fn Load.status(self) -> Text {
   }
 }
 
-// An ended load is only a record, and no longer holds its cars or its trailer.
+// An ended load no longer holds its cars or its trailer, though REOPEN may take them back.
 pub fn Load.has_ended(self) -> Bool {
   match self {
     :draft(_) | :planned(_) => false

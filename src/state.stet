@@ -207,9 +207,22 @@ pub fn State.unfinished_trip(self, name: Name) -> Trip {
 }
 
 pub fn State.reopen_stop(edit self, name: Name, stop: Name) {
-  var current = @unfinished_trip(name)
+  var current = @trip(name)
+  was_delivered = current.is_finished()
   current.reopen(stop)
+  if was_delivered { @check_can_resume(name, current.plan) }
   @loads.put(name, :started(current))
+}
+
+// A delivered load has let go of its trailer and its cars, and needs them all back as they were.
+fn State.check_can_resume(self, name: Name, planned: Plan) {
+  rig = planned.order.trailer
+  @check_trailer_is_free(rig)
+  if @trailers.get(rig) != planned.rig {
+    fail Rejection(:conflict, "{rig} has been changed or removed since {name} was delivered")
+  }
+
+  @check_cars_are_free(name, planned.order)
 }
 
 pub fn State.abandon_trip(edit self, name: Name) {

@@ -13,6 +13,7 @@ const start_rule = "a trip starts empty, on the trailer's current description"
 const step_rule =
   "a trip changes only by a step, a reopening, a dispatcher's change or being abandoned"
 
+const resuming_rule = "a trip resumes on the trailer's current description"
 const trailer_rule = "a trailer isn't changed or removed during a trip"
 
 fn State.rule_broken_by(self, make_edit: fn(edit State)) -> Text? {
@@ -150,7 +151,7 @@ test "a reopening takes back the last CLOSE, and nothing else" {
   }
 }
 
-test "a load that has ended can only be removed" {
+test "a load that has ended can only be removed, or have its last stop reopened" {
   var abandoned = under_way(), delivered = under_way()
   current = abandoned.trip("mon")
   expect send(edit abandoned, "ABANDON mon EMPTIED") == "OK"
@@ -165,6 +166,20 @@ test "a load that has ended can only be removed" {
     expect before.rule_broken_by_row(none) is none
     for row in refused { expect before.rule_broken_by_row(row) == step_rule }
   }
+}
+
+test "a load isn't reopened once it's abandoned, or its trailer has changed" {
+  var before = under_way()
+  (point, stop, line, rule): (Text, Text, Text, Text) = each(
+    ("ARRIVE mon ash", "yard", "ABANDON mon EMPTIED", step_rule),
+    ("DONE", "birch", "REMOVE POSITION rig L2", resuming_rule),
+    ("DONE", "birch", "REMOVE TRAILER rig", resuming_rule),
+  )
+  obey_until(edit before, point)
+  var reopened = copy before
+  expect send(edit reopened, "REOPEN mon {stop}").starts_with("OK")
+  expect send(edit before, line) == "OK"
+  expect before.rule_broken_by_row(reopened.load("mon")) == rule
 }
 
 test "a trailer can't be changed or removed under a trip" {

@@ -49,6 +49,14 @@ pub State is saved_state.Stored {
     )
     proved require kept_steps
 
+    trips_resume_safely = after.loads.all_changes(
+      before.loads,
+      (_, old_row, new_row) => keeps_resuming_rule(old_row, new_row, after),
+    )
+    kept_resumptions =
+      tx.keeps_rule("a trip resumes on the trailer's current description", trips_resume_safely)
+    proved require kept_resumptions
+
     trailers_are_free = after.trailers.all_changes(
       before.trailers,
       (name, _, _) => after.loads.count_by(it => it.trailer_in_use, name) == 0,
@@ -119,13 +127,23 @@ fn keeps_start_rule(old_row: Load?, new_row: Load?, after: State) -> Bool {
   }
 }
 
+// A delivered load is under way again only on the trailer that it was planned for.
+fn keeps_resuming_rule(old_row: Load?, new_row: Load?, after: State) -> Bool {
+  match (old_row, new_row) {
+    (some(:started(was)), some(:started(now))) if was.is_finished() =>
+      after.trailers.get(now.plan.order.trailer) == now.plan.rig
+    else => true
+  }
+}
+
 // A trip that's under way takes one step, is reopened or changed, or is abandoned as it stands. One
-// that has ended can only be removed.
+// that has ended can only be removed, or reopened if it was delivered.
 fn keeps_step_rule(old_row: Load?, new_row: Load?) -> Bool {
   match (old_row, new_row) {
     (none | some(:draft(_) | :planned(_)), _) | (some(:abandoned(_)), none) => true
     (some(:started(was)), some(:started(now))) => now.is_one_step_after(was)
-      or ((now.is_a_reopening_of(was) or now.is_a_change_of(was)) and not was.is_finished())
+      or now.is_a_reopening_of(was)
+      or (now.is_a_change_of(was) and not was.is_finished())
     (some(:started(was)), some(:abandoned(now))) => now == was and not was.is_finished()
     (some(:started(was)), none) => was.is_finished()
     else => false
