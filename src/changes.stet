@@ -205,6 +205,7 @@ pub fn Trip.is_a_change_of(self, earlier: Trip) -> Bool {
 fn Trip.keeps_steps_of(self, earlier: Trip) -> Bool {
   @stop == earlier.stop
     and @is_closed == earlier.is_closed
+    and @reopenings == earlier.reopenings
     and layout.has_same_cars(@aboard, earlier.aboard)
     and @straps == earlier.straps
     and @inspected == earlier.inspected

@@ -479,3 +479,22 @@ test "a car that was left in the yard, and is in another load, doesn't stop a re
   obey_until(edit saved, "DONE")
   accept(edit saved, ["REOPEN mon cedar"])
 }
+
+test "a REOPEN overtakes a change, even if the stop ends up as it was" {
+  (step, lines): (Text, List<Text>) = each(
+    ("CLOSE mon ash", ["REOPEN mon ash"]),
+    ("CLOSE mon ash", ["REOPEN mon ash", "CLOSE mon ash"]),
+    ("UNLOADED mon L3", ["CLOSE mon ash", "REOPEN mon ash"]),
+  )
+  var saved = three_cars_after(step)
+  revision = dispatch.revise(saved.trip("mon"), :redirect("cedar", [b]))
+  accept(edit saved, lines)
+  expect dispatch.save_revision(edit saved, "mon", revision) fails Rejection { code: :busy, .. }
+}
+
+test "a REOPEN that's refused overtakes nothing" {
+  var saved = three_cars_after("CLOSE mon ash")
+  revision = dispatch.revise(saved.trip("mon"), :redirect("cedar", [b]))
+  expect refusal(edit saved, "REOPEN mon yard").starts_with("ERR conflict")
+  expect dispatch.save_revision(edit saved, "mon", revision) succeeds
+}

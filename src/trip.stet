@@ -35,6 +35,8 @@ pub type Trip {
   // The temporary unloads that were still to come at the latest change, if there has been one.
   pub readonly unloads_at_change: Int? = none,
   first_order: Order? = none,  // once a change has replaced it
+  // Without this count a REOPEN and a CLOSE would cancel out, and overtake no change.
+  reopenings: Int = 0,
 }
   claim @stop < @plan.legs.size
   // **On the road,** the cars are where the plan has them, and each has all of its straps.
@@ -295,11 +297,13 @@ pub fn Trip.reopen(edit self, stop: Name) {
   }
 
   @is_closed = false
+  @reopenings += 1
 }
 
 // Whether this is `earlier` with its last CLOSE taken back, and no other difference.
 pub fn Trip.is_a_reopening_of(self, earlier: Trip) -> Bool {
-  earlier.is_closed and self == Trip { ..earlier, is_closed: false }
+  earlier.is_closed
+    and self == Trip { ..earlier, is_closed: false, reopenings: earlier.reopenings + 1 }
 }
 
 // The cars that have to be aboard before this stop can be closed, and aren't.
