@@ -321,3 +321,74 @@ test "when two changes race, each that's accepted is kept" {
     expect accepted >= 1 and send("cab", "SHOW LOAD mon").count("* left") == accepted
   })
 }
+
+// ## Reopening a stop
+
+test "a REOPEN that was answered survives a power failure" {
+  with_server(() => {
+    drive_until("ARRIVE mon birch")
+    prompt = send("cab", "REOPEN mon ash")
+    expect prompt == "OK CLOSE mon ash -- travel at a height of 2000 mm"
+    power_loss()
+    start([])
+
+    sign_in("later cab", "dan")
+    sign_in("later office", "dee")
+    expect send("later cab", "NEXT mon") == prompt
+    expect send("later office", "REDIRECT mon cedar {vin(1)}")
+      .starts_with("* temporary-unloads 1\n")
+    expect send("later cab", "MOVES mon")
+      == "* reload L3 {vin(1)} for cedar\nOK SCAN mon {vin(1)} -- it goes on L3"
+    expect prompted(send("later cab", "SCAN mon {vin(1)}")) == "PARKED mon L3"
+    expect prompted(send("later cab", "PARKED mon L3")) == "STRAP mon L3 front-left"
+  })
+}
+
+test "whatever fails, a delivered load is reopened with its trailer or not at all" {
+  with_server(() => {
+    drive_until("DONE")
+    reply = simulate(() => send("cab", "REOPEN mon cedar"))
+
+    sign_in("later", "dee")
+    is_kept = send("later", "LOADS") == "* mon at cedar\nOK"
+    expect is_kept or not reply.starts_with("OK")
+    expect send("later", "REMOVE TRAILER rig")
+      == if is_kept { "ERR conflict rig is carrying mon" } else { "OK" }
+  })
+}
+
+test "when a REOPEN races with an ARRIVE or another REOPEN, there's one winner" {
+  rival: Text = each("ARRIVE mon ash", "REOPEN mon yard")
+  with_server(() => {
+    drive_until("ARRIVE mon ash")
+    expect race([("dan", "REOPEN mon yard"), ("dan", rival)]) == 1
+  })
+}
+
+test "when a delivered load's REOPEN races with a use of its trailer or car, there's one winner" {
+  rival: (Str, Text) = each(
+    ("dan", "START tue"),
+    ("dee", "REMOVE POSITION rig L2"),
+    ("dee", "CAR tue {vin(3)} ash height=1 weight=1"),
+    ("dee", "REMOVE LOAD mon"),
+  )
+  with_server(() => {
+    drive_until("DONE")
+    for request in ["LOAD tue rig", "ROUTE tue ash", "CAR tue {vin(4)} ash height=1 weight=1"] {
+      expect send("office", request) == "OK"
+    }
+
+    expect send("office", "PLAN tue").ends_with("OK")
+    expect race([("dan", "REOPEN mon cedar"), rival]) == 1
+  })
+}
+
+test "a change that races with a REOPEN never undoes it" {
+  with_server(() => {
+    drive_until("ARRIVE mon ash")
+    accepted = race([("dee", "REROUTE mon birch ash cedar"), ("dan", "REOPEN mon yard")])
+    shown = send("cab", "SHOW LOAD mon")
+    expect shown.starts_with("* status at the yard\n")
+    expect shown.contains("* route birch ash cedar\n") == (accepted == 2)
+  })
+}
