@@ -3,7 +3,7 @@
 
 The server is killed once they're loaded. Each driver obeys the prompts, while a model of the truck
 that shares no code with the server checks every list, every move and every departure. Four of the
-trips are changed at random as they go.
+trips are changed at random as they go, and have stops reopened.
 """
 import math
 import random
@@ -166,13 +166,17 @@ class Truck:
 
 
 class ChangedTruck(Truck):
-    """Its dispatcher keeps sending changes, and works out which of them have to be refused."""
+    """Its dispatcher keeps sending changes, and works out which of them have to be refused.
+
+    Its driver reopens the yard, the last dealer and some of the other stops.
+    """
 
     def __init__(self, number, limits, positions):
         super().__init__(number, limits, positions)
         self.rng = random.Random(number)
         self.first_dealers = self.dealers()
         self.left_in_yard, self.legs_begun = [], []
+        self.reopened = set()  # the stops
         self.accepted = set()  # the commands that have worked
         self.unloads_promised = None  # by the latest change, less those that have been made since
 
@@ -188,12 +192,36 @@ class ChangedTruck(Truck):
             assert self.unloads_promised == 0
         elif self.rng.random() < (0.3 if verb == "CLOSE" else 0.03 if self.stop else 0.1):
             moving = self.scanned if verb in ["SCAN", "INSPECTED"] else None
-            is_altered = self.send_change(Client("dee"), moving)
-            before = prompt, self.listed
-            prompt, self.listed = cab.ask(f"MOVES {self.name}"), cab.listing
-            assert is_altered or (prompt, self.listed) == before
-            assert not (is_altered and re.match("OK (INSPECTED|PARKED|UNLOADED)", prompt)), prompt
-            self.check_record(cab)
+            prompt = self.change(cab, prompt, moving)
+        if verb == "CLOSE":
+            is_due = self.stop in {0, len(self.route) - 1} - self.reopened
+            if is_due or self.rng.random() < 0.3:
+                prompt = self.change(cab, self.reopen(cab), None)
+        return prompt
+
+    def reopen(self, cab):
+        """Returns the prompt to close the stop again."""
+        stop = self.route[self.stop]
+        other = self.rng.choice([name for name in self.route if name != stop])
+        assert cab.send(f"REOPEN {self.name} {other}").startswith("ERR conflict")
+        cab.ask(f"SHOW PLAN {self.name}")
+        plan = cab.listing
+        prompt = cab.ask(f"REOPEN {self.name} {stop}")
+        assert prompt.startswith(f"OK CLOSE {self.name} {stop} -- ") and not cab.listing, prompt
+        self.check_departure(prompt)
+        assert cab.ask(f"SHOW PLAN {self.name}") and cab.listing == plan
+        self.legs_begun.pop()
+        self.reopened.add(self.stop)
+        return prompt
+
+    def change(self, cab, prompt, moving):
+        """Returns the prompt to follow next."""
+        is_altered = self.send_change(Client("dee"), moving)
+        before = prompt, self.listed
+        prompt, self.listed = cab.ask(f"MOVES {self.name}"), cab.listing
+        assert is_altered or (prompt, self.listed) == before
+        assert not (is_altered and re.match("OK (INSPECTED|PARKED|UNLOADED)", prompt)), prompt
+        self.check_record(cab)
         return prompt
 
     def make_up_change(self):

@@ -70,6 +70,14 @@ def change_lines(office, name):
     yield f"REROUTE {name} " + " ".join(f"d{stop}" for stop in range(2, 16))
 
 
+def reopen_until_refused(cab, name, notes):
+    """Memory that's freed late can let a REOPEN in just after a note was refused."""
+    while (reply := cab.send(f"REOPEN {name} yard")).startswith("OK"):
+        cab.ask(f"CLOSE {name} yard")
+        send_until_refused(cab, notes)
+    assert reply.startswith("ERR full the server is short of memory"), reply
+
+
 def main():
     server = start_server(STET_MEMORY="32M")
     try:
@@ -80,6 +88,8 @@ def main():
             for stops in [1, 2, 4, 16]
         ]
         damaged = [start_trip(office, cab, f"damaged-{number}", 16, 16) for number in range(12)]
+        closed = trips[-2]  # It has left the yard.
+        next(command for command in prompts(cab, closed) if command.startswith("ARRIVE"))
 
         # Each kind of data takes whatever room the last one left.
         assert send_until_refused(office, largest_loads(trips[0])) > 8_000
@@ -87,7 +97,11 @@ def main():
         send_until_refused(office, (line for name in range(9_000) for line in trailer_lines(name)))
         for line in change_lines(office, trips[-1]):
             office.ask(line)
-        assert send_until_refused(cab, longest_notes(cab, damaged)) > 3_000
+        for verb in ["REOPEN", "CLOSE"]:
+            cab.ask(f"{verb} {closed} yard")
+        notes = longest_notes(cab, damaged)
+        assert send_until_refused(cab, notes) > 3_000
+        reopen_until_refused(cab, closed, notes)
 
         for name in trips:
             assert list(prompts(cab, name))[-1].startswith("CLOSE")
