@@ -20,6 +20,14 @@ pub fn run(edit state: State, command: Drive, driver: Str, now: Moment) -> Reply
     }
   }
 
+  // A REOPEN takes back the CLOSE that it names, and its reply prompts for that again.
+  claim if succeeds and command is :reopen(name, stop) {
+    (old state).trip(name) returns was
+      and state.trip(name).is_a_reopening_of(was)
+      and state.trip(name).expected() == :close(stop)
+      and result.message == wording.prompt(name, state.trip(name))
+  }
+
   match command {
     :start(name) => {
       state.start_trip(name)

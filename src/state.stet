@@ -207,6 +207,23 @@ pub fn State.unfinished_trip(self, name: Name) -> Trip {
 }
 
 pub fn State.reopen_stop(edit self, name: Name, stop: Name) {
+  claim if succeeds {
+    (old self).trip(name) returns was
+      and @trip(name).is_a_reopening_of(was)
+      and @trip(name).expected() == :close(stop)
+  }
+
+  // No other load is touched, and no trailer or damage note.
+  claim identical(self, State { ..old self, loads: @loads })
+  claim every other: Name {
+    if fails or other != name { @loads.row(other) == (old @loads).row(other) }
+  }
+
+  // On the road, the stop that was closed last can always be reopened.
+  claim if (old self).trip(name) returns was and was.is_closed and not was.is_finished() {
+    succeeds == (stop == (["yard"] + was.plan.order.route)[was.stop])
+  }
+
   var current = @trip(name)
   was_delivered = current.is_finished()
   current.reopen(stop)

@@ -98,6 +98,12 @@ pub fn Trip.prompt(self) -> Prompt {
   claim if result is :inspect(car) { @moves_left().first()?.car == car }
   claim if result is :close | :arrive | :done { @moves_left().is_empty() }
 
+  // An open stop can be closed as soon as the cars are in place and strapped.
+  claim (result is :close)
+    == (not @is_closed and every slot in 0..slot_count {
+      @aboard[slot] == @plan.legs[@stop][slot] and (@aboard[slot] is none or @straps[slot] == 4)
+    })
+
   if @is_closed {
     return if @is_finished() { :done } else { :arrive }
   }
@@ -290,6 +296,19 @@ pub fn Trip.confirmed(self, answer: Answer) -> Trip {
 
 // Takes back the CLOSE of this stop, if the driver hasn't reached the next.
 pub fn Trip.reopen(edit self, stop: Name) {
+  claim succeeds == (old @is_closed and stop == (["yard"] + @plan.order.route)[@stop])
+  claim if succeeds { @is_a_reopening_of(old self) } else { identical(self, old self) }
+
+  // **Reopening.** The plan, the cars, the straps and the inspections are never touched.
+  claim identical(self, Trip { ..old self, is_closed: @is_closed, reopenings: @reopenings })
+
+  // **Finishing.** There's just one more step to take, which is to close the stop again.
+  claim if succeeds {
+    not @is_closed and @prompt() is :close and @expected() == :close(stop)
+  }
+
+  claim if succeeds { @steps_left() == old @steps_left() + 1 }
+
   here = @plan.order.stop_name(@stop)
   if not @is_closed { fail Rejection(:conflict, "{here} is open") }
   if stop != @stop_label() {
