@@ -97,7 +97,7 @@ A request is one line, and the first is `AUTH token`. A reply is any number of l
 | `CAR load vin dealer height= weight=` | Adds a car |
 | `PLAN load` | Proposes positions for each leg, or says which limit is in the way |
 | `LEAVE load vin...` | Leaves cars that aren't aboard in the yard, before that's closed. One at least has to remain |
-| `REDIRECT load dealer vin...` | Sends cars to another dealer on the route. Neither dealer's stop may have been closed |
+| `REDIRECT load dealer vin...` | Sends cars to another dealer on the route. Neither dealer's stop may be closed |
 | `REROUTE load dealer...` | Replaces the stops that haven't been reached. It can't drop one that has cars |
 | `ABANDON load EMPTIED` | Ends a trip early, once the trailer has been emptied some other way |
 | `REMOVE TRAILER trailer`, `REMOVE POSITION trailer position`, `REMOVE LOAD load`, `REMOVE CAR load vin` | |
@@ -110,6 +110,7 @@ A request is one line, and the first is `AUTH token`. A reply is any number of l
 | `PARKED load position`, `UNLOADED load position` | Confirm a move |
 | `STRAP load position strap` | Confirms one of a car's four straps |
 | `CLOSE load stop`, `ARRIVE load dealer` | Leave the `yard` or a dealer, and reach the next |
+| `REOPEN load stop` | Takes back the last `CLOSE`, until the next `ARRIVE` |
 
 Anyone who has signed in may send `NEXT load` for the prompt, `MOVES load` for the moves left at this stop, `LOADS [after]` for 100 names, `SHOW TRAILER trailer`, and `SHOW LOAD load`, `SHOW PLAN load` or `SHOW DAMAGE load`.
 
@@ -120,9 +121,14 @@ Anyone who has signed in may send `NEXT load` for the prompt, `MOVES load` for t
 
 If a car was unloaded temporarily and is then redirected to this dealer, its reload just leaves the list, and no prompt mentions it again. The dispatcher has to tell the driver to hand it over.
 
-From a car's `SCAN` until its `PARKED` or `UNLOADED`, a change gets `ERR busy` unless it names that car, which cancels the scan. It also gets `ERR busy` if a driver's step or another change overtakes it while it's being planned. A change that alters nothing keeps the plan and the prompt.
+From a car's `SCAN` until its `PARKED` or `UNLOADED`, a change gets `ERR busy` unless it names that car, which cancels the scan. It also gets `ERR busy` if a driver's step, a `REOPEN` or another change overtakes it while it's being planned. A change that alters nothing keeps the plan and the prompt.
 
 In `SHOW LOAD`, a car's line ends with `was=dealer` if it started with another dealer, and each car that was left has a line `left vin`. Such a car can join another load at once, and `SHOW DAMAGE` still covers it.
+
+## Reopening a stop
+If a dealer refuses a car just after `CLOSE`, the driver sends `REOPEN load stop`, naming the stop that was closed last. That works until the next `ARRIVE`, and any number of times. The load is then `at` that stop, and the dispatcher can change the trip as at any open stop. Nothing is replanned, changes made since the `CLOSE` stay, and the reply is the prompt to close the stop again.
+
+Reopening the last dealer puts a delivered load under way again, so it takes back its trailer and its cars. It gets `ERR conflict` while the trailer is on another trip, has been removed or is described differently, or while any of the cars is in another open load.
 
 ## What's proved
 These hold for the measurements that were entered and the steps that were confirmed. `stet prove --list-claims` prints the claims.
@@ -154,9 +160,14 @@ These hold for the measurements that were entered and the steps that were confir
 - It adds no car, and drops one only by recording it as left, while the yard is open and the car isn't aboard.
 - While a car is scanned, no change is accepted unless it names that car. One that alters nothing keeps the plan and the scan.
 
+**A reopening** (src/trip.stet, src/state.stet)
+- All that's said above of moves, limits, a trip and a change holds after any reopenings. A reopened stop no longer counts as closed, nor its leg as begun.
+- A `REOPEN` is accepted only for the stop that was closed last, and before the next `ARRIVE`. Unless the load has been delivered or abandoned, that one is always accepted, though a full server or saving it can still refuse it.
+- It takes back only that `CLOSE`, and the next prompt is to close that stop again. It doesn't alter the plan, what's aboard, a strap, an inspection, a damage note, a trailer or another load. One that's refused changes nothing.
+
 **What's saved,** by any command (src/state_rules.stet)
 - A trip starts empty in the yard, from its load's saved plan, on its trailer's current description.
-- A load that's under way changes only by the one step that was prompted, by being abandoned as it stands, or by a change that keeps what's aboard, the straps, the inspections and the closed stops, and loses no car. Its trailer isn't changed or removed meanwhile. A load that has ended can only be removed.
+- A load that's under way changes only by the one step that was prompted, by having its last `CLOSE` taken back, by being abandoned as it stands, or by a change that keeps what's aboard, the straps, the inspections and the closed stops, and loses no car. Its trailer isn't changed or removed meanwhile. An abandoned load can only be removed. A delivered one can be removed, or have its last stop reopened if its trailer is described as it was planned for.
 - A damage note is added only during its car's inspection, is never altered, and is removed just when its load is.
 - Two trips never share a trailer, and two open loads never share a car.
 
@@ -169,7 +180,8 @@ Those four are also checked as each change is saved, the last by the store's uni
 - That a plan is found, and buries few cars. The search is bounded, to about a second, so `ERR unfit` doesn't prove that no plan exists, and a temporary unload may be avoidable. In the tests it matches an exhaustive search on trailers of up to six positions. On larger ones with no slack in their limits, it finds a plan where one is known, and buries nothing where that's known to be possible. Of 4,500 more such loads, it needlessly buried cars in one, and of 4,000 with no `lift` or `highest` to spare, in none.
 - That a change finds a plan with few temporary unloads, and that an empty stop at the end is never unfit and adds none. In the tests it matches an exhaustive search on trailers of up to six positions, and it did for all but one of 1,800 more changes, where it had one unload too many. On a large trailer it more often has one or two that a longer search would avoid.
 - That a valid change is accepted, which error an invalid or overtaken one gets, and its count of `temporary-unloads`.
-- Parsing, the words of each reply, and sending it. test/fleet.py drives full trucks through the built server, and compares the lists, the prompts, each move's headroom, the deck's reach, the lift and the travel heights with a model of its own. It changes four of the trips at random, and follows each car to the yard or to the dealer that `SHOW LOAD` names.
+- That a delivered load is reopened when its trailer and cars are free, which error a refused `REOPEN` gets, and that an accepted one overtakes a change.
+- Parsing, the words of each reply, and sending it. test/fleet.py drives full trucks through the built server, and compares the lists, the prompts, each move's headroom, the deck's reach, the lift and the travel heights with a model of its own. It changes four of the trips and reopens their stops at random, and follows each car to the yard or to the dealer that `SHOW LOAD` names.
 - Sign-in, that an edit voids a plan, and that a valid `START`, `DAMAGE` or dispatcher's command is accepted.
-- That confirmed steps and changes survive crashes, power failures and races.
-- That trips can still be changed once new work is refused for lack of memory, and can finish once it's full (test/full.py).
+- That confirmed steps, reopenings and changes survive crashes, power failures and races.
+- That trips can still be changed and reopened once new work is refused for lack of memory, and can finish once it's full (test/full.py).
