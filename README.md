@@ -131,20 +131,23 @@ If a dealer refuses a car just after `CLOSE`, the driver sends `REOPEN load stop
 Reopening the last dealer puts a delivered load under way again, so it takes back its trailer and its cars. It gets `ERR conflict` while the trailer is on another trip, has been removed or is described differently, or while any of the cars is in another open load.
 
 ## What's proved
-These hold for the measurements that were entered and the steps that were confirmed. `stet prove --list-claims` prints the claims.
+`stet prove --list-claims` prints the claims. They share three gaps:
+- **They're about the server's record,** which is the measurements that were entered and the steps that were confirmed. When a change cancels a scan, the record has that car where it was, with any straps still fastened. If the driver had already unstrapped or moved it, no prompt puts that right, and the stop can close with the car on the ground.
+- **The words of a reply are only tested,** apart from the travel height. The proofs cover which move or deck setting is chosen, and not how it's written, nor whether the driver is told to hand a car over or to keep it.
+- **That a dispatcher's edit or change, or a damage note, gets saved is only tested.** The proofs cover working out the new load, and what may be saved.
 
 **A load** (src/order.stet)
 - A car is added with the height, weight and dealer that were given. Changing the route changes none of those, and drops no car.
 
 **Moves** (src/layout.stet, src/trip.stet)
 - No move that's prompted takes a car through an occupied position or into one.
-- In the lists that `START`, `ARRIVE` and `MOVES` give, each move is clear when its turn comes, and the last leaves the cars as the plan has them for that leg. The prompts then ask for just those moves, in that order. The proof stops at there being one line for each move, and doesn't cover that line's words.
+- In the lists that `START`, `ARRIVE` and `MOVES` give, each move is clear when its turn comes, and the last leaves the cars as the plan has them for that leg. The prompts then ask for just those moves, in that order.
 - A car comes off only if the plan doesn't keep it where it is, or it's in the way of a position that changes. No shorter list of clear moves reaches the plan's layout. That takes the plan as given, and another plan might move fewer cars.
 
 **Limits** (src/gauge.stet, src/plan.stet)
-- Once a stop is closed, what's aboard is within every height and weight limit, and takes no more than `lift` off either end. The search for a plan isn't proved: its answer is checked on every call, and the check is proved to be exact.
+- Once a stop is closed, what's aboard is within every height and weight limit, and takes no more than `lift` off either end. The search for a plan isn't proved: its answer is checked on every call, and the check is proved to pass just the layouts that are within the limits.
 - Each setting of the upper deck for the road is the lowest that the deck can reach while keeping the gap over the car beneath. Those for a move keep the gap over the car in each lower position that it goes through.
-- No setting, for the road or for a prompted move, is below its position's `floor` or above its `highest`. Writing the settings into a reply is only tested.
+- No setting, for the road or for a prompted move, is below its position's `floor` or above its `highest`.
 - The travel height in the `CLOSE` prompt's instruction is exactly that of what's aboard, with the deck set that way.
 
 **A trip** (src/trip.stet)
@@ -156,22 +159,24 @@ These hold for the measurements that were entered and the steps that were confir
 **A change** (src/changes.stet)
 - All that's said above of moves, limits and a trip holds after any changes, for the route and the dealers as they now are.
 - A change that's accepted does just what it says: it leaves the named cars, gives them the named dealer, or replaces the stops that haven't been reached. Every other car keeps its dealer, and no car's measurements change.
-- It doesn't alter which car is in which position, now or on a leg that has begun, or a stop that was reached, or which cars a closed stop got. It keeps every strap and inspection.
+- It doesn't alter where the cars stand now, or where they stood on a leg that has begun. It keeps the stops that were reached, the cars that each closed stop got, and every strap and inspection.
 - It adds no car, and drops one only by recording it as left, while the yard is open and the car isn't aboard.
 - While a car is scanned, no change is accepted unless it names that car. One that alters nothing keeps the plan and the scan.
 
 **A reopening** (src/trip.stet, src/state.stet)
 - All that's said above of moves, limits, a trip and a change holds after any reopenings. A reopened stop no longer counts as closed, nor its leg as begun.
-- A `REOPEN` is accepted only for the stop that was closed last, and before the next `ARRIVE`. Unless the load has been delivered or abandoned, that one is always accepted, though a full server or saving it can still refuse it.
+- A `REOPEN` is accepted only for the stop that was closed last, and before the next `ARRIVE`. While the truck is between stops, such a `REOPEN` is always accepted, unless the server is full or saving it fails.
 - It takes back only that `CLOSE`, and the next prompt is to close that stop again. It doesn't alter the plan, what's aboard, a strap, an inspection, a damage note, a trailer or another load. One that's refused changes nothing.
 
 **What's saved,** by any command (src/state_rules.stet)
 - A trip starts empty in the yard, from its load's saved plan, on its trailer's current description.
-- A load that's under way changes only by the one step that was prompted, by having its last `CLOSE` taken back, by being abandoned as it stands, or by a change that keeps what's aboard, the straps, the inspections and the closed stops, and loses no car. Its trailer isn't changed or removed meanwhile. An abandoned load can only be removed. A delivered one can be removed, or have its last stop reopened if its trailer is described as it was planned for.
+- A load that's under way is altered only by the step that was prompted, by a reopening, by being abandoned as it stands, or by a change. A change keeps what's aboard, the straps, the inspections and the closed stops, and loses no car.
+- A trailer isn't changed or removed while it's on a trip.
+- An abandoned load can only be removed. A delivered one can only be removed or have its last stop reopened, and isn't reopened unless its trailer is described as it was during the trip.
 - A damage note is added only during its car's inspection, is never altered, and is removed just when its load is.
-- Two trips never share a trailer, and two open loads never share a car.
+- Two trips that are under way never share a trailer. Two open loads, meaning those that aren't delivered or abandoned, never share a car.
 
-Those four are also checked as each change is saved, the last by the store's unique indexes, and src/state.tests breaks each on purpose. Their proofs take the store's word for how its tables work.
+These rules on what's saved are also checked at every save, the last by the store's unique indexes, and src/state.tests breaks each on purpose. Their proofs take the store's word for how its tables work.
 
 **Roles** (src/talk.stet)
 - A driver's command is run only for a driver, and a dispatcher's only for a dispatcher. Finding who a token belongs to, and whose command a line is, are only tested.
