@@ -20,3 +20,46 @@ The first two use the tickets' load `mon`, with A on L3 for ash, B on L2 for bir
 - **Damaged data:** a journal that was removed, halved or had a bit flipped was refused. One with just its tail cut off was refused after a clean stop. After a kill it opened without those writes, and logged that. A folder that was replaced while in use gave `ERR down`. A second server on the same data was refused, even through a link.
 - **The largest input:** 100,000 planned loads of 16 cars and 16 stops, with 40-letter names, took about 2.4 GB and restarted in 10 s. The next load was `ERR full`. On full servers of 128 and 512 MB, 1,000 full trucks finished, also after a restart. A load with 1,600 notes of 500 bytes was shown and removed.
 - **Strangers and odd text:** no token, a wrong one, HTTP, a line cut off mid-number, lines of 1,024 and 1,025 bytes, notes with escapes and other scripts, and a dealer named `yard`.
+
+## 2027-01-08, of commit 068c4ad
+A second review, which looked where the first didn't. It found two bugs. Neither breaks a rule on moves, limits or closing a stop.
+
+### Bugs
+1. **A token with an invalid role signs in as a dispatcher, if its name is also on a dispatcher's line.** Start the server with this staff file, as someone might who gives a lost token the role 0 to withdraw it:
+
+       dee 2 dee-0123456789abcdef
+       dan 1 dan-0123456789abcdef
+       dee 0 old-0123456789abcdef
+
+   - **The right answer** is to refuse the file, or at least that token. README.md says that each line's role is 1 or 2, and NOTES.md that a token is withdrawn by editing the file. The server does exit with "role has to be 1 or 2" when such a line is the name's only one.
+   - **The program** starts, and logs nothing about it. `AUTH old-0123456789abcdef` gets `OK dee dispatcher`. On a load that's under way, that connection's `ABANDON mon EMPTIED` and `REMOVE LOAD mon` both get `OK`. The roles 3 and 11 do the same.
+
+2. **A car is put on the upper deck while the lower one has room for it.**
+
+       TRAILER rig height=4200 gap=100 ramp=none payload=9000 front=5000 rear=6000 top-heavy=3000
+       POSITION rig U1 floor=2100 weight=2500 share=50
+       POSITION rig U2 floor=2100 weight=2500 share=50
+       POSITION rig L1 floor=500 weight=1600 share=50
+       POSITION rig L2 floor=500 weight=2500 share=50
+       POSITION rig L3 floor=500 weight=2500 share=50
+       LOAD mon rig
+       ROUTE mon ash
+       CAR mon WVWZZZ1KZAW000001 ash height=1700 weight=2000
+       PLAN mon
+
+   - **The right answer** has the car on L2 or L3, with `height=2200` and `top-heavy=-2000`. NOTES.md says "With room to spare, the lower deck is filled in preference", and only L1 can't carry this car.
+   - **The program** puts it on U1 over an empty lower deck, with `height=3800` and `top-heavy=2000`. That's within the limits, but 1.6 m taller than it need be. It's common: of 492 random part loads that fit on the lower deck alone with no temporary unload, 127 were given an upper position.
+
+### For the owner to decide
+1. **On a full server, a stranger's connections can stop the drivers.** With `STET_MEMORY=128M`, add loads until `ERR full`, and then open about 2,100 connections that send nothing. A signed-in driver's prompted `SCAN` gets `ERR down`, and the log says "memory is full, so nothing was saved". About 1,400 are enough once `DAMAGE` is refused too. NOTES.md keeps the last 4 MB for trips. I didn't count it, since it takes a flood on a server that's already full, and the trip finishes once the flood is over. Should that room hold against strangers too?
+2. **A wrong measurement can't be corrected after `START`.** README.md says that the proofs are about the measurements that were entered. If the driver finds that a car entered as 1500 mm is 1900 mm, `CAR` is `ERR conflict`, even after a `LEAVE` of that car. The choices are to leave it behind, to `ABANDON` and load the truck again, or to go on with deck settings and a travel height that may be 400 mm too low. Should there be a change that corrects a car?
+
+### What was tried
+- **The staff file:** 24 files, with repeated names and tokens, invalid roles, comments, tabs, CRLF and a byte-order mark. That found bug 1.
+- **Ordinary loads, with one thing varied:** 600 part loads, which found bug 2's rate, and about 3,170 fuller loads on 6 to 12 positions. Entering the cars in another order changed `temporary-unloads` by one in 9 of those, and loosening a limit added one in 2. Neither made a load unfit, or buried a car in a load that had none buried. In 4,900 changes, adding an empty stop mid-route or dropping it again never added an unload. Of 2,503 changes just after `START`, all but 4 matched a fresh `PLAN`, and those were one apart.
+- **The dispatcher's edits against a separate model:** 86,000 random commands on shared trailers and cars, with 21 kills. Every acceptance, refusal, status and list of cars agreed. Removing `mon` kept the notes of `mo`, `mon-` and `mon-2`. 5,778 loads, paged through by `LOADS`, read the same after a kill.
+- **Upgrades:** one folder taken through bc01cd3, c820ac9, 6339018, 3219ddf and this version, with trips begun in each older one. Replies differed only by the headroom prompt that was added on the way, and 126 trips were finished and reopened. Going back to the last three was refused, and lost nothing.
+- **A write that fails in the built program,** by a limit on file size: `ERR down`, no confirmed note lost, and steps worked again without a restart.
+- **Connections:** 505 lines sent at once and then half-closed were all answered. A driver wasn't held up by 60 slow `PLAN`s. A SIGTERM during 14 changes answered and saved them all. Silence closed a stranger at 30 s and a driver at 30 minutes, and a step after 29 minutes was accepted.
+- **A full server with many callers:** on 128 and 512 MB, filled with loads and then notes, 1,000 full trucks finished with a connection each. 60 clients that never read their 1 MB replies stopped no trip on 32 or 128 MB.
+- **Odd numbers and text:** signs, separators, hex, overflow, joiners, emoji and unusual spaces.
