@@ -309,6 +309,28 @@ test "a change that alters nothing keeps the plan and the prompt, even a scan" {
   expect change(edit saved, "REDIRECT mon birch {b}", 0).lines()[1..] == plan.lines()[1..]
 }
 
+test "a car that's refused on the ground isn't redirected until the driver says that it's off" {
+  var saved = three_cars_after("ARRIVE mon ash")
+  accept(edit saved, ["SCAN mon {a}"])
+  expect refusal(edit saved, "REDIRECT mon cedar {a}") == "ERR busy the driver may be moving {a}"
+  expect samples.prompted(send(edit saved, "NEXT mon")) == "UNLOADED mon L3"
+
+  accept(edit saved, ["UNLOADED mon L3"])
+  _ = change(edit saved, "REDIRECT mon cedar {a}", 1)
+  expect moves(edit saved) == ["reload L3 {a} for cedar"]
+  expect send(edit saved, "CLOSE mon ash").starts_with("ERR order")
+}
+
+test "a car that's being driven on isn't left or sent elsewhere" {
+  var saved = three_cars_after("INSPECTED mon {c}")
+  for line in ["LEAVE mon {c}", "REDIRECT mon ash {c}"] {
+    expect refusal(edit saved, line) == "ERR busy the driver may be moving {c}"
+  }
+
+  _ = change(edit saved, "REDIRECT mon cedar {c}", 0)
+  expect samples.prompted(send(edit saved, "NEXT mon")) == "PARKED mon L1"
+}
+
 test "only a load that's under way can be changed" {
   line = each("LEAVE mon {a}", "REDIRECT mon cedar {a}", "REROUTE mon cedar birch ash")
   var saved = state.new(), delivered = three_cars_after("CLOSE mon cedar")
