@@ -154,6 +154,11 @@ pub fn Trip.changed(self, change: Change, legs_ahead: [Layout]) -> Trip {
   // **Scans.** Nothing is changed while a car may be moving, unless the change names that car.
   claim if succeeds and @scanned is some(moving) { change.named_cars().has(moving) }
 
+  // A driver who has been told to move a car is still asked for that move, under the same plan.
+  claim if succeeds and @prompt() is :drive(move) {
+    result.plan == @plan and result.prompt() == :drive(move)
+  }
+
   // A change that alters nothing keeps the plan and any scan, and any other leaves no scan.
   claim if succeeds {
     if result.plan.order == @plan.order {

@@ -49,6 +49,13 @@ pub State is saved_state.Stored {
     )
     proved require kept_steps
 
+    moves_are_undisturbed = after.loads.all_changes(
+      before.loads,
+      (_, old_row, new_row) => keeps_moving_rule(old_row, new_row),
+    )
+    kept_moves = tx.keeps_rule("a plan stays while a car is being moved", moves_are_undisturbed)
+    proved require kept_moves
+
     trips_resume_safely = after.loads.all_changes(
       before.loads,
       (_, old_row, new_row) => keeps_resuming_rule(old_row, new_row, after),
@@ -124,6 +131,15 @@ fn keeps_start_rule(old_row: Load?, new_row: Load?, after: State) -> Bool {
     (some(:planned(proposal)), some(:started(begun))) =>
       begun == Trip(proposal) and after.trailers.get(proposal.order.trailer) == proposal.rig
     else => false
+  }
+}
+
+// Once the driver has been told to move a car, only the driver knows where it is.
+fn keeps_moving_rule(old_row: Load?, new_row: Load?) -> Bool {
+  match (old_row, new_row) {
+    (some(:started(was)), some(:started(now))) if now.plan != was.plan =>
+      was.prompt() is not :drive(_)
+    else => true
   }
 }
 
