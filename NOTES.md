@@ -17,11 +17,12 @@ Each has the answer that the program gives for now. The owner's earlier answers 
 9. My trip starts empty, on the trailer as it's now described, and changes only by a step that a driver confirms, by a driver's `REOPEN`, by a dispatcher's `LEAVE`, `REDIRECT` or `REROUTE`, or by being abandoned.
 10. I'm never given a deck setting that my trailer can't reach, for the road or for a move.
 11. On no leg do the cars take more off either end than my trailer allows, including after partial deliveries.
-12. A change never alters what's recorded as aboard, or a stop that I've closed and haven't reopened. It never loses a step that I've confirmed, other than the scan of a car that it names.
+12. A change never alters what's recorded as aboard, or a stop that I've closed and haven't reopened. It never loses a step that I've confirmed, other than the scan of a car that it names and that I'm still inspecting.
 13. If I follow the prompts, every car that I started with ends up either left in the yard or delivered once, to the dealer that `SHOW LOAD` names.
 14. `REOPEN` takes back only my last `CLOSE`, and only until the next `ARRIVE`. It never alters what's aboard, a strap, an inspection, a damage note, the plan or an earlier stop.
 15. While my trip is under way, its trailer is described as it was planned for, and is on no other trip. None of my cars is in another open load.
-16. All of these hold after any changes and reopenings, and one that's refused changes nothing.
+16. Once I've been told to move a car, my plan doesn't change until I've said where that car is.
+17. All of these hold after any changes and reopenings, and one that's refused changes nothing.
 
 ## Other rules
 - A change that breaks one of its own rules is told so even while a car is scanned. `ERR busy` comes next, and `ERR unfit` last.

@@ -121,7 +121,7 @@ Anyone who has signed in may send `NEXT load` for the prompt, `MOVES load` for t
 
 If a car was unloaded temporarily and is then redirected to this dealer, its reload just leaves the list, and no prompt mentions it again. The dispatcher has to tell the driver to hand it over.
 
-From a car's `SCAN` until its `PARKED` or `UNLOADED`, a change gets `ERR busy` unless it names that car, which cancels the scan. It also gets `ERR busy` if a driver's step, a `REOPEN` or another change overtakes it while it's being planned. A change that alters nothing keeps the plan and the prompt.
+From a car's `SCAN` until its `PARKED` or `UNLOADED`, a change gets `ERR busy`, with two exceptions. During the car's inspection, a change that names it cancels its scan. And a `REDIRECT` that names it and alters nothing is always accepted. A change also gets `ERR busy` if a driver's step, a `REOPEN` or another change overtakes it while it's being planned. A change that alters nothing keeps the plan and the prompt.
 
 In `SHOW LOAD`, a car's line ends with `was=dealer` if it started with another dealer, and each car that was left has a line `left vin`. Such a car can join another load at once, and `SHOW DAMAGE` still covers it.
 
@@ -132,7 +132,7 @@ Reopening the last dealer puts a delivered load under way again, so it takes bac
 
 ## What's proved
 `stet prove --list-claims` prints the claims. They share three gaps:
-- **They're about the server's record,** which is the measurements that were entered and the steps that were confirmed. When a change cancels a scan, the record has that car where it was, with any straps still fastened. If the driver had already unstrapped or moved it, no prompt puts that right, and the stop can close with the car on the ground.
+- **They're about the server's record,** which is the measurements that were entered and the steps that were confirmed.
 - **The words of a reply are only tested,** apart from the travel height. The proofs cover which move or deck setting is chosen, and not how it's written, nor whether the driver is told to hand a car over or to keep it.
 - **That a dispatcher's edit or change, or a damage note, gets saved is only tested.** The proofs cover working out the new load, and what may be saved.
 

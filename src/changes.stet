@@ -31,6 +31,7 @@ pub fn Trip.order_after(self, change: Change) -> Order {
   claim if succeeds { @is_asked_for(change, result) }
   claim if succeeds { @can_switch_to(result) }
   claim if succeeds and @scanned is some(moving) { change.named_cars().has(moving) }
+  claim if succeeds and @prompt() is :drive(_) { result == @plan.order }
 
   vins = change.named_cars()
   if Set.of(vins).size < vins.size { fail Rejection(:bad, "name each car once") }
@@ -42,7 +43,9 @@ pub fn Trip.order_after(self, change: Change) -> Order {
     :reroute(dealers) => @order_rerouted(dealers)
   }
 
-  if @scanned is some(moving) and not vins.has(moving) {
+  // A scan can only be cancelled during the inspection, before the driver is told to move the car.
+  if @scanned is some(moving)
+      and (not vins.has(moving) or (changed != @plan.order and @prompt() is :drive(_))) {
     fail Rejection(:busy, "the driver may be moving {moving}")
   }
 

@@ -210,13 +210,11 @@ test "a car that was unloaded temporarily can stay with this dealer" {
   obey_until(edit saved, "DONE")
 }
 
-test "redirecting a scanned car cancels its scan, but not its inspection" {
-  (step, after_scan): (Text, Text) =
-    each(("SCAN mon {a}", "INSPECTED mon {a}"), ("INSPECTED mon {a}", "PARKED mon L3"))
-  var saved = three_cars_after(step)
+test "redirecting a car during its inspection cancels its scan" {
+  var saved = three_cars_after("SCAN mon {a}")
   expect refusal(edit saved, "REDIRECT mon cedar {b}") == "ERR busy the driver may be moving {a}"
   _ = change(edit saved, "REDIRECT mon cedar {b} {a}", 0)
-  expect samples.prompted(send(edit saved, "SCAN mon {a}")) == after_scan
+  expect samples.prompted(send(edit saved, "SCAN mon {a}")) == "INSPECTED mon {a}"
 }
 
 test "a REDIRECT that breaks a rule is told why" {

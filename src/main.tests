@@ -305,6 +305,7 @@ test "whatever fails, a change is kept whole or not at all, and is kept if it wa
 test "when a change races with a step that it rules out, there's one winner" {
   (step, change): (Text, Text) = each(
     ("CLOSE mon ash", "REDIRECT mon cedar {vin(1)}"),
+    ("INSPECTED mon {vin(2)}", "LEAVE mon {vin(2)}"),
     ("PARKED mon L2", "LEAVE mon {vin(2)}"),
     ("ARRIVE mon ash", "REROUTE mon birch ash cedar"),
   )

@@ -13,6 +13,7 @@ const start_rule = "a trip starts empty, on the trailer's current description"
 const step_rule =
   "a trip changes only by a step, a reopening, a dispatcher's change or being abandoned"
 
+const moving_rule = "a plan stays while a car is being moved"
 const resuming_rule = "a trip resumes on the trailer's current description"
 const trailer_rule = "a trailer isn't changed or removed during a trip"
 
@@ -120,7 +121,7 @@ test "a change can't add or lose a step, bring a car back, or alter a stop that 
     ("STRAP mon L1 front-left", ["STRAP mon L1 front-left"], [leave]),
     ("STRAP mon L1 front-left", [leave], []),
     ("INSPECTED mon {vin(1)}", ["INSPECTED mon {vin(1)}"], [redirect]),
-    ("UNLOADED mon L1", ["UNLOADED mon L1"], [redirect]),
+    ("SCAN mon {vin(1)}", ["SCAN mon {vin(1)}", "UNLOADED mon L1"], [redirect]),
     ("ARRIVE mon ash", ["ARRIVE mon ash"], ["REROUTE mon birch ash", "ARRIVE mon birch"]),
   )
   var before = under_way()
@@ -129,6 +130,18 @@ test "a change can't add or lose a step, bring a car back, or alter a stop that 
   for line in one_way { expect not send(edit before, line).starts_with("ERR") }
   for line in other_way { expect not send(edit other, line).starts_with("ERR") }
   expect before.rule_broken_by_row(other.load("mon")) == step_rule
+}
+
+test "a change can't be saved over a move that the driver has been told to make" {
+  var before = under_way()
+  obey_until(edit before, "ARRIVE mon ash")
+  obey_until(edit before, "SCAN mon {vin(each(2, 1))}")
+  var changed = copy before
+  expect send(edit changed, "REDIRECT mon birch {vin(1)}").ends_with("OK")
+  expect before.rule_broken_by_row(changed.load("mon")) is none
+
+  before.loads.put("mon", :started(stepped(before.trip("mon"))))
+  expect before.rule_broken_by_row(changed.load("mon")) == moving_rule
 }
 
 test "a reopening takes back the last CLOSE, and nothing else" {

@@ -216,7 +216,7 @@ class ChangedTruck(Truck):
 
     def change(self, cab, prompt, moving):
         """Returns the prompt to follow next."""
-        is_altered = self.send_change(Client("dee"), moving)
+        is_altered = self.send_change(Client("dee"), prompt, moving)
         before = prompt, self.listed
         prompt, self.listed = cab.ask(f"MOVES {self.name}"), cab.listing
         assert is_altered or (prompt, self.listed) == before
@@ -246,11 +246,13 @@ class ChangedTruck(Truck):
             stops.insert(rng.randrange(len(stops)), stops.pop(0))
         return [command, *stops], bool(stops), reached + stops, dealers
 
-    def send_change(self, office, moving):
+    def send_change(self, office, prompt, moving):
         """Returns whether it altered the trip."""
         (command, *words), is_allowed, route, dealers = self.make_up_change()
         reply = office.send(f"{command} {self.name} {' '.join(words)}")
-        if not is_allowed or moving not in [None, *words]:
+        is_altered = (route, dealers) != (self.route, self.dealers())
+        is_told_to_move = re.match("OK (PARKED|UNLOADED)", prompt)
+        if not is_allowed or moving not in [None, *words] or (is_told_to_move and is_altered):
             assert reply.startswith("ERR busy" if is_allowed else "ERR conflict"), reply
             return False
         assert reply == "OK", reply
@@ -260,7 +262,6 @@ class ChangedTruck(Truck):
         for leg, driven in zip(legs, self.legs_begun):
             assert dict(re.findall(r"^([UL]\d) (\w+)", leg, re.MULTILINE)) == driven
 
-        is_altered = (route, dealers) != (self.route, self.dealers())
         self.accepted.add(command)
         self.unloads_promised = int(count.split()[1])
         self.route = route
