@@ -14,7 +14,7 @@ Each has the answer that the program gives for now. The owner's earlier answers 
 6. What the server has confirmed, including a damage note, is still there after a crash.
 7. The moves that I'm listed at a stop are the ones that I'm then prompted for, and none is wasted on the way to the plan's layout. Following the prompts finishes my trip.
 8. The deck settings that I'm given clear the cars beneath, parked or passing, and the travel height is my load's real height.
-9. My trip starts empty, on the trailer as it's now described, and changes only by a step that a driver confirms, by a driver's `REOPEN`, by a dispatcher's `LEAVE`, `REDIRECT` or `REROUTE`, or by being abandoned.
+9. My trip starts empty, on the trailer as it's now described, and changes only by a step that a driver confirms, by a driver's `UNSCAN` or `REOPEN`, by a dispatcher's `LEAVE`, `REDIRECT` or `REROUTE`, or by being abandoned.
 10. I'm never given a deck setting that my trailer can't reach, for the road or for a move.
 11. On no leg do the cars take more off either end than my trailer allows, including after partial deliveries.
 12. A change never alters what's recorded as aboard, or a stop that I've closed and haven't reopened. It never loses a step that I've confirmed, other than the scan of a car that it names and that I'm still inspecting.
@@ -22,12 +22,13 @@ Each has the answer that the program gives for now. The owner's earlier answers 
 14. `REOPEN` takes back only my last `CLOSE`, and only until the next `ARRIVE`. It never alters what's aboard, a strap, an inspection, a damage note, the plan or an earlier stop.
 15. While my trip is under way, its trailer is described as it was planned for, and is on no other trip. None of my cars is in another open load.
 16. Once I've been told to move a car, my plan doesn't change until I've said where that car is.
-17. All of these hold after any changes and reopenings, and one that's refused changes nothing.
+17. `UNSCAN` takes back only my scan and, if that car is aboard, its four straps. It never alters what's aboard, an inspection, a damage note or the plan.
+18. All of these hold after any changes, `UNSCAN`s and reopenings, and one that's refused changes nothing.
 
 ## Other rules
 - A change that breaks one of its own rules is told so even while a car is scanned. `ERR busy` comes next, and `ERR unfit` last.
 - A change that's overtaken by `ABANDON` is `ERR conflict`. A damage note doesn't overtake a change, and outlasts a cancelled scan.
-- A `REOPEN` overtakes a change that's being planned even if the stop is closed again in time, and so does a `CLOSE` that's taken back in time.
+- A `REOPEN` overtakes a change that's being planned even if the stop is closed again in time, and so does a `CLOSE` or a `SCAN` that's taken back in time.
 - Once a stop is reopened, the leg that leaves it no longer counts as begun, so a change may move its cars.
 - A car that has been left is no longer in its load, so naming it again is `ERR missing`. Cars that are left together are listed in the order named.
 - Adding an empty stop at the end of a trip is never unfit, and never adds a temporary unload.

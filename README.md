@@ -106,6 +106,7 @@ A request is one line, and the first is `AUTH token`. A reply is any number of l
 |-|-|
 | `START load` | Begins loading |
 | `SCAN load vin` | Comes before every move |
+| `UNSCAN load vin` | Takes back that `SCAN`, and says that the car is where it was |
 | `DAMAGE load vin description...`, `INSPECTED load vin` | Come before a car is first loaded |
 | `PARKED load position`, `UNLOADED load position` | Confirm a move |
 | `STRAP load position strap` | Confirms one of a car's four straps |
@@ -122,6 +123,8 @@ Anyone who has signed in may send `NEXT load` for the prompt, `MOVES load` for t
 If a car was unloaded temporarily and is then redirected to this dealer, its reload just leaves the list, and no prompt mentions it again. The dispatcher has to tell the driver to hand it over.
 
 From a car's `SCAN` until its `PARKED` or `UNLOADED`, a change gets `ERR busy`, with two exceptions. During the car's inspection, a change that names it cancels its scan. And a `REDIRECT` that names it and alters nothing is always accepted. A change also gets `ERR busy` if a driver's step, a `REOPEN` or another change overtakes it while it's being planned. A change that alters nothing keeps the plan and the prompt.
+
+So if a scanned car won't start or is refused, the driver first says where it is. That's `PARKED` or `UNLOADED` if it has moved, and `UNSCAN` if it's where it was before its `SCAN`. After `UNSCAN`, a car that's aboard has its four straps confirmed again, and the plan, the inspections and the damage notes stay. The reply is the next prompt, or `ERR order` if that car isn't scanned.
 
 In `SHOW LOAD`, a car's line ends with `was=dealer` if it started with another dealer, and each car that was left has a line `left vin`. Such a car can join another load at once, and `SHOW DAMAGE` still covers it.
 

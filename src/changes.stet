@@ -213,7 +213,7 @@ pub fn Trip.is_a_change_of(self, earlier: Trip) -> Bool {
 fn Trip.keeps_steps_of(self, earlier: Trip) -> Bool {
   @stop == earlier.stop
     and @is_closed == earlier.is_closed
-    and @reopenings == earlier.reopenings
+    and @steps_taken_back == earlier.steps_taken_back
     and layout.has_same_cars(@aboard, earlier.aboard)
     and @straps == earlier.straps
     and @inspected == earlier.inspected

@@ -20,6 +20,17 @@ pub fn run(edit state: State, command: Drive, driver: Str, now: Moment) -> Reply
     }
   }
 
+  // An UNSCAN of the scanned car is always accepted, no other is, and its reply is the next prompt.
+  claim if command is :unscan(name, vin) and (old state).trip(name) returns was {
+    if was.unscanned(vin) is some(next) {
+      succeeds
+        and state.trip(name) == next
+        and result.message == wording.prompt(name, state.trip(name))
+    } else {
+      fails
+    }
+  }
+
   // A REOPEN takes back the CLOSE that it names, and its reply prompts for that again.
   claim if succeeds and command is :reopen(name, stop) {
     (old state).trip(name) returns was
@@ -46,6 +57,14 @@ pub fn run(edit state: State, command: Drive, driver: Str, now: Moment) -> Reply
       updated = state.trip(name)
       if answer is :arrive(_) { return wording.moves_and_prompt(name, updated) }
       Reply { message: wording.prompt(name, updated) }
+    }
+    :unscan(name, vin) => {
+      state.edit_trip(name, (edit current) => {
+        current = current.unscanned(vin)
+          else fail Rejection(:order, "{vin} isn't scanned. Next: {wording.prompt(name, current)}")
+      })
+
+      Reply { message: wording.prompt(name, state.trip(name)) }
     }
     :reopen(name, stop) => {
       state.reopen_stop(name, stop)

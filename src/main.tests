@@ -79,6 +79,7 @@ test "drivers and dispatchers can't do each other's work" {
     for request in [
       "START mon",
       "SCAN mon {vin(1)}",
+      "UNSCAN mon {vin(1)}",
       "DAMAGE mon {vin(1)} dent",
       "INSPECTED mon {vin(1)}",
       "PARKED mon L1",
@@ -320,6 +321,40 @@ test "when two changes race, each that's accepted is kept" {
     drive_until("SCAN mon {vin(3)}")
     accepted = race([("dee", "LEAVE mon {vin(1)}"), ("dee", "LEAVE mon {vin(2)}")])
     expect accepted >= 1 and send("cab", "SHOW LOAD mon").count("* left") == accepted
+  })
+}
+
+// ## Taking back a scan
+
+test "an UNSCAN that was answered survives a power failure" {
+  with_server(() => {
+    drive_until("UNLOADED mon L3")
+    prompt = send("cab", "UNSCAN mon {vin(1)}")
+    expect prompt == "OK STRAP mon L3 front-left -- fasten that strap"
+    power_loss()
+    start([])
+
+    sign_in("later cab", "dan")
+    sign_in("later office", "dee")
+    expect send("later cab", "UNSCAN mon {vin(1)}").starts_with("ERR order")
+    expect send("later office", "REDIRECT mon cedar {vin(1)}")
+      .starts_with("* temporary-unloads 1\n")
+    var reply = send("later cab", "NEXT mon")
+    expect reply == prompt
+    for _ in 0..4 {
+      expect send("later cab", "CLOSE mon ash").starts_with("ERR order")
+      reply = send("later cab", prompted(reply))
+    }
+
+    expect prompted(reply) == "CLOSE mon ash"
+  })
+}
+
+test "when an UNSCAN races with the move or another UNSCAN, there's one winner" {
+  rival: Text = each("UNLOADED mon L3", "UNSCAN mon {vin(1)}")
+  with_server(() => {
+    drive_until("UNLOADED mon L3")
+    expect race([("dan", "UNSCAN mon {vin(1)}"), ("dan", rival)]) == 1
   })
 }
 

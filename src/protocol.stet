@@ -38,6 +38,7 @@ pub type Dispatch =
 pub type Drive =
   | start(load: Name)
   | confirm(load: Name, answer: Answer)
+  | unscan(load: Name, vin: Vin)
   | reopen(load: Name, stop: Name)
   | note_damage(load: Name, vin: Vin, remark: Remark)
 
@@ -60,6 +61,7 @@ const usages: List<Text> = [
   "REMOVE CAR load vin",
   "START load",
   "SCAN load vin",
+  "UNSCAN load vin",
   "DAMAGE load vin description...",
   "INSPECTED load vin",
   "PARKED load position",
@@ -110,6 +112,7 @@ pub fn parse(line: [u8]) -> Request {
       :dispatch(:set_position(parse_name(name), parse_slot(slot), none))
     ["START", load] => :drive(:start(parse_name(load)))
     ["SCAN", load, vin] => confirmation(load, :scan(parse_vin(vin)))
+    ["UNSCAN", load, vin] => :drive(:unscan(parse_name(load), parse_vin(vin)))
     ["DAMAGE", load, vin, _, ..] =>
       :drive(:note_damage(parse_name(load), parse_vin(vin), parse_remark(words[3..])))
     ["INSPECTED", load, vin] => confirmation(load, :inspected(parse_vin(vin)))

@@ -20,7 +20,7 @@ pub fn check(request: Request) {
 // It's none for a request that has to work however full the server is.
 fn spare_bytes_needed(request: Request) -> Int? {
   match request {
-    :query(_) | :drive(:confirm(_, _)) => none
+    :query(_) | :drive(:confirm(_, _) | :unscan(_, _)) => none
     :dispatch(:abandon(_) | :remove_load(_) | :remove_trailer(_)) => none
     :dispatch(:remove_car(_, _) | :set_position(_, _, none)) => none
     :drive(:note_damage(_, _, _) | :reopen(_, _)) | :change(_, _) => bytes_for_steps

@@ -11,7 +11,7 @@ const removal_rule = "a load's damage notes are removed with it"
 const start_rule = "a trip starts empty, on the trailer's current description"
 
 const step_rule =
-  "a trip changes only by a step, a reopening, a dispatcher's change or being abandoned"
+  "a trip changes only by a step, taking one back, a dispatcher's change or being abandoned"
 
 const moving_rule = "a plan stays while a car is being moved"
 const resuming_rule = "a trip resumes on the trailer's current description"
@@ -142,6 +142,23 @@ test "a change can't be saved over a move that the driver has been told to make"
 
   before.loads.put("mon", :started(stepped(before.trip("mon"))))
   expect before.rule_broken_by_row(changed.load("mon")) == moving_rule
+}
+
+test "an UNSCAN takes back a scan and that car's straps, and nothing else" {
+  var before = under_way()
+  obey_until(edit before, "ARRIVE mon ash")
+  obey_until(edit before, "SCAN mon {vin(2)}")
+  var scanned = copy before
+  _ = send(edit scanned, "SCAN mon {vin(2)}")
+  next = scanned.trip("mon").unscanned(vin(2)) else panic("it's scanned")
+  expect scanned.rule_broken_by_row(:started(next)) is none
+  expect before.rule_broken_by_row(:started(next)) == step_rule
+
+  var strapped = copy next
+  for _ in 0..4 {
+    strapped = stepped(strapped)
+    expect scanned.rule_broken_by_row(:started(strapped)) == step_rule
+  }
 }
 
 test "a reopening takes back the last CLOSE, and nothing else" {

@@ -44,7 +44,7 @@ pub State is saved_state.Stored {
       (_, old_row, new_row) => keeps_step_rule(old_row, new_row),
     )
     kept_steps = tx.keeps_rule(
-      "a trip changes only by a step, a reopening, a dispatcher's change or being abandoned",
+      "a trip changes only by a step, taking one back, a dispatcher's change or being abandoned",
       trips_go_by_steps,
     )
     proved require kept_steps
@@ -152,13 +152,14 @@ fn keeps_resuming_rule(old_row: Load?, new_row: Load?, after: State) -> Bool {
   }
 }
 
-// A trip that's under way takes one step, is reopened or changed, or is abandoned as it stands. One
-// that has ended can only be removed, or reopened if it was delivered.
+// A trip that's under way takes one step or takes one back, is changed, or is abandoned as it
+// stands. One that has ended can only be removed, or reopened if it was delivered.
 fn keeps_step_rule(old_row: Load?, new_row: Load?) -> Bool {
   match (old_row, new_row) {
     (none | some(:draft(_) | :planned(_)), _) | (some(:abandoned(_)), none) => true
     (some(:started(was)), some(:started(now))) => now.is_one_step_after(was)
       or now.is_a_reopening_of(was)
+      or (now.is_an_unscan_of(was) and not was.is_finished())
       or (now.is_a_change_of(was) and not was.is_finished())
     (some(:started(was)), some(:abandoned(now))) => now == was and not was.is_finished()
     (some(:started(was)), none) => was.is_finished()

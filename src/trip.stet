@@ -1,5 +1,5 @@
 // A load that's under way. The next prompt is worked out from where the cars are, and the only way
-// to move a Trip on is to answer that prompt. A CLOSE is the only answer that can be taken back.
+// to move a Trip on is to answer that prompt. Only a SCAN or a CLOSE can be taken back.
 // changes.stet has what a dispatcher can do to a Trip.
 part changes, proofs/trip
 
@@ -35,8 +35,8 @@ pub type Trip {
   // The temporary unloads that were still to come at the latest change, if there has been one.
   pub readonly unloads_at_change: Int? = none,
   first_order: Order? = none,  // once a change has replaced it
-  // Without this count a REOPEN and a CLOSE would cancel out, and overtake no change.
-  reopenings: Int = 0,
+  // Without this count a step and its UNSCAN or REOPEN would cancel out, and overtake no change.
+  steps_taken_back: Int = 0,
 }
   claim @stop < @plan.legs.size
   // **On the road,** the cars are where the plan has them, and each has all of its straps.
@@ -53,7 +53,7 @@ pub type Trip {
     if @aboard[slot] is some(car) { @inspected.has(car.vin) }
   }
 
-pub Trip is store.Row
+pub Trip is store.Row { steps_taken_back as "reopenings" }
 
 pub fn Trip.new(take plan: Plan) -> Trip {
   // A trip begins in the yard, with nothing aboard, scanned or inspected.
@@ -294,13 +294,67 @@ pub fn Trip.confirmed(self, answer: Answer) -> Trip {
   next
 }
 
+// The trip once the driver has said that this car is where it was before its SCAN. It's none if
+// that car isn't scanned.
+pub fn Trip.unscanned(self, vin: Vin) -> Trip? {
+  claim (result is not none) == match @prompt() {
+    :inspect(car) => car.vin == vin
+    :drive(move) => move.car.vin == vin
+    else => false
+  }
+
+  // The plan, what's aboard and the inspections stay.
+  claim if result is some(next) {
+    next.is_an_unscan_of(self) and next.moves_left() == @moves_left()
+  }
+
+  // **Straps.** A car that was to come off may have been unstrapped, so all four are due again.
+  // Any other is scanned again.
+  claim if result is some(next) and @moves_left().first() is some(move) {
+    next.prompt()
+      == if move.direction is :off { :strap(move.slot, :front_left) } else { :scan(move) }
+  }
+
+  var next = Trip { ..self, scanned: none, steps_taken_back: @steps_taken_back + 1 }
+  match @prompt() {
+    :inspect(car) if car.vin == vin => {}
+    :drive(move) if move.car.vin == vin => {
+      if move.direction is :off { next.straps[move.slot] = 0 }
+    }
+    else => return none
+  }
+
+  next
+}
+
+// Whether this is `earlier` without its scan or the straps of the car that was to come off, and
+// with no other difference.
+pub fn Trip.is_an_unscan_of(self, earlier: Trip) -> Bool {
+  steps_taken_back = earlier.steps_taken_back + 1
+  leaving: Slot? = if earlier.prompt() is :drive(move) and move.direction is :off {
+    move.slot
+  } else {
+    none
+  }
+
+  earlier.scanned is not none
+    and self == Trip { ..earlier, scanned: none, straps: @straps, steps_taken_back }
+    and every slot in 0..slot_count {
+      @straps[slot] == if slot == leaving { 0 } else { earlier.straps[slot] }
+    }
+}
+
 // Takes back the CLOSE of this stop, if the driver hasn't reached the next.
 pub fn Trip.reopen(edit self, stop: Name) {
   claim succeeds == (old @is_closed and stop == (["yard"] + @plan.order.route)[@stop])
   claim if succeeds { @is_a_reopening_of(old self) } else { identical(self, old self) }
 
   // **Reopening.** The plan, the cars, the straps and the inspections are never touched.
-  claim identical(self, Trip { ..old self, is_closed: @is_closed, reopenings: @reopenings })
+  claim identical(self, Trip {
+    ..old self,
+    is_closed: @is_closed,
+    steps_taken_back: @steps_taken_back,
+  })
 
   // **Finishing.** There's just one more step to take, which is to close the stop again.
   claim if succeeds {
@@ -316,13 +370,13 @@ pub fn Trip.reopen(edit self, stop: Name) {
   }
 
   @is_closed = false
-  @reopenings += 1
+  @steps_taken_back += 1
 }
 
 // Whether this is `earlier` with its last CLOSE taken back, and no other difference.
 pub fn Trip.is_a_reopening_of(self, earlier: Trip) -> Bool {
   earlier.is_closed
-    and self == Trip { ..earlier, is_closed: false, reopenings: earlier.reopenings + 1 }
+    and self == Trip { ..earlier, is_closed: false, steps_taken_back: earlier.steps_taken_back + 1 }
 }
 
 // The cars that have to be aboard before this stop can be closed, and aren't.
