@@ -3,7 +3,7 @@
 
 The server is killed once they're loaded. Each driver obeys the prompts, while a model of the truck
 that shares no code with the server checks every list, every move and every departure. Four of the
-trips are changed at random as they go, and have stops reopened.
+trips are changed at random as they go, and have scans taken back and stops reopened.
 """
 import math
 import random
@@ -168,7 +168,7 @@ class Truck:
 class ChangedTruck(Truck):
     """Its dispatcher keeps sending changes, and works out which of them have to be refused.
 
-    Its driver reopens the yard, the last dealer and some of the other stops.
+    Its driver takes back some scans, and reopens the yard, the last dealer and some other stops.
     """
 
     def __init__(self, number, limits, positions):
@@ -177,6 +177,7 @@ class ChangedTruck(Truck):
         self.first_dealers = self.dealers()
         self.left_in_yard, self.legs_begun = [], []
         self.reopened = set()  # the stops
+        self.unscanned = set()  # the commands that were being prompted for
         self.accepted = set()  # the commands that have worked
         self.unloads_promised = None  # by the latest change, less those that have been made since
 
@@ -190,6 +191,8 @@ class ChangedTruck(Truck):
             self.unloads_promised -= 1
         if prompt.startswith("OK DONE"):
             assert self.unloads_promised == 0
+        elif verb in ["SCAN", "INSPECTED"] and self.rng.random() < 0.1:
+            prompt = self.unscan(cab, prompt)
         elif self.rng.random() < (0.3 if verb == "CLOSE" else 0.03 if self.stop else 0.1):
             moving = self.scanned if verb in ["SCAN", "INSPECTED"] else None
             prompt = self.change(cab, prompt, moving)
@@ -198,6 +201,18 @@ class ChangedTruck(Truck):
             if is_due or self.rng.random() < 0.3:
                 prompt = self.change(cab, self.reopen(cab), None)
         return prompt
+
+    def unscan(self, cab, prompt):
+        """Returns the prompt to follow next."""
+        self.unscanned.add(prompt.split()[1])
+        expected = f"SCAN {self.name} {self.scanned}"
+        for label, vin in self.aboard.items():
+            if vin == self.scanned:
+                self.straps[label], expected = 0, f"STRAP {self.name} {label} front-left"
+        prompt = cab.ask(f"UNSCAN {self.name} {self.scanned}")
+        assert prompt.startswith(f"OK {expected} -- "), prompt
+        assert cab.ask(f"MOVES {self.name}") == prompt and cab.listing == self.listed
+        return self.change(cab, prompt, None) if self.rng.random() < 0.3 else prompt
 
     def reopen(self, cab):
         """Returns the prompt to close the stop again."""
@@ -298,6 +313,7 @@ def main():
             list(pool.map(lambda truck: truck.drive_until("DONE"), trucks))
         assert all(truck.stop == len(truck.route) - 1 and not truck.aboard for truck in trucks)
         assert len({command for truck in changed for command in truck.accepted}) == 3
+        assert len({command for truck in changed for command in truck.unscanned}) == 3
         server.terminate()
         assert server.wait(10) == 0
     finally:

@@ -103,6 +103,9 @@ def main():
         assert send_until_refused(cab, notes) > 3_000
         reopen_until_refused(cab, closed, notes)
 
+        scan = next(prompts(cab, trips[0]))
+        for line in [scan, f"UN{scan}"]:
+            cab.ask(line)
         for name in trips:
             assert list(prompts(cab, name))[-1].startswith("CLOSE")
 
