@@ -101,6 +101,29 @@ test "the server doesn't start if someone's role is unclear" {
   })
 }
 
+// The server doesn't start with this staff file, and says what a role has to be.
+fn expect_role_refused(file: Str) {
+  scenarios.run(main, autostart: false, files: [("staff", file)], () => {
+    outcome = scenarios.run_command(flags.join(" "))
+    expect outcome.exit_code == 2 and outcome.stderr.contains("role has to be 1 or 2")
+  })
+}
+
+test "a token with no valid role stops the server, even if its owner has another" {
+  line = "{each("dee 0", "dee 3", "dee 11", "dan 0")} old-0123456789abcdef\n"
+  expect_role_refused(each(staff_file + line, line + staff_file))
+}
+
+test "a second token signs in, unless it's commented out" {
+  (beginning, reply) =
+    each(("dee 2", "OK dee dispatcher"), ("# dee 0", "ERR denied that token isn't known"))
+  file = "{staff_file}{beginning} old-0123456789abcdef\n"
+  scenarios.run(main, settings: flags, files: [("staff", file)], () => {
+    expect send("office", "AUTH dee-0123456789abcdef") == "OK dee dispatcher"
+    expect send("other", "AUTH old-0123456789abcdef") == reply
+  })
+}
+
 test "a trailer keeps its positions when its limits are corrected" {
   with_server(() => {
     expect send("office", "SHOW TRAILER rig") == "ERR missing there's no trailer rig"
