@@ -1,4 +1,5 @@
 // These tests run the real main on a simulated network, disk and clock.
+import random
 import tasks
 import server/scenarios { checkpoint, power_loss, send_sigterm, set_disk_fault, start, write_bytes }
 import ./samples { prompted, trailer_line, vin }
@@ -121,6 +122,50 @@ test "a second token signs in, unless it's commented out" {
   scenarios.run(main, settings: flags, files: [("staff", file)], () => {
     expect send("office", "AUTH dee-0123456789abcdef") == "OK dee dispatcher"
     expect send("other", "AUTH old-0123456789abcdef") == reply
+  })
+}
+
+data StaffLine { name: Text, role: Int, token: Text, is_comment: Bool }
+
+// With any of the spacing that a staff file may have.
+fn StaffLine.written(self, edit rng: random.Rng) -> Text {
+  indent = ["", " ", "\t"][rng.below(3)]
+  hash = if @is_comment { ["#", "# "][rng.below(2)] } else { "" }
+  gap = [" ", "\t", "  "][rng.below(3)]
+  ending = ["\n", "\r\n", " \n\n"][rng.below(3)]
+  "{indent}{hash}{@name}{gap}{@role.zero_pad(rng.between(1, 2))}{gap}{@token}{ending}"
+}
+
+test "in any staff file, a token signs in with its own line's role, or nobody does" {
+  var rng = random.new(each(0..60))
+  lines = List.filled_by(rng.between(1, 4), number => StaffLine {
+    name: ["dee", "dan"][rng.below(2)],
+    role: [1, 1, 2, 2, 2, 0, 3, 11, 1 << 30][rng.below(9)],
+    token: "{number}-0123456789abcdef",
+    is_comment: rng.chance(0.3),
+  })
+
+  file = ["", "\u{feff}"][rng.below(2)] + lines.map(line => line.written(edit rng)).join("")
+
+  listed = lines.filter(line => not line.is_comment)
+  is_clear = listed.all(line => {
+    line.role is 1 | 2 and listed.all(other => other.name != line.name or other.role == line.role)
+  })
+
+  scenarios.run(main, autostart: is_clear, settings: flags, files: [("staff", file)], () => {
+    if not is_clear {
+      expect scenarios.run_command(flags.join(" ")).exit_code == 2
+      return
+    }
+
+    for line in lines {
+      expect send(line.token, "AUTH {line.token}")
+        == if line.is_comment {
+          "ERR denied that token isn't known"
+        } else {
+          "OK {line.name} {["driver", "dispatcher"][line.role - 1]}"
+        }
+    }
   })
 }
 
