@@ -24,6 +24,7 @@ Each has the answer that the program gives for now. The owner's earlier answers 
 16. Once I've been told to move a car, my plan doesn't change until I've said where that car is.
 17. `UNSCAN` takes back only my scan and, if that car is aboard, its four straps. It never alters what's aboard, an inspection, a damage note or the plan.
 18. All of these hold after any changes, `UNSCAN`s and reopenings, and one that's refused changes nothing.
+19. Only a token whose own line in the staff file has a valid role signs in.
 
 ## Other rules
 - A change that breaks one of its own rules is told so even while a car is scanned. `ERR busy` comes next, and `ERR unfit` last.

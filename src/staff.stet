@@ -1,4 +1,5 @@
 // Who may sign in, and as what.
+import io
 import net
 import server/auth_throttle
 import server/config
@@ -17,22 +18,33 @@ pub type Staff { tokens: config.Tokens, roles: Map<Text, Role> }
 
 pub fn read(file: Path) -> Staff {
   tokens = config.tokens_from_file(file)
-  var roles = Map<Text, Role>()
-  for role in Role.all {
-    for name in tokens.names_with(role.number) {
-      if roles.get(name) is some(other) and other != role {
-        fail config.exit_error(2, "{name} has two roles in the staff file")
-      }
 
-      roles[name] = role
-    }
-  }
-
-  for name in tokens.names() {
-    if not roles.has(name) { fail config.exit_error(2, "{name}'s role has to be 1 or 2") }
+  // Tokens can't list each line's role, so the file is read again for those.
+  roles = parse_roles(io.read_text(file))
+  if not tokens.names().all(name => roles.has(name)) {
+    fail config.exit_error(2, "the staff file has to read the same twice, so it can't be a pipe")
   }
 
   Staff { tokens, roles }
+}
+
+// Every line is checked, so a name's role is the one on each of its lines.
+fn parse_roles(text: Str) -> Map<Text, Role> {
+  var roles = Map<Text, Role>()
+  for line in text.lines() {
+    name = line.words().first() else continue
+    if name.starts_with("#") { continue }
+    number = line.words().get(1)?.to_int()
+    role = Role.all.first_where(known => known.number == number)
+      else fail config.exit_error(2, "{name}'s role has to be 1 or 2")
+    if roles.get(name) is some(other) and other != role {
+      fail config.exit_error(2, "{name} has two roles in the staff file")
+    }
+
+    roles[name] = role
+  }
+
+  roles
 }
 
 pub fn Staff.sign_in(self, socket: net.Conn, token: Str) -> User {
