@@ -571,6 +571,52 @@ test "a car that was left in the yard, and is in another load, doesn't stop a re
   accept(edit saved, ["REOPEN mon cedar"])
 }
 
+// Plans "tue", with one car for elm, on a second trailer or on "rig".
+fn load_for_elm(car: Text, rig: Text = "van") -> List<Text> {
+  samples.three_car_lines()[..4].map(line => line.replace("rig", "van"))
+    + ["LOAD tue {rig}", "ROUTE tue elm", "CAR tue {car} elm height=1500 weight=1500", "PLAN tue"]
+}
+
+test "a delivered load is never reopened once a later trip has started with one of its cars" {
+  var saved = three_cars_after("CLOSE mon cedar")
+  accept(edit saved, load_for_elm(c))
+  expect refusal(edit saved, "REOPEN mon cedar") == "ERR conflict {c} is in load tue"
+  var unstarted = copy saved
+  accept(edit unstarted, ["REMOVE LOAD tue", "REOPEN mon cedar"])
+
+  accept(edit saved, ["START tue"])
+  expect refusal(edit saved, "REOPEN mon cedar") == "ERR conflict {c} is in load tue"
+  if each(true, false) {
+    obey_until(edit saved, "DONE", "tue")
+  } else {
+    accept(edit saved, ["ABANDON tue EMPTIED"])
+  }
+
+  reply = "ERR conflict {c} may have made another trip since mon was delivered"
+  expect refusal(edit saved, "REOPEN mon cedar") == reply
+  accept(edit saved, ["REMOVE LOAD tue"])
+  expect refusal(edit saved, "REOPEN mon cedar") == reply
+}
+
+test "a delivered load is never reopened once a later trip has started with its trailer" {
+  var saved = three_cars_after("CLOSE mon cedar")
+  accept(edit saved, load_for_elm(vin(4), "rig"))
+  accept(edit saved, ["REOPEN mon cedar", "CLOSE mon cedar", "START tue"])
+  expect refusal(edit saved, "REOPEN mon cedar") == "ERR conflict rig is carrying tue"
+
+  obey_until(edit saved, "DONE", "tue")
+  expect refusal(edit saved, "REOPEN mon cedar")
+    == "ERR conflict rig may have made another trip since mon was delivered"
+  accept(edit saved, ["REOPEN tue elm"])
+}
+
+test "a later trip with a car that was left in the yard doesn't stop a reopening" {
+  var saved = started(samples.three_car_lines())
+  accept(edit saved, ["LEAVE mon {b}"])
+  obey_until(edit saved, "DONE")
+  accept(edit saved, load_for_elm(b) + ["START tue", "REOPEN mon cedar"])
+}
+
 test "a REOPEN overtakes a change, even if the stop ends up as it was" {
   (step, lines): (Text, List<Text>) = each(
     ("CLOSE mon ash", ["REOPEN mon ash"]),

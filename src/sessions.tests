@@ -49,10 +49,10 @@ pub fn buried_load() -> State {
   saved
 }
 
-// Answers the prompts of "mon" until this one comes up.
-pub fn obey_until(edit saved: State, wanted: Str) {
+// Answers a load's prompts until this one comes up.
+pub fn obey_until(edit saved: State, wanted: Str, load: Str = "mon") {
   loop {
-    command = samples.prompted(send(edit saved, "NEXT mon"))
+    command = samples.prompted(send(edit saved, "NEXT {load}"))
     if command == wanted { return }
     expect not send(edit saved, command).starts_with("ERR")
   }
