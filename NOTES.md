@@ -2,8 +2,7 @@
 
 ## Open questions
 Each has the answer that the program gives for now. The owner's earlier answers are under "Settled with the owner".
-- Should the last dealer's stop reopen once the delivered load's trailer or cars have been put to other use? Delivery frees them, so the ticket clashes here with rule 15, which wins. It's `ERR conflict` while the trailer is on another trip, is removed or is described differently, or while any of the load's cars is in another open load.
-- Should that refusal be for good? It isn't: the stop reopens once the other load has ended or given up the car, and the trailer is described as it was. The ticket gives no time limit, so even an old delivered load can be reopened, and then holds its trailer until it's closed again.
+- Should a load that an older version had delivered and then reopened, and that was still under way at the upgrade, be shut for good once it's closed again? Saved data can't tell it from any other trip that was under way, so its new `CLOSE` counts as its delivery, and it can be reopened until the next trip starts with its trailer or a car.
 
 ## Rules that must always hold
 1. I'm never told to drive a car through an occupied position, or into one.
@@ -25,12 +24,14 @@ Each has the answer that the program gives for now. The owner's earlier answers 
 17. `UNSCAN` takes back only my scan and, if that car is aboard, its four straps. It never alters what's aboard, an inspection, a damage note or the plan.
 18. All of these hold after any changes, `UNSCAN`s and reopenings, and one that's refused changes nothing.
 19. Only a token whose own line in the staff file has a valid role signs in.
+20. A delivered load is never reopened after a later trip has started with its trailer or its cars.
 
 ## Other rules
 - A change that breaks one of its own rules is told so even while a car is scanned. `ERR busy` comes next, and `ERR unfit` last.
 - A change that's overtaken by `ABANDON` is `ERR conflict`. A damage note doesn't overtake a change, and outlasts a cancelled scan.
 - A `REOPEN` overtakes a change that's being planned even if the stop is closed again in time, and so does a `CLOSE` or a `SCAN` that's taken back in time.
 - Once a stop is reopened, the leg that leaves it no longer counts as begun, so a change may move its cars.
+- A later trip counts against a delivered load for every car that it started with, even one that it then leaves in the yard. A trailer is known by its name, even if it has been removed and added again.
 - A car that has been left is no longer in its load, so naming it again is `ERR missing`. Cars that are left together are listed in the order named.
 - Adding an empty stop at the end of a trip is never unfit, and never adds a temporary unload.
 - `was=` names the dealer at `START`, even if that dealer has since been dropped from the route.

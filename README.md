@@ -133,6 +133,8 @@ If a dealer refuses a car just after `CLOSE`, the driver sends `REOPEN load stop
 
 Reopening the last dealer puts a delivered load under way again, so it takes back its trailer and its cars. It gets `ERR conflict` while the trailer is on another trip, has been removed or is described differently, or while any of the cars is in another open load.
 
+Once a later trip has started with that trailer or any of those cars, the `REOPEN` is `ERR conflict` for good, even after that trip has ended or been removed. Cars that the delivered load left in the yard don't count. Older versions of the server didn't record which trip came later, so a load that was delivered under one of them is never reopened.
+
 ## What's proved
 `stet prove --list-claims` prints the claims. They share three gaps:
 - **They're about the server's record,** which is the measurements that were entered and the steps that were confirmed.

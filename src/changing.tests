@@ -552,7 +552,6 @@ test "a delivered load isn't reopened while its trailer or a car is put to other
   altered: Text = "rig has been changed or removed since mon was delivered"
   position: Text = "POSITION rig L1 floor=500 weight=2500 share=50"
   (lines, reason, undoing): (List<Text>, Text, List<Text>) = each(
-    (another_load(vin(4)) + ["START tue"], "rig is carrying tue", ["ABANDON tue EMPTIED"]),
     (another_load(c), "{c} is in load tue", ["REMOVE CAR tue {c}"]),
     (copy another_load(a)[..3], "{a} is in load tue", ["REMOVE LOAD tue"]),
     ([position.replace("2500", "1000")], altered, [position]),
@@ -608,6 +607,13 @@ test "a delivered load is never reopened once a later trip has started with its 
   expect refusal(edit saved, "REOPEN mon cedar")
     == "ERR conflict rig may have made another trip since mon was delivered"
   accept(edit saved, ["REOPEN tue elm"])
+}
+
+test "a later trip counts for a car that it started with, even if it then leaves that car" {
+  var saved = three_cars_after("CLOSE mon cedar")
+  accept(edit saved, load_for_elm(c) + ["CAR tue {vin(4)} elm height=1 weight=1", "PLAN tue"])
+  accept(edit saved, ["START tue", "LEAVE tue {c}"])
+  expect refusal(edit saved, "REOPEN mon cedar").starts_with("ERR conflict {c} may have made")
 }
 
 test "a later trip with a car that was left in the yard doesn't stop a reopening" {

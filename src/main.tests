@@ -448,6 +448,30 @@ test "a REOPEN that was answered survives a power failure" {
   })
 }
 
+test "after a power failure, a delivered load reopens only if no later trip had started" {
+  has_started = each(true, false)
+  with_server(() => {
+    drive_until("DONE")
+    for request in ["LOAD tue rig", "ROUTE tue ash", "CAR tue {vin(3)} ash height=1 weight=1"] {
+      expect send("office", request) == "OK"
+    }
+
+    if has_started {
+      expect send("office", "PLAN tue").ends_with("OK")
+      expect send("cab", "START tue").starts_with("* load")
+      expect send("office", "ABANDON tue EMPTIED") == "OK"
+    }
+
+    expect send("office", "REMOVE LOAD tue") == "OK"
+    power_loss()
+    start([])
+
+    sign_in("later", "dan")
+    expect send("later", "REOPEN mon cedar")
+      .starts_with(if has_started { "ERR conflict" } else { "OK CLOSE" })
+  })
+}
+
 test "whatever fails, a delivered load is reopened with its trailer or not at all" {
   with_server(() => {
     drive_until("DONE")

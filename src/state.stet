@@ -46,6 +46,10 @@ pub type State {
   last_revision: Int = 0,
   trailer_revisions: store.Table<Name, Int> = store.Table(),
   plan_revisions: store.Table<Name, Int> = store.Table(),  // by load
+  // The load that was last delivered with each trailer and each car, until a later trip starts with
+  // it. Loads that were delivered before there were these tables aren't in them.
+  delivered_trailers: store.Table<Name, Name> = store.Table(),
+  delivered_cars: store.Table<Vin, Name> = store.Table(),
 }
 
 pub State is store.Tables
@@ -132,7 +136,9 @@ pub fn State.add_load(edit self, name: Name, trailer: Name) {
 
 // Its damage notes go with it.
 pub fn State.remove_load(edit self, name: Name) {
-  if @load(name).is_under_way() { fail Rejection(:conflict, "{name} is under way") }
+  row = @load(name)
+  if row.is_under_way() { fail Rejection(:conflict, "{name} is under way") }
+  @forget_delivery(name, row.order())
   _ = @damage.remove_range(:under(name))
   @plan_revisions.remove(name)
   @loads.remove(name)
@@ -183,8 +189,10 @@ pub fn State.save_plan(edit self, name: Name, take proposal: Plan) {
 // ## Trips
 
 pub fn State.start_trip(edit self, name: Name) {
-  @check_trailer_is_free(@unstarted_order(name).trailer)
+  order = @unstarted_order(name)
+  @check_trailer_is_free(order.trailer)
   @loads.put(name, :started(Trip(@plan(name))))
+  @supersede_deliveries(order)
 }
 
 pub fn State.trip(self, name: Name) -> Trip {
@@ -196,7 +204,9 @@ pub fn State.trip(self, name: Name) -> Trip {
 
 pub fn State.edit_trip(edit self, name: Name, make_edit: fn(edit Trip) fails Rejection) {
   var current = @trip(name)
+  was_delivered = current.is_finished()
   make_edit(edit current)
+  if current.is_finished() and not was_delivered { @record_delivery(name, current.plan.order) }
   @loads.put(name, :started(current))
 }
 
@@ -240,6 +250,9 @@ fn State.check_can_resume(self, name: Name, planned: Plan) {
   }
 
   @check_cars_are_free(name, planned.order)
+  if @first_reused(name, planned.order) is some(reused) {
+    fail Rejection(:conflict, "{reused} may have made another trip since {name} was delivered")
+  }
 }
 
 pub fn State.abandon_trip(edit self, name: Name) {
@@ -255,6 +268,32 @@ pub fn State.change_trip(edit self, name: Name, revision: Revision) {
   }
 
   @loads.put(name, :started(@unfinished_trip(name).changed(revision.change, revision.legs_ahead)))
+}
+
+// ## Deliveries that can be reopened
+
+fn State.record_delivery(edit self, name: Name, order: Order) {
+  @delivered_trailers.put(order.trailer, name)
+  for car in order.cars { @delivered_cars.put(car.vin, name) }
+}
+
+// Ends the right to reopen any load that was delivered with this order's trailer or cars.
+fn State.supersede_deliveries(edit self, order: Order) {
+  @delivered_trailers.remove(order.trailer)
+  for car in order.cars { @delivered_cars.remove(car.vin) }
+}
+
+fn State.forget_delivery(edit self, name: Name, order: Order) {
+  if @delivered_trailers.get(order.trailer) == name { @delivered_trailers.remove(order.trailer) }
+  for car in order.cars {
+    if @delivered_cars.get(car.vin) == name { @delivered_cars.remove(car.vin) }
+  }
+}
+
+// A delivered load's trailer or car, unless it's known that no later trip has started with any.
+fn State.first_reused(self, name: Name, order: Order) -> Text? {
+  if @delivered_trailers.get(order.trailer) != name { return order.trailer }
+  order.cars.first_where(car => @delivered_cars.get(car.vin) != name)?.vin
 }
 
 // ## Damage

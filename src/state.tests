@@ -15,6 +15,9 @@ const step_rule =
 
 const moving_rule = "a plan stays while a car is being moved"
 const resuming_rule = "a trip resumes on the trailer's current description"
+const delivery_rule = "a delivery is recorded only as it's made"
+const superseding_rule = "a start supersedes its trailer's and its cars' deliveries"
+const latest_rule = "a delivery that's superseded isn't reopened"
 const trailer_rule = "a trailer isn't changed or removed during a trip"
 
 fn State.rule_broken_by(self, make_edit: fn(edit State)) -> Text? {
@@ -210,6 +213,52 @@ test "a load isn't reopened once it's abandoned, or its trailer has changed" {
   expect send(edit reopened, "REOPEN mon {stop}").starts_with("OK")
   expect send(edit before, line) == "OK"
   expect before.rule_broken_by_row(reopened.load("mon")) == rule
+}
+
+test "a delivery can't be recorded early or late, outlast a later start, or be reopened after it" {
+  var before = under_way()
+  expect before.rule_broken_by(saved => saved.delivered_cars.put(vin(1), "mon")) == delivery_rule
+
+  obey_until(edit before, "DONE")
+  var reopened = copy before
+  expect send(edit reopened, "REOPEN mon birch").starts_with("OK")
+
+  (rig, car): (Text, Vin) = each(("rig", vin(3)), ("van", vin(2)))
+  for line in samples.buried_load_lines()[..3] { _ = send(edit before, line.replace("rig", "van")) }
+  for line in [
+    "LOAD tue {rig}",
+    "ROUTE tue ash",
+    "CAR tue {car} ash height=1 weight=1",
+    "PLAN tue",
+  ] {
+    expect send(edit before, line) == "OK"
+  }
+
+  later: Load = :started(Trip(before.plan("tue")))
+  expect before.rule_broken_by(saved => saved.loads.put("tue", later)) == superseding_rule
+
+  for line in ["START tue", "ABANDON tue EMPTIED"] { _ = send(edit before, line) }
+  expect before.rule_broken_by_row(reopened.load("mon")) == latest_rule
+  order = before.load("mon").order()
+  expect before.rule_broken_by(saved => saved.record_delivery("mon", order)) == delivery_rule
+}
+
+test "a load that was delivered before deliveries were recorded isn't reopened" {
+  var saved = under_way()
+  obey_until(edit saved, "DONE")
+  saved.delivered_trailers.clear()
+  saved.delivered_cars.clear()
+  expect send(edit saved, "REOPEN mon birch").starts_with("ERR conflict")
+}
+
+test "a removed load leaves no record of its delivery" {
+  var saved = under_way()
+  obey_until(edit saved, "DONE")
+  for line in each([], ["REOPEN mon birch", "ABANDON mon EMPTIED"]) + ["REMOVE LOAD mon"] {
+    expect send(edit saved, line).starts_with("OK")
+  }
+
+  expect saved.delivered_trailers.size() == 0 and saved.delivered_cars.size() == 0
 }
 
 test "a trailer can't be changed or removed under a trip" {

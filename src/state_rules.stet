@@ -64,6 +64,33 @@ pub State is saved_state.Stored {
       tx.keeps_rule("a trip resumes on the trailer's current description", trips_resume_safely)
     proved require kept_resumptions
 
+    // These three together keep a delivered load shut once a later trip has started.
+    deliveries_are_real = after.delivered_trailers.all_changes(
+      before.delivered_trailers,
+      (_, _, load) => load is not some(name) or delivers(before, after, name),
+    )
+      and after.delivered_cars.all_changes(
+        before.delivered_cars,
+        (_, _, load) => load is not some(name) or delivers(before, after, name),
+      )
+    kept_deliveries = tx.keeps_rule("a delivery is recorded only as it's made", deliveries_are_real)
+    proved require kept_deliveries
+
+    starts_supersede = after.loads.all_changes(
+      before.loads,
+      (_, old_row, new_row) => keeps_superseding_rule(old_row, new_row, after),
+    )
+    kept_superseding =
+      tx.keeps_rule("a start supersedes its trailer's and its cars' deliveries", starts_supersede)
+    proved require kept_superseding
+
+    only_latest_resume = after.loads.all_changes(
+      before.loads,
+      (name, old_row, new_row) => keeps_latest_rule(name, old_row, new_row, before),
+    )
+    kept_latest = tx.keeps_rule("a delivery that's superseded isn't reopened", only_latest_resume)
+    proved require kept_latest
+
     trailers_are_free = after.trailers.all_changes(
       before.trailers,
       (name, _, _) => after.loads.count_by(it => it.trailer_in_use, name) == 0,
@@ -148,6 +175,31 @@ fn keeps_resuming_rule(old_row: Load?, new_row: Load?, after: State) -> Bool {
   match (old_row, new_row) {
     (some(:started(was)), some(:started(now))) if was.is_finished() =>
       after.trailers.get(now.plan.order.trailer) == now.plan.rig
+    else => true
+  }
+}
+
+fn delivers(before: State, after: State, name: Name) -> Bool {
+  before.loads.get(name) is some(:started(was))
+    and after.loads.get(name) is some(:started(now))
+    and now.is_finished()
+    and not was.is_finished()
+}
+
+fn keeps_superseding_rule(old_row: Load?, new_row: Load?, after: State) -> Bool {
+  match (old_row, new_row) {
+    (some(:planned(_)), some(:started(begun))) => not after.delivered_trailers.has(
+      begun.plan.order.trailer
+    ) and begun.plan.order.cars.all(car => not after.delivered_cars.has(car.vin))
+    else => true
+  }
+}
+
+fn keeps_latest_rule(name: Name, old_row: Load?, new_row: Load?, before: State) -> Bool {
+  match (old_row, new_row) {
+    (some(:started(was)), some(_)) if was.is_finished() => before.delivered_trailers.get(
+      was.plan.order.trailer
+    ) == name and was.plan.order.cars.all(car => before.delivered_cars.get(car.vin) == name)
     else => true
   }
 }
