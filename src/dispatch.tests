@@ -81,6 +81,52 @@ test "a plan shows each leg's readings, deck heights and positions" {
     """
 }
 
+// A trailer with two upper positions, and three lower ones of which one bears only 1600 kg.
+fn two_decks(weak: Str) -> State {
+  var state = state.new(), lines: List<Text> = [samples.flat_trailer_line]
+  for label in ["U1", "U2"] {
+    lines.push("POSITION rig {label} floor=2100 weight=2500 share=50")
+  }
+
+  for label in ["L1", "L2", "L3"] {
+    weight = if label == weak { 1600 } else { 2500 }
+    lines.push("POSITION rig {label} floor=500 weight={weight} share=50")
+  }
+
+  for line in lines { expect send(edit state, line) == "OK" }
+  state
+}
+
+test "a car that fits on the lower deck doesn't ride on top" {
+  var state = two_decks("L1")
+  for line in ["LOAD mon rig", "ROUTE mon ash", "CAR mon {vin(1)} ash height=1700 weight=2000"] {
+    expect send(edit state, line) == "OK"
+  }
+
+  // The other three cars may be planned for, and then left in the yard.
+  var lines: List<Text> = ["PLAN mon"]
+  if each(false, true) {
+    others = [2, 3, 4].map(number => "CAR mon {vin(number)} ash height=1500 weight=1500")
+    lines = others + ["PLAN mon", "START mon", "LEAVE mon {vin(2)} {vin(3)} {vin(4)}"]
+  }
+
+  for line in lines { expect not send(edit state, line).starts_with("ERR") }
+  plan = send(edit state, "SHOW PLAN mon")
+  expect plan.contains(" top-heavy=-2000 ")
+  expect (plan.contains("L2 {vin(1)}") and plan.contains(" height=2300 "))
+    or (plan.contains("L3 {vin(1)}") and plan.contains(" height=2200 "))
+}
+
+test "the upper deck is used if the lower alone would bury a car" {
+  var state = two_decks("L3")
+  for line in samples.three_car_lines()[4..] + ["PLAN mon"] {
+    expect send(edit state, line) == "OK"
+  }
+
+  plan = send(edit state, "SHOW PLAN mon")
+  expect plan.starts_with("* temporary-unloads 0\n") and plan.contains("*   U")
+}
+
 test "a load that can't be planned is told why" {
   var state = two_loads()
   expect send(edit state, "PLAN tue") == "ERR conflict the load has no cars"
