@@ -289,6 +289,74 @@ test "the search and the check agree on lift and reach, wherever positions are m
     == (gauge.find_breach(rig, to_layout(load, sketch)) is none)
 }
 
+// ## The lower deck
+
+fn is_all_below(legs: [Layout]) -> Bool {
+  legs.all(leg => leg[..bay_count].all(place => place is none))
+}
+
+// Tries every way to load the lower deck and leave each car where it is until its stop.
+fn fits_below(load: Order, rig: Trailer) -> Bool {
+  var lower_deck = copy rig
+  lower_deck.positions[..bay_count].fill(none)
+  all_layouts(lower_deck, load.cars).any(loaded => {
+    var legs = List<Layout>(), cars = copy loaded
+    for leg in 0..=load.route.size {
+      deliver(edit cars, leg)
+      legs.push(cars)
+    }
+
+    candidate = Plan(load, rig, legs) catch _ { return false }
+    candidate.temporary_unloads() == 0
+  })
+}
+
+// PLAN uses the lower deck alone, and so does a change in the yard from a plan for the opposite
+// route.
+fn expect_all_below(load: Order, rig: Trailer) {
+  found = propose(load, rig)
+  expect found.temporary_unloads() == 0 and is_all_below(found.legs)
+
+  var reversed = copy load
+  reversed.set_route(load.route.reversed())
+  earlier = propose(reversed, rig) catch _ { return }
+  legs = revise(earlier, load, 0, layout.empty())
+  expect Plan(load, rig, legs).temporary_unloads() == 0 and is_all_below(legs)
+}
+
+test "a part load that can ride below with no temporary unload does" {
+  set_time_limit(120s)
+  var rng = random.new(each(0..100)), rig = roomy_trailer(5, rng.choice([none, 1, 4]) else none)
+  rig.limits.front = rng.between(1500, 5000)
+  if rng.chance(0.3) { rig.limits.lift = rng.below(300) }
+  for slot in 0..slot_count {
+    edit position = rig.positions[slot] else continue
+    position.share = rng.between(-20, 100)
+    if not slots.is_upper(slot) { position.capacity = rng.between(1400, 3000) }
+    if slots.is_upper(slot) and rng.chance(0.2) { position.highest = rng.between(2200, 2600) }
+    if rng.chance(0.1) { rig.positions[slot] = none }
+  }
+
+  cars = List.filled_by(
+    rng.between(1, 4),
+    number => car(number, rng.between(1, 3), rng.between(1300, 1900), rng.between(1000, 2600)),
+  )
+  load = order_of(3, cars)
+  if fits_below(load, rig) { expect_all_below(load, rig) }
+}
+
+test "a full lower deck with no weight to spare on either end is used alone" {
+  set_time_limit(120s)
+  known = unburied_case(each(0..6), 8, each(1, 3))
+  var legs = copy known.legs
+  for edit leg in legs { leg[..bay_count].fill(none) }
+  load = order_of(known.order.route.size, known.order.cars.filter(one => legs[0].has(one)))
+  var rig = with_no_slack(load, known.rig, legs).rig
+  rig.limits.height = 9000
+  rig.limits.top_heavy = 90_000
+  expect_all_below(load, rig)
+}
+
 // ## Revising
 
 // A trip whose order has changed to `load`, partway through the moves at `stop`.
