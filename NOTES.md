@@ -40,7 +40,8 @@ Each has the answer that the program gives for now. The owner's earlier answers 
 - `highest` and `lift` are part of a trailer's description. Leaving one out means no limit, so sending its line again without it removes the limit.
 - `ERR unfit` names one limit, though the best layout may break several. `lift` and then `highest` come after the others. Of the positions that can't rise far enough, it names the one nearest the front, and the most that any car needs of it.
 - Editing a load, or changing its trailer's description, voids its plan until `PLAN` is sent again, even if the change is undone. Sending a trailer's description unchanged doesn't.
-- The same load on the same trailer always gets the same plan. With room to spare, the lower deck is filled in preference.
+- The same load on the same trailer always gets the same plan.
+- If the lower deck alone can carry a load, within the limits and with no temporary unload, `PLAN` uses it alone. So does a change that replans in the yard with nothing aboard. Any other change, and a plan that's already saved, may leave a car on top that would fit below.
 - A trailer can't be changed, removed or used for another trip while one is under way. A car can't join a second load until its first is delivered or abandoned, or has left it in the yard.
 - A load whose trailer has been removed keeps its cars, and can't be edited until it's given another by `HITCH`. It can still be removed.
 - A route names each dealer once, and can't drop one that still has cars. A stop with no cars still has to be reached and closed.

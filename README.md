@@ -1,6 +1,6 @@
 # Car transporter loading guide
 
-A TCP server that plans where new cars ride on a two-deck transporter, and prompts the driver through loading and delivery. It looks for a plan that keeps to the height and weight limits on every leg, with as few cars as it can find unloaded before their dealer. If a car goes missing or a dealer refuses one, the dispatcher can change the trip, and the rest is planned from where the cars stand.
+A TCP server that plans where new cars ride on a two-deck transporter, and prompts the driver through loading and delivery. It looks for a plan that keeps to the height and weight limits on every leg, with as few cars as it can find unloaded before their dealer. It uses the lower deck alone if that can carry the load with no such unload. If a car goes missing or a dealer refuses one, the dispatcher can change the trip, and the rest is planned from where the cars stand.
 
 ## Running it
     stet build
@@ -188,6 +188,7 @@ These rules on what's saved are also checked at every save, the last by the stor
 
 ## What's only tested
 - That a plan is found, and buries few cars. The search is bounded, to about a second, so `ERR unfit` doesn't prove that no plan exists, and a temporary unload may be avoidable. In the tests it matches an exhaustive search on trailers of up to six positions. On larger ones with no slack in their limits, it finds a plan where one is known, and buries nothing where that's known to be possible. Of 4,500 more such loads, it needlessly buried cars in one, and of 4,000 with no `lift` or `highest` to spare, in none.
+- That the lower deck is used alone whenever it can be. That search tries every layout, and in the tests it agrees with a plain one on lower decks of up to five positions, and finds a known plan on full ones.
 - That a change finds a plan with few temporary unloads, and that an empty stop at the end is never unfit and adds none. In the tests it matches an exhaustive search on trailers of up to six positions, and it did for all but one of 1,800 more changes, where it had one unload too many. On a large trailer it more often has one or two that a longer search would avoid.
 - That a valid change is accepted, which error an invalid or overtaken one gets, and its count of `temporary-unloads`.
 - That a delivered load is reopened when its trailer and cars are free, which error a refused `REOPEN` gets, and that an accepted one overtakes a change.

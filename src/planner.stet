@@ -3,7 +3,8 @@
 //
 // Any layout can be reached from any other by unloading, so a plan exists if each leg has a legal
 // layout. The search finds those first, a leg at a time, and then looks for a cheaper whole.
-// If that still buries a car, unburied.stet goes through the layouts that don't.
+// If that still buries a car, or uses the upper deck, unburied.stet goes through the layouts that
+// don't.
 part unburied
 
 import random
@@ -28,7 +29,8 @@ pub fn propose(load: Order, rig: Trailer) -> Plan {
   var search = Search(load, rig)
   if load.cars.size > search.usable.size { fail TooManyCars { positions: search.usable.size } }
 
-  Plan(load, rig, search.find_legs().map(leg => to_layout(load, leg)))
+  legs = search.find_legs()
+  Plan(load, rig, search.preferring_lower_deck(legs).map(leg => to_layout(load, leg)))
 }
 
 // Proposes the legs from `stop` on, for a trip whose order has changed to `load`. `aboard` is what
@@ -40,7 +42,9 @@ pub fn revise(earlier: Plan, load: Order, stop: Stop, aboard: Layout) -> List<La
     search.precedents.push(Precedent { leg: leg - stop, sketch: to_sketch(load, cars) })
   }
 
-  search.find_legs().map(leg => to_layout(load, leg))
+  var legs = search.find_legs()
+  if stop == 0 and aboard == layout.empty() { legs = search.preferring_lower_deck(legs) }
+  legs.map(leg => to_layout(load, leg))
 }
 
 fn Search.find_legs(edit self) -> List<Sketch> {

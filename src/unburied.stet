@@ -10,8 +10,7 @@ const max_partial_layouts = 1_000_000
 
 // Only looks for legs with fewer temporary unloads than `to_beat`, all at the first stop.
 fn Search.find_unburied_legs(self, to_beat: Int) -> List<Sketch>? {
-  // Tall cars have the fewest places, so trying them early finds dead ends sooner.
-  cars = @riders.sorted_by(i => (-@cargo[i].stop, -@cargo[i].height))
+  cars = @riders_in_placing_order()
   var sketch: Sketch = [vacant; slot_count], tries_left = max_partial_layouts
   for kept in @ways_to_unload() {
     if @unloads(0, @aboard, kept) >= to_beat { break }
@@ -21,6 +20,24 @@ fn Search.find_unburied_legs(self, to_beat: Int) -> List<Sketch>? {
   }
 
   none
+}
+
+// For an empty trailer, legs that use only the lower deck and bury no car, or `found` if there are
+// none. Eight positions have under 70,000 partial layouts, so this search never gives up.
+fn Search.preferring_lower_deck(self, take found: List<Sketch>) -> List<Sketch> {
+  is_below = found[0][..bay_count].all(occupant => occupant == vacant)
+  if is_below and @score(found) == (Score { unloads: 0, excess: 0 }) { return found }
+
+  var sketch: Sketch = [vacant; slot_count], tries_left = max_partial_layouts
+  var places = @places_around(sketch)
+  for edit allowed in places { allowed[..bay_count].fill(false) }
+  fits = @place_all(@riders_in_placing_order(), places, edit sketch, edit tries_left)
+  if fits { @staying_put(sketch) } else { found }
+}
+
+// Tall cars have the fewest places, so trying them early finds dead ends sooner.
+fn Search.riders_in_placing_order(self) -> List<Int> {
+  @riders.sorted_by(i => (-@cargo[i].stop, -@cargo[i].height))
 }
 
 // What may be left aboard once each deck has been cleared from some bay back, cheapest first. No
