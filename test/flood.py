@@ -1,10 +1,13 @@
 #!/usr/bin/env python3
 """Floods the built server with connections that never sign in, while a driver works."""
-import resource
-import socket
+import itertools
 
-from filling import fill_with_loads, prompts, trailer_lines
-from harness import PORT, Client, start_server
+from filling import fill_with_loads, largest_loads, longest_notes, prompts
+from filling import send_until_refused, start_trip, trailer_lines
+from harness import Client, connect, running_server
+from strangers import GREETINGS, crowd, stream
+
+FLOODS = list(itertools.product([crowd, stream], GREETINGS))
 
 
 def three_car_lines():
@@ -19,8 +22,7 @@ def three_car_lines():
 
 
 def silent_flood_on_a_full_server():
-    server = start_server(STET_MEMORY="128M")
-    try:
+    with running_server(STET_MEMORY="128M"):
         office, cab = Client("dee"), Client("dan")
         for line in [*three_car_lines(), *trailer_lines("large")]:
             office.ask(line)
@@ -28,20 +30,64 @@ def silent_flood_on_a_full_server():
             cab.ask(line)
         fill_with_loads("large")
 
-        strangers = [socket.create_connection(("127.0.0.1", PORT), 60) for _ in range(5_000)]
-        assert list(prompts(cab, "mon"))[-1] == "CLOSE mon cedar"
-        assert cab.ask("NEXT mon") == "OK DONE -- every car is delivered"
-        for stranger in strangers:
-            stranger.close()
-    finally:
-        server.kill()
-        server.wait()
+        with crowd(5_000):
+            assert list(prompts(cab, "mon"))[-1] == "CLOSE mon cedar"
+            assert cab.ask("NEXT mon") == "OK DONE -- every car is delivered"
 
 
-def main():
-    most_files = resource.getrlimit(resource.RLIMIT_NOFILE)[1]
-    resource.setrlimit(resource.RLIMIT_NOFILE, (most_files, most_files))
-    silent_flood_on_a_full_server()
+def drive_with_extras(cab, name):
+    """Finishes a trip, with a note on each car and the yard reopened once."""
+    for command in prompts(cab, name):
+        if command.startswith("INSPECTED"):
+            cab.ask(f"DAMAGE {name} {command.split()[2]} dent")
+        if command == f"CLOSE {name} yard":
+            cab.ask(command)
+            cab.ask(f"REOPEN {name} yard")
 
 
-main()
+def every_flood_on_a_full_server():
+    """A driver can do all that could be done without the flood, at each degree of fullness."""
+    with running_server(STET_MEMORY="32M"):
+        office, cab = Client("dee"), Client("dan")
+        names = (f"trip-{number}" for number in itertools.count())
+        trips = [start_trip(office, cab, next(names), 4, 4) for _ in 2 * FLOODS]
+        damaged = [start_trip(office, cab, next(names), 16, 16) for _ in range(12)]
+
+        fill_with_loads(damaged[0])
+        for flood, kind in FLOODS:
+            print(f"a {flood.__name__} sends {kind}, with no room for loads", flush=True)
+            with flood(2_000, GREETINGS[kind]):
+                drive_with_extras(cab, trips.pop())
+
+        send_until_refused(cab, longest_notes(cab, damaged))
+        for flood, kind in FLOODS:
+            print(f"a {flood.__name__} sends {kind}, with no room for notes", flush=True)
+            with flood(2_000, GREETINGS[kind]):
+                assert list(prompts(cab, trips.pop()))[-1].startswith("CLOSE")
+
+
+def server_that_fills_during_a_flood():
+    with running_server(STET_MEMORY="32M"):
+        office, cab = Client("dee"), Client("dan")
+        trip = start_trip(office, cab, "trip", 16, 16)
+        with crowd(2_000):
+            # That's over 8 MB of the 14 MB that loads may take.
+            assert send_until_refused(office, largest_loads(trip)) > 7_000
+            drive_with_extras(cab, trip)
+
+
+def signing_in_with_room_to_spare():
+    with running_server(STET_MEMORY="128M"):
+        # A whole fleet may connect before any of it has signed in.
+        for connection in [connect() for _ in range(1_000)]:
+            Client("dan", connection)
+        for kind, greeting in GREETINGS.items():
+            print(f"a driver signs in after a crowd has sent {kind}", flush=True)
+            with crowd(5_000, greeting):
+                Client("dan").ask("LOADS")
+
+
+silent_flood_on_a_full_server()
+every_flood_on_a_full_server()
+server_that_fills_during_a_flood()
+signing_in_with_room_to_spare()

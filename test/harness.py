@@ -1,5 +1,7 @@
 """Starts the built server and talks to it, for the scripts in this folder."""
+import contextlib
 import os
+import shutil
 import socket
 import subprocess
 
@@ -15,9 +17,25 @@ def start_server(**settings):
     return server
 
 
+@contextlib.contextmanager
+def running_server(**settings):
+    """Starts with no data."""
+    shutil.rmtree("data", ignore_errors=True)
+    server = start_server(**settings)
+    try:
+        yield
+    finally:
+        server.kill()
+        server.wait()
+
+
+def connect():
+    return socket.create_connection(("127.0.0.1", PORT), timeout=60)
+
+
 class Client:
-    def __init__(self, name):
-        self.stream = socket.create_connection(("127.0.0.1", PORT), timeout=60).makefile("rw")
+    def __init__(self, name, connection=None):
+        self.stream = (connection or connect()).makefile("rw")
         self.ask(f"AUTH {name}-0123456789abcdef")
 
     def send(self, request):
