@@ -3,6 +3,7 @@
 ## Open questions
 Each has the answer that the program gives for now. The owner's earlier answers are under "Settled with the owner".
 - Should a load that an older version had delivered and then reopened, and that was still under way at the upgrade, be shut for good once it's closed again? Saved data can't tell it from any other trip that was under way, so its new `CLOSE` counts as its delivery, and it can be reopened until the next trip starts with its trailer or a car.
+- Should more memory be kept for drivers who all send a step at the same moment? Each such request takes memory too. On 128 MB that's full of both loads and damage notes, 1,000 drivers finish if 8 send at once, but with 50 at once some get `ERR down` and have to send the step again. That needs no strangers.
 
 ## Rules that must always hold
 1. I'm never told to drive a car through an occupied position, or into one.
@@ -25,6 +26,7 @@ Each has the answer that the program gives for now. The owner's earlier answers 
 18. All of these hold after any changes, `UNSCAN`s and reopenings, and one that's refused changes nothing.
 19. Only a token whose own line in the staff file has a valid role signs in.
 20. A delivered load is never reopened after a later trip has started with its trailer or its cars.
+21. Connections that haven't signed in never cost me a step, or my connection, once I have.
 
 ## Other rules
 - A change that breaks one of its own rules is told so even while a car is scanned. `ERR busy` comes next, and `ERR unfit` last.
@@ -50,7 +52,8 @@ Each has the answer that the program gives for now. The owner's earlier answers 
 - Damage is recorded only between a car's `SCAN` and its `INSPECTED`, so a car whose scan was cancelled has to be scanned again first. The same words twice are kept once. Removing a load removes its notes.
 - Names are 1 to 40 letters, digits and hyphens. A VIN is 17 characters with no I, O or Q, and its check digit isn't tested. Commands are in capitals, but the case of a name, a VIN or a position doesn't matter.
 - The server holds 10,000 trailers and 100,000 loads, which take about 2.3 GB if all are as large as can be. Damage notes are on top of that, at up to 1 MB a load. A load has at most 16 cars and 16 stops, a car 100 notes of 500 bytes, and a line 1,024 bytes. No height is over 10,000 mm, and no weight over 100,000 kg.
-- Once data is within 8 MB of taking 70% of the server's memory (`STET_MEMORY`, or the machine's), `START`, `PLAN` and the dispatcher's edits get `ERR full`, apart from `REMOVE` and `ABANDON`. `DAMAGE`, `REOPEN`, `LEAVE`, `REDIRECT` and `REROUTE` work for another 4 MB. The last 4 MB is for the trips under way, and lets 1,000 full trucks finish.
+- Once data and connections are within about 9 MB of taking 70% of the server's memory (`STET_MEMORY`, or the machine's), `START`, `PLAN` and the dispatcher's edits get `ERR full`, apart from `REMOVE` and `ABANDON`. `DAMAGE`, `REOPEN`, `LEAVE`, `REDIRECT` and `REROUTE` work for another 4 MB. Of the rest, about 1 MB is for connections that haven't signed in, and 4 MB is for the steps and `UNSCAN`s of the trips under way, which lets 1,000 full trucks finish.
+- From 2 MB before new work is refused, only the newest 100 connections that haven't signed in are kept, and the others are cut off with no reply. One that's turned away then, or after 30 others in 10 seconds, is closed at once, so it may miss its `ERR` if it's still sending.
 - A connection is closed if its first line doesn't sign in, or after 30 minutes of silence. A trip doesn't depend on a connection.
 
 ### Settled with the owner

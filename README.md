@@ -7,7 +7,7 @@ A TCP server that plans where new cars ride on a two-deck transporter, and promp
     printf 'dee 2 dee-0123456789abcdef\ndan 1 dan-0123456789abcdef\n' > tmp/staff
     tmp/main --listen 127.0.0.1:7000 --staff tmp/staff
 
-Each line of the staff file is a name, a role (1 for a driver, 2 for a dispatcher) and a token. Use long random tokens for real people. The file is read at startup, and can't be a pipe. The server doesn't start if any line has another role, or a name has both, so withdraw a token by deleting its line or beginning it with `#`. Data is saved in the folder that `DATA` names, or in `data`. The connection isn't encrypted, so reach it through a VPN or a TLS tunnel.
+Each line of the staff file is a name, a role (1 for a driver, 2 for a dispatcher) and a token. Use long random tokens for real people. The file is read at startup, and can't be a pipe. The server doesn't start if any line has another role, or a name has both, so withdraw a token by deleting its line or beginning it with `#`. Data is saved in the folder that `DATA` names, or in `data`. The connection isn't encrypted, so reach it through a VPN or a TLS tunnel. When memory is short, connections that haven't signed in may be cut off, the oldest first.
 
 ## An example
 Connect with any line-based client, such as `nc 127.0.0.1 7000`, and send the lines marked `>`. The first dealer's car is too heavy for the rear position, so it has to ride in front.
@@ -196,3 +196,4 @@ These rules on what's saved are also checked at every save, the last by the stor
 - Sign-in, that an edit voids a plan, and that a valid `START`, `DAMAGE` or dispatcher's command is accepted.
 - That confirmed steps, reopenings and changes survive crashes, power failures and races.
 - That trips can still be changed and reopened once new work is refused for lack of memory, and can finish once it's full (test/full.py).
+- That connections which haven't signed in cost a driver no step and no connection, whatever they send and however full the server is, and that a driver can sign in during a flood (test/flood.py). slow/thousand_drivers.py, which is run by hand, has 1,000 drivers finish on a full server during floods.

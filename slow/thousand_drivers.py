@@ -21,17 +21,18 @@ def drive_until(cab, name, goal):
             return
 
 
-def main():
+def finish_trips(name_size, is_full_of_notes, drivers_at_once):
     office, cab = Client("dee"), Client("dan")
-    trips = [start_trip(office, cab, f"{number:040}", 16, 16) for number in range(1_000)]
+    trips = [start_trip(office, cab, f"{n:0{name_size}}", 16, 16) for n in range(1_000)]
     damaged = [start_trip(office, cab, f"damaged-{number}", 16, 16) for number in range(12)]
     fill_with_loads(trips[0])
-    send_until_refused(cab, longest_notes(cab, damaged))
+    if is_full_of_notes:
+        send_until_refused(cab, longest_notes(cab, damaged))
 
     # Every truck is loaded before any is emptied, since that's when their rows are largest.
     cabs = [Client("dan") for _ in trips]
     greetings = itertools.cycle(GREETINGS.values())
-    with ThreadPoolExecutor(50) as pool:
+    with ThreadPoolExecutor(drivers_at_once) as pool:
         for goal in ["ARRIVE", "DONE"]:
             drives = [pool.submit(drive_until, *trip, goal) for trip in zip(cabs, trips)]
             while not all(drive.done() for drive in drives):
@@ -42,4 +43,6 @@ def main():
 
 
 with running_server(STET_MEMORY="128M"):
-    main()
+    finish_trips(name_size=40, is_full_of_notes=False, drivers_at_once=50)
+with running_server(STET_MEMORY="128M"):
+    finish_trips(name_size=8, is_full_of_notes=True, drivers_at_once=8)

@@ -7,6 +7,7 @@ import system
 import tasks
 import server/listener
 import server/saved_state
+import ./lobby { Lobby }
 import ./staff { Staff }
 import ./state { database }
 import ./talk
@@ -35,7 +36,7 @@ fn main() {
   system.private_file_modes()  // so that this machine's other users can't read what it saves
   options = cli.read<Options>("transporter")
   everyone = staff.read(options.staff.path())
-  with saved_state.Store = database.open() {
+  with saved_state.Store = database.open(), Lobby = lobby.new() {
     database.upkeep().run(() => serve(options.listen, everyone))
   }
 }

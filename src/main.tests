@@ -211,6 +211,7 @@ test "a line that's too long closes the connection" {
 test "a shutdown doesn't wait for an idle client" {
   with_server(() => {
     expect send("office", trailer_line) == "OK"
+    expect write_bytes("stranger", "", 1s).bytes() == ""
     since = checkpoint()
     send_sigterm()
     expect since.exit_codes() == [0]

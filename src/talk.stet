@@ -7,6 +7,7 @@ import server/listener
 import server/rules
 import ./dispatch
 import ./driving
+import ./lobby
 import ./names { Name }
 import ./plan { Plan }
 import ./protocol
@@ -26,16 +27,28 @@ pub const options: listener.Options = listener.Options {
   request_read_timeout: 30s,
   shutdown_timeout: 4s,
   files_per_connection: 0,
+  // Those in the listener's own line would take memory, out of the lobby's reach.
+  queues_new_callers: false,
 }
 
 pub fn handle_connection(edit connection: listener.Connection, everyone: Staff) {
   connection.idle_timeout = sign_in_timeout
   connection.mark_idle()
-  greeting = connection.read_line(max_line_size)
+  greeting = lobby.read_greeting(edit connection, max_line_size) catch reason {
+    if not lobby.may_linger() {
+      send_goodbye(connection.socket, reason)
+      Net.close(connection.socket)
+    }
+
+    fail reason
+  }
 
   // A stranger may be speaking another protocol, so none of its later lines is read.
   user = everyone.sign_in(connection.socket, protocol.parse_sign_in(greeting)) catch rejection {
-    return connection.send("{rejection.reply()}\n")
+    connection.send("{rejection.reply()}\n")
+    connection.flush()
+    if not lobby.may_linger() { Net.close(connection.socket) }
+    return
   }
 
   connection.send("OK {user.name} {user.role.name}\n")
@@ -43,6 +56,7 @@ pub fn handle_connection(edit connection: listener.Connection, everyone: Staff) 
   loop {
     connection.mark_idle()  // A shutdown doesn't wait for a connection that is between requests.
     line = connection.read_line(max_line_size)
+    lobby.make_room()
     reply = respond(user, line).text() catch e {
       match e {
         Rejection(rejection) => rejection.reply()

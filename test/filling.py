@@ -52,12 +52,14 @@ def largest_loads(trailer, prefix="old"):
         yield from load_lines(f"{prefix}-{number}", trailer, 16, 16)
 
 
+def in_eight_offices(work):
+    """That's faster than one, which spends most of its time waiting for the disk."""
+    with ThreadPoolExecutor(8) as pool:
+        list(pool.map(lambda number: work(Client("dee"), f"old-{number}"), range(8)))
+
+
 def fill_with_loads(trailer):
-    """Uses several dispatchers, since each spends most of its time waiting for the disk."""
-    offices = [Client("dee") for _ in range(8)]
-    batches = [largest_loads(trailer, f"old-{number}") for number in range(len(offices))]
-    with ThreadPoolExecutor(len(offices)) as pool:
-        list(pool.map(send_until_refused, offices, batches))
+    in_eight_offices(lambda office, name: send_until_refused(office, largest_loads(trailer, name)))
 
 
 def longest_notes(cab, names):

@@ -2,16 +2,17 @@
 """Floods the built server with connections that never sign in, while a driver works."""
 import itertools
 
-from filling import fill_with_loads, largest_loads, longest_notes, prompts
+from filling import fill_with_loads, in_eight_offices, largest_loads, longest_notes, prompts
 from filling import send_until_refused, start_trip, trailer_lines
 from harness import Client, connect, running_server
-from strangers import GREETINGS, crowd, stream
+from strangers import GREETINGS, crowd, is_waiting, stream
 
 FLOODS = list(itertools.product([crowd, stream], GREETINGS))
 
 
 def three_car_lines():
-    yield "TRAILER rig height=4200 gap=100 ramp=none payload=9000 front=5000 rear=6000 top-heavy=3000"
+    weights = "payload=9000 front=5000 rear=6000 top-heavy=3000"
+    yield f"TRAILER rig height=4200 gap=100 ramp=none {weights}"
     for label, weight in [("L1", 2500), ("L2", 1600), ("L3", 2500)]:
         yield f"POSITION rig {label} floor=500 weight={weight} share=50"
     yield "LOAD mon rig"
@@ -70,10 +71,27 @@ def server_that_fills_during_a_flood():
     with running_server(STET_MEMORY="32M"):
         office, cab = Client("dee"), Client("dan")
         trip = start_trip(office, cab, "trip", 16, 16)
-        with crowd(2_000):
-            # That's over 8 MB of the 14 MB that loads may take.
-            assert send_until_refused(office, largest_loads(trip)) > 7_000
+        with crowd(2_000) as strangers:
+            send_until_refused(office, largest_loads(trip))
+            assert sum(map(is_waiting, strangers)) <= 100
             drive_with_extras(cab, trip)
+
+
+def crowds_on_a_half_full_server():
+    """There's room for thousands to wait, and then they all speak at once."""
+    with running_server(STET_MEMORY="128M"):
+        office, cab = Client("dee"), Client("dan")
+        trips = [start_trip(office, cab, f"trip-{n}", 16, 16) for n in range(len(GREETINGS))]
+
+        def add_loads(office, name):
+            for line in itertools.islice(largest_loads(trips[0], name), 4_750):
+                office.ask(line)
+
+        in_eight_offices(add_loads)
+        for kind, greeting in GREETINGS.items():
+            print(f"a crowd sends {kind}, with half of memory used", flush=True)
+            with crowd(2_700, greeting):
+                drive_with_extras(cab, trips.pop())
 
 
 def signing_in_with_room_to_spare():
@@ -90,4 +108,5 @@ def signing_in_with_room_to_spare():
 silent_flood_on_a_full_server()
 every_flood_on_a_full_server()
 server_that_fills_during_a_flood()
+crowds_on_a_half_full_server()
 signing_in_with_room_to_spare()

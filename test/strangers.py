@@ -2,6 +2,7 @@
 import collections
 import contextlib
 import resource
+import select
 import threading
 
 from harness import connect
@@ -26,6 +27,13 @@ def greet(stranger, greeting):
     return stranger
 
 
+def is_waiting(stranger):
+    """Whether it's still open, and has been sent nothing."""
+    poll = select.poll()
+    poll.register(stranger, select.POLLIN)
+    return not poll.poll(0)
+
+
 @contextlib.contextmanager
 def crowd(count, greeting=b""):
     """They all connect, and only then speak."""
@@ -33,7 +41,7 @@ def crowd(count, greeting=b""):
     try:
         for stranger in strangers:
             greet(stranger, greeting)
-        yield
+        yield strangers
     finally:
         for stranger in strangers:
             stranger.close()
