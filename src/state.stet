@@ -273,17 +273,30 @@ pub fn State.change_trip(edit self, name: Name, revision: Revision) {
 // ## Deliveries that can be reopened
 
 fn State.record_delivery(edit self, name: Name, order: Order) {
+  claim every vin: Vin {
+    @delivered_cars.row(vin) == name or @delivered_cars.row(vin) == (old @delivered_cars).row(vin)
+  }
+
   @delivered_trailers.put(order.trailer, name)
   for car in order.cars { @delivered_cars.put(car.vin, name) }
 }
 
 // Ends the right to reopen any load that was delivered with this order's trailer or cars.
 fn State.supersede_deliveries(edit self, order: Order) {
+  claim every car in order.cars { @delivered_cars.row(car.vin) is none }
+  claim every vin: Vin {
+    @delivered_cars.row(vin) is none or @delivered_cars.row(vin) == (old @delivered_cars).row(vin)
+  }
+
   @delivered_trailers.remove(order.trailer)
   for car in order.cars { @delivered_cars.remove(car.vin) }
 }
 
 fn State.forget_delivery(edit self, name: Name, order: Order) {
+  claim every vin: Vin {
+    @delivered_cars.row(vin) is none or @delivered_cars.row(vin) == (old @delivered_cars).row(vin)
+  }
+
   if @delivered_trailers.get(order.trailer) == name { @delivered_trailers.remove(order.trailer) }
   for car in order.cars {
     if @delivered_cars.get(car.vin) == name { @delivered_cars.remove(car.vin) }

@@ -211,7 +211,7 @@ fn keeps_step_rule(old_row: Load?, new_row: Load?) -> Bool {
     (none | some(:draft(_) | :planned(_)), _) | (some(:abandoned(_)), none) => true
     (some(:started(was)), some(:started(now))) => now.is_one_step_after(was)
       or now.is_a_reopening_of(was)
-      or (now.is_an_unscan_of(was) and not was.is_finished())
+      or now.is_an_unscan_of(was)
       or (now.is_a_change_of(was) and not was.is_finished())
     (some(:started(was)), some(:abandoned(now))) => now == was and not was.is_finished()
     (some(:started(was)), none) => was.is_finished()

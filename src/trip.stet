@@ -98,6 +98,10 @@ pub fn Trip.prompt(self) -> Prompt {
   claim if result is :inspect(car) { @moves_left().first()?.car == car }
   claim if result is :close | :arrive | :done { @moves_left().is_empty() }
 
+  // A car is inspected or moved only while it's scanned.
+  claim if result is :inspect(car) { @scanned == car.vin }
+  claim if result is :drive(move) { @scanned == move.car.vin }
+
   // An open stop can be closed as soon as the cars are in place and strapped.
   claim (result is :close)
     == (not @is_closed and every slot in 0..slot_count {
@@ -303,16 +307,19 @@ pub fn Trip.unscanned(self, vin: Vin) -> Trip? {
     else => false
   }
 
-  // The plan, what's aboard and the inspections stay.
-  claim if result is some(next) {
-    next.is_an_unscan_of(self) and next.moves_left() == @moves_left()
-  }
+  // The scan goes. The plan, the stop, what's aboard and the inspections stay.
+  claim if result is some(next) { @scanned == vin and next.scanned is none }
+  claim if result is some(next) { next.plan == @plan and next.left == @left }
+  claim if result is some(next) { next.stop == @stop and not next.is_closed and not @is_closed }
+  claim if result is some(next) { next.aboard == @aboard and next.inspected == @inspected }
 
   // **Straps.** A car that was to come off may have been unstrapped, so all four are due again.
-  // Any other is scanned again.
-  claim if result is some(next) and @moves_left().first() is some(move) {
-    next.prompt()
-      == if move.direction is :off { :strap(move.slot, :front_left) } else { :scan(move) }
+  // No other car's are.
+  claim if result is some(next) {
+    every slot in 0..slot_count {
+      spec is_leaving = @prompt() is :drive(move) and move.direction is :off and move.slot == slot
+      next.straps[slot] == if is_leaving { 0 } else { @straps[slot] }
+    }
   }
 
   var next = Trip { ..self, scanned: none, steps_taken_back: @steps_taken_back + 1 }
@@ -327,21 +334,8 @@ pub fn Trip.unscanned(self, vin: Vin) -> Trip? {
   next
 }
 
-// Whether this is `earlier` without its scan or the straps of the car that was to come off, and
-// with no other difference.
 pub fn Trip.is_an_unscan_of(self, earlier: Trip) -> Bool {
-  steps_taken_back = earlier.steps_taken_back + 1
-  leaving: Slot? = if earlier.prompt() is :drive(move) and move.direction is :off {
-    move.slot
-  } else {
-    none
-  }
-
-  earlier.scanned is not none
-    and self == Trip { ..earlier, scanned: none, straps: @straps, steps_taken_back }
-    and every slot in 0..slot_count {
-      @straps[slot] == if slot == leaving { 0 } else { earlier.straps[slot] }
-    }
+  earlier.scanned is some(vin) and earlier.unscanned(vin) == self
 }
 
 // Takes back the CLOSE of this stop, if the driver hasn't reached the next.
