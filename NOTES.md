@@ -69,4 +69,7 @@ Each has the answer that the program gives for now. The owner's earlier answers 
 - A change that alters nothing counts `temporary-unloads` afresh, in its reply and then in `SHOW PLAN`. Every position stays.
 - A `REROUTE` with no dealer is `ERR conflict`. A `ROUTE` with no dealer, and a `LEAVE` or `REDIRECT` with no car, are `ERR bad`.
 - There's no prompt to hand over a car that was unloaded temporarily, and is then redirected to this dealer. The dispatcher has to tell the driver.
+- Undoing a change may leave more temporary unloads than there were before it.
+- A car's measurements can't be corrected after `START`.
+- Delivery frees a load's trailer and cars. So its `REOPEN` is refused while the trailer is removed or described differently, or a car is in another open load, and works again once that's undone. Only a later trip's `START` ends it for good.
 - Any driver may work on any load, so that one can relieve another. A server is for one fleet.

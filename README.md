@@ -126,6 +126,8 @@ From a car's `SCAN` until its `PARKED` or `UNLOADED`, a change gets `ERR busy`, 
 
 So if a scanned car won't start or is refused, the driver first says where it is. That's `PARKED` or `UNLOADED` if it has moved, and `UNSCAN` if it's where it was before its `SCAN`. After `UNSCAN`, a car that's aboard has its four straps confirmed again, and the plan, the inspections and the damage notes stay. The reply is the next prompt, or `ERR order` if that car isn't scanned.
 
+Changes have two limits. Undoing one plans the trip afresh, so it may leave more temporary unloads than there were before. And a car's height or weight can't be corrected after `START`: leave that car in the yard, or abandon the trip and enter it again.
+
 In `SHOW LOAD`, a car's line ends with `was=dealer` if it started with another dealer, and each car that was left has a line `left vin`. Such a car can join another load at once, and `SHOW DAMAGE` still covers it.
 
 ## Reopening a stop
@@ -137,7 +139,7 @@ Once a later trip has started with that trailer or any of those cars, the `REOPE
 
 ## What's proved
 `stet prove --list-claims` prints the claims. They share three gaps:
-- **They're about the server's record,** which is the measurements that were entered and the steps that were confirmed.
+- **They're about the server's record,** which is the measurements that were entered and the steps that were confirmed. They take the driver's word for where a car is.
 - **The words of a reply are only tested,** apart from the travel height. The proofs cover which move or deck setting is chosen, and not how it's written, nor whether the driver is told to hand a car over or to keep it.
 - **That a dispatcher's edit or change, or a damage note, gets saved is only tested.** The proofs cover working out the new load, and what may be saved.
 
@@ -167,6 +169,11 @@ Once a later trip has started with that trailer or any of those cars, the `REOPE
 - It doesn't alter where the cars stand now, or where they stood on a leg that has begun. It keeps the stops that were reached, the cars that each closed stop got, and every strap and inspection.
 - It adds no car, and drops one only by recording it as left, while the yard is open and the car isn't aboard.
 - While a car is scanned, no change is accepted unless it names that car. One that alters nothing keeps the plan and the scan.
+- Once the driver has been told to move a car, no change alters the plan or that prompt.
+
+**Taking back a scan** (src/trip.stet, src/driving.stet)
+- An `UNSCAN` is accepted just when it names the car that the driver is being asked to inspect or move, though saving it can still fail. Its reply is the next prompt.
+- It cancels that scan. If the car was to come off, the stop can't close with it aboard until its four straps are confirmed again. It doesn't alter the plan, the stop, what's aboard, an inspection or another car's straps.
 
 **A reopening** (src/trip.stet, src/state.stet)
 - All that's said above of moves, limits, a trip and a change holds after any reopenings. A reopened stop no longer counts as closed, nor its leg as begun.
@@ -175,9 +182,11 @@ Once a later trip has started with that trailer or any of those cars, the `REOPE
 
 **What's saved,** by any command (src/state_rules.stet)
 - A trip starts empty in the yard, from its load's saved plan, on its trailer's current description.
-- A load that's under way is altered only by the step that was prompted, by a reopening, by being abandoned as it stands, or by a change. A change keeps what's aboard, the straps, the inspections and the closed stops, and loses no car.
+- A load that's under way is altered only by the step that was prompted, by an `UNSCAN`, by a reopening, by being abandoned as it stands, or by a change. A change keeps what's aboard, the straps, the inspections and the closed stops, and loses no car.
+- A trip's plan doesn't change while its prompt is `PARKED` or `UNLOADED`.
 - A trailer isn't changed or removed while it's on a trip.
 - An abandoned load can only be removed. A delivered one can only be removed or have its last stop reopened, and isn't reopened unless its trailer is described as it was during the trip.
+- A delivered load isn't reopened after a later trip has started with its trailer or its cars. That's proved as three rules: a trailer or a car is marked with a load only as that's delivered, every `START` erases the marks on its own, and a `REOPEN` needs them all.
 - A damage note is added only during its car's inspection, is never altered, and is removed just when its load is.
 - Two trips that are under way never share a trailer. Two open loads, meaning those that aren't delivered or abandoned, never share a car.
 
@@ -191,9 +200,9 @@ These rules on what's saved are also checked at every save, the last by the stor
 - That the lower deck is used alone whenever it can be. That search tries every layout, and in the tests it agrees with a plain one on lower decks of up to five positions, and finds a known plan on full ones.
 - That a change finds a plan with few temporary unloads, and that an empty stop at the end is never unfit and adds none. In the tests it matches an exhaustive search on trailers of up to six positions, and it did for all but one of 1,800 more changes, where it had one unload too many. On a large trailer it more often has one or two that a longer search would avoid.
 - That a valid change is accepted, which error an invalid or overtaken one gets, and its count of `temporary-unloads`.
-- That a delivered load is reopened when its trailer and cars are free, which error a refused `REOPEN` gets, and that an accepted one overtakes a change.
-- Parsing, the words of each reply, and sending it. test/fleet.py drives full trucks through the built server, and compares the lists, the prompts, each move's headroom, the deck's reach, the lift and the travel heights with a model of its own. It changes four of the trips and reopens their stops at random, and follows each car to the yard or to the dealer that `SHOW LOAD` names.
-- Sign-in, that an edit voids a plan, and that a valid `START`, `DAMAGE` or dispatcher's command is accepted.
-- That confirmed steps, reopenings and changes survive crashes, power failures and races.
+- That a delivered load is reopened when its trailer and cars are free and no later trip has started with them, which error a refused `REOPEN` gets, and that an accepted one overtakes a change.
+- Parsing, the words of each reply, and sending it. test/fleet.py drives full trucks through the built server, and compares the lists, the prompts, each move's headroom, the deck's reach, the lift and the travel heights with a model of its own. It changes four of the trips, takes back their scans and reopens their stops at random, and follows each car to the yard or to the dealer that `SHOW LOAD` names.
+- Sign-in, that every line of the staff file has a valid role, that an edit voids a plan, and that a valid `START`, `DAMAGE` or dispatcher's command is accepted.
+- That confirmed steps, `UNSCAN`s, reopenings and changes survive crashes, power failures and races.
 - That trips can still be changed and reopened once new work is refused for lack of memory, and can finish once it's full (test/full.py).
 - That connections which haven't signed in cost a driver no step and no connection, whatever they send and however full the server is, and that a driver can sign in during a flood (test/flood.py). slow/thousand_drivers.py, which is run by hand, has 1,000 drivers finish on a full server during floods.
