@@ -2,33 +2,20 @@
 import ./dispatch
 import ./replies { Rejection }
 import ./samples { vin }
-import ./sessions { obey_until, send }
+import ./sessions { accept, obey_through, obey_until, send, state_after }
 import ./state { State }
 
 const a = vin(1)
 const b = vin(2)
 const c = vin(3)
 
-fn accept(edit saved: State, lines: [Text]) {
-  for line in lines { expect not send(edit saved, line).starts_with("ERR") }
-}
-
-fn started(lines: [Text]) -> State {
-  var saved = state.new()
-  accept(edit saved, lines + ["PLAN mon", "START mon"])
-  saved
-}
+fn started(lines: [Text]) -> State { state_after(lines + ["PLAN mon", "START mon"]) }
 
 // The trip with C on L1, B on L2 and A on L3, just after this step was confirmed.
 fn three_cars_after(step: Text) -> State {
   var saved = started(samples.three_car_lines())
   obey_through(edit saved, step)
   saved
-}
-
-fn obey_through(edit saved: State, step: Text) {
-  obey_until(edit saved, step)
-  accept(edit saved, [step])
 }
 
 // Makes a change that leaves this many temporary unloads, and returns its reply.

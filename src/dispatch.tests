@@ -1,9 +1,8 @@
 import ./samples { trailer_line, vin }
-import ./sessions { buried_load, obey_until, send }
+import ./sessions { accept, buried_load, obey_until, send, state_after }
 
 fn two_loads() -> State {
-  var state = state.new()
-  for line in [
+  state_after([
     trailer_line,
     "POSITION rig U1 floor=2000 weight=2000 share=60",
     "POSITION rig L1 floor=500 weight=2500 share=60",
@@ -13,11 +12,7 @@ fn two_loads() -> State {
     "CAR mon {vin(2)} birch height=1600 weight=1900",
     "LOAD tue rig",
     "ROUTE tue ash",
-  ] {
-    expect send(edit state, line) == "OK"
-  }
-
-  state
+  ])
 }
 
 test "cars keep their dealers when the route changes" {
@@ -69,8 +64,9 @@ test "a load has at most 16 cars" {
 
 test "a plan shows each leg's readings, deck heights and positions" {
   var state = two_loads()
-  expect send(edit state, "PLAN mon") == "OK"
-  expect send(edit state, "SHOW PLAN mon") == """
+  reply = send(edit state, "PLAN mon")
+  expect send(edit state, "SHOW PLAN mon") == reply
+  expect reply == """
     * temporary-unloads 0
     * leg to ash height=3600 payload=3100 front=1860 rear=1240 top-heavy=700 U1=2000
     *   U1 {vin(2)} birch
@@ -83,7 +79,7 @@ test "a plan shows each leg's readings, deck heights and positions" {
 
 // A trailer with two upper positions, and three lower ones of which one bears only 1600 kg.
 fn two_decks(weak: Str) -> State {
-  var state = state.new(), lines: List<Text> = [samples.flat_trailer_line]
+  var lines: List<Text> = [samples.flat_trailer_line]
   for label in ["U1", "U2"] {
     lines.push("POSITION rig {label} floor=2100 weight=2500 share=50")
   }
@@ -93,15 +89,16 @@ fn two_decks(weak: Str) -> State {
     lines.push("POSITION rig {label} floor=500 weight={weight} share=50")
   }
 
-  for line in lines { expect send(edit state, line) == "OK" }
-  state
+  state_after(lines)
 }
 
 test "a car that fits on the lower deck doesn't ride on top" {
   var state = two_decks("L1")
-  for line in ["LOAD mon rig", "ROUTE mon ash", "CAR mon {vin(1)} ash height=1700 weight=2000"] {
-    expect send(edit state, line) == "OK"
-  }
+  accept(edit state, [
+    "LOAD mon rig",
+    "ROUTE mon ash",
+    "CAR mon {vin(1)} ash height=1700 weight=2000",
+  ])
 
   // The other three cars may be planned for, and then left in the yard.
   var lines: List<Text> = ["PLAN mon"]
@@ -110,7 +107,7 @@ test "a car that fits on the lower deck doesn't ride on top" {
     lines = others + ["PLAN mon", "START mon", "LEAVE mon {vin(2)} {vin(3)} {vin(4)}"]
   }
 
-  for line in lines { expect not send(edit state, line).starts_with("ERR") }
+  accept(edit state, lines)
   plan = send(edit state, "SHOW PLAN mon")
   expect plan.contains(" top-heavy=-2000 ")
   expect (plan.contains("L2 {vin(1)}") and plan.contains(" height=2300 "))
@@ -119,9 +116,7 @@ test "a car that fits on the lower deck doesn't ride on top" {
 
 test "the upper deck is used if the lower alone would bury a car" {
   var state = two_decks("L3")
-  for line in samples.three_car_lines()[4..] + ["PLAN mon"] {
-    expect send(edit state, line) == "OK"
-  }
+  accept(edit state, samples.three_car_lines()[4..] + ["PLAN mon"])
 
   plan = send(edit state, "SHOW PLAN mon")
   expect plan.starts_with("* temporary-unloads 0\n") and plan.contains("*   U")
@@ -139,7 +134,7 @@ test "a load that can't be planned is told why" {
 
 test "a change to a load or its trailer voids its plan, even one that's still being worked out" {
   var state = two_loads()
-  expect send(edit state, "PLAN mon") == "OK"
+  accept(edit state, ["PLAN mon"])
   earlier = state.plan("mon")
   change: Text = each("ROUTE mon birch ash", "REMOVE CAR mon {vin(1)}", "REMOVE POSITION rig U1")
   expect send(edit state, change) == "OK"
@@ -150,23 +145,21 @@ test "a change to a load or its trailer voids its plan, even one that's still be
 test "a plan stays void when its trailer is put back as it was" {
   var state = buried_load()
   description = samples.buried_load_lines().filter(line => line.words().get(1) == "rig")
-  for line in description { expect send(edit state, line) == "OK" }
+  accept(edit state, description)
   expect send(edit state, "LOADS") == "* mon planned\nOK"
 
   change: Text =
     each("REMOVE POSITION rig L2", "REMOVE TRAILER rig", trailer_line.replace("4200", "4000"))
-  for line in [change] + description { expect send(edit state, line) == "OK" }
+  accept(edit state, [change] + description)
   expect send(edit state, "START mon").starts_with("ERR conflict mon hasn't been planned")
 
-  expect send(edit state, "PLAN mon") == "OK"
+  accept(edit state, ["PLAN mon"])
   expect send(edit state, "START mon").starts_with("* load")
 }
 
 test "an abandoned load frees its cars and its trailer, and keeps its notes until it's removed" {
   var state = buried_load()
-  for line in ["START mon", "SCAN mon {vin(1)}", "DAMAGE mon {vin(1)} dent"] {
-    _ = send(edit state, line)
-  }
+  accept(edit state, ["START mon", "SCAN mon {vin(1)}", "DAMAGE mon {vin(1)} dent"])
 
   expect send(edit state, "REMOVE LOAD mon") == "ERR conflict mon is under way"
   expect send(edit state, "REMOVE TRAILER rig") == "ERR conflict rig is carrying mon"
@@ -176,14 +169,12 @@ test "an abandoned load frees its cars and its trailer, and keeps its notes unti
   expect send(edit state, "START mon") == "ERR conflict mon has already started"
   expect send(edit state, "SHOW DAMAGE mon").contains("dan: dent")
 
-  for line in [
+  accept(edit state, [
     "LOAD tue rig",
     "ROUTE tue ash",
     "CAR tue {vin(1)} ash height=1 weight=1",
     "PLAN tue",
-  ] {
-    expect send(edit state, line) == "OK"
-  }
+  ])
 
   expect send(edit state, "START tue").starts_with("* load")
   expect send(edit state, "LOADS") == "* mon abandoned\n* tue at the yard\nOK"
@@ -193,7 +184,7 @@ test "an abandoned load frees its cars and its trailer, and keeps its notes unti
 
 test "a delivered load can't be abandoned" {
   var state = buried_load()
-  _ = send(edit state, "START mon")
+  accept(edit state, ["START mon"])
   obey_until(edit state, "DONE")
   expect send(edit state, "ABANDON mon EMPTIED") == "ERR conflict mon has been delivered"
 }
@@ -203,9 +194,7 @@ test "a load whose trailer is removed loses its plan, and can be hitched to anot
   expect send(edit state, "REMOVE TRAILER rig") == "OK"
   expect send(edit state, "LOADS") == "* mon draft\nOK"
   expect send(edit state, "PLAN mon") == "ERR missing there's no trailer rig"
-  for line in [trailer_line.replace("rig", "van"), "HITCH mon van"] {
-    expect send(edit state, line) == "OK"
-  }
+  accept(edit state, [trailer_line.replace("rig", "van"), "HITCH mon van"])
 
   expect send(edit state, "SHOW LOAD mon").contains("* trailer van\n")
 }
@@ -224,24 +213,18 @@ const plain_limits =
 
 // The load "mon" on the trailer "rig". The cars' VINs count from 1.
 fn load_on(positions: [Str], route: Str, cars: [Str]) -> State {
-  var state = state.new()
-  for line in ["TRAILER rig {plain_limits}", "LOAD mon rig", "ROUTE mon {route}"] {
-    expect send(edit state, line) == "OK"
-  }
-
-  for position in positions { expect send(edit state, "POSITION rig {position}") == "OK" }
-  for at, car in cars {
-    expect send(edit state, "CAR mon {vin(at + 1)} {car}") == "OK"
-  }
-
-  state
+  var lines: List<Text> = ["TRAILER rig {plain_limits}", "LOAD mon rig", "ROUTE mon {route}"]
+  for position in positions { lines.push("POSITION rig {position}") }
+  for at, car in cars { lines.push("CAR mon {vin(at + 1)} {car}") }
+  state_after(lines)
 }
 
 // Makes a change, and returns the plan that "mon" then gets, or why it gets none.
 fn plan_after(edit state: State, change: Str) -> Text {
   expect send(edit state, change) == "OK"
   reply = send(edit state, "PLAN mon")
-  if reply == "OK" { send(edit state, "SHOW PLAN mon") } else { reply }
+  expect reply.starts_with("ERR") or send(edit state, "SHOW PLAN mon") == reply
+  reply
 }
 
 fn with_lift(lift: Int) -> Text { "TRAILER rig {plain_limits} lift={lift}" }
@@ -291,9 +274,7 @@ test "a car that's too tall to go under a fixed deck rides on it" {
 
   // The order that they're entered in doesn't matter.
   if each(false, true) {
-    for line in ["REMOVE CAR mon {vin(1)}", "CAR mon {vin(1)} ash height=1700 weight=2200"] {
-      expect send(edit state, line) == "OK"
-    }
+    accept(edit state, ["REMOVE CAR mon {vin(1)}", "CAR mon {vin(1)} ash height=1700 weight=2200"])
   }
 
   expect plan_after(edit state, "POSITION rig {upper} highest=2100") == """
@@ -322,7 +303,7 @@ test "an empty upper position has to rise far enough for a car to pass" {
   expect plan_after(edit state, "{upper} highest=2500")
     .ends_with("U2=2000\n*   L1 {vin(1)} ash\nOK")
 
-  _ = send(edit state, "START mon")
+  accept(edit state, ["START mon"])
   for command in ["PARKED mon L1", "UNLOADED mon L1"] {
     obey_until(edit state, command)
     expect send(edit state, "NEXT mon").contains(" -- raise the upper deck to at least U2=2500,")
@@ -333,7 +314,7 @@ const plain_upper = "U1 floor=2000 weight=2500 share=50"
 
 fn one_planned_car() -> State {
   var state = load_on([plain_upper], "ash", ["ash height=1 weight=1"])
-  expect send(edit state, "PLAN mon") == "OK"
+  accept(edit state, ["PLAN mon"])
   state
 }
 
@@ -353,7 +334,7 @@ test "adding, changing or removing an optional limit is a change to the trailer"
       expect send(edit state, "SHOW TRAILER rig").contains("* {description}{ending}\n")
       expect send(edit state, "LOADS") == "* mon draft\nOK"
 
-      for request in ["PLAN mon", line] { expect send(edit state, request) == "OK" }
+      accept(edit state, ["PLAN mon", line])
       expect send(edit state, "LOADS") == "* mon planned\nOK"
     }
   }

@@ -1,5 +1,5 @@
 import ./samples { vin }
-import ./sessions { buried_load, obey_until, send }
+import ./sessions { accept, buried_load, obey_through, obey_until, send }
 
 test "the driver is prompted through loading" {
   var state = buried_load()
@@ -21,7 +21,7 @@ test "the driver is prompted through loading" {
 
 test "a stop lists its moves, and stays open while a later dealer's car is on the ground" {
   var state = buried_load()
-  _ = send(edit state, "START mon")
+  accept(edit state, ["START mon"])
   obey_until(edit state, "ARRIVE mon ash")
   expect send(edit state, "ARRIVE mon birch").starts_with("ERR order that isn't the next step")
   expect send(edit state, "ARRIVE mon ash") == """
@@ -32,8 +32,7 @@ test "a stop lists its moves, and stays open while a later dealer's car is on th
     """
   expect send(edit state, "SCAN mon {vin(1)}").starts_with("ERR order {vin(1)} isn't the next car")
 
-  obey_until(edit state, "UNLOADED mon L1")
-  _ = send(edit state, "UNLOADED mon L1")
+  obey_through(edit state, "UNLOADED mon L1")
   next = "SCAN mon {vin(2)} -- it goes on L2"
   expect send(edit state, "CLOSE mon ash")
     == "ERR order still on the ground: {vin(2)}. Next: {next}"
@@ -46,9 +45,7 @@ test "a stop lists its moves, and stays open while a later dealer's car is on th
 
 test "the driver is told how to set the upper deck before leaving" {
   var state = buried_load()
-  for line in ["POSITION rig U1 floor=2000 weight=100 share=60", "PLAN mon", "START mon"] {
-    expect not send(edit state, line).starts_with("ERR")
-  }
+  accept(edit state, ["POSITION rig U1 floor=2000 weight=100 share=60", "PLAN mon", "START mon"])
 
   obey_until(edit state, "CLOSE mon yard")
   expect send(edit state, "NEXT mon")
@@ -57,9 +54,7 @@ test "the driver is told how to set the upper deck before leaving" {
 
 test "a car isn't sent under an upper deck that's too low for it" {
   var state = buried_load()
-  for line in ["POSITION rig U2 floor=1950 weight=100 share=10", "PLAN mon", "START mon"] {
-    expect not send(edit state, line).starts_with("ERR")
-  }
+  accept(edit state, ["POSITION rig U2 floor=1950 weight=100 share=10", "PLAN mon", "START mon"])
 
   // Car 1's roof is at 2100 mm as it passes through L2.
   for command in ["PARKED mon L1", "UNLOADED mon L1"] {
@@ -70,15 +65,13 @@ test "a car isn't sent under an upper deck that's too low for it" {
 
 test "each departure has its own deck settings and travel height" {
   var state = buried_load()
-  for line in [
+  accept(edit state, [
     "POSITION rig U1 floor=1900 weight=1000 share=60",
     "POSITION rig U2 floor=1950 weight=100 share=10",
     "CAR mon {vin(3)} birch height=1300 weight=900",
     "PLAN mon",
     "START mon",
-  ] {
-    expect not send(edit state, line).starts_with("ERR")
-  }
+  ])
 
   for (stop, decks, height) in [
     ("yard", "U1=2200 U2=2000", 3500),
@@ -100,16 +93,14 @@ test "a trip can't start on a plan for a trailer that has changed since" {
 
 test "a trip has its load and its trailer to itself until it ends" {
   var state = buried_load()
-  for line in [
+  accept(edit state, [
     "LOAD tue rig",
     "ROUTE tue ash",
     "CAR tue {vin(3)} ash height=1 weight=1",
     "PLAN tue",
-  ] {
-    expect send(edit state, line) == "OK"
-  }
+  ])
 
-  _ = send(edit state, "START mon")
+  accept(edit state, ["START mon"])
   for line in ["START mon", "PLAN mon", "ROUTE mon birch ash", "REMOVE CAR mon {vin(1)}"] {
     expect send(edit state, line) == "ERR conflict mon has already started"
   }
@@ -120,22 +111,22 @@ test "a trip has its load and its trailer to itself until it ends" {
 
   obey_until(edit state, "DONE")
   expect send(edit state, "CAR tue {vin(1)} ash height=1 weight=1") == "OK"
-  expect send(edit state, "PLAN tue") == "OK"
+  accept(edit state, ["PLAN tue"])
   expect send(edit state, "START tue").starts_with("* load")
 }
 
 test "damage is recorded during a car's inspection, and at no other time" {
   var state = buried_load()
-  _ = send(edit state, "START mon")
+  accept(edit state, ["START mon"])
   scratch = "DAMAGE mon {vin(1)} 5 cm scratch, left door"
   expect send(edit state, scratch).starts_with("ERR order")
-  _ = send(edit state, "SCAN mon {vin(1)}")
+  accept(edit state, ["SCAN mon {vin(1)}"])
   expect send(edit state, "DAMAGE mon {vin(2)} dent").starts_with("ERR order")
   for line in [scratch, "DAMAGE mon {vin(1)} Felge beschädigt", scratch] {
     expect send(edit state, line).starts_with("OK INSPECTED")
   }
 
-  _ = send(edit state, "INSPECTED mon {vin(1)}")
+  accept(edit state, ["INSPECTED mon {vin(1)}"])
   expect send(edit state, "DAMAGE mon {vin(1)} dent").starts_with("ERR order")
   expect send(edit state, "SHOW DAMAGE mon") == """
     * {vin(1)} 1970-01-01T00:00:00.000Z dan: 5 cm scratch, left door
@@ -150,7 +141,7 @@ test "damage is recorded during a car's inspection, and at no other time" {
 
 test "a car has at most 100 notes" {
   var state = buried_load()
-  for line in ["START mon", "SCAN mon {vin(1)}"] { _ = send(edit state, line) }
+  accept(edit state, ["START mon", "SCAN mon {vin(1)}"])
   for number in 1..=101 {
     expect send(edit state, "DAMAGE mon {vin(1)} chip {number}").starts_with("OK")
       == (number <= 100)

@@ -3,6 +3,7 @@ import random
 import tasks
 import server/scenarios { checkpoint, power_loss, send_sigterm, set_disk_fault, start, write_bytes }
 import ./samples { prompted, trailer_line, vin }
+import ./sessions
 
 with scenarios
 
@@ -197,6 +198,23 @@ test "a mistake is explained, and the connection stays open" {
     expect send("office", "HELLO") == "ERR unknown there's no such command"
     expect send("office", "TRAILER rig height=4200") == "ERR bad payload= is missing"
     expect send("office", trailer_line) == "OK"
+  })
+}
+
+test "the other tests' sessions get the same replies as the server's clients" {
+  with_server(() => {
+    var saved = state.new()
+    requests: List<(Str, Text)> = samples.three_car_lines().map(line => ("office", line)) + [
+      ("office", "PLAN mon"),
+      ("office", "PLAN tue"),
+      ("cab", "START mon"),
+      ("office", "LEAVE mon {vin(2)}"),
+      ("cab", "CLOSE mon yard"),
+      ("cab", "SHOW LOAD mon"),
+    ]
+    for (connection, request) in requests {
+      expect send(connection, request) == sessions.send(edit saved, request)
+    }
   })
 }
 

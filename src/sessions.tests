@@ -1,11 +1,14 @@
-// Handles requests as talk.stet does, but with no disk and no roles.
+// Answers requests as talk.stet does, but with no disk, no roles and no limit on memory. A test in
+// main.tests compares the two.
 import server/saved_state
 import ./dispatch
 import ./driving
 import ./protocol
 import ./queries
+import ./replies { Reply }
 import ./samples
 import ./state { State }
+import ./wording
 
 // A rejected request's draft is discarded, and an accepted one has to keep the State's rules.
 pub fn send(edit saved: State, line: Str) -> Text {
@@ -13,7 +16,11 @@ pub fn send(edit saved: State, line: Str) -> Text {
   reply = respond(edit draft, line) catch rejection { return rejection.reply() }
   expect broken_rule(saved, draft) is none
   saved = draft
-  reply
+  reply.text()
+}
+
+pub fn accept(edit saved: State, lines: [Text]) {
+  for line in lines { expect not send(edit saved, line).starts_with("ERR") }
 }
 
 pub fn broken_rule(before: State, after: State) -> Text? {
@@ -22,38 +29,48 @@ pub fn broken_rule(before: State, after: State) -> Text? {
   tx.broken_rule.map(rule => "{rule}")
 }
 
-fn respond(edit draft: State, line: Str) -> Text {
+fn respond(edit draft: State, line: Str) -> Reply {
   match protocol.parse(line) {
-    :query(query) => queries.run(draft, query).text()
-    :drive(command) => driving.run(edit draft, command, "dan", Moment.epoch()).text()
+    :query(query) => queries.run(draft, query)
+    :drive(command) => driving.run(edit draft, command, "dan", Moment.epoch())
     :dispatch(command) => {
       dispatch.run(edit draft, command)
-      "OK"
+      Reply {}
     }
     :plan(name) => {
       load = draft.unstarted_order(name)
-      draft.save_plan(name, dispatch.propose(load, draft.trailer(load.trailer)))
-      "OK"
+      proposal = dispatch.propose(load, draft.trailer(load.trailer))
+      draft.save_plan(name, proposal)
+      Reply { listing: wording.plan_lines(proposal) }
     }
     :change(name, change) => {
       revision = dispatch.revise(draft.unfinished_trip(name), change)
-      dispatch.save_revision(edit draft, name, revision).text()
+      dispatch.save_revision(edit draft, name, revision)
     }
   }
 }
 
-// The load "mon", with its plan.
-pub fn buried_load() -> State {
+// A new State that has accepted these requests.
+pub fn state_after(lines: [Text]) -> State {
   var saved = state.new()
-  for line in samples.buried_load_lines() + ["PLAN mon"] { expect send(edit saved, line) == "OK" }
+  accept(edit saved, lines)
   saved
 }
+
+// The load "mon", with its plan.
+pub fn buried_load() -> State { state_after(samples.buried_load_lines() + ["PLAN mon"]) }
 
 // Answers a load's prompts until this one comes up.
 pub fn obey_until(edit saved: State, wanted: Str, load: Str = "mon") {
   loop {
     command = samples.prompted(send(edit saved, "NEXT {load}"))
     if command == wanted { return }
-    expect not send(edit saved, command).starts_with("ERR")
+    accept(edit saved, [command])
   }
+}
+
+// The same for "mon", and then answers that prompt too.
+pub fn obey_through(edit saved: State, step: Text) {
+  obey_until(edit saved, step)
+  accept(edit saved, [step])
 }

@@ -3,7 +3,7 @@ import error
 import system { FakeDisk }
 import server/rules
 import ./samples { vin }
-import ./sessions { buried_load, obey_until, send }
+import ./sessions { accept, buried_load, obey_until, send }
 
 const note_rule = "a damage note is never changed, and lasts as long as its load"
 const timing_rule = "damage is noted only during its car's inspection"
@@ -41,9 +41,7 @@ fn State.rule_broken_by_row(self, row: Load?) -> Text? {
 // The driver is inspecting car 1, and has noted a dent.
 fn under_way() -> State {
   var saved = buried_load()
-  for line in ["START mon", "SCAN mon {vin(1)}", "DAMAGE mon {vin(1)} dent"] {
-    _ = send(edit saved, line)
-  }
+  accept(edit saved, ["START mon", "SCAN mon {vin(1)}", "DAMAGE mon {vin(1)} dent"])
 
   saved
 }
@@ -86,14 +84,14 @@ test "a trip can't start partway through" {
 test "a trip can't start on a plan that's out of date" {
   var before = buried_load()
   stale = Trip(before.plan("mon"))
-  lines = each(
-    "REMOVE POSITION rig L2",
-    "REMOVE TRAILER rig",
-    "ROUTE mon birch ash",
-    "ROUTE mon birch ash\nPLAN mon",
-    "REMOVE LOAD mon",
+  lines: List<Text> = each(
+    ["REMOVE POSITION rig L2"],
+    ["REMOVE TRAILER rig"],
+    ["ROUTE mon birch ash"],
+    ["ROUTE mon birch ash", "PLAN mon"],
+    ["REMOVE LOAD mon"],
   )
-  for line in lines.lines() { expect send(edit before, line) == "OK" }
+  accept(edit before, lines)
   expect before.rule_broken_by_row(:started(stale)) == start_rule
 }
 
@@ -130,8 +128,8 @@ test "a change can't add or lose a step, bring a car back, or alter a stop that 
   var before = under_way()
   obey_until(edit before, point)
   var other = copy before
-  for line in one_way { expect not send(edit before, line).starts_with("ERR") }
-  for line in other_way { expect not send(edit other, line).starts_with("ERR") }
+  accept(edit before, one_way)
+  accept(edit other, other_way)
   expect before.rule_broken_by_row(other.load("mon")) == step_rule
 }
 
@@ -152,7 +150,7 @@ test "an UNSCAN takes back a scan and that car's straps, and nothing else" {
   obey_until(edit before, "ARRIVE mon ash")
   obey_until(edit before, "SCAN mon {vin(2)}")
   var scanned = copy before
-  _ = send(edit scanned, "SCAN mon {vin(2)}")
+  accept(edit scanned, ["SCAN mon {vin(2)}"])
   next = scanned.trip("mon").unscanned(vin(2)) else panic("it's scanned")
   expect scanned.rule_broken_by_row(:started(next)) is none
   expect before.rule_broken_by_row(:started(next)) == step_rule
@@ -225,19 +223,17 @@ test "a delivery can't be recorded early or late, outlast a later start, or be r
 
   (rig, car): (Text, Vin) = each(("rig", vin(3)), ("van", vin(2)))
   for line in samples.buried_load_lines()[..3] { _ = send(edit before, line.replace("rig", "van")) }
-  for line in [
+  accept(edit before, [
     "LOAD tue {rig}",
     "ROUTE tue ash",
     "CAR tue {car} ash height=1 weight=1",
     "PLAN tue",
-  ] {
-    expect send(edit before, line) == "OK"
-  }
+  ])
 
   later: Load = :started(Trip(before.plan("tue")))
   expect before.rule_broken_by(saved => saved.loads.put("tue", later)) == superseding_rule
 
-  for line in ["START tue", "ABANDON tue EMPTIED"] { _ = send(edit before, line) }
+  accept(edit before, ["START tue", "ABANDON tue EMPTIED"])
   expect before.rule_broken_by_row(reopened.load("mon")) == latest_rule
   order = before.load("mon").order()
   expect before.rule_broken_by(saved => saved.record_delivery("mon", order)) == delivery_rule
@@ -289,14 +285,12 @@ fn refusal(make_edit: pure fn(edit State)) -> Text? {
 // Plans "mon", and "tue" with another car, on the same trailer.
 fn save_two_plans() {
   var entered = buried_load()
-  for line in [
+  accept(edit entered, [
     "LOAD tue rig",
     "ROUTE tue ash",
     "CAR tue {vin(3)} ash height=1 weight=1",
     "PLAN tue",
-  ] {
-    expect send(edit entered, line) == "OK"
-  }
+  ])
 
   save(saved => {
     saved.trailers.put("rig", entered.trailer("rig"))
