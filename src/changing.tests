@@ -1,7 +1,7 @@
 // LEAVE, REDIRECT, REROUTE, UNSCAN and REOPEN, as a dispatcher and a driver see them.
 import ./dispatch
 import ./replies { Rejection }
-import ./samples { vin }
+import ./samples { planned_tue_lines, three_car_trailer, tue_lines, vin }
 import ./sessions { accept, obey_through, obey_until, send, state_after }
 import ./state { State }
 
@@ -66,7 +66,7 @@ test "a car that's damaged in the yard is left there, and keeps its notes" {
   expect refusal(edit saved, "LEAVE mon {c}") == "ERR conflict {c} is aboard"
   expect refusal(edit saved, "LEAVE mon {b}") == "ERR missing {b} isn't in this load"
 
-  accept(edit saved, ["LOAD tue rig", "ROUTE tue ash", "CAR tue {b} ash height=1500 weight=1500"])
+  accept(edit saved, tue_lines([b]))
   expect send(edit saved, "SHOW LOAD mon").ends_with("weight=1500\n* left {b}\nOK")
   expect send(edit saved, "SHOW DAMAGE mon") == """
     * {a} not inspected
@@ -95,7 +95,7 @@ test "cars are listed in the order that they were left" {
 
 test "a car changes decks in the yard when a missing one upsets the balance" {
   var saved = started([
-    samples.flat_trailer_line.replace("top-heavy=3000", "top-heavy=0"),
+    "TRAILER rig {samples.trailer_fields(top_heavy: 0)}",
     "POSITION rig U1 floor=2000 weight=2500 share=50",
     "POSITION rig L1 floor=500 weight=2500 share=50",
     "LOAD mon rig",
@@ -122,19 +122,18 @@ test "a car changes decks in the yard when a missing one upsets the balance" {
 
 test "a car isn't left if the rest can't travel without it" {
   var saved = started([
-    "{samples.flat_trailer_line} lift=400",
+    "{samples.trailer_line} lift=400",
     "POSITION rig L1 floor=500 weight=1500 share=40",
     "POSITION rig L2 floor=500 weight=2500 share=-40",
     "LOAD mon rig",
     "ROUTE mon ash",
     "CAR mon {a} ash height=1500 weight=1500",
     "CAR mon {b} ash height=1500 weight=2000",
-    "LOAD tue rig",
-    "ROUTE tue ash",
   ])
+  accept(edit saved, tue_lines([]))
   expect refusal(edit saved, "LEAVE mon {a}")
     == "ERR unfit the best layout found for leaving the yard is 400 kg over the lift limit"
-  expect send(edit saved, "CAR tue {a} ash height=1 weight=1") == "ERR conflict {a} is in load mon"
+  expect send(edit saved, "CAR tue {a} elm height=1 weight=1") == "ERR conflict {a} is in load mon"
 }
 
 test "a LEAVE that breaks a rule is told why" {
@@ -495,7 +494,7 @@ test "a REOPEN that breaks a rule is told why" {
 }
 
 test "a dealer that's named yard is reopened, and not the yard" {
-  var saved = started(samples.three_car_lines().map(line => line.replace("ash", "yard")))
+  var saved = started(three_car_trailer() + samples.three_car_load(first_dealer: "yard"))
   obey_through(edit saved, "ARRIVE mon yard")
   obey_through(edit saved, "CLOSE mon yard")
   accept(edit saved, ["REOPEN mon yard"])
@@ -518,17 +517,13 @@ test "a delivered load is under way again once its last dealer is reopened" {
   expect send(edit saved, "CLOSE mon depot") == "OK DONE -- every car is delivered"
 }
 
-fn another_load(car: Text) -> List<Text> {
-  ["LOAD tue rig", "ROUTE tue ash", "CAR tue {car} ash height=1500 weight=1500", "PLAN tue"]
-}
-
 test "a delivered load that's reopened holds its trailer and its cars until it's closed again" {
   var saved = three_cars_after("CLOSE mon cedar")
-  accept(edit saved, another_load(vin(4)) + ["REOPEN mon cedar"])
+  accept(edit saved, planned_tue_lines([vin(4)]) + ["REOPEN mon cedar"])
   (line, reason): (Text, Text) = each(
     ("START tue", "rig is carrying mon"),
     ("REMOVE POSITION rig L1", "rig is carrying mon"),
-    ("CAR tue {c} ash height=1 weight=1", "{c} is in load mon"),
+    ("CAR tue {c} elm height=1 weight=1", "{c} is in load mon"),
     ("REMOVE LOAD mon", "mon is under way"),
   )
   expect refusal(edit saved, line) == "ERR conflict {reason}"
@@ -537,12 +532,12 @@ test "a delivered load that's reopened holds its trailer and its cars until it's
 
 test "a delivered load isn't reopened while its trailer or a car is put to other use" {
   altered: Text = "rig has been changed or removed since mon was delivered"
-  position: Text = "POSITION rig L1 floor=500 weight=2500 share=50"
+  position: Text = "POSITION rig L1 floor=500 share=50"
   (lines, reason, undoing): (List<Text>, Text, List<Text>) = each(
-    (another_load(c), "{c} is in load tue", ["REMOVE CAR tue {c}"]),
-    (copy another_load(a)[..3], "{a} is in load tue", ["REMOVE LOAD tue"]),
-    ([position.replace("2500", "1000")], altered, [position]),
-    (["REMOVE TRAILER rig"], altered, copy samples.three_car_lines()[..4]),
+    (planned_tue_lines([c]), "{c} is in load tue", ["REMOVE CAR tue {c}"]),
+    (tue_lines([a]), "{a} is in load tue", ["REMOVE LOAD tue"]),
+    (["{position} weight=1000"], altered, ["{position} weight=2500"]),
+    (["REMOVE TRAILER rig"], altered, three_car_trailer()),
   )
   var saved = three_cars_after("CLOSE mon cedar")
   accept(edit saved, lines)
@@ -552,20 +547,14 @@ test "a delivered load isn't reopened while its trailer or a car is put to other
 
 test "a car that was left in the yard, and is in another load, doesn't stop a reopening" {
   var saved = started(samples.three_car_lines())
-  accept(edit saved, ["LEAVE mon {b}"] + another_load(b))
+  accept(edit saved, ["LEAVE mon {b}"] + planned_tue_lines([b]))
   obey_until(edit saved, "DONE")
   accept(edit saved, ["REOPEN mon cedar"])
 }
 
-// Plans "tue", with one car for elm, on a second trailer or on "rig".
-fn load_for_elm(car: Text, rig: Text = "van") -> List<Text> {
-  samples.three_car_lines()[..4].map(line => line.replace("rig", "van"))
-    + ["LOAD tue {rig}", "ROUTE tue elm", "CAR tue {car} elm height=1500 weight=1500", "PLAN tue"]
-}
-
 test "a delivered load is never reopened once a later trip has started with one of its cars" {
   var saved = three_cars_after("CLOSE mon cedar")
-  accept(edit saved, load_for_elm(c))
+  accept(edit saved, three_car_trailer("van") + planned_tue_lines([c], "van"))
   expect refusal(edit saved, "REOPEN mon cedar") == "ERR conflict {c} is in load tue"
   var unstarted = copy saved
   accept(edit unstarted, ["REMOVE LOAD tue", "REOPEN mon cedar"])
@@ -586,7 +575,7 @@ test "a delivered load is never reopened once a later trip has started with one 
 
 test "a delivered load is never reopened once a later trip has started with its trailer" {
   var saved = three_cars_after("CLOSE mon cedar")
-  accept(edit saved, load_for_elm(vin(4), "rig"))
+  accept(edit saved, planned_tue_lines([vin(4)]))
   accept(edit saved, ["REOPEN mon cedar", "CLOSE mon cedar", "START tue"])
   expect refusal(edit saved, "REOPEN mon cedar") == "ERR conflict rig is carrying tue"
 
@@ -598,7 +587,7 @@ test "a delivered load is never reopened once a later trip has started with its 
 
 test "a later trip counts for a car that it started with, even if it then leaves that car" {
   var saved = three_cars_after("CLOSE mon cedar")
-  accept(edit saved, load_for_elm(c) + ["CAR tue {vin(4)} elm height=1 weight=1", "PLAN tue"])
+  accept(edit saved, three_car_trailer("van") + planned_tue_lines([c, vin(4)], "van"))
   accept(edit saved, ["START tue", "LEAVE tue {c}"])
   expect refusal(edit saved, "REOPEN mon cedar").starts_with("ERR conflict {c} may have made")
 }
@@ -607,7 +596,8 @@ test "a later trip with a car that was left in the yard doesn't stop a reopening
   var saved = started(samples.three_car_lines())
   accept(edit saved, ["LEAVE mon {b}"])
   obey_until(edit saved, "DONE")
-  accept(edit saved, load_for_elm(b) + ["START tue", "REOPEN mon cedar"])
+  accept(edit saved, three_car_trailer("van") + planned_tue_lines([b], "van"))
+  accept(edit saved, ["START tue", "REOPEN mon cedar"])
 }
 
 test "a REOPEN overtakes a change, even if the stop ends up as it was" {

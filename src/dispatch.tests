@@ -1,18 +1,17 @@
-import ./samples { trailer_line, vin }
+import ./samples { trailer_fields, trailer_line, vin }
 import ./sessions { accept, buried_load, obey_until, send, state_after }
 
 fn two_loads() -> State {
-  state_after([
-    trailer_line,
+  mon_lines: List<Text> = [
+    "TRAILER rig {trailer_fields(ramp: "L2", top_heavy: 2000)}",
     "POSITION rig U1 floor=2000 weight=2000 share=60",
     "POSITION rig L1 floor=500 weight=2500 share=60",
     "LOAD mon rig",
     "ROUTE mon ash birch",
     "CAR mon {vin(1)} ash height=1400 weight=1200",
     "CAR mon {vin(2)} birch height=1600 weight=1900",
-    "LOAD tue rig",
-    "ROUTE tue ash",
-  ])
+  ]
+  state_after(mon_lines + samples.tue_lines([]))
 }
 
 test "cars keep their dealers when the route changes" {
@@ -48,7 +47,7 @@ test "a request that would spoil a load is told why" {
 
 test "a car is in one load at a time" {
   var state = two_loads()
-  request = "CAR tue {vin(1).lower_ascii()} ash height=1400 weight=1200"
+  request = "CAR tue {vin(1).lower_ascii()} elm height=1400 weight=1200"
   expect send(edit state, request) == "ERR conflict {vin(1)} is in load mon"
   expect send(edit state, "REMOVE CAR mon {vin(1)}") == "OK"
   expect send(edit state, request) == "OK"
@@ -79,7 +78,7 @@ test "a plan shows each leg's readings, deck heights and positions" {
 
 // A trailer with two upper positions, and three lower ones of which one bears only 1600 kg.
 fn two_decks(weak: Str) -> State {
-  var lines: List<Text> = [samples.flat_trailer_line]
+  var lines: List<Text> = [trailer_line]
   for label in ["U1", "U2"] {
     lines.push("POSITION rig {label} floor=2100 weight=2500 share=50")
   }
@@ -116,7 +115,7 @@ test "a car that fits on the lower deck doesn't ride on top" {
 
 test "the upper deck is used if the lower alone would bury a car" {
   var state = two_decks("L3")
-  accept(edit state, samples.three_car_lines()[4..] + ["PLAN mon"])
+  accept(edit state, samples.three_car_load() + ["PLAN mon"])
 
   plan = send(edit state, "SHOW PLAN mon")
   expect plan.starts_with("* temporary-unloads 0\n") and plan.contains("*   U")
@@ -144,12 +143,12 @@ test "a change to a load or its trailer voids its plan, even one that's still be
 
 test "a plan stays void when its trailer is put back as it was" {
   var state = buried_load()
-  description = samples.buried_load_lines().filter(line => line.words().get(1) == "rig")
+  description = samples.two_car_trailer()
   accept(edit state, description)
   expect send(edit state, "LOADS") == "* mon planned\nOK"
 
-  change: Text =
-    each("REMOVE POSITION rig L2", "REMOVE TRAILER rig", trailer_line.replace("4200", "4000"))
+  lowering: Text = "TRAILER rig {trailer_fields(height: 4000, ramp: "L2", top_heavy: 2000)}"
+  change: Text = each("REMOVE POSITION rig L2", "REMOVE TRAILER rig", lowering)
   accept(edit state, [change] + description)
   expect send(edit state, "START mon").starts_with("ERR conflict mon hasn't been planned")
 
@@ -169,12 +168,7 @@ test "an abandoned load frees its cars and its trailer, and keeps its notes unti
   expect send(edit state, "START mon") == "ERR conflict mon has already started"
   expect send(edit state, "SHOW DAMAGE mon").contains("dan: dent")
 
-  accept(edit state, [
-    "LOAD tue rig",
-    "ROUTE tue ash",
-    "CAR tue {vin(1)} ash height=1 weight=1",
-    "PLAN tue",
-  ])
+  accept(edit state, samples.planned_tue_lines([vin(1)]))
 
   expect send(edit state, "START tue").starts_with("* load")
   expect send(edit state, "LOADS") == "* mon abandoned\n* tue at the yard\nOK"
@@ -194,7 +188,7 @@ test "a load whose trailer is removed loses its plan, and can be hitched to anot
   expect send(edit state, "REMOVE TRAILER rig") == "OK"
   expect send(edit state, "LOADS") == "* mon draft\nOK"
   expect send(edit state, "PLAN mon") == "ERR missing there's no trailer rig"
-  accept(edit state, [trailer_line.replace("rig", "van"), "HITCH mon van"])
+  accept(edit state, samples.two_car_trailer("van") + ["HITCH mon van"])
 
   expect send(edit state, "SHOW LOAD mon").contains("* trailer van\n")
 }
@@ -208,12 +202,9 @@ test "loads are listed by name, 100 at a time" {
 
 // ## The optional limits
 
-const plain_limits =
-  "height=4200 gap=100 ramp=none payload=9000 front=5000 rear=6000 top-heavy=3000"
-
 // The load "mon" on the trailer "rig". The cars' VINs count from 1.
 fn load_on(positions: [Str], route: Str, cars: [Str]) -> State {
-  var lines: List<Text> = ["TRAILER rig {plain_limits}", "LOAD mon rig", "ROUTE mon {route}"]
+  var lines: List<Text> = [trailer_line, "LOAD mon rig", "ROUTE mon {route}"]
   for position in positions { lines.push("POSITION rig {position}") }
   for at, car in cars { lines.push("CAR mon {vin(at + 1)} {car}") }
   state_after(lines)
@@ -227,7 +218,7 @@ fn plan_after(edit state: State, change: Str) -> Text {
   reply
 }
 
-fn with_lift(lift: Int) -> Text { "TRAILER rig {plain_limits} lift={lift}" }
+fn with_lift(lift: Int) -> Text { "{trailer_line} lift={lift}" }
 
 test "a car is buried only if the front would otherwise be lifted too far" {
   var state = load_on(
@@ -262,7 +253,7 @@ test "half a kilogram too much off either end is refused" {
     == "ERR unfit the best layout found for leaving the yard is 1 kg over the lift limit"
   expect plan_after(edit state, with_lift(101)).ends_with("OK")
   expect plan_after(edit state, with_lift(0)).ends_with("is 101 kg over the lift limit")
-  expect plan_after(edit state, "TRAILER rig {plain_limits}").ends_with("OK")
+  expect plan_after(edit state, trailer_line).ends_with("OK")
 }
 
 test "a car that's too tall to go under a fixed deck rides on it" {
@@ -286,7 +277,7 @@ test "a car that's too tall to go under a fixed deck rides on it" {
     """
 
   // It's the position's limit, so the trailer's own line leaves it alone.
-  expect send(edit state, "TRAILER rig {plain_limits}") == "OK"
+  expect send(edit state, trailer_line) == "OK"
   expect send(edit state, "SHOW TRAILER rig").contains("* {upper} highest=2100\n")
 }
 
@@ -320,7 +311,7 @@ fn one_planned_car() -> State {
 
 test "adding, changing or removing an optional limit is a change to the trailer" {
   for (command, description, endings) in [
-    ("TRAILER", plain_limits, [" lift=0", " lift=100000", ""]),
+    ("TRAILER", trailer_fields(), [" lift=0", " lift=100000", ""]),
     ("POSITION", plain_upper, [" highest=2000", " highest=10000", ""]),
   ] {
     var state = one_planned_car()
@@ -346,7 +337,7 @@ test "a bad optional limit is refused, and changes nothing" {
   for (line, reason) in [
     (with_lift(-1), "lift has to be a whole number from 0 to 100000"),
     (with_lift(100_001), "lift has to be a whole number from 0 to 100000"),
-    ("TRAILER rig {plain_limits} lift=", "lift has to be a whole number from 0 to 100000"),
+    ("{trailer_line} lift=", "lift has to be a whole number from 0 to 100000"),
     ("{with_lift(1)} lift=1", "give each of these once"),
     ("POSITION rig {plain_upper} highest=1999", "highest has to be a whole number from 2000 to"),
     ("POSITION rig {plain_upper} highest=10001", "highest has to be a whole number from 2000 to"),

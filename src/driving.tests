@@ -93,12 +93,7 @@ test "a trip can't start on a plan for a trailer that has changed since" {
 
 test "a trip has its load and its trailer to itself until it ends" {
   var state = buried_load()
-  accept(edit state, [
-    "LOAD tue rig",
-    "ROUTE tue ash",
-    "CAR tue {vin(3)} ash height=1 weight=1",
-    "PLAN tue",
-  ])
+  accept(edit state, samples.planned_tue_lines([vin(3)]))
 
   accept(edit state, ["START mon"])
   for line in ["START mon", "PLAN mon", "ROUTE mon birch ash", "REMOVE CAR mon {vin(1)}"] {
@@ -110,7 +105,7 @@ test "a trip has its load and its trailer to itself until it ends" {
   }
 
   obey_until(edit state, "DONE")
-  expect send(edit state, "CAR tue {vin(1)} ash height=1 weight=1") == "OK"
+  expect send(edit state, "CAR tue {vin(1)} elm height=1 weight=1") == "OK"
   accept(edit state, ["PLAN tue"])
   expect send(edit state, "START tue").starts_with("* load")
 }

@@ -23,8 +23,9 @@ fn sign_in(connection: Str, name: Str) {
   expect send(connection, "AUTH {name}-0123456789abcdef").starts_with("OK {name} ")
 }
 
-fn enter_load() {
-  for request in samples.buried_load_lines() { expect send("office", request) == "OK" }
+// Makes these edits as the dispatcher.
+fn enter(edits: [Text]) {
+  for request in edits { expect send("office", request) == "OK" }
 }
 
 // Sends a request on the named connection, which stays open. Returns the reply, which is empty if
@@ -173,16 +174,14 @@ test "in any staff file, a token signs in with its own line's role, or nobody do
 test "a trailer keeps its positions when its limits are corrected" {
   with_server(() => {
     expect send("office", "SHOW TRAILER rig") == "ERR missing there's no trailer rig"
-    for request in [
-      trailer_line,
+    enter([
+      "TRAILER rig {samples.trailer_fields(ramp: "L2", top_heavy: 2000)}",
       "POSITION rig L1 floor=600 weight=2500 share=-20",
       "POSITION rig U1 floor=2200 weight=1800 share=80",
       "POSITION rig U2 floor=2200 weight=1800 share=30",
       "REMOVE POSITION rig U2",
-      trailer_line.replace("4200", "4000"),
-    ] {
-      expect send("office", request) == "OK"
-    }
+      "TRAILER rig {samples.trailer_fields(height: 4000, ramp: "L2", top_heavy: 2000)}",
+    ])
 
     expect send("cab", "SHOW TRAILER rig") == """
       * height=4000 gap=100 ramp=L2 payload=9000 front=5000 rear=6000 top-heavy=2000
@@ -239,7 +238,7 @@ test "a shutdown doesn't wait for an idle client" {
 
 test "a saved change's reply doesn't wait for the requests that were sent after it" {
   with_server(() => {
-    enter_load()
+    enter(samples.buried_load_lines())
     set_disk_fault(:slow(1s))
     later = each("PLAN mon", "LOAD wed rig")
     expect write_bytes("office", "LOAD tue rig\n{later}\n", 10s).bytes() == "OK\n"
@@ -249,7 +248,7 @@ test "a saved change's reply doesn't wait for the requests that were sent after 
 
 test "a plan never outlives an edit that races with it" {
   with_server(() => {
-    enter_load()
+    enter(samples.buried_load_lines())
     sign_in("other office", "dee")
     (_, removal) = simulate(
       only: [],
@@ -266,7 +265,7 @@ test "a plan never outlives an edit that races with it" {
 
 // The driver has scanned car 1, and is inspecting it.
 fn begin_inspection() {
-  enter_load()
+  enter(samples.buried_load_lines())
   _ = send("office", "PLAN mon")
   _ = send("cab", "START mon")
   expect send("cab", "SCAN mon {vin(1)}").starts_with("OK INSPECTED")
@@ -336,11 +335,8 @@ test "when two drivers confirm the same step at once, it counts once" {
 
 test "a start that races with another use of its trailer or an edit has one winner" {
   with_server(() => {
-    enter_load()
-    for request in ["LOAD tue rig", "ROUTE tue ash", "CAR tue {vin(3)} ash height=1 weight=1"] {
-      expect send("office", request) == "OK"
-    }
-
+    enter(samples.buried_load_lines())
+    enter(samples.tue_lines([vin(3)]))
     for name in ["mon", "tue"] { expect send("office", "PLAN {name}").ends_with("OK") }
     rival: (Str, Text) =
       each(("dan", "START tue"), ("dee", "REMOVE POSITION rig L2"), ("dee", "ROUTE mon birch ash"))
@@ -352,10 +348,8 @@ test "a start that races with another use of its trailer or an edit has one winn
 
 // Starts the three cars' trip, and follows its prompts until this one comes up.
 fn drive_until(wanted: Str) {
-  for request in samples.three_car_lines() + ["PLAN mon"] {
-    expect send("office", request).ends_with("OK")
-  }
-
+  enter(samples.three_car_lines())
+  expect send("office", "PLAN mon").ends_with("OK")
   var reply = send("cab", "START mon")
   while prompted(reply) != wanted { reply = send("cab", prompted(reply)) }
 }
@@ -471,10 +465,7 @@ test "after a power failure, a delivered load reopens only if no later trip had 
   has_started = each(true, false)
   with_server(() => {
     drive_until("DONE")
-    for request in ["LOAD tue rig", "ROUTE tue ash", "CAR tue {vin(3)} ash height=1 weight=1"] {
-      expect send("office", request) == "OK"
-    }
-
+    enter(samples.tue_lines([vin(3)]))
     if has_started {
       expect send("office", "PLAN tue").ends_with("OK")
       expect send("cab", "START tue").starts_with("* load")
@@ -516,15 +507,12 @@ test "when a delivered load's REOPEN races with a use of its trailer or car, the
   rival: (Str, Text) = each(
     ("dan", "START tue"),
     ("dee", "REMOVE POSITION rig L2"),
-    ("dee", "CAR tue {vin(3)} ash height=1 weight=1"),
+    ("dee", "CAR tue {vin(3)} elm height=1 weight=1"),
     ("dee", "REMOVE LOAD mon"),
   )
   with_server(() => {
     drive_until("DONE")
-    for request in ["LOAD tue rig", "ROUTE tue ash", "CAR tue {vin(4)} ash height=1 weight=1"] {
-      expect send("office", request) == "OK"
-    }
-
+    enter(samples.tue_lines([vin(4)]))
     expect send("office", "PLAN tue").ends_with("OK")
     expect race([("dan", "REOPEN mon cedar"), rival]) == 1
   })

@@ -1,7 +1,7 @@
 // Loads that come and go at random, and share a few names, trailers and cars.
 import random
 import ./samples { vin }
-import ./sessions { obey_until, send }
+import ./sessions { accept, obey_until, send }
 import ./state { State }
 
 const load_names: List<Text> = ["mon", "tue", "wed", "thu"]
@@ -80,10 +80,7 @@ fn Fleet.is_in_open_load(self, car: Text) -> Bool {
 
 test "a delivered load reopens just when no later trip has started, and its cars are free" {
   var rng = random.new(each(0..25)), fleet = Fleet { saved: state.new() }
-  for rig in rigs {
-    for line in samples.three_car_lines()[..4] { expect fleet.accepts(line.replace("rig", rig)) }
-  }
-
+  for rig in rigs { accept(edit fleet.saved, samples.three_car_trailer(rig)) }
   for _ in 0..80 {
     fleet.act(edit rng)
     for name, load in fleet.loads {

@@ -46,15 +46,26 @@ pub fn roomy_trailer(bays: Bay, ramp: Bay?) -> Trailer {
   rig
 }
 
-pub const trailer_line =
-  "TRAILER rig height=4200 gap=100 ramp=L2 payload=9000 front=5000 rear=6000 top-heavy=2000"
+// ## Requests
+
+// A trailer's own fields, as TRAILER takes them and SHOW TRAILER gives them.
+pub fn trailer_fields(height: Int = 4200, ramp: Str = "none", top_heavy: Int = 3000) -> Text {
+  "height={height} gap=100 ramp={ramp} payload=9000 front=5000 rear=6000 top-heavy={top_heavy}"
+}
+
+pub const trailer_line: Text = "TRAILER rig {trailer_fields()}"
+
+pub fn two_car_trailer(name: Str = "rig") -> List<Text> {
+  [
+    "TRAILER {name} {trailer_fields(ramp: "L2", top_heavy: 2000)}",
+    "POSITION {name} L1 floor=500 weight=2500 share=60",
+    "POSITION {name} L2 floor=500 weight=1500 share=10",
+  ]
+}
 
 // Car 1 is for the first dealer, but it's too heavy for L2, so car 2 has to go behind it.
 pub fn buried_load_lines() -> List<Text> {
-  [
-    trailer_line,
-    "POSITION rig L1 floor=500 weight=2500 share=60",
-    "POSITION rig L2 floor=500 weight=1500 share=10",
+  two_car_trailer() + [
     "LOAD mon rig",
     "ROUTE mon ash birch",
     "CAR mon {vin(1)} ash height=1600 weight=1900",
@@ -62,22 +73,37 @@ pub fn buried_load_lines() -> List<Text> {
   ]
 }
 
-pub const flat_trailer_line =
-  "TRAILER rig height=4200 gap=100 ramp=none payload=9000 front=5000 rear=6000 top-heavy=3000"
-
-// These ride with car 3 on L1, car 2 on L2 and car 1 on L3. Car 1 is too heavy for L2.
-pub fn three_car_lines() -> List<Text> {
+pub fn three_car_trailer(name: Str = "rig") -> List<Text> {
   [
-    flat_trailer_line,
-    "POSITION rig L1 floor=500 weight=2500 share=50",
-    "POSITION rig L2 floor=500 weight=1600 share=50",
-    "POSITION rig L3 floor=500 weight=2500 share=50",
+    "TRAILER {name} {trailer_fields()}",
+    "POSITION {name} L1 floor=500 weight=2500 share=50",
+    "POSITION {name} L2 floor=500 weight=1600 share=50",
+    "POSITION {name} L3 floor=500 weight=2500 share=50",
+  ]
+}
+
+pub fn three_car_load(first_dealer: Str = "ash") -> List<Text> {
+  [
     "LOAD mon rig",
-    "ROUTE mon ash birch cedar",
-    "CAR mon {vin(1)} ash height=1500 weight=2000",
+    "ROUTE mon {first_dealer} birch cedar",
+    "CAR mon {vin(1)} {first_dealer} height=1500 weight=2000",
     "CAR mon {vin(2)} birch height=1500 weight=1500",
     "CAR mon {vin(3)} cedar height=1500 weight=1500",
   ]
+}
+
+// These ride with car 3 on L1, car 2 on L2 and car 1 on L3. Car 1 is too heavy for L2.
+pub fn three_car_lines() -> List<Text> { three_car_trailer() + three_car_load() }
+
+// A second load, "tue", whose cars are for elm and fit any position of those trailers.
+pub fn tue_lines(cars: [Vin], rig: Str = "rig") -> List<Text> {
+  var lines: List<Text> = ["LOAD tue {rig}", "ROUTE tue elm"]
+  for one in cars { lines.push("CAR tue {one} elm height=1500 weight=1500") }
+  lines
+}
+
+pub fn planned_tue_lines(cars: [Vin], rig: Str = "rig") -> List<Text> {
+  tue_lines(cars, rig) + ["PLAN tue"]
 }
 
 // The command that a reply prompts for.

@@ -222,13 +222,8 @@ test "a delivery can't be recorded early or late, outlast a later start, or be r
   expect send(edit reopened, "REOPEN mon birch").starts_with("OK")
 
   (rig, car): (Text, Vin) = each(("rig", vin(3)), ("van", vin(2)))
-  for line in samples.buried_load_lines()[..3] { _ = send(edit before, line.replace("rig", "van")) }
-  accept(edit before, [
-    "LOAD tue {rig}",
-    "ROUTE tue ash",
-    "CAR tue {car} ash height=1 weight=1",
-    "PLAN tue",
-  ])
+  accept(edit before, samples.two_car_trailer("van"))
+  accept(edit before, samples.planned_tue_lines([car], rig))
 
   later: Load = :started(Trip(before.plan("tue")))
   expect before.rule_broken_by(saved => saved.loads.put("tue", later)) == superseding_rule
@@ -285,12 +280,7 @@ fn refusal(make_edit: pure fn(edit State)) -> Text? {
 // Plans "mon", and "tue" with another car, on the same trailer.
 fn save_two_plans() {
   var entered = buried_load()
-  accept(edit entered, [
-    "LOAD tue rig",
-    "ROUTE tue ash",
-    "CAR tue {vin(3)} ash height=1 weight=1",
-    "PLAN tue",
-  ])
+  accept(edit entered, samples.planned_tue_lines([vin(3)]))
 
   save(saved => {
     saved.trailers.put("rig", entered.trailer("rig"))
@@ -320,7 +310,7 @@ test "a car's second load isn't saved until its first has ended" {
     save(saved => saved.loads.put("mon", first))
 
     var second = database.state().unstarted_order("tue")
-    second.add_car(vin(each(1, 2)), "ash", 1, 1)
+    second.add_car(vin(each(1, 2)), "elm", 1, 1)
     expect refusal(saved => saved.loads.put("tue", :draft(second))) == duplicate
 
     expect database.state().load("tue").order().cars.size == 1
