@@ -7,6 +7,11 @@ import ./trailer { Kilograms, Limits, Millimeters, Position, Trailer }
 
 pub fn vin(number: Int) -> Vin { "WVWZZZ1KZAW{number.zero_pad(6)}" }
 
+// Short names for the first three VINs.
+pub const a = vin(1)
+pub const b = vin(2)
+pub const c = vin(3)
+
 pub fn car(number: Int, stop: Stop, height: Millimeters = 1500, weight: Kilograms = 1500) -> Car {
   Car { vin: vin(number), stop, height, weight }
 }

@@ -57,9 +57,6 @@ pub fn state_after(lines: [Text]) -> State {
   saved
 }
 
-// The load "mon", with its plan.
-pub fn buried_load() -> State { state_after(samples.buried_load_lines() + ["PLAN mon"]) }
-
 // Answers a load's prompts until this one comes up.
 pub fn obey_until(edit saved: State, wanted: Str, load: Str = "mon") {
   loop {
@@ -73,4 +70,46 @@ pub fn obey_until(edit saved: State, wanted: Str, load: Str = "mon") {
 pub fn obey_through(edit saved: State, step: Text) {
   obey_until(edit saved, step)
   accept(edit saved, [step])
+}
+
+// ## The load "mon"
+
+// It has a plan, and hasn't started.
+pub fn buried_load() -> State { state_after(samples.buried_load_lines() + ["PLAN mon"]) }
+
+pub fn started(lines: [Text]) -> State { state_after(lines + ["PLAN mon", "START mon"]) }
+
+// The trip with C on L1, B on L2 and A on L3, just after this step was confirmed.
+pub fn three_cars_after(step: Text) -> State {
+  var saved = started(samples.three_car_lines())
+  obey_through(edit saved, step)
+  saved
+}
+
+// Makes a change that leaves this many temporary unloads, and returns its reply.
+pub fn change(edit saved: State, line: Str, unloads: Int) -> Text {
+  reply = send(edit saved, line)
+  expect reply.starts_with("* temporary-unloads {unloads}\n")
+  expect send(edit saved, "SHOW PLAN mon") == reply
+  reply
+}
+
+pub fn moves(edit saved: State) -> List<Text> {
+  send(edit saved, "MOVES mon")
+    .lines()
+    .filter_map(line => line.strip_prefix("* ").map(move => "{move}"))
+}
+
+pub fn everything_shown(edit saved: State) -> List<Text> {
+  ["MOVES mon", "SHOW LOAD mon", "SHOW PLAN mon", "SHOW DAMAGE mon"].map(
+    line => send(edit saved, line)
+  )
+}
+
+// Sends a request that mustn't alter anything, and returns its reply.
+pub fn refusal(edit saved: State, line: Str) -> Text {
+  before = everything_shown(edit saved)
+  reply = send(edit saved, line)
+  expect everything_shown(edit saved) == before
+  reply
 }
