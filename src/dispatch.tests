@@ -14,6 +14,22 @@ fn two_loads() -> State {
   state_after(mon_lines + samples.tue_lines([]))
 }
 
+// The load "mon" on the trailer "rig". The cars' VINs count from 1.
+fn load_on(positions: [Str], route: Str, cars: [Str]) -> State {
+  var lines: List<Text> = [trailer_line, "LOAD mon rig", "ROUTE mon {route}"]
+  for position in positions { lines.push("POSITION rig {position}") }
+  for at, car in cars { lines.push("CAR mon {vin(at + 1)} {car}") }
+  state_after(lines)
+}
+
+// Makes a change, and returns the plan that "mon" then gets, or why it gets none.
+fn plan_after(edit state: State, change: Str) -> Text {
+  expect send(edit state, change) == "OK"
+  reply = send(edit state, "PLAN mon")
+  expect reply.starts_with("ERR") or send(edit state, "SHOW PLAN mon") == reply
+  reply
+}
+
 test "cars keep their dealers when the route changes" {
   var state = two_loads()
   expect send(edit state, "ROUTE mon birch cedar ash") == "OK"
@@ -193,6 +209,36 @@ test "a load whose trailer is removed loses its plan, and can be hitched to anot
   expect send(edit state, "SHOW LOAD mon").contains("* trailer van\n")
 }
 
+test "a load whose trailer is removed keeps its cars, and can be removed but not edited" {
+  var state = state_after(samples.three_car_lines() + ["PLAN mon"])
+  expect send(edit state, "SHOW DAMAGE mon").starts_with("ERR conflict")
+  expect send(edit state, "HITCH mon rig") == "OK"
+  expect send(edit state, "LOADS") == "* mon draft\nOK"
+
+  accept(edit state, ["REMOVE TRAILER rig"])
+  for line in ["ROUTE mon cedar birch ash", "REMOVE CAR mon {vin(1)}"] {
+    expect send(edit state, line) == "ERR missing there's no trailer rig"
+  }
+
+  expect send(edit state, "SHOW LOAD mon").count("* car ") == 3
+  expect send(edit state, "REMOVE LOAD mon") == "OK"
+}
+
+test "a ramp that's behind every position is in no car's way" {
+  var state = load_on(
+    ["U1 floor=2100 weight=2500 share=50", "L1 floor=500 weight=1600 share=50"],
+    "ash birch",
+    ["ash height=1500 weight=2000", "birch height=1500 weight=1500"],
+  )
+  for (ramp, shown, unloads) in [("l1", "L1", 1), ("L2", "L2", 0), ("none", "none", 0)] {
+    expect plan_after(edit state, "TRAILER rig {trailer_fields(ramp: ramp)}")
+      .starts_with("* temporary-unloads {unloads}\n")
+    expect send(edit state, "SHOW TRAILER rig").contains(" ramp={shown} ")
+  }
+
+  expect send(edit state, "TRAILER rig {trailer_fields(ramp: "NONE")}").starts_with("ERR bad")
+}
+
 test "loads are listed by name, 100 at a time" {
   var state = buried_load()
   for name in 100..=200 { expect send(edit state, "LOAD {name} rig") == "OK" }
@@ -201,22 +247,6 @@ test "loads are listed by name, 100 at a time" {
 }
 
 // ## The optional limits
-
-// The load "mon" on the trailer "rig". The cars' VINs count from 1.
-fn load_on(positions: [Str], route: Str, cars: [Str]) -> State {
-  var lines: List<Text> = [trailer_line, "LOAD mon rig", "ROUTE mon {route}"]
-  for position in positions { lines.push("POSITION rig {position}") }
-  for at, car in cars { lines.push("CAR mon {vin(at + 1)} {car}") }
-  state_after(lines)
-}
-
-// Makes a change, and returns the plan that "mon" then gets, or why it gets none.
-fn plan_after(edit state: State, change: Str) -> Text {
-  expect send(edit state, change) == "OK"
-  reply = send(edit state, "PLAN mon")
-  expect reply.starts_with("ERR") or send(edit state, "SHOW PLAN mon") == reply
-  reply
-}
 
 fn with_lift(lift: Int) -> Text { "{trailer_line} lift={lift}" }
 
@@ -299,6 +329,18 @@ test "an empty upper position has to rise far enough for a car to pass" {
     obey_until(edit state, command)
     expect send(edit state, "NEXT mon").contains(" -- raise the upper deck to at least U2=2500,")
   }
+}
+
+test "lift is named before reach, and the front position before one that's further short" {
+  positions: List<Str> = [
+    "L1 floor=500 weight=2500 share=-10",
+    "U1 floor=2000 weight=0 share=50 highest=2050",
+    "U2 floor=2000 weight=0 share=50 highest=2000",
+  ]
+  var state = load_on(positions, "ash", ["ash height=1500 weight=2000"])
+  expect plan_after(edit state, with_lift(100))
+    == "ERR unfit the best layout found for leaving the yard is 100 kg over the lift limit"
+  expect plan_after(edit state, trailer_line).ends_with("needs U1 50 mm above its highest setting")
 }
 
 const plain_upper = "U1 floor=2000 weight=2500 share=50"

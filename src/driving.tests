@@ -1,5 +1,5 @@
 import ./samples { vin }
-import ./sessions { accept, buried_load, obey_through, obey_until, send }
+import ./sessions { accept, buried_load, obey_through, obey_until, send, three_cars_after }
 
 test "the driver is prompted through loading" {
   var state = buried_load()
@@ -132,6 +132,18 @@ test "damage is recorded during a car's inspection, and at no other time" {
 
   obey_until(edit state, "DONE")
   expect send(edit state, "SHOW DAMAGE mon").ends_with("* {vin(2)} no damage\nOK")
+}
+
+test "a note's spacing doesn't matter but its case does, and its size is in bytes" {
+  var state = three_cars_after("SCAN mon {vin(3)}")
+  longest = "é".repeat(250)
+  notes: List<Text> = ["dent   in  door", "dent in door", "Dent in door", longest]
+  accept(edit state, notes.map(note => "DAMAGE mon {vin(3)} {note}"))
+  expect send(edit state, "DAMAGE mon {vin(3)} {longest}x").starts_with("ERR bad")
+
+  shown = send(edit state, "SHOW DAMAGE mon")
+  expect shown.lines().filter_map(line => line.cut_text(" dan: ").1)
+    == ["dent in door", "Dent in door", longest]
 }
 
 test "a car has at most 100 notes" {

@@ -200,6 +200,23 @@ test "a mistake is explained, and the connection stays open" {
   })
 }
 
+test "commands and straps are read in one case only, and names and positions in any" {
+  with_server(() => {
+    drive_until("STRAP mon L1 front-left")
+    expect send("cab", "next mon").starts_with("ERR unknown")
+    expect send("cab", "STRAP mon L1 FRONT-LEFT").starts_with("ERR bad")
+    not_text = concat(["NEXT mon", [u8(0xFF)], "\n"])
+    expect write_bytes("cab", not_text, 10s).bytes() == "ERR unknown that isn't UTF-8\n"
+
+    // Nobody changes roles by signing in again.
+    expect send("cab", "AUTH dee-0123456789abcdef").starts_with("ERR unknown")
+    expect send("cab", "PLAN mon").starts_with("ERR denied")
+
+    expect send("cab", "STRAP MON l1 front-left\r")
+      == "OK STRAP mon L1 rear-right -- fasten that strap"
+  })
+}
+
 test "the other tests' sessions get the same replies as the server's clients" {
   with_server(() => {
     var saved = state.new()

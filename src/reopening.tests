@@ -178,6 +178,15 @@ test "a delivered load is never reopened once a later trip has started with its 
   accept(edit saved, ["REOPEN tue elm"])
 }
 
+test "a later trip counts for a trailer of the same name, though it was removed and added again" {
+  var saved = three_cars_after("CLOSE mon cedar")
+  replacing = ["REMOVE TRAILER rig"] + three_car_trailer()
+  accept(edit saved, replacing + planned_tue_lines([vin(4)]))
+  accept(edit saved, ["START tue", "ABANDON tue EMPTIED"] + replacing)
+  expect refusal(edit saved, "REOPEN mon cedar")
+    == "ERR conflict rig may have made another trip since mon was delivered"
+}
+
 test "a later trip counts for a car that it started with, even if it then leaves that car" {
   var saved = three_cars_after("CLOSE mon cedar")
   accept(edit saved, three_car_trailer("van") + planned_tue_lines([c, vin(4)], "van"))

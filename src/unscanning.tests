@@ -29,6 +29,15 @@ test "a car that's refused on the trailer is strapped again before the stop clos
   obey_until(edit saved, "DONE")
 }
 
+test "a refused car that's scanned to go back on is unscanned when its dealer relents" {
+  var saved = three_cars_after("UNLOADED mon L3")
+  accept(edit saved, ["REDIRECT mon cedar {a}", "SCAN mon {a}"])
+  expect send(edit saved, "UNSCAN mon {a}") == "OK SCAN mon {a} -- it goes on L3"
+  expect refusal(edit saved, "CLOSE mon ash").starts_with("ERR order still on the ground: {a}.")
+  _ = change(edit saved, "REDIRECT mon ash {a}", 0)
+  expect send(edit saved, "MOVES mon") == "OK CLOSE mon ash -- travel at a height of 2000 mm"
+}
+
 test "a car that won't start is unscanned and left, and keeps its inspection and its notes" {
   var saved = three_cars_after("SCAN mon {c}")
   accept(edit saved, ["DAMAGE mon {c} flat battery", "INSPECTED mon {c}"])
