@@ -1,5 +1,5 @@
-// The dispatcher's changes to a trip that's under way. Each edits the order, and replaces the legs
-// that haven't begun.
+// A change is a dispatcher's LEAVE, REDIRECT or REROUTE, for a trip that's under way. Each gives
+// the trip a new order, and replaces the legs that haven't begun.
 part of trip
 
 pub type Change =

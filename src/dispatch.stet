@@ -1,4 +1,5 @@
-// The dispatcher's changes. Each edits a draft of the State, which is discarded if it's rejected.
+// The dispatcher's commands: edits, plans and changes to a trip. Each is saved to a draft of the
+// State, which is discarded if it's rejected.
 import ./names { Name }
 import ./order { Order }
 import ./plan { Flaw, Plan }

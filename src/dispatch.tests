@@ -22,9 +22,9 @@ fn load_on(positions: [Str], route: Str, cars: [Str]) -> State {
   state_after(lines)
 }
 
-// Makes a change, and returns the plan that "mon" then gets, or why it gets none.
-fn plan_after(edit state: State, change: Str) -> Text {
-  expect send(edit state, change) == "OK"
+// Makes an edit, and returns the plan that "mon" then gets, or why it gets none.
+fn plan_after(edit state: State, request: Str) -> Text {
+  expect send(edit state, request) == "OK"
   reply = send(edit state, "PLAN mon")
   expect reply.starts_with("ERR") or send(edit state, "SHOW PLAN mon") == reply
   reply
@@ -147,12 +147,12 @@ test "a load that can't be planned is told why" {
   expect send(edit state, "PLAN mon") == "ERR unfit the trailer has room for 1 car"
 }
 
-test "a change to a load or its trailer voids its plan, even one that's still being worked out" {
+test "an edit to a load or its trailer voids its plan, even one that's still being worked out" {
   var state = two_loads()
   accept(edit state, ["PLAN mon"])
   earlier = state.plan("mon")
-  change: Text = each("ROUTE mon birch ash", "REMOVE CAR mon {vin(1)}", "REMOVE POSITION rig U1")
-  expect send(edit state, change) == "OK"
+  request: Text = each("ROUTE mon birch ash", "REMOVE CAR mon {vin(1)}", "REMOVE POSITION rig U1")
+  expect send(edit state, request) == "OK"
   expect send(edit state, "SHOW PLAN mon").starts_with("ERR conflict mon hasn't been planned")
   expect state.save_plan("mon", earlier) fails Rejection { code: :busy, .. }
 }
@@ -164,8 +164,8 @@ test "a plan stays void when its trailer is put back as it was" {
   expect send(edit state, "LOADS") == "* mon planned\nOK"
 
   lowering: Text = "TRAILER rig {trailer_fields(height: 4000, ramp: "L2", top_heavy: 2000)}"
-  change: Text = each("REMOVE POSITION rig L2", "REMOVE TRAILER rig", lowering)
-  accept(edit state, [change] + description)
+  request: Text = each("REMOVE POSITION rig L2", "REMOVE TRAILER rig", lowering)
+  accept(edit state, [request] + description)
   expect send(edit state, "START mon").starts_with("ERR conflict mon hasn't been planned")
 
   accept(edit state, ["PLAN mon"])
@@ -351,7 +351,7 @@ fn one_planned_car() -> State {
   state
 }
 
-test "adding, changing or removing an optional limit is a change to the trailer" {
+test "adding, altering or removing an optional limit gives the trailer a new description" {
   for (command, description, endings) in [
     ("TRAILER", trailer_fields(), [" lift=0", " lift=100000", ""]),
     ("POSITION", plain_upper, [" highest=2000", " highest=10000", ""]),

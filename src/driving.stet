@@ -1,4 +1,4 @@
-// The driver's changes. Each edits a draft of the State, which is discarded if it's rejected.
+// The driver's commands. Each works on a draft of the State, which is discarded if it's rejected.
 import ./protocol { Drive }
 import ./replies { Rejection, Reply }
 import ./state { DamageNote, State }

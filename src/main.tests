@@ -253,7 +253,7 @@ test "a shutdown doesn't wait for an idle client" {
   })
 }
 
-test "a saved change's reply doesn't wait for the requests that were sent after it" {
+test "a saved edit's reply doesn't wait for the requests that were sent after it" {
   with_server(() => {
     enter(samples.buried_load_lines())
     set_disk_fault(:slow(1s))

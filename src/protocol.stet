@@ -21,7 +21,7 @@ pub type Query =
   | next(load: Name)
   | moves(load: Name)
 
-// A change that a dispatcher makes.
+// A dispatcher's edit to the trailers or the loads, which needs no planning.
 pub type Dispatch =
   | describe_trailer(name: Name, description: Trailer)
   | set_position(trailer: Name, slot: Slot, position: Position?)
@@ -34,7 +34,7 @@ pub type Dispatch =
   | remove_load(name: Name)
   | remove_trailer(name: Name)
 
-// A change that a driver makes.
+// A driver's command.
 pub type Drive =
   | start(load: Name)
   | confirm(load: Name, answer: Answer)

@@ -7,9 +7,9 @@ import ./replies { Rejection }
 // A trip's row grows as its cars are inspected and loaded. This is enough for 1,000 full trucks.
 const bytes_for_steps = 4 << 20
 
-// New work stops this much sooner than damage notes, reopenings and changes to trips do, which
-// leaves room for thousands of them.
-const bytes_for_notes = 4 << 20
+// A trip's extras are its damage notes, reopenings and changes. New work stops this much sooner
+// than they do, which leaves room for thousands of them.
+const bytes_for_extras = 4 << 20
 
 // This many connections can be waiting to sign in however full the server is, so they have room of
 // their own. Any more are cut off a little before new work is refused.
@@ -17,8 +17,8 @@ pub const strangers_allowed_for = 100
 const bytes_for_strangers = strangers_allowed_for * (12 << 10)
 const bytes_of_warning = 2 << 20
 
-const spare_for_notes = bytes_for_steps + bytes_for_strangers
-const spare_for_new_work = spare_for_notes + bytes_for_notes
+const spare_for_extras = bytes_for_steps + bytes_for_strangers
+const spare_for_new_work = spare_for_extras + bytes_for_extras
 
 pub fn is_short() -> Bool {
   not config.has_memory_for_growth(spare_for_new_work + bytes_of_warning)
@@ -36,7 +36,7 @@ fn spare_bytes_needed(request: Request) -> Int? {
     :query(_) | :drive(:confirm(_, _) | :unscan(_, _)) => none
     :dispatch(:abandon(_) | :remove_load(_) | :remove_trailer(_)) => none
     :dispatch(:remove_car(_, _) | :set_position(_, _, none)) => none
-    :drive(:note_damage(_, _, _) | :reopen(_, _)) | :change(_, _) => spare_for_notes
+    :drive(:note_damage(_, _, _) | :reopen(_, _)) | :change(_, _) => spare_for_extras
     :dispatch(_) | :plan(_) | :drive(:start(_)) => spare_for_new_work
   }
 }

@@ -1,4 +1,4 @@
-// The stored data. state_rules.stet has the rules that every change to it has to follow.
+// The stored data. state_rules.stet has the rules that every save has to follow.
 part state_rules
 
 import server/saved_state
@@ -41,18 +41,22 @@ pub type State {
   loads: store.Table<Name, Load, store.InMemory, LoadIndexes> = store.Table(max_rows: max_loads),
   // By load, car and the order that they were written in.
   damage: store.Table<(Name, Vin, Int), DamageNote> = store.Table(),
-  // Each new description of a trailer gets the next number, and each plan keeps the number that it
-  // was made for. Those that were saved before there were numbers have none.
-  last_revision: Int = 0,
-  trailer_revisions: store.Table<Name, Int> = store.Table(),
-  plan_revisions: store.Table<Name, Int> = store.Table(),  // by load
+  // Each new description of a trailer is the next version, and each plan keeps the version that it
+  // was made for. Those that were saved before there were versions have none.
+  last_version: Int = 0,
+  trailer_versions: store.Table<Name, Int> = store.Table(),
+  planned_versions: store.Table<Name, Int> = store.Table(),  // by load
   // The load that was last delivered with each trailer and each car, until a later trip starts with
   // it. Loads that were delivered before there were these tables aren't in them.
   delivered_trailers: store.Table<Name, Name> = store.Table(),
   delivered_cars: store.Table<Vin, Name> = store.Table(),
 }
 
-pub State is store.Tables
+pub State is store.Tables {
+  last_version as "last_revision"
+  trailer_versions as "trailer_revisions"
+  planned_versions as "plan_revisions"
+}
 
 pub const database = saved_state.Database<State>.new()
 
@@ -71,15 +75,15 @@ pub fn State.put_trailer(edit self, name: Name, take trailer: Trailer) {
   }
 
   if @trailers.get(name) == trailer { return }
-  @last_revision += 1
-  @trailer_revisions.put(name, @last_revision)
+  @last_version += 1
+  @trailer_versions.put(name, @last_version)
   @trailers.put(name, trailer)
 }
 
 pub fn State.remove_trailer(edit self, name: Name) {
   _ = @trailer(name)
   @check_trailer_is_free(name)
-  @trailer_revisions.remove(name)
+  @trailer_versions.remove(name)
   @trailers.remove(name)
 }
 
@@ -91,7 +95,7 @@ fn State.check_trailer_is_free(self, name: Name) {
 
 // ## Loads
 
-// A plan only counts until its trailer's description changes, even if it's then changed back.
+// A plan only counts until its trailer's description is edited, even if that's then undone.
 pub fn State.load(self, name: Name) -> Load {
   found = @loads.get(name) else fail Rejection(:missing, "there's no load {name}")
   if found is :planned(proposal) and not @is_current(name, proposal) {
@@ -103,7 +107,7 @@ pub fn State.load(self, name: Name) -> Load {
 
 fn State.is_current(self, name: Name, proposal: Plan) -> Bool {
   rig = proposal.order.trailer
-  @trailers.get(rig) == proposal.rig and @trailer_revisions.get(rig) == @plan_revisions.get(name)
+  @trailers.get(rig) == proposal.rig and @trailer_versions.get(rig) == @planned_versions.get(name)
 }
 
 pub fn State.load_names(self, after: Str, count: Size) -> List<Name> {
@@ -140,7 +144,7 @@ pub fn State.remove_load(edit self, name: Name) {
   if row.is_under_way() { fail Rejection(:conflict, "{name} is under way") }
   @forget_delivery(name, row.order())
   _ = @damage.remove_range(:under(name))
-  @plan_revisions.remove(name)
+  @planned_versions.remove(name)
   @loads.remove(name)
 }
 
@@ -169,7 +173,7 @@ fn State.check_cars_are_free(self, name: Name, order: Order) {
   }
 }
 
-// A plan is worked out before the change that saves it, so what it was made from may have changed.
+// A plan is worked out before it's saved, so what it was made from may have been edited.
 pub fn State.save_plan(edit self, name: Name, take proposal: Plan) {
   claim if succeeds { @plan(name) == proposal }
 
@@ -178,9 +182,9 @@ pub fn State.save_plan(edit self, name: Name, take proposal: Plan) {
     fail Rejection(:busy, "{name} or its trailer changed while it was being planned")
   }
 
-  match @trailer_revisions.get(order.trailer) {
-    some(revision) => @plan_revisions.put(name, revision)
-    none => @plan_revisions.remove(name)
+  match @trailer_versions.get(order.trailer) {
+    some(version) => @planned_versions.put(name, version)
+    none => @planned_versions.remove(name)
   }
 
   @loads.put(name, :planned(proposal))

@@ -262,7 +262,7 @@ test "a trailer can't be changed or removed under a trip" {
 }
 
 // ## Sharing
-// The store checks its unique indexes as a change ends, so these need a real one.
+// The store checks its unique indexes at the end of a save, so these need a real one.
 
 with Fs, Disk, FileInfo, FileControl = FakeDisk.new()
 

@@ -1,4 +1,4 @@
-// The rules that every change has to follow. Nothing is saved if one is broken, and each
+// The rules that every save has to follow. Nothing is saved if one is broken, and each
 // `proved require` says that no command could break it, including any that's added later.
 part of state
 

@@ -109,7 +109,7 @@ fn respond(user: User, line: [u8]) -> Reply {
   }
 }
 
-// The search runs on another thread and outside any change, so that drivers don't wait for it.
+// The search runs on another thread and outside any save, so that drivers don't wait for it.
 fn make_plan(name: Name) -> Plan {
   order = database.state().unstarted_order(name)
   rig = database.state().trailer(order.trailer)
