@@ -26,12 +26,14 @@ pub fn Trip.first_stop_ahead(self) -> Int {
 
 pub fn Trip.order_at_start(self) -> Order { @first_order else @plan.order }
 
-// The order that a change would leave, if it can be made now.
-pub fn Trip.order_after(self, change: Change) -> Order {
-  claim if succeeds { @is_asked_for(change, result) }
-  claim if succeeds { @can_switch_to(result) }
+// The order that a change would give the trip, if it can be made now. It's none for a change that
+// alters nothing, which keeps the plan.
+pub fn Trip.new_order(self, change: Change) -> Order? {
+  claim if succeeds { @is_asked_for(change, result else @plan.order) }
+  claim if succeeds { @can_switch_to(result else @plan.order) }
+  claim if succeeds { result != @plan.order }
   claim if succeeds and @scanned is some(moving) { change.named_cars().has(moving) }
-  claim if succeeds and @prompt() is :drive(_) { result == @plan.order }
+  claim if succeeds and @prompt() is :drive(_) { result is none }
 
   vins = change.named_cars()
   if Set.of(vins).size < vins.size { fail Rejection(:bad, "name each car once") }
@@ -43,13 +45,24 @@ pub fn Trip.order_after(self, change: Change) -> Order {
     :reroute(dealers) => @order_rerouted(dealers)
   }
 
-  // A scan can only be cancelled during the inspection, before the driver is told to move the car.
-  if @scanned is some(moving)
-      and (not vins.has(moving) or (changed != @plan.order and @prompt() is :drive(_))) {
+  is_altered = changed != @plan.order
+  if @scanned is some(moving) and @has_to_wait_for(moving, vins, is_altered) {
     fail Rejection(:busy, "the driver may be moving {moving}")
   }
 
-  changed
+  if is_altered { changed } else { none }
+}
+
+// Whether the car that's scanned holds up a change.
+fn Trip.has_to_wait_for(self, scanned: Vin, named_cars: [Vin], is_altered: Bool) -> Bool {
+  // A dispatcher who doesn't name the car may not know that the driver has it.
+  if not named_cars.has(scanned) { return true }
+
+  // A change that alters nothing keeps the scan, so it's safe to send one again.
+  if not is_altered { return false }
+
+  // Any other cancels the scan, which is too late once the driver has been told to move the car.
+  @prompt() is :drive(_)
 }
 
 // `load` differs from the present order in just the way that the change says.
@@ -146,7 +159,8 @@ fn Trip.check_is_ahead(self, stop: Stop) {
   }
 }
 
-// `legs_ahead` is the new plan from the first stop ahead. This fails with a Flaw if that's wrong.
+// If there's a new order, `legs_ahead` is its plan from the first stop ahead. This fails with a
+// Flaw if that's wrong.
 pub fn Trip.changed(self, change: Change, legs_ahead: [Layout]) -> Trip {
   claim if succeeds { result.is_a_change_of(self) }
   claim if succeeds { @is_asked_for(change, result.plan.order) }
@@ -154,10 +168,10 @@ pub fn Trip.changed(self, change: Change, legs_ahead: [Layout]) -> Trip {
     result.left == if change is :leave(vins) { @left + vins } else { @left }
   }
 
-  // **Scans.** Nothing is changed while a car may be moving, unless the change names that car.
+  // **Scans.** While a car is scanned, a change has to name it, though that isn't always enough.
   claim if succeeds and @scanned is some(moving) { change.named_cars().has(moving) }
 
-  // A driver who has been told to move a car is still asked for that move, under the same plan.
+  // Once the driver has been told to move a car, no change alters the plan or that prompt.
   claim if succeeds and @prompt() is :drive(move) {
     result.plan == @plan and result.prompt() == :drive(move)
   }
@@ -176,8 +190,11 @@ pub fn Trip.changed(self, change: Change, legs_ahead: [Layout]) -> Trip {
     layout.has_stops_of(result.plan.order, result.aboard)
   }
 
-  load = @order_after(change)
-  var next = if load == @plan.order { copy self } else { @switched_to(load, legs_ahead) }
+  var next = match @new_order(change) {
+    some(load) => @switched_to(load, legs_ahead)
+    none => copy self
+  }
+
   if change is :leave(vins) { next.left.extend(vins) }
   next.unloads_at_change = next.plan.temporary_unloads_from(@stop, next.aboard)
   next

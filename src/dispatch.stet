@@ -50,21 +50,16 @@ pub fn propose(load: Order, rig: Trailer) -> Plan {
 }
 
 pub fn revise(current: Trip, change: Change) -> Revision {
-  load = current.order_after(change)
-  stop = current.first_stop_ahead()
-  legs_ahead = if load == current.plan.order {
-    copy current.plan.legs[stop..]
-  } else {
-    planner.revise(current.plan, load, stop, current.aboard)
-  }
-
+  load = current.new_order(change) else return Revision { basis: current, change }
+  legs_ahead = planner.revise(current.plan, load, current.first_stop_ahead(), current.aboard)
   Revision { basis: current, change, legs_ahead }
 }
 
 // Its legs are checked only now, so one that was overtaken is told to try again even if it's unfit.
 pub fn save_revision(edit state: State, name: Name, revision: Revision) -> Reply {
   state.change_trip(name, revision) catch Flaw(flaw) {
-    fail unfit(revision.basis.order_after(revision.change), flaw)
+    load = revision.basis.new_order(revision.change) else panic("only a new order gets new legs")
+    fail unfit(load, flaw)
   }
 
   changed = state.trip(name)

@@ -263,8 +263,9 @@ pub fn State.abandon_trip(edit self, name: Name) {
   @loads.put(name, :abandoned(@unfinished_trip(name)))
 }
 
-// A change, with the legs that were proposed for it and the trip that they were planned from.
-pub data Revision { basis: Trip, change: Change, legs_ahead: List<Layout> }
+// A change, with the legs that were proposed for it and the trip that they were planned from. A
+// change that alters nothing has no legs.
+pub data Revision { basis: Trip, change: Change, legs_ahead: List<Layout> = [] }
 
 pub fn State.change_trip(edit self, name: Name, revision: Revision) {
   if @trip(name) != revision.basis {
