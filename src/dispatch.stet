@@ -13,7 +13,7 @@ import ./wording
 
 pub fn run(edit state: State, command: Dispatch) {
   claim never uses Trip.confirm
-  claim never uses Trip.unscanned
+  claim never uses Trip.unscan
   claim never uses Trip.reopen
 
   match command {

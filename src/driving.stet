@@ -1,8 +1,7 @@
 // The driver's commands. Each works on a draft of the State, which is discarded if it's rejected.
 import ./protocol { Drive }
-import ./replies { Rejection, Reply }
+import ./replies { Reply }
 import ./state { DamageNote, State }
-import ./trip { Answer, Trip }
 import ./wording
 
 // The reply is always the next prompt, after the list of moves if a stop has just begun.
@@ -22,9 +21,9 @@ pub fn run(edit state: State, command: Drive, driver: Str, now: Moment) -> Reply
 
   // An UNSCAN of the scanned car is always accepted, no other is, and its reply is the next prompt.
   claim if command is :unscan(name, vin) and (old state).trip(name) returns was {
-    if was.unscanned(vin) is some(next) {
+    if was.is_handling(vin) {
       succeeds
-        and state.trip(name) == next
+        and state.trip(name).is_an_unscan_of(was)
         and result.message == wording.prompt(name, state.trip(name))
     } else {
       fails
@@ -40,48 +39,19 @@ pub fn run(edit state: State, command: Drive, driver: Str, now: Moment) -> Reply
   }
 
   match command {
-    :start(name) => {
-      state.start_trip(name)
-      wording.moves_and_prompt(name, state.trip(name))
-    }
-    :confirm(name, answer) => {
-      state.edit_trip(name, (edit current) => {
-        if not current.confirm(answer) {
-          fail Rejection(
-            :order,
-            "{objection(current, answer)}. Next: {wording.prompt(name, current)}",
-          )
-        }
-      })
-
-      updated = state.trip(name)
-      if answer is :arrive(_) { return wording.moves_and_prompt(name, updated) }
-      Reply { message: wording.prompt(name, updated) }
-    }
-    :unscan(name, vin) => {
-      state.edit_trip(name, (edit current) => {
-        current = current.unscanned(vin)
-          else fail Rejection(:order, "{vin} isn't scanned. Next: {wording.prompt(name, current)}")
-      })
-
-      Reply { message: wording.prompt(name, state.trip(name)) }
-    }
-    :reopen(name, stop) => {
-      state.reopen_stop(name, stop)
-      Reply { message: wording.prompt(name, state.trip(name)) }
-    }
-    :note_damage(name, vin, remark) => {
+    :start(name) => state.start_trip(name)
+    :confirm(name, answer) => state.confirm_step(name, answer)
+    :unscan(name, vin) => state.unscan_car(name, vin)
+    :reopen(name, stop) => state.reopen_stop(name, stop)
+    :note_damage(name, vin, remark) =>
       state.add_damage_note(name, vin, DamageNote { remark, driver, at: now })
-      Reply { message: wording.prompt(name, state.trip(name)) }
-    }
   }
-}
 
-fn objection(current: Trip, answer: Answer) -> Text {
-  waiting = current.cars_on_ground().map(car => car.vin)
-  match (answer, current.prompt()) {
-    (:close(_), _) if not waiting.is_empty() => "still on the ground: {waiting.join(" ")}"
-    (:scan(scanned), :scan(move)) => "{scanned} isn't the next car, which is {move.car.vin}"
-    else => "that isn't the next step"
+  load = command.load()
+  current = state.trip(load)
+  if command is :start(_) | :confirm(_, :arrive(_)) {
+    wording.moves_and_prompt(load, current)
+  } else {
+    Reply { message: wording.prompt(load, current) }
   }
 }

@@ -42,6 +42,13 @@ pub type Drive =
   | reopen(load: Name, stop: Name)
   | note_damage(load: Name, vin: Vin, remark: Remark)
 
+pub fn Drive.load(self) -> Name {
+  match self {
+    :start(load) | :confirm(load, _) | :unscan(load, _) | :reopen(load, _) => load
+    :note_damage(load, _, _) => load
+  }
+}
+
 const usages: List<Text> = [
   "TRAILER trailer height=MM gap=MM ramp=POSITION payload=KG front=KG rear=KG top-heavy=KG"
     + " [lift=KG]",

@@ -10,7 +10,8 @@ import ./order { Order }
 import ./plan { Plan }
 import ./replies { Rejection }
 import ./trailer { Trailer }
-import ./trip { Change, Trip }
+import ./trip { Answer, Change, Trip }
+import ./wording
 
 const max_trailers = 10_000
 const max_loads = 100_000
@@ -206,18 +207,24 @@ pub fn State.trip(self, name: Name) -> Trip {
   current
 }
 
-pub fn State.edit_trip(edit self, name: Name, make_edit: fn(edit Trip) fails Rejection) {
-  var current = @trip(name)
-  was_delivered = current.is_finished()
-  make_edit(edit current)
-  if current.is_finished() and not was_delivered { @record_delivery(name, current.plan.order) }
-  @loads.put(name, :started(current))
-}
-
 pub fn State.unfinished_trip(self, name: Name) -> Trip {
   current = @trip(name)
   if current.is_finished() { fail Rejection(:conflict, "{name} has been delivered") }
   current
+}
+
+// The last step delivers the load, which is recorded so that it can be reopened.
+pub fn State.confirm_step(edit self, name: Name, answer: Answer) {
+  var current = @trip(name)
+  current.confirm(answer) catch refusal { fail wording.explain(refusal, name, current) }
+  if current.is_finished() { @record_delivery(name, current.plan.order) }
+  @loads.put(name, :started(current))
+}
+
+pub fn State.unscan_car(edit self, name: Name, vin: Vin) {
+  var current = @trip(name)
+  current.unscan(vin) catch refusal { fail wording.explain(refusal, name, current) }
+  @loads.put(name, :started(current))
 }
 
 pub fn State.reopen_stop(edit self, name: Name, stop: Name) {
@@ -240,7 +247,7 @@ pub fn State.reopen_stop(edit self, name: Name, stop: Name) {
 
   var current = @trip(name)
   was_delivered = current.is_finished()
-  current.reopen(stop)
+  current.reopen(stop) catch refusal { fail wording.explain(refusal, name, current) }
   if was_delivered { @check_can_resume(name, current.plan) }
   @loads.put(name, :started(current))
 }

@@ -151,7 +151,8 @@ test "an UNSCAN takes back a scan and that car's straps, and nothing else" {
   obey_until(edit before, "SCAN mon {vin(2)}")
   var scanned = copy before
   accept(edit scanned, ["SCAN mon {vin(2)}"])
-  next = scanned.trip("mon").unscanned(vin(2)) else panic("it's scanned")
+  var next = scanned.trip("mon")
+  next.unscan(vin(2))
   expect scanned.rule_broken_by_row(:started(next)) is none
   expect before.rule_broken_by_row(:started(next)) == step_rule
 

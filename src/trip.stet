@@ -82,6 +82,9 @@ pub type Answer =
   | close(stop: Name)
   | arrive(stop: Name)
 
+// Why `confirm`, `unscan` or `reopen` failed. The Trip is then as it was.
+pub type Refusal = not_prompted(Answer) | not_scanned(Vin) | stop_is_open | not_last_closed
+
 pub fn Trip.prompt(self) -> Prompt {
   // **Clear way.** The driver is never sent through an occupied position, or into one.
   claim if result is :scan(move) | :drive(move) { layout.is_unobstructed(@plan.rig, @aboard, move) }
@@ -161,24 +164,24 @@ fn Trip.stop_label(self) -> Name {
   if @stop == 0 { "yard" } else { @plan.order.route[@stop - 1] }
 }
 
-// Returns false if that isn't the step that was prompted.
-pub fn Trip.confirm(edit self, answer: Answer) -> Bool {
-  claim result == (old @expected() == answer)
-  claim result or identical(self, old self)
+// Takes the step that was prompted.
+pub fn Trip.confirm(edit self, answer: Answer) {
+  claim succeeds == (old @expected() == answer)
+  claim succeeds or identical(self, old self)
   claim @plan == old @plan
   claim @left == old @left and @first_order == old @first_order
 
   // **Finishing.** Each confirmed step brings the end of the trip closer.
-  claim if result { @steps_left() < old @steps_left() }
+  claim if succeeds { @steps_left() < old @steps_left() }
   claim never panics
   claim terminates
 
   // **Moves.** The record of what's aboard follows the driver's moves, which are unobstructed.
   claim every slot in 0..slot_count {
-    if result and answer == :parked(slot) {
+    if succeeds and answer == :parked(slot) {
       @aboard[slot] is some(car)
         and layout.is_unobstructed(@plan.rig, old @aboard, Move { direction: :on, slot, car })
-    } else if result and answer == :unloaded(slot) {
+    } else if succeeds and answer == :unloaded(slot) {
       @aboard[slot] is none
         and (old @aboard)[slot] is some(car)
         and layout.is_unobstructed(@plan.rig, old @aboard, Move { direction: :off, slot, car })
@@ -189,24 +192,24 @@ pub fn Trip.confirm(edit self, answer: Answer) -> Bool {
 
   // **Reasons.** A car comes off only if the plan doesn't keep it where it is, or if it's in the
   // way of a position that changes. One goes on only from the ground, and only for a later dealer.
-  claim if result and answer is :unloaded(slot) {
+  claim if succeeds and answer is :unloaded(slot) {
     layout.is_in_the_way(@plan.rig, old @aboard, @plan.legs[@stop], slot)
   }
 
-  claim if result and answer is :parked(slot) and @aboard[slot] is some(car) {
+  claim if succeeds and answer is :parked(slot) and @aboard[slot] is some(car) {
     @plan.order.cars.has(car) and car.stop > @stop and every place in old @aboard { place != car }
   }
 
   // **Lists.** A confirmed move is taken off the front of the list, and nothing else changes the
   // list during a stop.
-  claim if result and old @prompt() is :drive(move) {
+  claim if succeeds and old @prompt() is :drive(move) {
     old @moves_left() == [move] + @moves_left() and @aboard == layout.after_move(old @aboard, move)
   } else if @stop == old @stop {
     @moves_left() == old @moves_left()
   }
 
   // **Closing.** The cars for later dealers are all aboard, and no others are.
-  claim if result and answer is :close(_) {
+  claim if succeeds and answer is :close(_) {
     @is_closed
       and every car in @plan.order.cars { layout.is_aboard(@aboard, car) == (car.stop > @stop) }
   }
@@ -243,7 +246,7 @@ pub fn Trip.confirm(edit self, answer: Answer) -> Bool {
   }
 
   // Each move, on or off, uses up a scan of the car that's moved.
-  claim if result and answer is :parked(slot) | :unloaded(slot) {
+  claim if succeeds and answer is :parked(slot) | :unloaded(slot) {
     (@aboard[slot] else (old @aboard)[slot]) is some(car)
       and old @scanned == car.vin
       and @scanned is none
@@ -261,7 +264,7 @@ pub fn Trip.confirm(edit self, answer: Answer) -> Bool {
     }
   }
 
-  if @expected() != answer { return false }
+  if @expected() != answer { fail Refusal.not_prompted(answer) }
   match @prompt() {
     :scan(move) => @scanned = move.car.vin
     :inspect(car) => @inspected.push(car.vin)
@@ -283,8 +286,6 @@ pub fn Trip.confirm(edit self, answer: Answer) -> Bool {
     }
     :done => panic("a finished trip expects no answer")
   }
-
-  true
 }
 
 // Whether this is what `earlier` becomes when its prompt is confirmed.
@@ -292,50 +293,61 @@ pub fn Trip.is_one_step_after(self, earlier: Trip) -> Bool {
   earlier.expected() is some(answer) and self == earlier.confirmed(answer)
 }
 
+// A copy that has been given this answer, whether or not it was refused.
 pub fn Trip.confirmed(self, answer: Answer) -> Trip {
   var next = copy self
-  _ = next.confirm(answer)
+  next.confirm(answer) catch _ {}
   next
 }
 
-// The trip once the driver has said that this car is where it was before its SCAN. It's none if
-// that car isn't scanned.
-pub fn Trip.unscanned(self, vin: Vin) -> Trip? {
-  claim (result is not none) == match @prompt() {
+// Takes back the SCAN of this car, which the driver says is where it was.
+pub fn Trip.unscan(edit self, vin: Vin) {
+  claim succeeds == old @is_handling(vin)
+  claim succeeds or identical(self, old self)
+
+  // The scan goes. The plan, the stop, what's aboard and the inspections stay.
+  claim if succeeds { old @scanned == vin and @scanned is none }
+  claim @plan == old @plan and @left == old @left
+  claim if succeeds { @stop == old @stop and not @is_closed and not old @is_closed }
+  claim @aboard == old @aboard and @inspected == old @inspected
+
+  // **Straps.** A car that was to come off may have been unstrapped, so all four are due again.
+  // No other car's are.
+  claim if succeeds {
+    every slot in 0..slot_count {
+      spec is_leaving =
+        old @prompt() is :drive(move) and move.direction is :off and move.slot == slot
+      @straps[slot] == if is_leaving { 0 } else { (old @straps)[slot] }
+    }
+  }
+
+  match @prompt() {
+    :inspect(car) if car.vin == vin => {}
+    :drive(move) if move.car.vin == vin => {
+      if move.direction is :off { @straps[move.slot] = 0 }
+    }
+    else => fail Refusal.not_scanned(vin)
+  }
+
+  @scanned = none
+  @steps_taken_back += 1
+}
+
+// The driver is being asked to inspect or move this car.
+pub spec fn Trip.is_handling(self, vin: Vin) -> Bool {
+  match @prompt() {
     :inspect(car) => car.vin == vin
     :drive(move) => move.car.vin == vin
     else => false
   }
-
-  // The scan goes. The plan, the stop, what's aboard and the inspections stay.
-  claim if result is some(next) { @scanned == vin and next.scanned is none }
-  claim if result is some(next) { next.plan == @plan and next.left == @left }
-  claim if result is some(next) { next.stop == @stop and not next.is_closed and not @is_closed }
-  claim if result is some(next) { next.aboard == @aboard and next.inspected == @inspected }
-
-  // **Straps.** A car that was to come off may have been unstrapped, so all four are due again.
-  // No other car's are.
-  claim if result is some(next) {
-    every slot in 0..slot_count {
-      spec is_leaving = @prompt() is :drive(move) and move.direction is :off and move.slot == slot
-      next.straps[slot] == if is_leaving { 0 } else { @straps[slot] }
-    }
-  }
-
-  var next = Trip { ..self, scanned: none, steps_taken_back: @steps_taken_back + 1 }
-  match @prompt() {
-    :inspect(car) if car.vin == vin => {}
-    :drive(move) if move.car.vin == vin => {
-      if move.direction is :off { next.straps[move.slot] = 0 }
-    }
-    else => return none
-  }
-
-  next
 }
 
+// Whether this is what `earlier` becomes when its SCAN is taken back.
 pub fn Trip.is_an_unscan_of(self, earlier: Trip) -> Bool {
-  earlier.scanned is some(vin) and earlier.unscanned(vin) == self
+  vin = earlier.scanned else return false
+  var next = copy earlier
+  next.unscan(vin) catch _ { return false }
+  self == next
 }
 
 // Takes back the CLOSE of this stop, if the driver hasn't reached the next.
@@ -357,12 +369,8 @@ pub fn Trip.reopen(edit self, stop: Name) {
 
   claim if succeeds { @steps_left() == old @steps_left() + 1 }
 
-  here = @plan.order.stop_name(@stop)
-  if not @is_closed { fail Rejection(:conflict, "{here} is open") }
-  if stop != @stop_label() {
-    fail Rejection(:conflict, "the last stop to be closed was {here}")
-  }
-
+  if not @is_closed { fail Refusal.stop_is_open }
+  if stop != @stop_label() { fail Refusal.not_last_closed }
   @is_closed = false
   @steps_taken_back += 1
 }

@@ -10,7 +10,7 @@ fn buried_trip() -> Trip {
   Trip(Plan(order_of(2, [first, second]), roomy_trailer(2, 1), copy legs))
 }
 
-fn Trip.obey(edit self) { expect @confirm(@expected() else panic("the trip is over")) }
+fn Trip.obey(edit self) { @confirm(@expected() else panic("the trip is over")) }
 
 test "a car is scanned, inspected, parked and strapped, in that order" {
   var trip = buried_trip()
@@ -28,29 +28,29 @@ test "a car is scanned, inspected, parked and strapped, in that order" {
 
   for step in steps {
     for other in steps {
-      if other != step { expect not trip.confirm(other) }
+      if other != step { expect trip.confirm(other) fails :not_prompted(_) }
     }
 
-    expect not trip.confirm(:close("yard"))
-    expect trip.confirm(step)
+    expect trip.confirm(:close("yard")) fails :not_prompted(_)
+    expect trip.confirm(step) succeeds
   }
 }
 
 test "a stop can't be closed until a car that came off is back on and strapped" {
   var trip = buried_trip()
   while trip.stop == 0 { trip.obey() }
-  expect not trip.confirm(:close("d1"))
+  expect trip.confirm(:close("d1")) fails :not_prompted(_)
   for _ in 0..4 { trip.obey() }
   expect trip.cars_on_ground() == [second]
 
   for _ in 0..6 {
-    expect not trip.confirm(:close("d1"))
+    expect trip.confirm(:close("d1")) fails :not_prompted(_)
     trip.obey()
   }
 
   expect trip.cars_on_ground() == []
-  expect not trip.confirm(:close("d2"))
-  expect trip.confirm(:close("d1"))
+  expect trip.confirm(:close("d2")) fails :not_prompted(_)
+  expect trip.confirm(:close("d1")) succeeds
 }
 
 // Follows the cars by itself, as someone who's watching the driver would.
@@ -79,8 +79,8 @@ test "a driver who follows the prompts leaves each car at its own dealer" (seed:
       }
     }
 
-    expect trip.confirm(answer)
-    expect not trip.confirm(answer)
+    expect trip.confirm(answer) succeeds
+    expect trip.confirm(answer) fails :not_prompted(_)
     steps += 1
     expect steps < 1000
   }

@@ -1,13 +1,13 @@
-// How plans and prompts are put to people.
+// How plans, prompts and refusals are put to people.
 import ./gauge { Breach }
 import ./layout { Layout, Move }
 import ./names { Name }
 import ./order { Order, Stop }
 import ./plan { Plan }
-import ./replies { Reply }
+import ./replies { Rejection, Reply }
 import ./slots { Bay, bay_count, slot_count }
 import ./trailer { Trailer }
-import ./trip { Answer, Trip }
+import ./trip { Answer, Refusal, Trip }
 
 // ## Plans
 
@@ -140,5 +140,30 @@ fn move_line(current: Trip, move: Move) -> Text {
     :on => "reload {car} for {dealer}"
     :off if move.car.stop == current.stop => "deliver {car} to {dealer}"
     :off => "unload {car} temporarily"
+  }
+}
+
+// ## Refusals
+
+pub fn explain(refusal: Refusal, load: Name, current: Trip) -> Rejection {
+  here = current.plan.order.stop_name(current.stop)
+  match refusal {
+    :not_prompted(answer) => out_of_order(objection(current, answer), load, current)
+    :not_scanned(vin) => out_of_order("{vin} isn't scanned", load, current)
+    :stop_is_open => Rejection(:conflict, "{here} is open")
+    :not_last_closed => Rejection(:conflict, "the last stop to be closed was {here}")
+  }
+}
+
+fn out_of_order(reason: Str, load: Name, current: Trip) -> Rejection {
+  Rejection(:order, "{reason}. Next: {prompt(load, current)}")
+}
+
+fn objection(current: Trip, answer: Answer) -> Text {
+  waiting = current.cars_on_ground().map(car => car.vin)
+  match (answer, current.prompt()) {
+    (:close(_), _) if not waiting.is_empty() => "still on the ground: {waiting.join(" ")}"
+    (:scan(scanned), :scan(move)) => "{scanned} isn't the next car, which is {move.car.vin}"
+    else => "that isn't the next step"
   }
 }
