@@ -5,21 +5,6 @@ import server/rules
 import ./samples { vin }
 import ./sessions { accept, buried_load, obey_until, send }
 
-const note_rule = "a damage note is never changed, and lasts as long as its load"
-const timing_rule = "damage is noted only during its car's inspection"
-const removal_rule = "a load's damage notes are removed with it"
-const start_rule = "a trip starts empty, on the trailer's current description"
-
-const step_rule =
-  "a trip changes only by a step, taking one back, a dispatcher's change or being abandoned"
-
-const moving_rule = "a plan stays while a car is being moved"
-const resuming_rule = "a trip resumes on the trailer's current description"
-const delivery_rule = "a delivery is recorded only as it's made"
-const superseding_rule = "a start supersedes its trailer's and its cars' deliveries"
-const latest_rule = "a delivery that's superseded isn't reopened"
-const trailer_rule = "a trailer isn't changed or removed during a trip"
-
 fn State.rule_broken_by(self, make_edit: fn(edit State)) -> Text? {
   var after = copy self
   make_edit(edit after)
@@ -54,31 +39,35 @@ test "a damage note can be added, but not rewritten or removed" {
   before = under_way()
   note = DamageNote { remark: "chip", driver: "dan", at: Moment.epoch() }
   expect before.rule_broken_by(saved => saved.damage.put(("mon", vin(1), 1), note)) is none
-  expect before.rule_broken_by(saved => saved.damage.put(("mon", vin(1), 0), note)) == note_rule
-  expect before.rule_broken_by(saved => saved.damage.remove(("mon", vin(1), 0))) == note_rule
+  expect before.rule_broken_by(saved => saved.damage.put(("mon", vin(1), 0), note))
+    == "notes are kept"
+  expect before.rule_broken_by(saved => saved.damage.remove(("mon", vin(1), 0))) == "notes are kept"
 }
 
 test "a damage note can't be added for another car or load, or after the inspection" {
   var before = under_way()
   note = DamageNote { remark: "chip", driver: "dan", at: Moment.epoch() }
-  expect before.rule_broken_by(saved => saved.damage.put(("mon", vin(2), 0), note)) == timing_rule
-  expect before.rule_broken_by(saved => saved.damage.put(("tue", vin(1), 0), note)) == timing_rule
+  expect before.rule_broken_by(saved => saved.damage.put(("mon", vin(2), 0), note))
+    == "notes are timely"
+  expect before.rule_broken_by(saved => saved.damage.put(("tue", vin(1), 0), note))
+    == "notes are timely"
   obey_until(edit before, "PARKED mon L1")
-  expect before.rule_broken_by(saved => saved.damage.put(("mon", vin(1), 1), note)) == timing_rule
+  expect before.rule_broken_by(saved => saved.damage.put(("mon", vin(1), 1), note))
+    == "notes are timely"
 }
 
 test "a load can't leave its damage notes behind" {
   var before = under_way()
   expect send(edit before, "ABANDON mon EMPTIED") == "OK"
-  expect before.rule_broken_by(saved => saved.loads.remove("mon")) == removal_rule
+  expect before.rule_broken_by(saved => saved.loads.remove("mon")) == "notes go with load"
 }
 
 test "a trip can't start partway through" {
   before = buried_load()
   fresh = Trip(before.plan("mon"))
   expect before.rule_broken_by_row(:started(fresh)) is none
-  expect before.rule_broken_by_row(:started(stepped(fresh))) == start_rule
-  expect before.rule_broken_by_row(:abandoned(fresh)) == start_rule
+  expect before.rule_broken_by_row(:started(stepped(fresh))) == "trips start fresh"
+  expect before.rule_broken_by_row(:abandoned(fresh)) == "trips start fresh"
 }
 
 test "a trip can't start on a plan that's out of date" {
@@ -92,7 +81,7 @@ test "a trip can't start on a plan that's out of date" {
     ["REMOVE LOAD mon"],
   )
   accept(edit before, lines)
-  expect before.rule_broken_by_row(:started(stale)) == start_rule
+  expect before.rule_broken_by_row(:started(stale)) == "trips start fresh"
 }
 
 test "a trip can't skip a step, go back or vanish" {
@@ -109,7 +98,7 @@ test "a trip can't skip a step, go back or vanish" {
     :draft(current.plan.order),
     none,
   ]
-  for row in refused { expect before.rule_broken_by_row(row) == step_rule }
+  for row in refused { expect before.rule_broken_by_row(row) == "trips go by steps" }
 }
 
 test "a change can't add or lose a step, bring a car back, or alter a stop that was reached" {
@@ -130,7 +119,7 @@ test "a change can't add or lose a step, bring a car back, or alter a stop that 
   var other = copy before
   accept(edit before, one_way)
   accept(edit other, other_way)
-  expect before.rule_broken_by_row(other.load("mon")) == step_rule
+  expect before.rule_broken_by_row(other.load("mon")) == "trips go by steps"
 }
 
 test "a change can't be saved over a move that the driver has been told to make" {
@@ -142,7 +131,7 @@ test "a change can't be saved over a move that the driver has been told to make"
   expect before.rule_broken_by_row(changed.load("mon")) is none
 
   before.loads.put("mon", :started(stepped(before.trip("mon"))))
-  expect before.rule_broken_by_row(changed.load("mon")) == moving_rule
+  expect before.rule_broken_by_row(changed.load("mon")) == "moves keep plan"
 }
 
 test "an UNSCAN takes back a scan and that car's straps, and nothing else" {
@@ -154,12 +143,12 @@ test "an UNSCAN takes back a scan and that car's straps, and nothing else" {
   var next = scanned.trip("mon")
   next.unscan(vin(2))
   expect scanned.rule_broken_by_row(:started(next)) is none
-  expect before.rule_broken_by_row(:started(next)) == step_rule
+  expect before.rule_broken_by_row(:started(next)) == "trips go by steps"
 
   var strapped = copy next
   for _ in 0..4 {
     strapped = stepped(strapped)
-    expect scanned.rule_broken_by_row(:started(strapped)) == step_rule
+    expect scanned.rule_broken_by_row(:started(strapped)) == "trips go by steps"
   }
 }
 
@@ -172,14 +161,14 @@ test "a reopening takes back the last CLOSE, and nothing else" {
   expect send(edit reopened, "REOPEN mon yard").starts_with("OK")
   open_yard = reopened.load("mon")
   expect before.rule_broken_by_row(open_yard) is none
-  expect before.rule_broken_by_row(:started(unstrapped)) == step_rule
+  expect before.rule_broken_by_row(:started(unstrapped)) == "trips go by steps"
 
   expect send(edit reopened, "REDIRECT mon birch {vin(1)}").ends_with("OK")
-  expect before.rule_broken_by_row(reopened.load("mon")) == step_rule
+  expect before.rule_broken_by_row(reopened.load("mon")) == "trips go by steps"
 
   for later in ["SCAN mon {vin(2)}", "ARRIVE mon birch"] {
     obey_until(edit before, later)
-    expect before.rule_broken_by_row(open_yard) == step_rule
+    expect before.rule_broken_by_row(open_yard) == "trips go by steps"
   }
 }
 
@@ -196,16 +185,16 @@ test "a load that has ended can only be removed, or have its last stop reopened"
   ]
   for before in [abandoned, delivered] {
     expect before.rule_broken_by_row(none) is none
-    for row in refused { expect before.rule_broken_by_row(row) == step_rule }
+    for row in refused { expect before.rule_broken_by_row(row) == "trips go by steps" }
   }
 }
 
 test "a load isn't reopened once it's abandoned, or its trailer has changed" {
   var before = under_way()
   (point, stop, line, rule): (Text, Text, Text, Text) = each(
-    ("ARRIVE mon ash", "yard", "ABANDON mon EMPTIED", step_rule),
-    ("DONE", "birch", "REMOVE POSITION rig L2", resuming_rule),
-    ("DONE", "birch", "REMOVE TRAILER rig", resuming_rule),
+    ("ARRIVE mon ash", "yard", "ABANDON mon EMPTIED", "trips go by steps"),
+    ("DONE", "birch", "REMOVE POSITION rig L2", "trips resume as planned"),
+    ("DONE", "birch", "REMOVE TRAILER rig", "trips resume as planned"),
   )
   obey_until(edit before, point)
   var reopened = copy before
@@ -216,7 +205,8 @@ test "a load isn't reopened once it's abandoned, or its trailer has changed" {
 
 test "a delivery can't be recorded early or late, outlast a later start, or be reopened after it" {
   var before = under_way()
-  expect before.rule_broken_by(saved => saved.delivered_cars.put(vin(1), "mon")) == delivery_rule
+  expect before.rule_broken_by(saved => saved.delivered_cars.put(vin(1), "mon"))
+    == "marks follow delivery"
 
   obey_until(edit before, "DONE")
   var reopened = copy before
@@ -227,12 +217,13 @@ test "a delivery can't be recorded early or late, outlast a later start, or be r
   accept(edit before, samples.planned_tue_lines([car], rig))
 
   later: Load = :started(Trip(before.plan("tue")))
-  expect before.rule_broken_by(saved => saved.loads.put("tue", later)) == superseding_rule
+  expect before.rule_broken_by(saved => saved.loads.put("tue", later)) == "starts erase marks"
 
   accept(edit before, ["START tue", "ABANDON tue EMPTIED"])
-  expect before.rule_broken_by_row(reopened.load("mon")) == latest_rule
+  expect before.rule_broken_by_row(reopened.load("mon")) == "reopenings need marks"
   order = before.load("mon").order()
-  expect before.rule_broken_by(saved => saved.record_delivery("mon", order)) == delivery_rule
+  expect before.rule_broken_by(saved => saved.record_delivery("mon", order))
+    == "marks follow delivery"
 }
 
 test "a load that was delivered before deliveries were recorded isn't reopened" {
@@ -255,7 +246,7 @@ test "a removed load leaves no record of its delivery" {
 
 test "a trailer can't be changed or removed under a trip" {
   smaller = samples.roomy_trailer(1, none)
-  outcomes: List<(State, Text?)> = [(buried_load(), none), (under_way(), trailer_rule)]
+  outcomes: List<(State, Text?)> = [(buried_load(), none), (under_way(), "trailers in use stay")]
   for (before, expected) in outcomes {
     expect before.rule_broken_by(saved => saved.trailers.put("rig", smaller)) == expected
     expect before.rule_broken_by(saved => saved.trailers.remove("rig")) == expected
