@@ -1,5 +1,5 @@
 // The stored data. state_rules.stet has the rules that every save has to follow.
-part state_rules
+part marks, state_rules
 
 import server/saved_state
 import server/store
@@ -47,16 +47,17 @@ pub type State {
   last_version: Int = 0,
   trailer_versions: store.Table<Name, Int> = store.Table(),
   planned_versions: store.Table<Name, Int> = store.Table(),  // by load
-  // The load that was last delivered with each trailer and each car, until a later trip starts with
-  // it. Loads that were delivered before there were these tables aren't in them.
-  delivered_trailers: store.Table<Name, Name> = store.Table(),
-  delivered_cars: store.Table<Vin, Name> = store.Table(),
+  // The load that each trailer and each car is marked with. marks.stet explains these.
+  trailer_marks: store.Table<Name, Name> = store.Table(),
+  car_marks: store.Table<Vin, Name> = store.Table(),
 }
 
 pub State is store.Tables {
   last_version as "last_revision"
   trailer_versions as "trailer_revisions"
   planned_versions as "plan_revisions"
+  trailer_marks as "delivered_trailers"
+  car_marks as "delivered_cars"
 }
 
 pub const database = saved_state.Database<State>.new()
@@ -143,7 +144,7 @@ pub fn State.add_load(edit self, name: Name, trailer: Name) {
 pub fn State.remove_load(edit self, name: Name) {
   row = @load(name)
   if row.is_under_way() { fail Rejection(:conflict, "{name} is under way") }
-  @forget_delivery(name, row.order())
+  @erase_own_marks(name, row.order())
   _ = @damage.remove_range(:under(name))
   @planned_versions.remove(name)
   @loads.remove(name)
@@ -197,7 +198,7 @@ pub fn State.start_trip(edit self, name: Name) {
   order = @unstarted_order(name)
   @check_trailer_is_free(order.trailer)
   @loads.put(name, :started(Trip(@plan(name))))
-  @supersede_deliveries(order)
+  @erase_all_marks(order)
 }
 
 pub fn State.trip(self, name: Name) -> Trip {
@@ -213,11 +214,11 @@ pub fn State.unfinished_trip(self, name: Name) -> Trip {
   current
 }
 
-// The last step delivers the load, which is recorded so that it can be reopened.
+// The last step delivers the load, and so marks its trailer and its cars.
 pub fn State.confirm_step(edit self, name: Name, answer: Answer) {
   var current = @trip(name)
   current.confirm(answer) catch refusal { fail wording.explain(refusal, name, current) }
-  if current.is_finished() { @record_delivery(name, current.plan.order) }
+  if current.is_finished() { @mark_delivery(name, current.plan.order) }
   @loads.put(name, :started(current))
 }
 
@@ -261,8 +262,8 @@ fn State.check_can_resume(self, name: Name, planned: Plan) {
   }
 
   @check_cars_are_free(name, planned.order)
-  if @first_reused(name, planned.order) is some(reused) {
-    fail Rejection(:conflict, "{reused} may have made another trip since {name} was delivered")
+  if @first_unmarked(name, planned.order) is some(unmarked) {
+    fail Rejection(:conflict, "{unmarked} may have made another trip since {name} was delivered")
   }
 }
 
@@ -280,45 +281,6 @@ pub fn State.change_trip(edit self, name: Name, revision: Revision) {
   }
 
   @loads.put(name, :started(@unfinished_trip(name).changed(revision.change, revision.legs_ahead)))
-}
-
-// ## Deliveries that can be reopened
-
-fn State.record_delivery(edit self, name: Name, order: Order) {
-  claim every vin: Vin {
-    @delivered_cars.row(vin) == name or @delivered_cars.row(vin) == (old @delivered_cars).row(vin)
-  }
-
-  @delivered_trailers.put(order.trailer, name)
-  for car in order.cars { @delivered_cars.put(car.vin, name) }
-}
-
-// Ends the right to reopen any load that was delivered with this order's trailer or cars.
-fn State.supersede_deliveries(edit self, order: Order) {
-  claim every car in order.cars { @delivered_cars.row(car.vin) is none }
-  claim every vin: Vin {
-    @delivered_cars.row(vin) is none or @delivered_cars.row(vin) == (old @delivered_cars).row(vin)
-  }
-
-  @delivered_trailers.remove(order.trailer)
-  for car in order.cars { @delivered_cars.remove(car.vin) }
-}
-
-fn State.forget_delivery(edit self, name: Name, order: Order) {
-  claim every vin: Vin {
-    @delivered_cars.row(vin) is none or @delivered_cars.row(vin) == (old @delivered_cars).row(vin)
-  }
-
-  if @delivered_trailers.get(order.trailer) == name { @delivered_trailers.remove(order.trailer) }
-  for car in order.cars {
-    if @delivered_cars.get(car.vin) == name { @delivered_cars.remove(car.vin) }
-  }
-}
-
-// A delivered load's trailer or car, unless it's known that no later trip has started with any.
-fn State.first_reused(self, name: Name, order: Order) -> Text? {
-  if @delivered_trailers.get(order.trailer) != name { return order.trailer }
-  order.cars.first_where(car => @delivered_cars.get(car.vin) != name)?.vin
 }
 
 // ## Damage

@@ -203,9 +203,9 @@ test "a load isn't reopened once it's abandoned, or its trailer has changed" {
   expect before.rule_broken_by_row(reopened.load("mon")) == rule
 }
 
-test "a delivery can't be recorded early or late, outlast a later start, or be reopened after it" {
+test "a mark can't be made early or late, or outlast a later start, and a reopening needs it" {
   var before = under_way()
-  expect before.rule_broken_by(saved => saved.delivered_cars.put(vin(1), "mon"))
+  expect before.rule_broken_by(saved => saved.car_marks.put(vin(1), "mon"))
     == "marks follow delivery"
 
   obey_until(edit before, "DONE")
@@ -222,26 +222,26 @@ test "a delivery can't be recorded early or late, outlast a later start, or be r
   accept(edit before, ["START tue", "ABANDON tue EMPTIED"])
   expect before.rule_broken_by_row(reopened.load("mon")) == "reopenings need marks"
   order = before.load("mon").order()
-  expect before.rule_broken_by(saved => saved.record_delivery("mon", order))
+  expect before.rule_broken_by(saved => saved.mark_delivery("mon", order))
     == "marks follow delivery"
 }
 
-test "a load that was delivered before deliveries were recorded isn't reopened" {
+test "a load that was delivered before there were marks isn't reopened" {
   var saved = under_way()
   obey_until(edit saved, "DONE")
-  saved.delivered_trailers.clear()
-  saved.delivered_cars.clear()
+  saved.trailer_marks.clear()
+  saved.car_marks.clear()
   expect send(edit saved, "REOPEN mon birch").starts_with("ERR conflict")
 }
 
-test "a removed load leaves no record of its delivery" {
+test "a removed load leaves no marks" {
   var saved = under_way()
   obey_until(edit saved, "DONE")
   for line in each([], ["REOPEN mon birch", "ABANDON mon EMPTIED"]) + ["REMOVE LOAD mon"] {
     expect send(edit saved, line).starts_with("OK")
   }
 
-  expect saved.delivered_trailers.size() == 0 and saved.delivered_cars.size() == 0
+  expect saved.trailer_marks.size() == 0 and saved.car_marks.size() == 0
 }
 
 test "a trailer can't be changed or removed under a trip" {

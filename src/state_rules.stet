@@ -120,15 +120,15 @@ fn State.has_trailer_for(self, planned: Plan) -> Bool {
 }
 
 // ## Marks
-// These three together keep a delivered load shut once a later trip has started.
+// marks.stet explains how these keep a delivered load shut once a later trip has started.
 
 // A trailer or a car is marked with a load only as that's delivered.
 fn marks_follow_delivery(before: State, after: State) -> Bool {
-  on_trailers = after.delivered_trailers.all_changes(before.delivered_trailers, (_, _, mark) => {
+  on_trailers = after.trailer_marks.all_changes(before.trailer_marks, (_, _, mark) => {
     mark is not some(load) or delivers(before, after, load)
   })
 
-  on_cars = after.delivered_cars.all_changes(before.delivered_cars, (_, _, mark) => {
+  on_cars = after.car_marks.all_changes(before.car_marks, (_, _, mark) => {
     mark is not some(load) or delivers(before, after, load)
   })
 
@@ -147,8 +147,8 @@ fn starts_erase_marks(before: State, after: State) -> Bool {
   after.loads.all_changes(before.loads, (_, old_row, new_row) => {
     (some(:planned(_)), some(:started(begun))) = (old_row, new_row) else return true
     order = begun.plan.order
-    not after.delivered_trailers.has(order.trailer)
-      and order.cars.all(car => not after.delivered_cars.has(car.vin))
+    not after.trailer_marks.has(order.trailer)
+      and order.cars.all(car => not after.car_marks.has(car.vin))
   })
 }
 
@@ -158,8 +158,8 @@ fn reopenings_need_marks(before: State, after: State) -> Bool {
     (some(:started(was)), some(_)) = (old_row, new_row) else return true
     if not was.is_finished() { return true }
     order = was.plan.order
-    before.delivered_trailers.get(order.trailer) == name
-      and order.cars.all(car => before.delivered_cars.get(car.vin) == name)
+    before.trailer_marks.get(order.trailer) == name
+      and order.cars.all(car => before.car_marks.get(car.vin) == name)
   })
 }
 
