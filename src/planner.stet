@@ -19,6 +19,14 @@ const legal_rounds = 150
 const saving_rounds = 24
 const steps_per_round = 20_000
 
+// How hot a round of `reduce_unloads` begins, in temporary unloads, by the legs that it begins
+// with.
+data Heat { from_staying_put: F64, from_best: F64 }
+
+// A revision begins close to a good answer, which a first plan's heat would destroy.
+const first_plan_heat = Heat { from_staying_put: 2.0, from_best: 2.0 }
+const revision_heat = Heat { from_staying_put: 1.0, from_best: 0.4 }
+
 pub data TooManyCars { positions: Int }
 
 // The same order and trailer always get the same plan. If no legal layout is found for a leg, this
@@ -29,29 +37,26 @@ pub fn propose(load: Order, rig: Trailer) -> Plan {
   var search = Search(load, rig)
   if load.cars.size > search.usable.size { fail TooManyCars { positions: search.usable.size } }
 
-  legs = search.find_legs()
-  Plan(load, rig, search.preferring_lower_deck(legs).map(leg => to_layout(load, leg)))
+  Plan(load, rig, search.find_legs().map(leg => to_layout(load, leg)))
 }
 
 // Proposes the legs from `stop` on, for a trip whose order has changed to `load`. `aboard` is what
 // the moves at that stop begin with. A leg with no legal layout gets the closest one.
 pub fn revise(earlier: Plan, load: Order, stop: Stop, aboard: Layout) -> List<Layout> {
-  var search = Search(load, earlier.rig, stop)
-  search.aboard = to_sketch(load, aboard)
-  for leg, cars in earlier.legs {
-    search.precedents.push(Precedent { leg: leg - stop, sketch: to_sketch(load, cars) })
-  }
-
-  var legs = search.find_legs()
-  if stop == 0 and aboard == layout.empty() { legs = search.preferring_lower_deck(legs) }
-  legs.map(leg => to_layout(load, leg))
+  var search = Search(load, earlier.rig, stop, aboard, earlier.legs, revision_heat)
+  search.find_legs().map(leg => to_layout(load, leg))
 }
 
 fn Search.find_legs(edit self) -> List<Sketch> {
   var legs = @find_legal_legs()
-  if legs.any(leg => @excess(leg) > 0) { return legs }
-  legs = @reduce_unloads(legs)
-  @find_unburied_legs(@score(legs).unloads) else legs
+  if legs.all(leg => @excess(leg) == 0) {
+    legs = @reduce_unloads(legs)
+    legs = @find_unburied_legs(@score(legs).unloads) else legs
+  }
+
+  // The searches above count only unloads, so they may use the upper deck for no reason. Once
+  // loading has begun, cars aren't moved just to keep off it.
+  if @is_empty_in_yard { @preferring_lower_deck(legs) } else { legs }
 }
 
 // An index in the order's cars, or `vacant`.
@@ -94,11 +99,21 @@ type Search {
   riders: List<Int>,  // the cars that leave that stop on the trailer
   leg_count: Int,
   rng: random.Rng,
-  aboard: Sketch = [vacant; slot_count],
-  precedents: List<Precedent> = [],
+  aboard: Sketch,  // as that stop's moves begin
+  is_empty_in_yard: Bool,
+  precedents: List<Precedent>,
+  heat: Heat,
 }
 
-fn Search.new(load: Order, rig: Trailer, first_stop: Stop = 0) -> Search {
+// The defaults are for a first plan.
+fn Search.new(
+  load: Order,
+  rig: Trailer,
+  first_stop: Stop = 0,
+  aboard: Layout = layout.empty(),
+  earlier_legs: [Layout] = [],
+  heat: Heat = first_plan_heat,
+) -> Search {
   var usable = List<Slot>(), cargo = [Cargo {}; slot_count + 1], riders = List<Int>()
   for slot in 0..slot_count {
     if rig.positions[slot] is not none { usable.push(slot) }
@@ -109,9 +124,24 @@ fn Search.new(load: Order, rig: Trailer, first_stop: Stop = 0) -> Search {
     if car.stop > first_stop { riders.push(index) }
   }
 
-  leg_count = load.route.size + 1 - first_stop
-  headroom = measure_headroom(rig)
-  Search { rig, usable, headroom, cargo, riders, leg_count, rng: random.new(0) }
+  var precedents = List<Precedent>()
+  for leg, cars in earlier_legs {
+    precedents.push(Precedent { leg: leg - first_stop, sketch: to_sketch(load, cars) })
+  }
+
+  Search {
+    rig,
+    usable,
+    headroom: measure_headroom(rig),
+    cargo,
+    riders,
+    leg_count: load.route.size + 1 - first_stop,
+    rng: random.new(0),
+    aboard: to_sketch(load, aboard),
+    is_empty_in_yard: first_stop == 0 and aboard == layout.empty(),
+    precedents,
+    heat,
+  }
 }
 
 // ## Estimates
@@ -281,15 +311,19 @@ fn Search.reduce_unloads(edit self, take best: List<Sketch>) -> List<Sketch> {
   for round in 0..saving_rounds {
     if fewest == 0 { break }
 
-    // Half of the rounds begin with every car staying where it was loaded. The price of a breach
-    // varies too, since no one price suits every load.
-    var legs = if round % 2 == 0 { @staying_put(best[0]) } else { copy best }
+    // No one way to search suits every load, so the rounds take turns. Half begin with every car
+    // staying where it was loaded. Half of those keep to such plans, in which no car is moved just
+    // to change its position, and which are few enough to search well. The price of a breach varies
+    // too.
+    begins_put = round % 2 == 0
+    stays_put = round % 4 == 0
     price = [0.003, 0.01, 0.05][round % 3]
-    hot = @starting_heat(round)
+    hot = if begins_put { @heat.from_staying_put } else { @heat.from_best }
+    var legs = if begins_put { @staying_put(best[0]) } else { copy best }
     var cost = @score(legs).cost(price)
     for step in 0..steps_per_round {
       (a, b) = @two_slots()
-      (first, end) = @some_legs(round)
+      (first, end) = if stays_put { (0, @leg_count) } else { @some_legs() }
       for edit leg in legs[first..end] { leg.swap(a, b) }
       score = @score(legs)
       if score.excess == 0 and score.unloads < fewest {
@@ -309,19 +343,17 @@ fn Search.reduce_unloads(edit self, take best: List<Sketch>) -> List<Sketch> {
   best
 }
 
-// A revision begins close to a good answer, which more heat would destroy.
-fn Search.starting_heat(self, round: Int) -> F64 {
-  if @precedents.is_empty() { 2.0 } else { [1.0, 0.4][round % 2] }
-}
-
 fn Score.cost(self, price: F64) -> F64 {
   F64(@unloads) + if @excess == 0 { 0.0 } else { 1.0 + price * F64(@excess) }
 }
 
-// The legs in which two positions trade cars. If it's not all of them, cars move at a stop.
-fn Search.some_legs(edit self, round: Int) -> (Int, Int) {
-  if round % 4 == 0 { return (0, @leg_count) }
-  leg = @rng.below(@leg_count - 1)
+// The legs in which two positions trade cars, as the first and the one after the last. Unless
+// that's all of them, cars have to be moved at a stop where the trade begins or ends. That usually
+// costs unloads, so half of the draws are for the whole trip, and only one in eight is for a single
+// leg, which can cost them twice. The exact odds are only a choice, but other odds would give other
+// plans.
+fn Search.some_legs(edit self) -> (Int, Int) {
+  leg = @rng.below(@leg_count - 1)  // The last leg is empty.
   match @rng.below(8) {
     0 => (leg, leg + 1)
     1 => (0, leg + 1)

@@ -446,8 +446,8 @@ test "with tight limits, a loading that has begun is finished with no car buried
   set_time_limit(120s)
   seed = each(0..8)
   known = unburied_case(seed, each(6, 8), each(8, 16))
-  var rng = random.new(seed), search = Search(known.order, known.rig), aboard = layout.empty()
+  var rng = random.new(seed), aboard = layout.empty()
   for move in known.moves_at(0)[..rng.between(1, 6)] { layout.apply(edit aboard, move) }
-  search.aboard = to_sketch(known.order, aboard)
+  var search = Search(known.order, known.rig, aboard: aboard)
   expect search.score(search.find_legs()) == Score { unloads: 0, excess: 0 }
 }
