@@ -11,7 +11,7 @@ import random
 import ./layout { Layout }
 import ./order { Order, Stop }
 import ./plan { Plan }
-import ./slots { bay_count, Slot, slot_count }
+import ./slots { Bay, bay_count, Slot, slot_count }
 import ./trailer { Trailer }
 
 // To miss a legal plan is worse than to miss a cheaper one, so that search gets more rounds.
@@ -146,19 +146,20 @@ fn Search.new(
 
 // ## Estimates
 
-// For each lower position from the front, the tallest car that can be driven to it with the upper
-// deck at its highest. It's none if nothing on the way has a highest setting.
-type Headroom = [Int?; bay_count]
+// For each lower position, the tallest car that can be driven to it with the upper deck at its
+// highest. It's none if nothing on the way has a highest setting, and for an upper position.
+type Headroom = [Int?; slot_count]
 
 fn measure_headroom(rig: Trailer) -> Headroom {
-  var headroom: Headroom = [none; bay_count]
-  for start in 0..bay_count {
-    var floor = rig.positions[start + bay_count]?.floor else continue
-    for upper in start..bay_count {
-      floor = rig.positions[upper + bay_count]?.floor else floor
-      highest = rig.positions[upper]?.highest else continue
+  var headroom: Headroom = [none; slot_count]
+  for bay in 1..=bay_count {
+    lower = slots.lower(bay)
+    var floor = rig.positions[lower]?.floor else continue
+    for on_the_way in bay..=bay_count {
+      floor = rig.positions[slots.lower(on_the_way)]?.floor else floor
+      highest = rig.positions[slots.upper(on_the_way)]?.highest else continue
       room = highest - rig.gap - floor
-      headroom[start] = min(headroom[start] else room, room)
+      headroom[lower] = min(headroom[lower] else room, room)
     }
   }
 
@@ -169,13 +170,14 @@ fn measure_headroom(rig: Trailer) -> Headroom {
 fn Search.excess(self, sketch: Sketch) -> Int {
   limits = @rig.limits
   var total = 0, payload = 0, top_heavy = 0, front = 0
-  for upper in 0..bay_count {
-    (above, below) = (@cargo[sketch[upper]], @cargo[sketch[upper + bay_count]])
+  for bay in 1..=bay_count {
+    (upper, lower) = (slots.upper(bay), slots.lower(bay))
+    (above, below) = (@cargo[sketch[upper]], @cargo[sketch[lower]])
     payload += above.weight + below.weight
     top_heavy += above.weight - below.weight
     front += above.weight * (@rig.positions[upper]?.share else 0)
-    front += below.weight * (@rig.positions[upper + bay_count]?.share else 0)
-    total += @bay_excess(upper, above, below)
+    front += below.weight * (@rig.positions[lower]?.share else 0)
+    total += @bay_excess(bay, above, below)
   }
 
   rear = 100 * payload - front
@@ -185,9 +187,10 @@ fn Search.excess(self, sketch: Sketch) -> Int {
 }
 
 // The same for one bay's height and headroom, and the weights on its two positions.
-fn Search.bay_excess(self, upper: Slot, above: Cargo, below: Cargo) -> Int {
+fn Search.bay_excess(self, bay: Bay, above: Cargo, below: Cargo) -> Int {
+  (upper, lower) = (slots.upper(bay), slots.lower(bay))
   var total = 0, top = 0
-  if @rig.positions[upper + bay_count] is some(position) {
+  if @rig.positions[lower] is some(position) {
     top = position.floor + below.height
     total += over(below.weight, position.capacity)
   }
@@ -198,7 +201,7 @@ fn Search.bay_excess(self, upper: Slot, above: Cargo, below: Cargo) -> Int {
     total += over(above.weight, position.capacity)
   }
 
-  if below.stop != 0 and @headroom[upper] is some(room) { total += over(below.height, room) }
+  if below.stop != 0 and @headroom[lower] is some(room) { total += over(below.height, room) }
   total + over(top, @rig.limits.height)
 }
 

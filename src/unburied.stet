@@ -122,14 +122,14 @@ type StopBySlot = [Int; slot_count]
 
 fn Search.can_place(self, car: Int, slot: Slot, sketch: Sketch, blocked_until: StopBySlot) -> Bool {
   if sketch[slot] != vacant or blocked_until[slot] > @cargo[car].stop { return false }
-  upper = slot % bay_count
-  (above, below) = if slot == upper {
-    (car, sketch[upper + bay_count])
+  bay = slots.bay(slot)
+  (above, below) = if slots.is_upper(slot) {
+    (car, sketch[slots.lower(bay)])
   } else {
-    (sketch[upper], car)
+    (sketch[slots.upper(bay)], car)
   }
 
-  @bay_excess(upper, @cargo[above], @cargo[below]) == 0
+  @bay_excess(bay, @cargo[above], @cargo[below]) == 0
 }
 
 // For each position, the last stop of any car that's in it or between it and the ground.
