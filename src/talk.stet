@@ -10,11 +10,11 @@ import ./driving
 import ./lobby
 import ./names { Name }
 import ./plan { Plan }
-import ./protocol
+import ./protocol { Request }
 import ./queries
 import ./replies { Rejection, Reply }
 import ./room
-import ./staff { Staff, User }
+import ./staff { Role, Staff, User }
 import ./state { database }
 import ./trip { Change }
 import ./wording
@@ -32,43 +32,75 @@ pub const options: listener.Options = listener.Options {
 }
 
 pub fn handle_connection(edit connection: listener.Connection, everyone: Staff) {
+  user = sign_in(edit connection, everyone) else return
+  connection.send("OK {user.name} {user.role.name}\n")
+  serve_requests(edit connection, user)
+}
+
+fn send_reply(edit connection: listener.Connection, reply: Str) {
+  connection.send("{reply}\n")
+  connection.flush()  // The next request may already be here, and may take a while.
+}
+
+pub fn send_goodbye(socket: net.Conn, reason: listener.EndReason) {
+  match reason {
+    :full => _ = Net.write(socket, "ERR busy the server is full\n")
+    :too_long => _ = Net.write(socket, "ERR bad a line has at most {max_line_size} bytes\n")
+    :draining | :idle | :stopped(_) | :closed | :aborted => {}
+  }
+}
+
+// ## Strangers
+
+// It's none if the first line is rejected. That stranger may be speaking another protocol, so none
+// of its later lines is read.
+fn sign_in(edit connection: listener.Connection, everyone: Staff) -> User? {
   connection.idle_timeout = sign_in_timeout
   connection.mark_idle()
   greeting = lobby.read_greeting(edit connection, max_line_size) catch reason {
-    if not lobby.may_linger() {
-      send_goodbye(connection.socket, reason)
-      Net.close(connection.socket)
-    }
-
+    turn_away(connection.socket, reason)
     fail reason
   }
 
-  // A stranger may be speaking another protocol, so none of its later lines is read.
-  user = everyone.sign_in(connection.socket, protocol.parse_sign_in(greeting)) catch rejection {
-    connection.send("{rejection.reply()}\n")
-    connection.flush()
-    if not lobby.may_linger() { Net.close(connection.socket) }
-    return
+  everyone.sign_in(connection.socket, protocol.parse_sign_in(greeting)) catch rejection {
+    send_reply(edit connection, rejection.reply())
+    turn_away(connection.socket)
+    return none
   }
+}
 
-  connection.send("OK {user.name} {user.role.name}\n")
+// Closes a stranger's connection at once, unless the lobby lets the listener linger over it. The
+// listener can't say goodbye on a closed socket, so a session that has failed is told why here.
+fn turn_away(socket: net.Conn, failure: listener.EndReason? = none) {
+  if lobby.may_linger() { return }
+  if failure is some(reason) { send_goodbye(socket, reason) }
+  Net.close(socket)
+}
+
+// ## Requests
+
+fn serve_requests(edit connection: listener.Connection, user: User) {
   connection.idle_timeout = options.idle_timeout
   loop {
     connection.mark_idle()  // A shutdown doesn't wait for a connection that is between requests.
     line = connection.read_line(max_line_size)
+
+    // Memory may have run short since the last stranger arrived. Those who came while there was
+    // room have to be cut off before they cause a request to be refused.
     lobby.make_room()
-    reply = respond(user, line).text() catch e {
-      match e {
-        Rejection(rejection) => rejection.reply()
-        error.Error(failure) => {
-          Log.line("can't save a change: {failure}")
-          "ERR down that may not have been saved, so check before you send it again"
-        }
+    send_reply(edit connection, reply_to(user, line))
+  }
+}
+
+fn reply_to(user: User, line: [u8]) -> Text {
+  respond(user, line).text() catch e {
+    match e {
+      Rejection(rejection) => rejection.reply()
+      error.Error(failure) => {
+        Log.line("can't save a change: {failure}")
+        "ERR down that may not have been saved, so check before you send it again"
       }
     }
-
-    connection.send("{reply}\n")
-    connection.flush()  // The next request may already be here, and may take a while.
   }
 }
 
@@ -80,32 +112,29 @@ fn respond(user: User, line: [u8]) -> Reply {
   claim before change_trip(_, _) { user.role == :dispatcher }
 
   request = protocol.parse(line)
+  if role_needed(request) is some(role) { user.check_role(role) }
+  room.check(request)
   match request {
     :query(query) => queries.run(database.state(), query)
     :dispatch(command) => {
-      user.check_role(:dispatcher)
-      room.check(request)
       database.change(rules.no_caller(), (state, _) => dispatch.run(edit state, command))
       Reply {}
     }
-    :plan(name) => {
-      user.check_role(:dispatcher)
-      room.check(request)
-      Reply { listing: wording.plan_lines(make_plan(name)) }
-    }
-    :change(name, change) => {
-      user.check_role(:dispatcher)
-      room.check(request)
-      change_trip(name, change)
-    }
-    :drive(command) => {
-      user.check_role(:driver)
-      room.check(request)
-      database.change(rules.no_caller(), (state, tx) => {
-        tx.allow_when_full()
-        driving.run(edit state, command, user.name, tx.now)
-      })
-    }
+    :plan(name) => Reply { listing: wording.plan_lines(make_plan(name)) }
+    :change(name, change) => change_trip(name, change)
+    :drive(command) => database.change(rules.no_caller(), (state, tx) => {
+      tx.allow_when_full()
+      driving.run(edit state, command, user.name, tx.now)
+    })
+  }
+}
+
+// It's none for a request that anyone who has signed in may send.
+fn role_needed(request: Request) -> Role? {
+  match request {
+    :query(_) => none
+    :dispatch(_) | :plan(_) | :change(_, _) => :dispatcher
+    :drive(_) => :driver
   }
 }
 
@@ -127,12 +156,4 @@ fn change_trip(name: Name, change: Change) -> Reply {
     tx.allow_when_full()
     dispatch.save_revision(edit state, name, revision)
   })
-}
-
-pub fn send_goodbye(socket: net.Conn, reason: listener.EndReason) {
-  match reason {
-    :full => _ = Net.write(socket, "ERR busy the server is full\n")
-    :too_long => _ = Net.write(socket, "ERR bad a line has at most {max_line_size} bytes\n")
-    :draining | :idle | :stopped(_) | :closed | :aborted => {}
-  }
 }
