@@ -32,36 +32,39 @@
 - The same load on the same trailer always gets the same plan.
 - A car that stays aboard may change position at a stop, since that's sometimes the only way to keep the next leg within the limits.
 - A change uses the lower deck alone, as `PLAN` does, only if it replans in the yard with nothing aboard. Any other change, and a plan that's already saved, may leave a car on top that would fit below.
-- The height limit applies only on the road, as the weight limits do. So an upper position with no `highest` may be raised beyond it to let a car pass, and a car may be driven over a position that couldn't carry it. Length and width aren't checked.
+- An upper position with no `highest` may be raised beyond the height limit to let a car pass. A car may be driven over a position that couldn't carry it, and the upper deck is loaded while the lower is empty.
 - An upper position's `highest` applies whether or not it holds a car, and exactly `highest` is allowed.
 - For a passing car's headroom, a stretch of lower deck with no position is taken to be as high as the position in front of it.
 - `lift` is compared with each end's exact load, and an excess is rounded up. A plan's `front=` and `rear=` are rounded up too, so a load of -100.5 kg is shown as -100, and needs `lift=101`.
 - `ERR unfit` names one limit, though the best layout may break several. `lift` and then `highest` come after the others. Of the positions that can't rise far enough, it names the one nearest the front, and the most that any car needs of it.
 
 ### Trips
-- Any driver may work on any load, so that one can relieve another. A trip doesn't depend on a connection.
+- Any driver may work on any load, so that one can relieve another, and a server is for one fleet. A trip doesn't depend on a connection.
 - Straps go front-left, rear-right, front-right, rear-left. A reloaded car is scanned and strapped again, but not inspected again.
+- An `UNSCAN` of a car that isn't scanned is `ERR order`.
 - Damage is recorded only between a car's `SCAN` and its `INSPECTED`, so a car whose scan was cancelled has to be scanned again first. The same words twice are kept once. Removing a load removes its notes.
 
 ### Changes
+- A change moves no car on a leg that has begun, so on the road nothing moves until the next `ARRIVE`. Any straps that are still due come before the new plan's moves.
+- While a car is scanned, a change is `ERR busy` unless it names that car. During the inspection such a change cancels the scan. After that it's accepted only if it alters nothing.
 - A change that breaks one of its own rules is told so even while a car is scanned. `ERR busy` comes next, and `ERR unfit` last.
 - A `REROUTE` with no dealer is `ERR conflict`. A `ROUTE` with no dealer, and a `LEAVE` or `REDIRECT` with no car, are `ERR bad`.
-- A `CLOSE`, a `SCAN` or a `REOPEN` overtakes a change that's being planned even if it's undone in time. A damage note doesn't overtake one. A change that's overtaken by `ABANDON` is `ERR conflict`.
-- A change that alters nothing still counts `temporary-unloads` afresh.
+- A change is `ERR busy` if a driver's step, an `UNSCAN`, a `REOPEN` or another change overtakes it while it's being planned, even one that's undone in time. A damage note doesn't overtake it, and after `ABANDON` it's `ERR conflict`.
+- After a change, `temporary-unloads` counts those that were still to come then, in its reply and in `SHOW PLAN`. A change that alters nothing counts them afresh, and keeps the plan and the prompt.
+- Undoing a change plans the trip afresh, so it may leave more temporary unloads than there were before.
 - Adding an empty stop at the end of a trip is never unfit, and never adds a temporary unload.
-- A car that has been left is no longer in its load, so naming it again is `ERR missing`. Cars that are left together are listed in the order named.
-- `was=` names the dealer at `START`, even if that dealer has since been dropped from the route.
+- A car that has been left is no longer in its load, so naming it again is `ERR missing`. `SHOW DAMAGE` still covers it, and `SHOW LOAD` has a line `left vin` for each, in the order named.
+- In `SHOW LOAD`, a car that had another dealer at `START` has `was=dealer`, even if that dealer has since been dropped from the route.
 
 ### Reopening
+- A stop can be reopened any number of times. Nothing is replanned, changes made since its `CLOSE` stay, and the reply is the prompt to close it again.
 - Once a stop is reopened, the leg that leaves it no longer counts as begun, so a change may move its cars.
-- A delivered load whose `REOPEN` is refused because its trailer was altered or removed, or a car is in another open load, can be reopened once that's undone.
-- A later trip counts against a delivered load for every car that it started with, even one that it then leaves in the yard. A trailer is known by its name, even if it has been removed and added again.
-- A load that an older version had delivered and reopened, and that was still under way at the upgrade, counts as delivered at its new `CLOSE`.
+- Reopening the last dealer puts a delivered load under way again. It's `ERR conflict` while the trailer is removed or described differently, or a car is in another open load, and works again once that's undone. An abandoned load can only be removed.
+- A later trip counts against a delivered load for every car that it started with, even one that it then leaves in the yard, and even after it has ended or been removed. Cars that the delivered load left in the yard don't count. A trailer is known by its name, even if it has been removed and added again.
+- A load that was delivered before the server kept track of later trips is never reopened. But one that had been reopened, and was still under way at that upgrade, counts as delivered at its new `CLOSE`.
 
 ### The server
-- A server is for one fleet. It holds 10,000 trailers and 100,000 loads, which take about 2.3 GB if all are as large as can be. Damage notes are on top of that, at up to 1 MB a load. A load has at most 16 cars and 16 stops, a car 100 notes of 500 bytes, and a line 1,024 bytes. No height is over 10,000 mm, and no weight over 100,000 kg.
 - Once data and connections are within about 9 MB of taking 70% of the server's memory (`STET_MEMORY`, or the machine's), `START`, `PLAN` and the dispatcher's edits get `ERR full`, apart from `REMOVE` and `ABANDON`. `DAMAGE`, `REOPEN` and changes work for another 4 MB. Of the rest, about 1 MB is for connections that haven't signed in, and 4 MB is for the steps and `UNSCAN`s of the trips under way, which lets 1,000 full trucks finish.
-- No more memory is kept for drivers who send at once, so on a full server some of them may get `ERR down`, and have to send the step again.
 - From 2 MB before new work is refused, only the newest 100 connections that haven't signed in are kept, and the others are cut off with no reply. One that's turned away then, or after 30 others in 10 seconds, is closed at once, so it may miss its `ERR` if it's still sending.
 - A connection is closed if its first line doesn't sign in, or after 30 minutes of silence.
-- A token that's withdrawn works until the server is restarted. A short token only gets a warning in the log, and guesses through a VPN or a tunnel aren't slowed.
+- The server doesn't start if the staff file is a pipe, has a line with an invalid role, or gives a name both roles. A short token only gets a warning in the log, and guesses through a VPN or a tunnel aren't slowed.
