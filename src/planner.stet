@@ -11,7 +11,7 @@ import random
 import ./layout { Layout }
 import ./order { Order, Stop }
 import ./plan { Plan }
-import ./slots { Bay, bay_count, Slot, slot_count }
+import ./slots { bay_count, Slot, slot_count }
 import ./trailer { Trailer }
 
 // To miss a legal plan is worse than to miss a cheaper one, so that search gets more rounds.
@@ -170,14 +170,14 @@ fn measure_headroom(rig: Trailer) -> Headroom {
 fn Search.excess(self, sketch: Sketch) -> Int {
   limits = @rig.limits
   var total = 0, payload = 0, top_heavy = 0, front = 0
-  for bay in 1..=bay_count {
-    (upper, lower) = (slots.upper(bay), slots.lower(bay))
+  for upper in 0..bay_count {
+    lower = upper + bay_count  // Calling slots.lower in this loop would slow the tests.
     (above, below) = (@cargo[sketch[upper]], @cargo[sketch[lower]])
     payload += above.weight + below.weight
     top_heavy += above.weight - below.weight
     front += above.weight * (@rig.positions[upper]?.share else 0)
     front += below.weight * (@rig.positions[lower]?.share else 0)
-    total += @bay_excess(bay, above, below)
+    total += @bay_excess(upper, lower, above, below)
   }
 
   rear = 100 * payload - front
@@ -187,8 +187,7 @@ fn Search.excess(self, sketch: Sketch) -> Int {
 }
 
 // The same for one bay's height and headroom, and the weights on its two positions.
-fn Search.bay_excess(self, bay: Bay, above: Cargo, below: Cargo) -> Int {
-  (upper, lower) = (slots.upper(bay), slots.lower(bay))
+fn Search.bay_excess(self, upper: Slot, lower: Slot, above: Cargo, below: Cargo) -> Int {
   var total = 0, top = 0
   if @rig.positions[lower] is some(position) {
     top = position.floor + below.height

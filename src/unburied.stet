@@ -122,14 +122,12 @@ type StopBySlot = [Int; slot_count]
 
 fn Search.can_place(self, car: Int, slot: Slot, sketch: Sketch, blocked_until: StopBySlot) -> Bool {
   if sketch[slot] != vacant or blocked_until[slot] > @cargo[car].stop { return false }
-  bay = slots.bay(slot)
-  (above, below) = if slots.is_upper(slot) {
-    (car, sketch[slots.lower(bay)])
-  } else {
-    (sketch[slots.upper(bay)], car)
-  }
 
-  @bay_excess(bay, @cargo[above], @cargo[below]) == 0
+  // These are the two positions of the slot's bay.
+  upper = slot % bay_count
+  lower = upper + bay_count
+  (above, below) = if slot == upper { (car, sketch[lower]) } else { (sketch[upper], car) }
+  @bay_excess(upper, lower, @cargo[above], @cargo[below]) == 0
 }
 
 // For each position, the last stop of any car that's in it or between it and the ground.
