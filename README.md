@@ -156,7 +156,7 @@ If a dealer refuses a car just after `CLOSE`, the driver sends `REOPEN`, and the
 ## Limits
 - A server holds 10,000 trailers and 100,000 loads, which take about 2.3 GB if all are as large as can be. Damage notes add up to 1 MB a load.
 - A load has at most 16 cars and 16 stops, a car 100 notes of 500 bytes, and a line 1,024 bytes. No height is over 10,000 mm, and no weight over 100,000 kg.
-- When memory is short, new work gets `ERR full`, so that the trips under way can finish. If many drivers send a step at once on a full server, some may get `ERR down` and have to send the step again.
+- When memory is short, new work gets `ERR full`, so that the trips under way can finish. When drivers send steps at the same moment on a full server, some may get `ERR down` and have to send the step again.
 - The search for a plan is bounded, to about a second. So `ERR unfit` doesn't prove that no plan exists, and a temporary unload may be avoidable, especially after a change.
 - Height and weight limits apply on the road, and not while cars are being moved. Length and width aren't checked.
 - Each upper position is taken to rise by itself, so a deck that rises in one piece can't be described.
@@ -186,4 +186,4 @@ NOTES.md has the finer rules.
 - What was confirmed survives crashes, power failures and races.
 - Trips finish on a full server, even during a flood of connections that never sign in.
 
-`stet test --thorough --scripts` runs the tests. slow/thousand_drivers.py, which has 1,000 drivers finish on a full server, is run by hand.
+`stet test --thorough --scripts` runs the tests. slow/thousand_drivers.py, which has 1,000 drivers finish on a full server, is run by hand. Its tightest case sometimes fails with `ERR down`, especially on a busy machine.
