@@ -1,5 +1,8 @@
 # Notes
 
+## Open question
+- Is rule 14 meant to hold even in the tightest case? With 128 MB that's full of both loads and notes, 1,000 drivers of whom 8 send at once, and a flood of strangers, some steps get `ERR down` if the machine is busy. That's the second case in slow/thousand_drivers.py, and it passes without the flood. For now no more memory is kept, and the driver sends the step again.
+
 ## Rules that must always hold
 1. I'm never told to drive a car through an occupied position, or into one.
 2. On every leg, including after partial deliveries, my trailer is within its height and weight limits, and the cars take no more off either end than it allows.

@@ -186,4 +186,4 @@ NOTES.md has the finer rules.
 - What was confirmed survives crashes, power failures and races.
 - Trips finish on a full server, even during a flood of connections that never sign in.
 
-`stet test --thorough --scripts` runs the tests. slow/thousand_drivers.py, which has 1,000 drivers finish on a full server, is run by hand. Its tightest case sometimes fails with `ERR down`, especially on a busy machine.
+`stet test --thorough --scripts` runs the tests. slow/thousand_drivers.py, which has 1,000 drivers finish on a full server, is run by hand. On a busy machine its tightest case fails with `ERR down`, as NOTES.md describes.
